@@ -1,0 +1,135 @@
+// Decides whether a solid stands between an eye and a face. It works in whole centimeters and exact
+// fractions, so no answer depends on rounding.
+
+pub type Cm = Int where -2000 <= it <= 2000
+
+// `z` is the height above the stage's floor.
+pub data Point { x: Cm, y: Cm, z: Cm }
+
+pub type Thousandths = Int where -1000 <= it <= 1000
+pub type Reach = Int where -10_000_000 <= it <= 10_000_000
+
+// One flat side of a solid. It faces along (x, y, z), and lies `reach` from the origin that way.
+pub data Side { x: Thousandths, y: Thousandths, z: Thousandths, reach: Reach }
+
+// A solid is all that lies behind every one of its sides.
+pub data Solid { sides: List<Side> }
+
+// How far along a sightline a point is, from 0 at the eye to 1 at the face.
+pub data Fraction { part: Int, whole: Int } where 0 <= part <= whole and whole > 0
+
+spec fn are_in_order(a: Fraction, b: Fraction) -> Bool { a.part * b.whole <= b.part * a.whole }
+
+fn is_at_most(a: Fraction, b: Fraction) -> Bool {
+  claim result == are_in_order(a, b)
+
+  a.part * b.whole <= b.part * a.whole
+}
+
+// This is positive for a point in front of the side.
+pub fn Side.clearance(self, point: Point) -> Int {
+  @x * point.x + @y * point.y + @z * point.z - @reach
+}
+
+pub fn Solid.holds(self, point: Point) -> Bool { @sides.all(side => side.clearance(point) <= 0) }
+
+// Whether the point that's `along` the way from the eye to the face is behind this side.
+pub spec fn is_behind(side: Side, eye: Point, face: Point, along: Fraction) -> Bool {
+  rest = along.whole - along.part
+  side.x * (eye.x * rest + face.x * along.part)
+      + side.y * (eye.y * rest + face.y * along.part)
+      + side.z * (eye.z * rest + face.z * along.part)
+    <= side.reach * along.whole
+}
+
+pub spec fn is_inside(sides: [Side], eye: Point, face: Point, along: Fraction) -> Bool {
+  every side in sides { is_behind(side, eye, face, along) }
+}
+
+// A solid that holds the face is around the speaker and not in front of them. That happens when
+// two actors brush past each other, and it hides nobody.
+pub fn Solid.is_between(self, eye: Point, face: Point) -> Bool {
+  claim result == (not @holds(face) and any along: Fraction { is_inside(@sides, eye, face, along) })
+
+  @entry(eye, face) is not none and not @holds(face)
+}
+
+// Where the sightline first meets the solid. Each side trims the stretch that could be inside.
+fn Solid.entry(self, eye: Point, face: Point) -> Fraction? {
+  claim if result is some(along) { is_inside(@sides, eye, face, along) }
+  claim if result is none {
+    every along: Fraction { not is_inside(@sides, eye, face, along) }
+  }
+
+  var stretch = Stretch { from: Fraction { part: 0, whole: 1 }, to: Fraction { part: 1, whole: 1 } }
+  for done, side in @sides {
+    invariant stretch.has(stretch.from)
+    invariant every along: Fraction {
+      stretch.has(along) == is_inside(@sides[..done], eye, face, along)
+    }
+
+    (at_eye, at_face) = (side.clearance(eye), side.clearance(face))
+    prove every along: Fraction {
+      is_behind(side, eye, face, along) == (blend(at_eye, at_face, along) <= 0)
+    } by {
+      clearance_is_linear(side, eye, face, along)
+    }
+
+    stretch = try stretch.trimmed(at_eye, at_face)
+  }
+
+  stretch.from
+}
+
+data Stretch { from: Fraction, to: Fraction }
+
+spec fn Stretch.has(self, along: Fraction) -> Bool {
+  are_in_order(@from, along) and are_in_order(along, @to)
+}
+
+spec fn blend(at_eye: Int, at_face: Int, along: Fraction) -> Int {
+  at_eye * (along.whole - along.part) + at_face * along.part
+}
+
+// What's left of the stretch behind a side, given that side's clearance at the sightline's ends.
+fn Stretch.trimmed(self, at_eye: Int, at_face: Int) -> Stretch? {
+  proved require @has(@from)
+  claim if result is some(left) { left.has(left.from) }
+  claim every along: Fraction {
+    (result is some(left) and left.has(along))
+      == (@has(along) and blend(at_eye, at_face, along) <= 0)
+  }
+
+  if at_eye > 0 and at_face > 0 { return none }
+  var left = self
+  if at_eye > 0 {
+    crossing = Fraction { part: at_eye, whole: at_eye - at_face }
+    if is_at_most(@from, crossing) { left.from = crossing }
+  } else if at_face > 0 {
+    crossing = Fraction { part: -at_eye, whole: at_face - at_eye }
+    if is_at_most(crossing, @to) { left.to = crossing }
+  }
+
+  if is_at_most(left.from, left.to) { left } else { none }
+}
+
+proof fn order_is_transitive(a: Fraction, b: Fraction, c: Fraction) {
+  about are_in_order(a, b), are_in_order(b, c)
+  claim if are_in_order(a, b) and are_in_order(b, c) { are_in_order(a, c) }
+}
+
+proof fn clearance_is_linear(side: Side, eye: Point, face: Point, along: Fraction) {
+  claim is_behind(side, eye, face, along)
+    == (blend(side.clearance(eye), side.clearance(face), along) <= 0)
+}
+
+// If the eye and the face are both in front of one side, the solid isn't between them.
+pub proof fn clear_side_hides_nothing(solid: Solid, index: Size, eye: Point, face: Point) {
+  require index < solid.sides.size
+  require solid.sides[index].clearance(eye) > 0 and solid.sides[index].clearance(face) > 0
+  claim not solid.is_between(eye, face)
+
+  prove every along: Fraction { not is_behind(solid.sides[index], eye, face, along) } by {
+    clearance_is_linear(solid.sides[index], eye, face, along)
+  }
+}
