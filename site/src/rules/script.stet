@@ -1,0 +1,106 @@
+// The script, with the moves written into it. A move is kept in its word, and has no time of its
+// own, so there's nothing about it that a change to another line could put out of date.
+import json { Json }
+import ./ground { Spot }
+
+pub table Pace | label: Str  | ms_a_word: Int {
+  brisk        | "Brisk"     | 300
+  natural      | "Natural"   | 400
+  slow         | "Slow"      | 550
+  very_slow    | "Very slow" | 800
+}
+
+pub table Gait | label: Str | cm_a_second: Int {
+  creep        | "Creep"    | 50
+  walk         | "Walk"     | 100
+  hurry        | "Hurry"    | 200
+}
+
+// `percent` is how much of an actor's height is left in this posture.
+pub table Posture | label: Str | percent: Int {
+  stand           | "Stand"    | 100
+  sit             | "Sit"      | 75
+  crouch          | "Crouch"   | 55
+}
+
+// `posture` is what the actor takes on arriving.
+pub data Move { to: Spot, gait: Gait = :walk, posture: Posture = :stand, note: Text = "" }
+
+// `moves` is keyed by the actor's name, so a word gives each actor one move at most.
+pub data Word { text: Text, moves: Map<Text, Move> = Map() }
+
+pub const longest_pause = 10
+pub type PauseSeconds = Int where 0 <= it <= longest_pause
+
+// A line with no speaker is a stage direction. The pause comes after the last word.
+pub data Line {
+  speaker: Text?,
+  words: List<Word>,
+  pace: Pace = :natural,
+  pause: PauseSeconds = 0,
+  is_cut: Bool = false,
+}
+
+pub fn Line.text(self) -> Text { @words.map(word => word.text).join(" ") }
+
+// The place of a word in the script.
+pub data Cue { line: Size, word: Size }
+
+pub data Script { lines: List<Line> }
+pub Script is Json
+
+pub fn Script.has(self, cue: Cue) -> Bool {
+  cue.line < @lines.size and cue.word < @lines[cue.line].words.size
+}
+
+pub fn Script.is_played(self, cue: Cue) -> Bool { @has(cue) and not @lines[cue.line].is_cut }
+
+pub fn Script.move_on(self, cue: Cue, actor: Str) -> Move? {
+  if not @has(cue) { return none }
+  @lines[cue.line].words[cue.word].moves.get(actor)
+}
+
+// Gives the actor this move on the word, in place of any that they had there.
+pub fn Script.tie(edit self, cue: Cue, actor: Str, move: Move) {
+  require @has(cue)
+  claim @move_on(cue, actor) == move
+  claim differ_only_in(self, old self, cue, actor)
+
+  @lines[cue.line].words[cue.word].moves[actor] = move
+}
+
+pub fn Script.untie(edit self, cue: Cue, actor: Str) {
+  require @has(cue)
+  claim @move_on(cue, actor) is none
+  claim differ_only_in(self, old self, cue, actor)
+
+  _ = @lines[cue.line].words[cue.word].moves.swap_remove(actor)
+}
+
+spec fn differ_only_in(a: Script, b: Script, cue: Cue, actor: Str) -> Bool {
+  every other: Cue {
+    every name: Text {
+      (other == cue and name == actor) or a.move_on(other, name) == b.move_on(other, name)
+    }
+  }
+}
+
+pub type Retiming = cut | restore | pace(Pace) | pause(PauseSeconds)
+
+pub fn Script.retime(edit self, line: Size, change: Retiming) {
+  require line < @lines.size
+
+  // Every word is still where it was, with the moves that it had.
+  claim @lines.size == old @lines.size
+  claim identical(@lines[line].words, old @lines[line].words)
+  claim every other in 0..@lines.size {
+    other == line or identical(@lines[other], (old @lines)[other])
+  }
+
+  match change {
+    :cut => @lines[line].is_cut = true
+    :restore => @lines[line].is_cut = false
+    :pace(pace) => @lines[line].pace = pace
+    :pause(seconds) => @lines[line].pause = seconds
+  }
+}
