@@ -1,0 +1,70 @@
+// Turns an actor's moves into walks, each with a start and an end.
+import ./cast { Actor, Stance }
+import ./ground { Spot }
+import ./script { Cue, Move, Script }
+import ./timing { Beat }
+
+pub data Walk { cue: Cue, move: Move, from: Spot, cued_at: Int, start: Int, end: Int }
+
+// How long the walk had to wait for the one before it.
+pub fn Walk.delay(self) -> Int { @start - @cued_at }
+
+// All the walks of one actor. Only this file can make one.
+pub type Track { pub readonly actor: Actor, pub readonly walks: List<Walk> }
+  // No actor is ever given two walks at once.
+  claim every later in 0..@walks.size {
+    every earlier in 0..later { @walks[earlier].end <= @walks[later].start }
+  }
+  // A walk starts on its word, unless the one before it ends later, and then it starts at that end.
+  claim every i in 0..@walks.size {
+    @walks[i].start
+      == if i == 0 { @walks[i].cued_at } else { max(@walks[i].cued_at, @walks[i - 1].end) }
+  }
+  // Nobody has to jump, or to go faster than their gait.
+  claim every i in 0..@walks.size {
+    @walks[i].from == if i == 0 { @actor.opening.at } else { @walks[i - 1].move.to }
+  }
+  claim every walk in @walks {
+    (walk.end - walk.start) * walk.move.gait.cm_a_second
+      >= walk.from.distance_to(walk.move.to) * 1000
+  }
+
+pub fn Track.new(actor: Actor, script: Script, beats: [Beat]) -> Track {
+  claim result.actor == actor
+
+  // There's one walk for each of the actor's moves on these beats, and no other.
+  claim result.walks.map(walk => (walk.cue, walk.cued_at, some(walk.move)))
+    == beats
+      .filter(beat => script.move_on(beat.cue, actor.name) is not none)
+      .map(beat => (beat.cue, beat.start, script.move_on(beat.cue, actor.name)))
+
+  var track = Track { actor, walks: [] }
+  for beat in beats {
+    if script.move_on(beat.cue, actor.name) is some(move) { track.add(beat, move) }
+  }
+
+  track
+}
+
+fn Track.add(edit self, beat: Beat, move: Move) {
+  (from, start) = match @walks.last() {
+    some(last) => (last.move.to, max(beat.start, last.end))
+    none => (@actor.opening.at, beat.start)
+  }
+
+  duration = (from.distance_to(move.to) * 1000).ceil_div(move.gait.cm_a_second)
+  @walks.push(Walk { cue: beat.cue, move, from, cued_at: beat.start, start, end: start + duration })
+}
+
+// An actor stands to walk, and goes in a straight line at an even speed.
+pub fn Track.stance_at(self, time: Int) -> Stance {
+  walk = @walks.last_where(it => it.start <= time) else return @actor.opening
+  if time >= walk.end {
+    return Stance { at: walk.move.to, posture: walk.move.posture }
+  }
+
+  (gone, duration) = (time - walk.start, walk.end - walk.start)
+  x = walk.from.x + (walk.move.to.x - walk.from.x) * gone / duration
+  y = walk.from.y + (walk.move.to.y - walk.from.y) * gone / duration
+  Stance { at: Spot { x, y } }
+}
