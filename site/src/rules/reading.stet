@@ -1,0 +1,138 @@
+// Reads a pasted scene. A speech can begin in any of the usual ways:
+//
+//     VIOLA: What country, friends, is this?
+//     CAPTAIN. This is Illyria, lady.
+//     VIOLA
+//     And what should I do in Illyria?
+import unicode
+import ./script { Line, Script, Word }
+
+const most_words_in_a_name = 4
+const titles: List<Text> = ["MR.", "MRS.", "MS.", "DR.", "ST."]
+const headings: List<Text> = ["ACT", "SCENE"]
+
+const direction_words: List<Text> = [
+  "Enter", "Re-enter", "Exit", "Exit.", "Exeunt", "Exeunt.", "Act", "Scene",
+]
+
+// The row that begins a speech. `rest` is what follows the name there.
+data Opening { name: Text, rest: Text, has_colon: Bool }
+
+pub fn read_script(text: Str) -> Script {
+  var lines = List<Line>(), speech: Opening? = none, is_line_open = false
+  for row in rows_of(text) {
+    awaits_words = is_line_open and lines[lines.size - 1].words.is_empty()
+    if is_direction(row) {
+      lines.push(Line { speaker: none, words: words_of(row) })
+      is_line_open = false
+    } else if opening_of(row) is some(opening) and opening.can_follow(speech, awaits_words) {
+      lines.push(Line { speaker: tidy_name(opening.name), words: words_of(opening.rest) })
+      (speech, is_line_open) = (opening, true)
+    } else if is_line_open {
+      lines[lines.size - 1].words.append(words_of(row))
+    } else {
+      lines.push(Line { speaker: speech.map(it => tidy_name(it.name)), words: words_of(row) })
+      is_line_open = true
+    }
+  }
+
+  Script { lines: lines.filter(line => not line.words.is_empty()) }
+}
+
+// "SIR  TOBY" and "sir toby" are both "Sir Toby".
+pub fn tidy_name(name: Str) -> Text {
+  var tidy = "", is_initial = true
+  for letter in unicode.words(name).join(" ").chars {
+    tidy.push_char(if is_initial { unicode.upper_char(letter) } else { unicode.lower_char(letter) })
+    is_initial = letter is ' ' | '-'
+  }
+
+  tidy
+}
+
+// The rows that aren't blank. A direction in square brackets is one row, even if it was wrapped.
+fn rows_of(text: Str) -> List<Text> {
+  raw = text.lines().map(row => Text(unicode.trim(row))).filter(row => not row.is_empty())
+  var rows = List<Text>(), at = 0
+  while at < raw.size {
+    count = rows_in_brackets(raw[at..]) else 1
+    rows.push(raw[at..at + count].join(" "))
+    at += count
+  }
+
+  rows
+}
+
+fn rows_in_brackets(rows: [Text]) -> Int? {
+  if not rows[0].starts_with("[") or rows[0].has(']') { return none }
+  next = 1 + try rows[1..].find_where(row => row.has('[') or row.has(']'))
+  if rows[next].has('[') { none } else { next + 1 }
+}
+
+fn words_of(text: Str) -> List<Word> { unicode.words(text).map(word => Word { text: word }) }
+
+fn is_direction(row: Str) -> Bool {
+  if row.starts_with("[") and row.find(']') == row.size - 1 { return true }
+  if row.starts_with("(") and row.find(')') == row.size - 1 { return true }
+
+  // "Enter MARIA" is a direction, but "Enter not here" may be a line of verse.
+  words = unicode.words(row)
+  names_something = words.size == 1 or is_capitalized(words[1])
+  headings.has(words[0]) or (direction_words.has(words[0]) and names_something)
+}
+
+fn opening_of(row: Str) -> Opening? {
+  dotted = opening_with_dot(row)
+  if row.cut(':') is (before, some(rest)) and is_name(without_manner(before)) {
+    // In "VIOLA. Nay: stay", the colon is part of the speech.
+    if dotted is none {
+      return Opening { name: without_manner(before), rest, has_colon: true }
+    }
+  }
+
+  alone = without_manner(row)
+  is_alone = is_name(alone) and is_in_capitals(alone) and (alone == row or row.ends_with(")"))
+  if dotted is none and is_alone {
+    Opening { name: alone, rest: "", has_colon: false }
+  } else {
+    dotted
+  }
+}
+
+fn opening_with_dot(row: Str) -> Opening? {
+  words = unicode.words(row)
+  last = try words.find_where(word => word.ends_with(".") and not titles.has(word))
+  with_dot = words[..last + 1].join(" ")
+  name = try with_dot.strip_suffix(".")
+  if not (is_name(name) and is_in_capitals(name)) { return none }
+  Opening { name, rest: words[last + 1..].join(" "), has_colon: false }
+}
+
+// Some rows only look like openings: a shouted "NO." under a name that has no words yet, or
+// "Marry: I will" in a script whose names take no colon.
+fn Opening.can_follow(self, speech: Opening?, awaits_words: Bool) -> Bool {
+  if not @has_colon { return not awaits_words }
+  is_in_capitals(@name) or (speech?.has_colon else true)
+}
+
+// Drops the "(aside)" from "VIOLA (aside)".
+fn without_manner(name: Str) -> Str { unicode.trim(name.cut('(').0.cut('[').0) }
+
+fn is_name(text: Str) -> Bool {
+  words = unicode.words(text)
+  1 <= words.size <= most_words_in_a_name
+    and is_capitalized(words[0])
+    and is_capitalized(words[words.size - 1])
+    and text.chars.any(unicode.is_letter)
+    and not text.chars.any(letter => letter is '!' | '?' | ',' | ';' | ':')
+}
+
+// A script that has no capitals, such as Japanese, counts too.
+fn is_capitalized(word: Str) -> Bool {
+  for initial in word.chars { return not unicode.is_lower(initial) }
+  false
+}
+
+fn is_in_capitals(text: Str) -> Bool {
+  text.chars.list().count(unicode.is_upper) >= 2 and not text.chars.any(unicode.is_lower)
+}

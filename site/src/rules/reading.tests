@@ -1,0 +1,40 @@
+fn read(text: Str) -> List<Text> {
+  read_script(text).lines.map(line => "{line.speaker else "-"}|{line.text()}")
+}
+
+test "a speech may begin with a colon, a dot or a row of its own" {
+  expect read("SIR TOBY: Peace,  I say.\r\nMaria: Go.") == ["Sir Toby|Peace, I say.", "Maria|Go."]
+  expect read("MRS. ALVING. No. Never.\nOSWALD.\nWhy?") == ["Mrs. Alving|No. Never.", "Oswald|Why?"]
+  expect read("ÉLISE\nOne row,\nand another.\n\nBO (aside)\nYes")
+    == ["Élise|One row, and another.", "Bo|Yes"]
+  expect read("A (softly): Hush.\nB: NO.") == ["A|Hush.", "B|NO."]
+}
+
+test "directions have no speaker, and a speech goes on after one" {
+  expect read("ACT II\nA garden.\nEnter MARIA\nMARIA: Here.\n[She drops\na letter.]\nThere.\nExit")
+    == [
+      "-|ACT II",
+      "-|A garden.",
+      "-|Enter MARIA",
+      "Maria|Here.",
+      "-|[She drops a letter.]",
+      "Maria|There.",
+      "-|Exit",
+    ]
+  expect read("ANN\n(softly)\nHush.") == ["-|(softly)", "Ann|Hush."]
+}
+
+test "speech that looks like a name or a direction stays speech" {
+  expect read("ANN\nNO.\nMarry: I will.\nEnter not here.")
+    == ["Ann|NO. Marry: I will. Enter not here."]
+  expect read("VIOLA. Nay: stay") == ["Viola|Nay: stay"]
+  expect read("ANN: One\nHELP!\nThe point is this: two") == ["Ann|One HELP! The point is this: two"]
+}
+
+test "a bracket that's never closed swallows nothing" {
+  expect read("[A street\nANN: Hi\n[She goes]") == ["-|[A street", "Ann|Hi", "-|[She goes]"]
+}
+
+test "any text can be read, and no line is empty" (text: Text) {
+  expect read_script(text).lines.all(line => not line.words.is_empty())
+}
