@@ -1,0 +1,125 @@
+// Carries the blocking over to a new draft of the text, by finding each old word in it.
+import unicode
+import ./script { Line, Script, Word }
+
+// A move whose word isn't in the new draft.
+pub data LostMove { actor: Text, word: Text }
+pub data Revision { script: Script, lost: List<LostMove> }
+
+pub fn revise(before: Script, draft: Script) -> Revision {
+  var revision = Revision { script: draft, lost: [] }
+  places = find_lines(before.lines, draft.lines)
+  for number, line in before.lines {
+    if places[number] is some(place) {
+      revision.lost.append(carry_over(line, edit revision.script.lines[place]))
+    } else {
+      revision.lost.append(line.words.flat_map(moves_lost_with))
+    }
+  }
+
+  revision
+}
+
+fn carry_over(before: Line, edit after: Line) -> List<LostMove> {
+  after = Line { ..before, speaker: after.speaker, words: after.words }
+  places = align(before.words.map(key_of), after.words.map(key_of), word_likeness)
+
+  var lost = List<LostMove>()
+  for number, word in before.words {
+    match places[number] {
+      some(place) => after.words[place].moves = word.moves
+      none => lost.append(moves_lost_with(word))
+    }
+  }
+
+  lost
+}
+
+fn moves_lost_with(word: Word) -> List<LostMove> {
+  word.moves.map((actor, _) => LostMove { actor, word: word.text })
+}
+
+// Where each old line is in the draft. One that's out of order is found if it's unchanged.
+fn find_lines(before: [Line], after: [Line]) -> List<Size?> {
+  (old_keys, new_keys) = (before.map(line_key_of), after.map(line_key_of))
+  var places = align(old_keys, new_keys, line_likeness)
+  for place, new_key in new_keys {
+    for number, old_key in old_keys {
+      is_same = places[number] is none
+        and (old_key.speaker, old_key.text) == (new_key.speaker, new_key.text)
+      if is_same and not places.has(place) { places[number] = place }
+    }
+  }
+
+  places
+}
+
+// `bare` is the word without its capitals and punctuation.
+data WordKey { text: Text, bare: Text, has_moves: Bool }
+data LineKey { speaker: Text?, text: Text, bare_words: Set<Text>, has_moves: Bool }
+
+fn key_of(word: Word) -> WordKey {
+  bare = unicode.lower(unicode.trim_where(word.text, unicode.is_punctuation_or_symbol))
+  WordKey { text: word.text, bare, has_moves: word.moves.size > 0 }
+}
+
+fn line_key_of(line: Line) -> LineKey {
+  keys = line.words.map(key_of)
+  LineKey {
+    speaker: line.speaker,
+    text: line.text(),
+    bare_words: Set.of(keys.map(it => it.bare)),
+    has_moves: keys.any(it => it.has_moves),
+  }
+}
+
+// If one of two equal lines or words has gone, the text may not say which. The extra point for
+// having moves then keeps the one that has them.
+fn word_likeness(before: WordKey, after: WordKey) -> Int {
+  if before.bare != after.bare { return 0 }
+  (if before.text == after.text { 1000 } else { 600 }) + if before.has_moves { 1 } else { 0 }
+}
+
+fn line_likeness(before: LineKey, after: LineKey) -> Int {
+  extra = if before.has_moves { 1 } else { 0 }
+  if before.text == after.text {
+    return extra + if before.speaker == after.speaker { 1000 } else { 300 }
+  }
+
+  if before.speaker != after.speaker { return 0 }
+
+  // A reworded line still has at least half of the shorter version's words.
+  var shared = 0
+  for word in before.bare_words {
+    if after.bare_words.has(word) { shared += 1 }
+  }
+
+  if shared == 0 or shared * 2 < min(before.bare_words.size, after.bare_words.size) { return 0 }
+  extra + 1000 * shared / (before.bare_words.size + after.bare_words.size)
+}
+
+// Pairs items in order, for the greatest total likeness, and returns where each old one went.
+fn align<T>(before: [T], after: [T], likeness: fn(T, T) -> Int) -> List<Size?> {
+  // best[i][j] is the greatest total for before[i..] and after[j..].
+  var best = List.filled(before.size + 1, List.filled(after.size + 1, 0))
+  for i in reverse 0..before.size {
+    for j in reverse 0..after.size {
+      paired = likeness(before[i], after[j]) + best[i + 1][j + 1]
+      best[i][j] = max(paired, max(best[i + 1][j], best[i][j + 1]))
+    }
+  }
+
+  var places = List<Size?>(), next: Size = 0
+  for i in 0..before.size {
+    if best[i][next] == best[i + 1][next] {
+      places.push(none)
+      continue
+    }
+
+    while best[i][next] != likeness(before[i], after[next]) + best[i + 1][next + 1] { next += 1 }
+    places.push(next)
+    next += 1
+  }
+
+  places
+}
