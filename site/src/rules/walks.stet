@@ -37,13 +37,22 @@ pub fn Track.new(actor: Actor, script: Script, beats: [Beat]) -> Track {
     == beats
       .filter(beat => script.move_on(beat.cue, actor.name) is not none)
       .map(beat => (beat.cue, beat.start, script.move_on(beat.cue, actor.name)))
+  claim result.takes_every_move(script, beats)
 
   var track = Track { actor, walks: [] }
-  for beat in beats {
+  for done, beat in beats {
+    invariant track.takes_every_move(script, beats[..done])
+
     if script.move_on(beat.cue, actor.name) is some(move) { track.add(beat, move) }
   }
 
   track
+}
+
+pub spec fn Track.takes_every_move(self, script: Script, beats: [Beat]) -> Bool {
+  every beat in beats {
+    script.move_on(beat.cue, @actor.name) is none or any walk in @walks { walk.cue == beat.cue }
+  }
 }
 
 fn Track.add(edit self, beat: Beat, move: Move) {

@@ -1,0 +1,41 @@
+import ./fixtures { pillar_scene }
+import ./ground { Spot }
+
+fn hidden_at(scene: Scene, time: Int) -> List<Text> {
+  var found = List<Text>()
+  for index, blocker in Performance(scene).tableau_at(scene, time).blockers(scene) {
+    if blocker is some(name) { found.push("{scene.house.seats[index].label()} {name}") }
+  }
+
+  found
+}
+
+test "the hidden seats follow the speaker and the walks" {
+  scene = pillar_scene()
+  expect hidden_at(scene, 999) == []
+  expect hidden_at(scene, 1000) == ["A7 Pillar", "A8 Pillar"]
+  expect hidden_at(scene, 2200) == ["A12 Pillar", "A13 Pillar", "A14 Pillar"]
+  expect hidden_at(scene, 4200) == ["A1 Bo", "A2 Bo", "A7 Pillar", "A8 Pillar"]
+}
+
+test "nobody is hidden during a pause" {
+  var scene = pillar_scene()
+  scene.script.retime(0, :pause(1))
+  expect hidden_at(scene, 2199).size == 2 and hidden_at(scene, 2200) == []
+}
+
+test "an actor who crouches is seen over" {
+  var scene = pillar_scene()
+  move = script.Move { to: Spot { x: -140, y: 120 }, gait: :hurry, posture: :crouch }
+  scene.script.tie(Cue { line: 2, word: 0 }, "Bo", move)
+  expect hidden_at(scene, 4200) == ["A7 Pillar", "A8 Pillar"]
+}
+
+test "the scene lasts until the last word, pause and walk are over" {
+  var scene = pillar_scene()
+  expect Performance(scene).length == 4600
+  scene.script.retime(2, :pause(1))
+  expect Performance(scene).length == 5600
+  scene.script.tie(Cue { line: 2, word: 3 }, "Ann", script.Move { to: Spot { x: 300, y: 0 } })
+  expect Performance(scene).length == 7200
+}
