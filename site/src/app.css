@@ -1,0 +1,1 @@
+.app { height: 100dvh; background: var(--theater); }

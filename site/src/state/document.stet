@@ -1,0 +1,47 @@
+// The scene that's open. It's saved in the browser at each change, and each change can be undone.
+import storage
+import extra/undo
+import ../rules/performance { Performance }
+import ../rules/sample
+import ../rules/scene { Scene }
+
+var history = undo.History<Scene>.new(max_steps: 100)
+
+// What the scene would be if the drag in progress ended now.
+var draft: Scene? = none
+
+live store = storage.slot(
+  "scene",
+  sample.box_tree_scene(),
+  from_text: Scene.read,
+  on.outside_change: @history.clear(),
+)
+
+pub live saved = @store.value
+pub live scene = @draft else @saved
+pub live played = Performance(@scene)
+pub live can_undo = @history.can_undo()
+pub live can_redo = @history.can_redo()
+
+pub fn change(make_change: fn(edit Scene)) {
+  var changed = copy @saved
+  make_change(edit changed)
+  if changed == @saved { return }
+  @history.record(@saved)
+  @store.set(changed)
+}
+
+pub fn preview(take proposed: Scene?) { @draft = proposed }
+
+pub fn take_back() {
+  var earlier = copy @saved
+  if @history.undo(edit earlier) { @store.set(earlier) }
+}
+
+pub fn redo() {
+  var later = copy @saved
+  if @history.redo(edit later) { @store.set(later) }
+}
+
+// Which of the style sheet's eight colors an actor has.
+pub fn color_of(name: Str) -> Int { (@saved.actor_index(name) else 0) % 8 }
