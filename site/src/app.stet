@@ -1,5 +1,5 @@
-import ./views/plan { Plan }
+import ./views/desk { Desk }
 
 view Page() {
-  <main class="app dark"><Plan/></main>
+  <main class="app dark"><Desk/></main>
 }

@@ -14,7 +14,17 @@ pub fn open_scene(scene: Scene) -> BrowserTab {
 
 pub fn open_pillar_scene() -> BrowserTab { open_scene(fixtures.pillar_scene()) }
 
-// Whether the plan draws the actor, piece or seat that has this class and name at this place.
-pub fn is_drawn_at(tab: BrowserTab, class: Str, name: Str, x: Int, y: Int) -> Bool {
-  tab.attribute(css("#plan .{class}", text: name), "transform") == "translate({x} {y})"
+// The actor, mark, piece or seat that has this label on the plan.
+pub fn on_plan(label: Str) -> Text { css("#plan [aria-label=\"{label}\"]") }
+
+pub fn is_drawn_at(tab: BrowserTab, label: Str, x: Int, y: Int) -> Bool {
+  tab.attribute(on_plan(label), "transform") == "translate({x} {y})"
 }
+
+pub fn click_word(tab: BrowserTab, word: Str) { tab.click(css(".word", text: word)) }
+
+pub fn current_word(tab: BrowserTab) -> Text { tab.texts(css("#current-word")).join("|") }
+
+pub fn shaded_seats(tab: BrowserTab) -> List<Text> { tab.texts(css(".seat.shaded")) }
+
+pub fn verdict(tab: BrowserTab) -> Text { tab.texts(css("#verdict")).join("|") }

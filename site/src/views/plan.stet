@@ -1,10 +1,9 @@
 // The ground plan. One unit of the drawing is a centimeter.
 import ../rules/cast { Figure }
-import ../rules/furniture { Piece }
-import ../rules/ground { stage }
-import ../rules/house { Seat }
-import ../rules/solids
+import ../rules/ground { Spot, stage }
 import ../state/document
+import ../state/moment
+import ./symbols { ActorSymbol, PieceSymbol, SeatSymbol }
 
 pub view Plan() {
   live room = document.scene.house.room()
@@ -16,12 +15,41 @@ pub view Plan() {
     viewBox="{@room.left} {@room.top} {@room.width()} {@room.depth()}"
   >
     <Boards/>
-    for index, piece in document.scene.furniture key index { <PieceShape piece={piece}/> }
-    for index, seat in document.scene.house.seats key index { <SeatShape seat={seat}/> }
-    for figure in document.played.tableau_at(document.scene, 0).figures key figure.name {
-      <Token figure={figure}/>
+    if moment.tableau.speaker is some(speaker) { <Light speaker={speaker}/> }
+    for index, piece in document.scene.furniture key index {
+      <Placed at={piece.at} label={piece.name}><PieceSymbol piece={piece}/></Placed>
+    }
+    for index, seat in document.scene.house.seats key index {
+      <Placed at={seat.at} label="Seat {seat.label()}">
+        <SeatSymbol seat={seat} is_shaded={moment.blockers.get(index) is some(some(_))}/>
+      </Placed>
+    }
+    for figure in moment.tableau.figures key figure.name {
+      <Placed at={figure.at} label={figure.name}>
+        <ActorSymbol figure={figure} is_speaking={moment.tableau.speaker == figure}/>
+      </Placed>
     }
   </svg>
+}
+
+view Placed(at: Spot, label: Str, children: view()) {
+  <g aria-label={label} transform="translate({at.x} {at.y})">children()</g>
+}
+
+// A pool of light on the speaker, and a ray from each seat that can't see them.
+view Light(speaker: Figure) {
+  <g class="lighting" aria-hidden="true">
+    <radialGradient id="pool">
+      <stop offset="0" stop-color="#ffd98a" stop-opacity="0.6"/>
+      <stop offset="1" stop-color="#ffd98a" stop-opacity="0"/>
+    </radialGradient>
+    <circle cx={speaker.at.x} cy={speaker.at.y} r="130" fill="url(#pool)"/>
+    for index, seat in document.scene.house.seats key index {
+      if moment.blockers.get(index) is some(some(_)) {
+        <path class="ray" d="M {speaker.at.x} {speaker.at.y} L {seat.at.x} {seat.at.y}"/>
+      }
+    }
+  </g>
 }
 
 view Boards() {
@@ -36,59 +64,5 @@ view Boards() {
     <text x="0" y={stage.top - 18}>"UPSTAGE"</text>
     <text x={stage.left + 75} y={stage.top - 18}>"STAGE RIGHT"</text>
     <text x={stage.right - 70} y={stage.top - 18}>"STAGE LEFT"</text>
-  </g>
-}
-
-view PieceShape(piece: Piece) {
-  <g
-    class="piece {piece.kind.name}"
-    class.tall={piece.height >= 120}
-    transform="translate({piece.at.x} {piece.at.y})"
-  >
-    <Footprint piece={piece}/>
-    <text
-      y={
-        if piece.width >= 100 and (piece.kind.is_round or piece.depth >= 40) {
-          0
-        } else {
-          20 + min(piece.width, piece.depth) / 2
-        }
-      }
-    >
-      {piece.name}
-    </text>
-  </g>
-}
-
-pub view Footprint(piece: Piece) {
-  if piece.kind.is_round {
-    <circle class="footprint" r={F64(piece.width) / 2.0}/>
-  } else {
-    <rect
-      class="footprint"
-      x={F64(piece.width) / -2.0}
-      y={F64(piece.depth) / -2.0}
-      width={piece.width}
-      height={piece.depth}
-      transform="rotate({piece.turn * solids.degrees_a_step})"
-    />
-  }
-}
-
-view SeatShape(seat: Seat) {
-  <g class="seat" transform="translate({seat.at.x} {seat.at.y})">
-    <rect x="-24" y="-23" width="48" height="46" rx="12"/>
-    <text>{seat.label()}</text>
-  </g>
-}
-
-view Token(figure: Figure) {
-  <g
-    class="token actor-{document.color_of(figure.name)}"
-    transform="translate({figure.at.x} {figure.at.y})"
-  >
-    <circle class="shoulders" r={cast.shoulder_width / 2}/>
-    <circle class="head" r={cast.head_size / 2}/>
-    <text y="44">{figure.name}</text>
   </g>
 }

@@ -1,13 +1,32 @@
 import test_tabs { css }
-import ../helpers { is_drawn_at, open_pillar_scene }
+import ../helpers { click_word, is_drawn_at, open_pillar_scene, shaded_seats, verdict }
 
 with test_tabs
 
 test "the plan draws the cast, the furniture and the seats in their places" {
   tab = open_pillar_scene()
-  expect is_drawn_at(tab, "token", "Bo", -300, 0)
-  expect is_drawn_at(tab, "piece", "Pillar", 0, 180)
+  expect is_drawn_at(tab, "Bo", -300, 0)
+  expect is_drawn_at(tab, "Pillar", 0, 180)
   expect tab.attribute(css("#plan .footprint"), "r") == "22.5"
-  expect is_drawn_at(tab, "seat", "A14", 390, 360)
+  expect is_drawn_at(tab, "Seat A14", 390, 360)
   expect tab.count(css(".seat")) == 14
+}
+
+test "each word shades the seats that lose its speaker" {
+  tab = open_pillar_scene()
+  expect shaded_seats(tab) == ["A7", "A8"]
+  expect verdict(tab) == "Ann is hidden from 2 of 14 seats by Pillar"
+  expect tab.count(css(".ray")) == 2 and tab.count(css(`.ray[d="M 0 0 L -30 360"]`)) == 1
+
+  click_word(tab, "me.")
+  expect shaded_seats(tab) == ["A12", "A13", "A14"]
+  expect tab.texts(css(".token.speaking")) == ["Bo"]
+
+  click_word(tab, "window.")
+  expect is_drawn_at(tab, "Bo", -140, 120)
+  expect shaded_seats(tab) == ["A1", "A2", "A7", "A8"]
+  expect verdict(tab) == "Ann is hidden from 4 of 14 seats by Bo and Pillar"
+
+  tab.click("Opening places")
+  expect shaded_seats(tab) == [] and is_drawn_at(tab, "Bo", -300, 0)
 }

@@ -1,0 +1,24 @@
+// The director's desk, with the script beside the plan.
+import extra/panes { Pane, Panes }
+import ./caption { Caption }
+import ./plan { Plan }
+import ./prompt_book { PromptBook }
+
+const layout = [Pane { label: "Script", size: 380, least: 280 }, Pane { label: "Plan", least: 360 }]
+
+pub view Desk() {
+  <div class="desk">
+    <Panes panes={layout}>
+      view pane(index) {
+        if index == 0 { <PromptBook/> } else { <Theater/> }
+      }
+    </Panes>
+  </div>
+}
+
+view Theater() {
+  <section class="theater" aria-label="Theater">
+    <Caption/>
+    <div class="floor"><Plan/></div>
+  </section>
+}
