@@ -4,6 +4,7 @@ import extra/undo
 import ../rules/performance { Performance }
 import ../rules/sample
 import ../rules/scene { Scene }
+import ../rules/survey { Survey }
 
 var history = undo.History<Scene>.new(max_steps: 100)
 
@@ -20,6 +21,7 @@ live store = storage.slot(
 pub live saved = @store.value
 pub live scene = @draft else @saved
 pub live played = Performance(@scene)
+pub live surveyed = Survey(@saved)
 pub live can_undo = @history.can_undo()
 pub live can_redo = @history.can_redo()
 

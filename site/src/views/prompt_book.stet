@@ -35,6 +35,9 @@ pub view PromptBook() {
 }
 
 view Speech(number: Size, line: Line, current_word: Size?) {
+  live found = document.surveyed.lines.get(number)
+  live seats_lost = @found?.seats.size else 0
+
   <article
     class="speech actor-{document.color_of(line.speaker else "")}"
     class.current={current_word is not none}
@@ -42,12 +45,16 @@ view Speech(number: Size, line: Line, current_word: Size?) {
   >
     <header>
       <h3>{line.speaker else "Direction"}</h3>
+      if @seats_lost > 0 {
+        <span class="loss">"Hidden from {@seats_lost.with_noun("seat")}"</span>
+      }
     </header>
     <p>
       for index, word in line.words key index {
         <ScriptWord
           cue={Cue { line: number, word: index }}
           word={word}
+          is_masked={(@found?.hidden_counts.get(index) else 0) > 0}
           is_current={current_word == index}
         />
         " "
@@ -57,10 +64,11 @@ view Speech(number: Size, line: Line, current_word: Size?) {
 }
 
 // The arrow keys step through the words, so they're left out of the Tab order.
-view ScriptWord(cue: Cue, word: Word, is_current: Bool) {
+view ScriptWord(cue: Cue, word: Word, is_current: Bool, is_masked: Bool) {
   <span class="cued">
     <button
       class="plain word"
+      class.masked={is_masked}
       id={if is_current { "current-word" } else { none }}
       tabindex="-1"
       aria-current={is_current}
