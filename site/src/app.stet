@@ -1,5 +1,11 @@
+import widgets/toasts
+import widgets/tooltips
 import ./views/desk { Desk }
 
 view Page() {
-  <main class="app dark"><Desk/></main>
+  <div class="app dark">
+    <main><Desk/></main>
+    <toasts.ToastList/>
+    <tooltips.Tooltips/>
+  </div>
 }

@@ -54,3 +54,21 @@
   font: 600 10.5px/17px var(--font-sans);
   vertical-align: 4px;
 }
+
+.tempo { color: #6d5f4f; font: italic 12px var(--font-sans); white-space: nowrap; }
+.speech header button { color: #8b7b68; }
+.cut h3, .cut .cued { opacity: 0.55; }
+.cut .word { opacity: 1; text-decoration: line-through; }
+
+footer {
+  display: flex;
+  flex: none;
+  align-items: center;
+  gap: 8px;
+  height: 52px;
+  padding: 0 14px 0 24px;
+  border-top: 1px solid #e2d6bf;
+  color: #6d5f4f;
+  white-space: nowrap;
+}
+footer select { flex: 1; min-width: 0; }

@@ -1,6 +1,8 @@
 // The script, with each move marked on its word.
-import ../rules/script { Cue, Line, Word }
+import icons { Icon }
+import ../rules/script { Cue, Line, Pace, Word }
 import ../state/document
+import ../state/editing
 import ../state/playhead
 
 pub view PromptBook() {
@@ -31,6 +33,13 @@ pub view PromptBook() {
         />
       }
     </div>
+    <footer>
+      if @current_line is some(number) and document.saved.script.lines.get(number) is some(line) {
+        <Tempo number={number} line={line}/>
+      } else {
+        <span>"Pick a word to set its line’s pace."</span>
+      }
+    </footer>
   </section>
 }
 
@@ -41,13 +50,16 @@ view Speech(number: Size, line: Line, current_word: Size?) {
   <article
     class="speech actor-{document.color_of(line.speaker else "")}"
     class.current={current_word is not none}
+    class.cut={line.is_cut}
     class.direction={line.speaker is none}
   >
     <header>
       <h3>{line.speaker else "Direction"}</h3>
+      if line.pace != :natural { <i class="tempo">{line.pace.label}</i> }
       if @seats_lost > 0 {
         <span class="loss">"Hidden from {@seats_lost.with_noun("seat")}"</span>
       }
+      <CutButton number={number} is_cut={line.is_cut}/>
     </header>
     <p>
       for index, word in line.words key index {
@@ -59,6 +71,7 @@ view Speech(number: Size, line: Line, current_word: Size?) {
         />
         " "
       }
+      if line.pause > 0 { <i class="tempo">"Pause, {line.pause} s"</i> }
     </p>
   </article>
 }
@@ -71,6 +84,7 @@ view ScriptWord(cue: Cue, word: Word, is_current: Bool, is_masked: Bool) {
       class.masked={is_masked}
       id={if is_current { "current-word" } else { none }}
       tabindex="-1"
+      disabled={not document.saved.script.is_played(cue)}
       aria-current={is_current}
       on.click={playhead.go_to(cue)}
     >
@@ -80,4 +94,41 @@ view ScriptWord(cue: Cue, word: Word, is_current: Bool, is_masked: Bool) {
       <span class="flag actor-{document.color_of(name)}">{name}</span>
     }
   </span>
+}
+
+view CutButton(number: Size, is_cut: Bool) {
+  live verb = if is_cut { "Restore" } else { "Cut" }
+
+  <button
+    class="ghost icon small"
+    aria-label="{@verb} line {number + 1}"
+    data-tip="{@verb} this line"
+    on.click={if is_cut { editing.retime(number, :restore) } else { editing.cut(number) }}
+  >
+    <Icon name={if is_cut { icons.rotate_ccw } else { icons.scissors }}/>
+  </button>
+}
+
+// The fields stop the playhead, or it could move on to another line while one is open.
+view Tempo(number: Size, line: Line) {
+  <b>"Line {number + 1}"</b>
+  <select
+    aria-label="Pace"
+    value={line.pace}
+    on.focus={playhead.pause()}
+    on.change={editing.retime(number, :pace(value))}
+  >
+    for pace in Pace.all { <option value={pace.name}>"{pace.label} pace"</option> }
+  </select>
+  <select
+    aria-label="Pause after"
+    value={line.pause}
+    on.focus={playhead.pause()}
+    on.change={editing.retime(number, :pause(value))}
+  >
+    <option value="0">"No pause"</option>
+    for seconds in 1..=script.longest_pause {
+      <option value="{seconds}">"Then {seconds} s pause"</option>
+    }
+  </select>
 }
