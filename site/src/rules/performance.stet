@@ -46,6 +46,14 @@ fn length_of(scene: Scene, beats: [Beat], tracks: [Track]) -> Int {
   max(last.end + scene.script.lines[last.cue.line].pause * 1000, last_arrival)
 }
 
+// When each of an actor's lines starts and ends.
+pub fn Performance.speeches_of(self, scene: Scene, name: Str) -> List<(Int, Int)> {
+  @beats
+    .chunks_by(beat => beat.cue.line)
+    .filter(words => scene.script.lines[words[0].cue.line].speaker == name)
+    .map(words => (words[0].start, words[words.size - 1].end))
+}
+
 // The stage at one moment. Nobody is the speaker during a pause or a stage direction.
 pub data Tableau { figures: List<Figure>, speaker: Figure? }
 

@@ -3,6 +3,7 @@ import extra/panes { Pane, Panes }
 import ./caption { Caption }
 import ./plan { Plan }
 import ./prompt_book { PromptBook }
+import ./timeline { Timeline }
 
 const layout = [Pane { label: "Script", size: 380, least: 280 }, Pane { label: "Plan", least: 360 }]
 
@@ -13,6 +14,7 @@ pub view Desk() {
         if index == 0 { <PromptBook/> } else { <Theater/> }
       }
     </Panes>
+    <Timeline/>
   </div>
 }
 
