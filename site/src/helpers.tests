@@ -28,3 +28,9 @@ pub fn current_word(tab: BrowserTab) -> Text { tab.texts(css("#current-word")).j
 pub fn shaded_seats(tab: BrowserTab) -> List<Text> { tab.texts(css(".seat.shaded")) }
 
 pub fn verdict(tab: BrowserTab) -> Text { tab.texts(css("#verdict")).join("|") }
+
+pub fn pick(tab: BrowserTab, label: Str) { tab.press_in(on_plan(label), "enter") }
+
+pub fn saved_scene(tab: BrowserTab) -> Scene {
+  Scene.read(tab.stored(:local, "scene") else "") else panic("no scene is saved")
+}

@@ -46,6 +46,10 @@ fn length_of(scene: Scene, beats: [Beat], tracks: [Track]) -> Int {
   max(last.end + scene.script.lines[last.cue.line].pause * 1000, last_arrival)
 }
 
+pub fn Performance.track_of(self, name: Str) -> read Track? {
+  @tracks.first_where(track => track.actor.name == name)
+}
+
 // When each of an actor's lines starts and ends.
 pub fn Performance.speeches_of(self, scene: Scene, name: Str) -> List<(Int, Int)> {
   @beats
@@ -66,6 +70,13 @@ pub fn Performance.tableau_at(self, scene: Scene, time: Int) -> Tableau {
 fn Performance.speaker_at(self, scene: Scene, time: Int) -> Text? {
   beat = @beats[try timing.latest_beat(@beats, time)]
   if time < beat.end { scene.script.lines[beat.cue.line].speaker } else { none }
+}
+
+pub fn Tableau.with_figure(self, moved: Figure) -> Tableau {
+  Tableau {
+    figures: @figures.map(figure => if figure.name == moved.name { moved } else { figure }),
+    speaker: if @speaker?.name == moved.name { moved } else { @speaker },
+  }
 }
 
 // For each seat, what hides the speaker from it, if anything does.

@@ -55,6 +55,8 @@ pub fn Script.has(self, cue: Cue) -> Bool {
 
 pub fn Script.is_played(self, cue: Cue) -> Bool { @has(cue) and not @lines[cue.line].is_cut }
 
+pub fn Script.word_at(self, cue: Cue) -> Text? { @lines.get(cue.line)?.words.get(cue.word)?.text }
+
 pub fn Script.move_on(self, cue: Cue, actor: Str) -> Move? {
   if not @has(cue) { return none }
   @lines[cue.line].words[cue.word].moves.get(actor)

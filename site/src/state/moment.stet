@@ -1,8 +1,22 @@
 // What the audience would see right now.
+import ../rules/cast { Figure, Stance }
 import ./document
+import ./dragging
 import ./playhead
 
-pub live tableau = document.played.tableau_at(document.scene, playhead.time)
+// While a mark is dragged, its actor is shown on it, so that the seats answer for the new place.
+pub live stand_in = figure_on_held_mark()
+
+fn figure_on_held_mark() -> Figure? {
+  :mark(name, cue) = try dragging.held else return none
+  move = try document.scene.script.move_on(cue, name)
+  document.played.track_of(name)?.actor.figure(Stance { at: move.to, posture: move.posture })
+}
+
+pub live tableau = {
+  actual = document.played.tableau_at(document.scene, playhead.time)
+  if @stand_in is some(figure) { actual.with_figure(figure) } else { actual }
+}
 
 // For each seat, what hides the speaker from it.
 pub live blockers = @tableau.blockers(document.scene)

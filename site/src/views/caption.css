@@ -4,3 +4,4 @@ p { margin: 0; }
 #verdict { font: 21px/1.15 var(--font-script); }
 b { color: var(--actor); }
 strong { color: #ff8b80; }
+#hint { margin-top: 2px; color: var(--muted-foreground); font-size: 13px; }

@@ -3,6 +3,7 @@ import ../rules/wording
 import ../state/document
 import ../state/moment
 import ../state/playhead
+import ../state/selection
 
 pub view Caption() {
   live seats = document.scene.house.seats.size.with_noun("seat")
@@ -24,5 +25,22 @@ pub view Caption() {
         "Nobody is speaking"
       }
     </p>
+    <p id="hint">{hint()}</p>
   </header>
+}
+
+fn hint() -> Text {
+  if moment.stand_in is some(figure) {
+    return "This is how it would be with {figure.name} on the mark."
+  }
+
+  cue = playhead.cue
+    else return "Drag the actors to where they start, then pick a word in the script."
+  word = document.saved.script.word_at(cue) else ""
+  if playhead.is_playing { return "Pick any seat to watch from it." }
+  if selection.picked is some(:mark(name, tied_to)) and tied_to == cue {
+    return "Play on to see {name} take the walk that’s tied to “{word}”"
+  }
+
+  "Drag an actor to give them a walk on “{word}”"
 }

@@ -1,5 +1,6 @@
 // The director's desk, with the script beside the plan.
 import extra/panes { Pane, Panes }
+import extra/zoomable { Zoomable }
 import ./caption { Caption }
 import ./plan { Plan }
 import ./prompt_book { PromptBook }
@@ -21,6 +22,6 @@ pub view Desk() {
 view Theater() {
   <section class="theater" aria-label="Theater">
     <Caption/>
-    <div class="floor"><Plan/></div>
+    <div class="floor"><Zoomable label="Plan" fills={true} most={4.0}><Plan/></Zoomable></div>
   </section>
 }

@@ -1,4 +1,4 @@
-#plan { display: block; width: 100%; height: 100%; user-select: none; }
+#plan { display: block; width: 100%; height: 100%; user-select: none; touch-action: none; }
 text { text-anchor: middle; dominant-baseline: central; pointer-events: none; }
 
 .boards rect { fill: var(--boards); stroke: #7a6248; stroke-width: 3; }
@@ -7,3 +7,8 @@ text { text-anchor: middle; dominant-baseline: central; pointer-events: none; }
 
 .lighting { pointer-events: none; }
 .ray { stroke: #ff5a4d; stroke-opacity: 0.33; stroke-width: 2; }
+
+.placed { outline: none; cursor: grab; }
+.placed:active { cursor: grabbing; }
+.placed:hover { filter: brightness(1.2); }
+.placed:is([aria-pressed="true"], :focus-visible) { filter: drop-shadow(0 0 7px #ffffffcc); }

@@ -1,9 +1,14 @@
 // The ground plan. One unit of the drawing is a centimeter.
+import ../rules/arranging { Thing }
 import ../rules/cast { Figure }
 import ../rules/ground { Spot, stage }
+import ../rules/walks { Track, Walk }
 import ../state/document
+import ../state/dragging
 import ../state/moment
-import ./symbols { ActorSymbol, PieceSymbol, SeatSymbol }
+import ../state/playhead
+import ../state/selection
+import ./symbols { ActorSymbol, MarkSymbol, PieceSymbol, SeatSymbol, WalkArrow }
 
 pub view Plan() {
   live room = document.scene.house.room()
@@ -13,27 +18,68 @@ pub view Plan() {
     role="group"
     aria-label="Ground plan"
     viewBox="{@room.left} {@room.top} {@room.width()} {@room.depth()}"
+    on.pointerdown={selection.clear()}
+    on.pointermove={dragging.follow(event)}
+    on.pointerup={dragging.release(event)}
+    on.pointercancel={dragging.cancel()}
   >
     <Boards/>
     if moment.tableau.speaker is some(speaker) { <Light speaker={speaker}/> }
     for index, piece in document.scene.furniture key index {
-      <Placed at={piece.at} label={piece.name}><PieceSymbol piece={piece}/></Placed>
+      <Placed thing={:piece(index)} at={piece.at} label={piece.name}>
+        <PieceSymbol piece={piece}/>
+      </Placed>
     }
     for index, seat in document.scene.house.seats key index {
-      <Placed at={seat.at} label="Seat {seat.label()}">
+      <Placed thing={:seat(index)} at={seat.at} label="Seat {seat.label()}">
         <SeatSymbol seat={seat} is_shaded={moment.blockers.get(index) is some(some(_))}/>
       </Placed>
     }
+    for track in document.played.tracks key track.actor.name { <Marks track={track}/> }
     for figure in moment.tableau.figures key figure.name {
-      <Placed at={figure.at} label={figure.name}>
+      <Placed thing={:actor(figure.name)} at={figure.at} label={figure.name}>
         <ActorSymbol figure={figure} is_speaking={moment.tableau.speaker == figure}/>
       </Placed>
     }
   </svg>
 }
 
-view Placed(at: Spot, label: Str, children: view()) {
-  <g aria-label={label} transform="translate({at.x} {at.y})">children()</g>
+// The plan shows the walks of the current line, those that are under way, and the one that's
+// picked.
+fn is_shown(name: Str, walk: Walk) -> Bool {
+  walk.cue.line == playhead.cue?.line
+    or walk.cued_at <= playhead.time < walk.end
+    or selection.picked == Thing.mark(name, walk.cue)
+}
+
+view Placed(thing: Thing, at: Spot, label: Str, children: view()) {
+  // Seats are too many to tab through.
+  <g
+    class="placed"
+    role="button"
+    tabindex={if thing is :seat(_) { -1 } else { 0 }}
+    aria-label={label}
+    aria-pressed={selection.picked == thing}
+    transform="translate({at.x} {at.y})"
+    on.pointerdown={dragging.grab(thing, at, event)}
+    on.pointermove={}
+    on.keydown.enter={selection.pick(thing)}
+  >
+    children()
+  </g>
+}
+
+view Marks(track: Track) {
+  live name = track.actor.name
+  live shown = track.walks.filter(walk => is_shown(@name, walk))
+
+  for walk in @shown key (walk.cue.line, walk.cue.word) {
+    word = document.scene.script.word_at(walk.cue) else continue
+    <WalkArrow name={@name} from={walk.from} to={walk.move.to}/>
+    <Placed thing={:mark(@name, walk.cue)} at={walk.move.to} label="{@name}’s mark on {word}">
+      <MarkSymbol name={@name} caption="“{word}”"/>
+    </Placed>
+  }
 }
 
 // A pool of light on the speaker, and a ray from each seat that can't see them.

@@ -23,3 +23,9 @@ text { text-anchor: middle; dominant-baseline: central; pointer-events: none; }
 }
 .token.speaking .shoulders { stroke: white; stroke-width: 4; }
 .token .posture { font-size: 15px; font-style: italic; font-weight: 400; }
+
+.mark circle { fill: #00000040; stroke: var(--actor); stroke-width: 2; stroke-dasharray: 5 5; }
+.mark path { stroke: var(--actor); stroke-width: 5; }
+.mark text { fill: var(--actor); font: italic 20px var(--font-script); }
+.arrow { fill: var(--actor); pointer-events: none; }
+.arrow .shaft { stroke: var(--actor); stroke-width: 4; stroke-dasharray: 2 10; stroke-linecap: round; }

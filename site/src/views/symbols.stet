@@ -1,6 +1,7 @@
-// What each thing looks like from above. Each is drawn around the origin.
+// What each thing looks like from above. Each symbol is drawn around the origin.
 import ../rules/cast { Figure }
 import ../rules/furniture { Piece }
+import ../rules/ground { Spot }
 import ../rules/house { Seat }
 import ../rules/solids
 import ../state/document
@@ -54,4 +55,28 @@ pub view ActorSymbol(figure: Figure, is_speaking: Bool) {
       :crouch => <text class="posture" y="64">"crouching"</text>
     }
   </g>
+}
+
+// A cross of tape, as it would be on the rehearsal room's floor.
+pub view MarkSymbol(name: Str, caption: Str) {
+  <g class="mark actor-{document.color_of(name)}">
+    <circle r="22"/>
+    <path d="M -8 -8 L 8 8 M -8 8 L 8 -8"/>
+    <text y="-38">{caption}</text>
+  </g>
+}
+
+pub view WalkArrow(name: Str, from: Spot, to: Spot) {
+  live heading = F64(to.y - from.y).atan2(F64(to.x - from.x)).to_degrees().round_to(1)
+  live tip = from.distance_to(to) - 28
+
+  if @tip > 20 {
+    <g
+      class="arrow actor-{document.color_of(name)}"
+      transform="translate({from.x} {from.y}) rotate({@heading})"
+    >
+      <path class="shaft" d="M 0 0 H {@tip - 14}"/>
+      <path d="M {@tip} 0 l -18 -9 v 18 z"/>
+    </g>
+  }
 }

@@ -1,0 +1,43 @@
+// Places and removes the things on the plan. A thing that's no longer in the scene, as after an
+// undo, is left alone.
+import ./ground { Spot, stage_and_wings }
+import ./scene { Scene }
+import ./script { Cue, Move }
+
+// An actor stands for their opening place, and a mark is where one of their moves ends.
+pub type Thing = actor(Text) | mark(Text, Cue) | piece(Size) | seat(Size)
+
+pub fn spot_of(scene: Scene, thing: Thing) -> Spot? {
+  match thing {
+    :actor(name) => scene.cast[try scene.actor_index(name)].opening.at
+    :mark(name, cue) => scene.script.move_on(cue, name)?.to
+    :piece(index) => scene.furniture.get(index)?.at
+    :seat(index) => scene.house.seats.get(index)?.at
+  }
+}
+
+// Placing a mark that isn't there yet gives the actor a new move.
+pub fn place(edit scene: Scene, thing: Thing, x: Int, y: Int) {
+  to = stage_and_wings.nearest(x, y)
+  match thing {
+    :actor(name) => scene.cast[scene.actor_index(name) else return].opening.at = to
+    :mark(name, cue) => if scene.script.has(cue) and scene.actor_index(name) is not none {
+      move = scene.script.move_on(cue, name) else Move { to }
+      scene.script.tie(cue, name, Move { ..move, to })
+    }
+    :piece(index) => if index < scene.furniture.size { scene.furniture[index].at = to }
+    :seat(index) => if index < scene.house.seats.size {
+      scene.house.seats[index].at = scene.house.room().nearest(x, y)
+    }
+  }
+}
+
+pub fn remove(edit scene: Scene, thing: Thing) {
+  if spot_of(scene, thing) is none { return }
+  match thing {
+    :actor(name) => scene.remove_silent_actor(name)
+    :mark(name, cue) => scene.script.untie(cue, name)
+    :piece(index) => _ = scene.furniture.remove(index)
+    :seat(index) => _ = scene.house.seats.remove(index)
+  }
+}
