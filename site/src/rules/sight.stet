@@ -1,7 +1,7 @@
 // Decides whether a solid stands between an eye and a face. It works in whole centimeters and exact
 // fractions, so no answer depends on rounding.
 
-pub type Cm = Int where -2000 <= it <= 2000
+pub type Cm = Int where -3000 <= it <= 3000
 
 // `z` is the height above the stage's floor.
 pub data Point { x: Cm, y: Cm, z: Cm }

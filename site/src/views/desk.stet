@@ -4,15 +4,24 @@ import extra/zoomable { Zoomable }
 import ./caption { Caption }
 import ./plan { Plan }
 import ./prompt_book { PromptBook }
+import ./seat_view { SeatView }
 import ./timeline { Timeline }
 
-const layout = [Pane { label: "Script", size: 380, least: 280 }, Pane { label: "Plan", least: 360 }]
+const layout = [
+  Pane { label: "Script", size: 380, least: 280 },
+  Pane { label: "Plan", least: 360 },
+  Pane { label: "Details", size: 350, least: 300, most: 640 },
+]
 
 pub view Desk() {
   <div class="desk">
     <Panes panes={layout}>
       view pane(index) {
-        if index == 0 { <PromptBook/> } else { <Theater/> }
+        match index {
+          0 => <PromptBook/>
+          1 => <Theater/>
+          else => <Details/>
+        }
       }
     </Panes>
     <Timeline/>
@@ -24,4 +33,8 @@ view Theater() {
     <Caption/>
     <div class="floor"><Zoomable label="Plan" fills={true} most={4.0}><Plan/></Zoomable></div>
   </section>
+}
+
+view Details() {
+  <aside class="details"><SeatView/></aside>
 }
