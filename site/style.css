@@ -20,3 +20,8 @@
 .actor-5 { --actor: light-dark(#5a6d00, #c5dc5e); }
 .actor-6 { --actor: light-dark(#006d85, #6fdcf2); }
 .actor-7 { --actor: light-dark(#6b5a50, #e3d3c4); }
+
+/* A screen that's read from top to bottom. */
+.handout { max-width: 1240px; margin: auto; padding: 24px 20px; }
+.handout > header { display: flex; align-items: center; justify-content: space-between; gap: 16px; margin-bottom: 20px; }
+.handout h2 { font: 28px var(--font-script); }

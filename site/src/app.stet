@@ -1,17 +1,31 @@
 import widgets/shortcuts
+import widgets/tabs
 import widgets/toasts
 import widgets/tooltips
 import ./state/commands
+import ./state/screens
+import ./views/cue_sheets { CueSheets }
 import ./views/desk { Desk }
+import ./views/top_bar { TopBar }
 
 view Page() {
   var listener = shortcuts.Listener()
 
   <div
     class="app dark"
-    on.keydown={if @listener.press(event, commands.all) is some(chosen) { commands.run(chosen) }}
+    on.keydown={
+      if @listener.press(event, commands.available) is some(chosen) { commands.run(chosen) }
+    }
   >
-    <main><Desk/></main>
+    <TopBar/>
+    <main>
+      <tabs.Panel id="screens" class="screen">
+        match screens.showing {
+          :blocking => <Desk/>
+          :cue_sheets => <CueSheets/>
+        }
+      </tabs.Panel>
+    </main>
     <toasts.ToastList/>
     <tooltips.Tooltips/>
   </div>

@@ -17,10 +17,10 @@ pub table Gait | label: Str | cm_a_second: Int {
 }
 
 // `percent` is how much of an actor's height is left in this posture.
-pub table Posture | label: Str | percent: Int {
-  stand           | "Stand"    | 100
-  sit             | "Sit"      | 75
-  crouch          | "Crouch"   | 55
+pub table Posture | label: Str | state: Str  | percent: Int {
+  stand           | "Stand"    | "standing"  | 100
+  sit             | "Sit"      | "sitting"   | 75
+  crouch          | "Crouch"   | "crouching" | 55
 }
 
 // `posture` is what the actor takes on arriving.

@@ -3,6 +3,7 @@ import widgets/shortcuts { Command }
 import ./document
 import ./dragging
 import ./playhead
+import ./screens
 import ./selection
 
 const nudge_cm = 10
@@ -34,6 +35,10 @@ pub const all: List<Command<Action>> = [
   Command { id: Action.undo, label: "Undo", keys: "mod+z" },
   Command { id: Action.redo, label: "Redo", keys: "mod+shift+z" },
 ]
+
+// The other screens leave Space and the arrows for scrolling.
+pub live available =
+  all.filter(command => screens.showing == :blocking or command.id is :undo | :redo)
 
 pub fn run(chosen: Action) {
   dragging.cancel()

@@ -49,11 +49,7 @@ pub view ActorSymbol(figure: Figure, is_speaking: Bool) {
     <circle class="shoulders" r={cast.shoulder_width / 2}/>
     <circle class="head" r={cast.head_size / 2}/>
     <text y="44">{figure.name}</text>
-    match figure.posture {
-      :stand => {}
-      :sit => <text class="posture" y="64">"sitting"</text>
-      :crouch => <text class="posture" y="64">"crouching"</text>
-    }
+    if figure.posture != :stand { <text class="posture" y="64">{figure.posture.state}</text> }
   </g>
 }
 

@@ -1,0 +1,92 @@
+// An actor's moves in words, each with the words that prompt it.
+import unicode
+import ./ground { Spot, stage }
+import ./scene { Scene }
+import ./script { Cue, Line, Move }
+import ./sight { Point }
+import ./walks { Track, Walk }
+import ./wording
+
+const lead_in_words = 4
+
+// `lead_in` is what's said just before `word`. A move whose line is cut has no walk.
+pub data Entry {
+  cue: Cue,
+  move: Move,
+  walk: Walk?,
+  speaker: Text,
+  lead_in: Text,
+  word: Text,
+  instruction: Text,
+  warnings: List<Text>,
+}
+
+pub fn entries(scene: Scene, track: Track) -> List<Entry> {
+  var found = List<Entry>()
+  for number, line in scene.script.lines {
+    for word in 0..line.words.size {
+      if entry_on(scene, track, Cue { line: number, word }) is some(entry) { found.push(entry) }
+    }
+  }
+
+  found
+}
+
+pub fn entry_on(scene: Scene, track: Track, cue: Cue) -> Entry? {
+  move = try scene.script.move_on(cue, track.actor.name)
+  line = scene.script.lines[cue.line]
+  walk = track.walks.first_where(it => it.cue == cue)
+  Entry {
+    cue,
+    move,
+    walk,
+    speaker: line.speaker else "Direction",
+    lead_in: lead_in(line, cue.word),
+    word: line.words[cue.word].text,
+    instruction: instruction(move, walk?.from),
+    warnings: walk.map(it => warnings(scene, it)) else ["Not taken, since its line is cut."],
+  }
+}
+
+fn lead_in(line: Line, word: Size) -> Text {
+  first = max(word - lead_in_words, 0)
+  (if first > 0 { "…" } else { "" }) + line.words[first..word].map(it => it.text + " ").join("")
+}
+
+fn instruction(move: Move, from: Spot?) -> Text {
+  verb = move.gait.label
+  crossing = if not stage.has(move.to) {
+    "{verb} {move.to.area()}"
+  } else if from is some(start) and not stage.has(start) {
+    "Enter, {unicode.lower(verb)} to {move.to.area()}"
+  } else {
+    "{verb} to {move.to.area()}"
+  }
+
+  if move.posture == :stand {
+    crossing
+  } else {
+    "{crossing} and {unicode.lower(move.posture.label)}"
+  }
+}
+
+fn warnings(scene: Scene, walk: Walk) -> List<Text> {
+  var found = List<Text>()
+  if walk.delay() > 0 {
+    found.push("Starts {wording.seconds(walk.delay())} late, once the walk before it ends.")
+  }
+
+  // It's fine to start or end on a piece, as when someone sits.
+  (from, to) = (
+    Point { x: walk.from.x, y: walk.from.y, z: 0 },
+    Point { x: walk.move.to.x, y: walk.move.to.y, z: 0 },
+  )
+  crossed = scene.furniture.filter(
+    piece => piece.solid().is_between(from, to) and not piece.solid().holds(from)
+  )
+  if not crossed.is_empty() {
+    found.push("Goes through {wording.list_of(crossed.map(piece => piece.name))}.")
+  }
+
+  found
+}

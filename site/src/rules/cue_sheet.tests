@@ -1,0 +1,40 @@
+import ./fixtures { pillar_scene }
+import ./performance { Performance }
+import ./sample
+
+fn sheet(scene: Scene, actor: Size) -> List<Entry> {
+  entries(scene, Performance(scene).tracks[actor])
+}
+
+test "an actor's moves are listed in order, with the words that prompt them" {
+  said = sheet(sample.box_tree_scene(), 1)
+    .map(it => "{it.speaker}: {it.lead_in}[{it.word}] {it.instruction}")
+  expect said == [
+    "Sir Toby: Here [comes] Enter, hurry to downstage center",
+    "Maria: …coming down this walk. [Lie] Walk to downstage center",
+    "Maria: …must be caught with [tickling.] Hurry off right",
+  ]
+}
+
+test "a walk is flagged if it's late, if it goes through furniture, or if its line is cut" {
+  // Bo creeps 250 cm from 1 s to 6 s, and so is 3 s late for "Come".
+  var scene = pillar_scene()
+  scene.furniture[0].at = Spot { x: -250, y: 0 }
+  scene.script.tie(Cue { line: 0, word: 0 }, "Bo", Move {
+    to: Spot { x: -50, y: 0 },
+    gait: :creep,
+    posture: :sit,
+  })
+
+  expect sheet(scene, 1)[0].instruction == "Creep to center stage and sit"
+  expect sheet(scene, 1).map(it => it.warnings.join(" "))
+    == ["Goes through Pillar.", "Starts 3.0 s late, once the walk before it ends."]
+
+  scene.script.retime(0, :cut)
+  expect sheet(scene, 1).map(it => it.warnings.join(" "))
+    == ["Not taken, since its line is cut.", ""]
+}
+
+test "the sample's walks are all on time, and go round the furniture" {
+  expect sheet(sample.box_tree_scene(), each(0..5)).flat_map(it => it.warnings) == []
+}

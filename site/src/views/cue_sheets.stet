@@ -1,0 +1,81 @@
+// A sheet for each actor, to print and hand out.
+import icons { Icon }
+import ../rules/cue_sheet { Entry }
+import ../rules/ground { stage }
+import ../rules/walks { Track }
+import ../state/document
+import ./symbols { Footprint, WalkArrow }
+
+pub view CueSheets() {
+  <div class="handout">
+    <header>
+      <hgroup>
+        <h2>"Cue sheets"</h2>
+        <p>"Each actor moves on the word in bold. Each sheet prints on a page of its own."</p>
+      </hgroup>
+      <button class="primary" on.click={Window.print()}><Icon name={icons.printer}/>"Print"</button>
+    </header>
+    <div class="sheets">
+      for track in document.played.tracks key track.actor.name { <Sheet track={track}/> }
+    </div>
+  </div>
+}
+
+view Sheet(track: Track) {
+  live entries = cue_sheet.entries(document.saved, track)
+  live opening = track.actor.opening
+
+  <article class="cue-sheet light actor-{document.color_of(track.actor.name)}">
+    <h3>{track.actor.name}</h3>
+    <small>{document.saved.title}</small>
+    <Route track={track}/>
+    <p class="opening">"Begin {@opening.at.area()}, {@opening.posture.state}."</p>
+    if @entries.is_empty() { <p>"You have no moves in this scene."</p> }
+    <ol>
+      for entry in @entries key (entry.cue.line, entry.cue.word) {
+        number = track.walks.find_where(walk => walk.cue == entry.cue)
+        <li class.cut={number is none}>
+          <span class="step">{number.map(it => "{it + 1}") else "–"}</span>
+          <Prompt entry={entry}/>
+        </li>
+      }
+    </ol>
+  </article>
+}
+
+pub view Prompt(entry: Entry) {
+  <div class="prompt">
+    <p class="cue"><span>"{entry.speaker}: "</span>{entry.lead_in}<b>{entry.word}</b></p>
+    <p class="instruction">"{entry.instruction}. " <i>{entry.move.note}</i></p>
+    for warning in entry.warnings {
+      <p class="caution"><Icon name={icons.triangle_alert}/>{warning}</p>
+    }
+  </div>
+}
+
+view Route(track: Track) {
+  <svg
+    class="route"
+    viewBox="-500 -335 1000 670"
+    role="img"
+    aria-label="{track.actor.name}’s route, with upstage at the top"
+  >
+    <rect class="boards" x={stage.left} y={stage.top} width={stage.width()} height={stage.depth()}/>
+    <text class="edge" y={stage.top - 30}>"UPSTAGE"</text>
+    for index, piece in document.saved.furniture key index {
+      <g opacity="0.25" transform="translate({piece.at.x} {piece.at.y})">
+        <Footprint piece={piece}/>
+      </g>
+    }
+    for index, walk in track.walks key index {
+      <WalkArrow name={track.actor.name} from={walk.from} to={walk.move.to}/>
+    }
+    <circle class="start" cx={track.actor.opening.at.x} cy={track.actor.opening.at.y} r="16"/>
+    for index, walk in track.walks key index {
+      <g class="stop" transform="translate({walk.move.to.x} {walk.move.to.y})">
+        <circle r="26"/>
+        <text>"{index + 1}"</text>
+      </g>
+    }
+  </svg>
+}
