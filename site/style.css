@@ -25,3 +25,7 @@
 .handout { max-width: 1240px; margin: auto; padding: 24px 20px; }
 .handout > header { display: flex; align-items: center; justify-content: space-between; gap: 16px; margin-bottom: 20px; }
 .handout h2 { font: 28px var(--font-script); }
+
+/* One row of a form beside the plan. */
+.setting { display: grid; grid-template-columns: 72px minmax(0, 1fr); grid-auto-flow: column; align-items: center; gap: 8px; font-weight: 400; }
+.setting > :first-child { color: var(--muted-foreground); font-size: 13px; }

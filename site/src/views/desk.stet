@@ -1,7 +1,9 @@
 // The director's desk, with the script beside the plan.
 import extra/panes { Pane, Panes }
 import extra/zoomable { Zoomable }
+import ../state/selection
 import ./caption { Caption }
+import ./move_form { MoveForm }
 import ./plan { Plan }
 import ./prompt_book { PromptBook }
 import ./seat_view { SeatView }
@@ -36,5 +38,10 @@ view Theater() {
 }
 
 view Details() {
-  <aside class="details"><SeatView/></aside>
+  <aside class="details">
+    <SeatView/>
+    if selection.picked is some(:mark(name, cue)) {
+      <MoveForm key={(name, cue.line, cue.word)} name={name} cue={cue}/>
+    }
+  </aside>
 }

@@ -4,6 +4,7 @@ import ../rules/script { Cue, Line, Pace, Word }
 import ../state/document
 import ../state/editing
 import ../state/playhead
+import ../state/selection
 
 pub view PromptBook() {
   live current_line = playhead.cue?.line
@@ -91,9 +92,25 @@ view ScriptWord(cue: Cue, word: Word, is_current: Bool, is_masked: Bool) {
       {word.text}
     </button>
     for name, _ in word.moves key name {
-      <span class="flag actor-{document.color_of(name)}">{name}</span>
+      <Flag name={name} cue={cue} word={word.text}/>
     }
   </span>
+}
+
+view Flag(name: Str, cue: Cue, word: Str) {
+  live walk = document.played.track_of(name)?.walks.first_where(it => it.cue == cue)
+
+  <button
+    class="plain flag actor-{document.color_of(name)}"
+    aria-label="{name}’s move on {word}"
+    on.click={
+      playhead.go_to(cue)
+      selection.pick(:mark(name, cue))
+    }
+  >
+    {name}
+    if (@walk?.delay() else 0) > 0 { ", late" }
+  </button>
 }
 
 view CutButton(number: Size, is_cut: Bool) {

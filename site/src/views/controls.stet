@@ -1,0 +1,48 @@
+// The small parts that the forms beside the plan share.
+import icons { Icon }
+import ../rules/script { Posture }
+import ../state/selection
+
+// The frame round the form for what's picked. It has a button to remove that if `removal` labels
+// one.
+pub view PickedForm(title: Str, removal: Str?, children: view()) {
+  <section class="picked" aria-label={title}>
+    <header>
+      <h2>{title}</h2>
+      if removal is some(label) {
+        <button
+          class="ghost icon small"
+          aria-label={label}
+          data-tip={label}
+          on.click={selection.remove_picked()}
+        >
+          <Icon name={icons.trash_2}/>
+        </button>
+      }
+      <button class="small" on.click={selection.clear()}>"Done"</button>
+    </header>
+    children()
+  </section>
+}
+
+pub view Choice(label: Str, options: [Text], chosen: Int, on.choose: Size) {
+  <div class="setting">
+    <span>{label}</span>
+    <div class="segmented" role="group" aria-label={label}>
+      for index, option in options key index {
+        <button class="small" aria-pressed={index == chosen} on.click={on.choose(index)}>
+          {option}
+        </button>
+      }
+    </div>
+  </div>
+}
+
+pub view PostureChoice(label: Str, chosen: Posture, on.choose: Posture) {
+  <Choice
+    label={label}
+    options={Posture.all.map(it => Text(it.label))}
+    chosen={Int(chosen)}
+    on.choose={on.choose(Posture.all[value])}
+  />
+}
