@@ -8,14 +8,14 @@ import ../rules/survey { Survey }
 
 var history = undo.History<Scene>.new(max_steps: 100)
 
-// What the scene would be if the drag in progress ended now.
+// What the scene would be if the drag or the slider in hand were let go now.
 var draft: Scene? = none
 
 live store = storage.slot(
   "scene",
   sample.box_tree_scene(),
   from_text: Scene.read,
-  on.outside_change: @history.clear(),
+  on.outside_change: forget_own_steps(),
 )
 
 pub live saved = @store.value
@@ -33,7 +33,24 @@ pub fn change(make_change: fn(edit Scene)) {
   @store.set(changed)
 }
 
-pub fn preview(take proposed: Scene?) { @draft = proposed }
+pub fn try_out(make_change: fn(edit Scene)) {
+  var changed = @saved
+  make_change(edit changed)
+  @draft = if changed == @saved { none } else { changed }
+}
+
+pub fn keep_draft() {
+  kept = @draft.take() else return
+  change(it => it = kept)
+}
+
+pub fn drop_draft() { @draft = none }
+
+// Another tab has changed the scene, and our draft or an undo would erase its work.
+fn forget_own_steps() {
+  @history.clear()
+  drop_draft()
+}
 
 pub fn take_back() {
   var earlier = copy @saved

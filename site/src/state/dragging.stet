@@ -54,10 +54,7 @@ pub fn follow(event: PointerEvent) {
   x = current.from.x + (across * cm_a_pixel).round().to_int_clamped(-5000, 5000)
   y = current.from.y + (down * cm_a_pixel).round().to_int_clamped(-5000, 5000)
   @drag = Drag { ..current, goal: (x, y) }
-
-  var proposed = copy document.saved
-  arranging.place(edit proposed, current.thing, x, y)
-  document.preview(proposed)
+  document.try_out(scene => arranging.place(edit scene, current.thing, x, y))
 }
 
 pub fn release(event: PointerEvent) {
@@ -69,7 +66,7 @@ pub fn release(event: PointerEvent) {
 
 pub fn cancel() {
   @drag = none
-  document.preview(none)
+  document.drop_draft()
 }
 
 // Moves what's picked from the keyboard.

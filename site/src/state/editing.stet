@@ -1,5 +1,9 @@
 // The changes that the page's controls make to the scene.
+import unicode
+import widgets/dialog
 import widgets/toasts
+import ../rules/furniture { Kind }
+import ../rules/house { Layout, RowCount }
 import ../rules/script { Cue, Move, Retiming }
 import ./document
 import ./selection
@@ -32,4 +36,39 @@ pub fn retie(name: Str, from: Cue, to: Cue) {
   })
 
   selection.pick(:mark(name, to))
+}
+
+pub fn add_piece(kind: Kind) {
+  document.change(scene => scene.add_piece(kind))
+  selection.pick(:piece(document.saved.furniture.size - 1))
+}
+
+pub fn rename_piece(index: Size, typed: Str) {
+  name = unicode.trim(typed)
+  if not name.is_empty() { document.change(scene => scene.furniture[index].name = name) }
+}
+
+pub fn add_seat() {
+  document.change(scene => scene.house.add_seat())
+  selection.pick(:seat(document.saved.house.seats.size - 1))
+}
+
+pub fn set_seat_row(index: Size, row: house.Row) {
+  document.change(scene => scene.house.set_row(index, row))
+  selection.watch_from(index)
+}
+
+pub fn lay_out_seats(layout: Layout, rows: RowCount) {
+  if document.saved.house.is_arranged_by_hand() {
+    detail = "The seats that you moved, added or removed will go back into rows."
+    if not await dialog.confirm(
+      "Lay the seats out afresh?",
+      detail: detail,
+      accept: "Lay them out",
+    ) {
+      return
+    }
+  }
+
+  document.change(scene => scene.house.lay_out(layout, rows))
 }

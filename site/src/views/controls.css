@@ -3,3 +3,4 @@ header { display: flex; align-items: center; gap: 4px; }
 h2 { flex: 1; margin: 0; color: var(--actor, inherit); font: 700 18px var(--font-script); overflow-wrap: anywhere; }
 .segmented { display: flex; width: 100%; }
 .segmented button { flex: 1; padding-inline: 4px; }
+output { width: 50px; font-variant-numeric: tabular-nums; text-align: end; white-space: nowrap; }

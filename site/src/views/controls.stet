@@ -1,6 +1,7 @@
 // The small parts that the forms beside the plan share.
 import icons { Icon }
 import ../rules/script { Posture }
+import ../state/document
 import ../state/selection
 
 // The frame round the form for what's picked. It has a button to remove that if `removal` labels
@@ -45,4 +46,31 @@ pub view PostureChoice(label: Str, chosen: Posture, on.choose: Posture) {
     chosen={Int(chosen)}
     on.choose={on.choose(Posture.all[value])}
   />
+}
+
+// `on.slide` should try out a change, which is kept as one step when the slider is let go.
+pub view Slider(
+  label: Str,
+  amount: Int,
+  least: Int,
+  most: Int,
+  on.slide: Int,
+  step: Int = 1,
+  unit: Str = " cm",
+) {
+  <div class="setting">
+    <span>{label}</span>
+    <input
+      type="range"
+      aria-label={label}
+      min={least}
+      max={most}
+      step={step}
+      value={amount}
+      on.input={on.slide(value)}
+      on.change={document.keep_draft()}
+      on.blur={document.keep_draft()}
+    />
+    <output>"{amount}{unit}"</output>
+  </div>
 }

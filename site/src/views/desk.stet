@@ -1,12 +1,10 @@
 // The director's desk, with the script beside the plan.
 import extra/panes { Pane, Panes }
 import extra/zoomable { Zoomable }
-import ../state/selection
 import ./caption { Caption }
-import ./move_form { MoveForm }
+import ./details { Details }
 import ./plan { Plan }
 import ./prompt_book { PromptBook }
-import ./seat_view { SeatView }
 import ./timeline { Timeline }
 
 const layout = [
@@ -35,13 +33,4 @@ view Theater() {
     <Caption/>
     <div class="floor"><Zoomable label="Plan" fills={true} most={4.0}><Plan/></Zoomable></div>
   </section>
-}
-
-view Details() {
-  <aside class="details">
-    <SeatView/>
-    if selection.picked is some(:mark(name, cue)) {
-      <MoveForm key={(name, cue.line, cue.word)} name={name} cue={cue}/>
-    }
-  </aside>
 }
