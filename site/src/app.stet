@@ -4,9 +4,11 @@ import widgets/tabs
 import widgets/toasts
 import widgets/tooltips
 import ./state/commands
+import ./state/library
 import ./state/screens
 import ./views/cue_sheets { CueSheets }
 import ./views/desk { Desk }
+import ./views/text_editor { TextEditor }
 import ./views/top_bar { TopBar }
 
 view Page() {
@@ -27,6 +29,7 @@ view Page() {
         }
       </tabs.Panel>
     </main>
+    if library.writing is some(purpose) { <TextEditor purpose={purpose}/> }
     <dialog.ConfirmDialog/>
     <toasts.ToastList/>
     <tooltips.Tooltips/>

@@ -1,8 +1,12 @@
 import icons { Icon }
+import uploads
+import widgets/menus
 import widgets/tabs
 import ../state/commands
 import ../state/document
+import ../state/library
 import ../state/screens { Screen }
+import ./help { Help }
 
 pub view TopBar() {
   <header class="top-bar">
@@ -40,6 +44,30 @@ pub view TopBar() {
       >
         <Icon name={icons.redo_2}/>
       </button>
+      <Help/>
+      <SceneButtons/>
     </div>
   </header>
+}
+
+view SceneButtons() {
+  <uploads.FileButton
+    class="ghost icon"
+    aria-label="Open a saved scene"
+    data-tip="Open a saved scene"
+    accept=".json"
+    multiple={false}
+    on.files={for file in value { library.open_file(file) }}
+  >
+    <Icon name={icons.folder_open}/>
+  </uploads.FileButton>
+  <menus.Menu class="ghost">
+    view label() { "Scene" <Icon name={icons.chevron_down}/> }
+    <menus.MenuItem on.click={library.start_writing(:rewrite)}>"Edit the text"</menus.MenuItem>
+    <menus.MenuItem on.click={library.download()}>"Save to a file"</menus.MenuItem>
+    <menus.MenuItem on.click={library.open_sample()}>"Open the sample"</menus.MenuItem>
+  </menus.Menu>
+  <button on.click={library.start_writing(:new_scene)}>
+    <Icon name={icons.clipboard_paste}/>"Paste a scene"
+  </button>
 }

@@ -1,0 +1,87 @@
+// Starts, rewrites, opens and downloads scenes.
+import browser
+import json
+import unicode
+import widgets/dialog
+import widgets/toasts
+import ../rules/sample
+import ../rules/scene { Scene }
+import ../rules/wording
+import ./document
+import ./playhead
+import ./screens
+import ./selection
+
+pub type Writing = new_scene | rewrite
+
+// What the text editor is open for, if it is.
+pub var writing: Writing? = none
+
+pub fn start_writing(purpose: Writing) {
+  playhead.pause()
+  @writing = purpose
+}
+
+pub fn stop_writing() { @writing = none }
+
+// A new scene is played in the same theater, so it keeps the seats.
+pub fn start_scene(title: Str, source: Str, keeps_furniture: Bool) {
+  furniture = document.saved.furniture.filter(_ => keeps_furniture)
+  open(Scene(tidy_title(title), source, furniture, document.saved.house))
+}
+
+pub fn rewrite(title: Str, source: Str) {
+  var trial = copy document.saved
+  lost = trial.rewrite(source)
+  if not lost.is_empty() {
+    question = "Drop {lost.size.with_noun("move")}?"
+    detail =
+      "The new text has no cue for {wording.list_of(lost.map(it => "{it.actor} on “{it.word}”"))}."
+    if not await dialog.confirm(question, detail: detail, accept: "Drop", decline: "Keep editing") {
+      return
+    }
+  }
+
+  document.change(scene => {
+    scene.title = tidy_title(title)
+    _ = scene.rewrite(source)
+  })
+
+  return_to_top()
+}
+
+fn tidy_title(typed: Str) -> Text {
+  if unicode.trim(typed).is_empty() { "Untitled scene" } else { unicode.trim(typed) }
+}
+
+pub fn open_sample() { open(sample.box_tree_scene()) }
+
+pub action open_file(file: File) {
+  queue if running
+
+  if await Files.read_text(file) is some(text) and Scene.read(text) is some(scene) {
+    open(scene)
+  } else {
+    toasts.show("That file isn’t a scene that was saved from Sightlines.", kind: :error)
+  }
+}
+
+pub fn download() {
+  Files.download(File([json.encode(document.saved)], "{document.saved.title}.json"))
+}
+
+fn open(scene: Scene) {
+  if scene != document.saved {
+    toasts.show("This replaces “{document.saved.title}”. Undo brings that back.")
+  }
+
+  document.change(it => it = scene)
+  return_to_top()
+}
+
+fn return_to_top() {
+  stop_writing()
+  selection.clear()
+  playhead.go_to(none)
+  screens.show(:blocking)
+}

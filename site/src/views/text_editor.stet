@@ -1,0 +1,70 @@
+// The dialog in which a scene is pasted or rewritten.
+import widgets/dialog
+import ../rules/reading
+import ../rules/wording
+import ../state/document
+import ../state/library { Writing }
+
+const example = """
+  VIOLA: What country, friends, is this?
+  CAPTAIN: This is Illyria, lady.
+  [She looks out to sea.]
+  """
+
+pub view TextEditor(purpose: Writing) {
+  live is_new = purpose == :new_scene
+  live first_source = if @is_new { "" } else { document.saved.source }
+  var title = if @is_new { "" } else { document.saved.title }
+  var source = @first_source
+  var keeps_furniture = false
+  live speakers = reading.read_script(@source).lines.filter_map(line => line.speaker)
+
+  action close() {
+    skip if running
+
+    if @source == @first_source
+        or await dialog.confirm(
+          "Discard what you’ve typed?",
+          accept: "Discard",
+          decline: "Keep editing",
+        ) {
+      library.stop_writing()
+    }
+  }
+
+  fn submit() {
+    if @is_new {
+      return library.start_scene(@title, @source, @keeps_furniture)
+    }
+
+    await library.rewrite(@title, @source)
+  }
+
+  <dialog.AlertDialog class="editor" aria-labelledby="editor-heading" on.close={close()}>
+    <form on.submit={await submit()}>
+      <h2 id="editor-heading">
+        if @is_new { "A new scene" } else { "The scene’s text" }
+      </h2>
+      <label>"Title" <input value={edit @title} placeholder="Untitled scene"/></label>
+      <label>
+        "Text" <textarea autofocus value={edit @source} placeholder={example}></textarea>
+      </label>
+      <p id="speakers-found" class="muted">
+        if @speakers.is_empty() {
+          "Begin each speech with “NAME:” or “NAME.”, or with the name in capitals on a row of its own. Put each direction on its own row, in [brackets]."
+        } else {
+          "Found {@speakers.size.with_noun("line")} for {wording.list_of(@speakers)}."
+        }
+      </p>
+      if @is_new {
+        <label><input type="checkbox" checked={edit @keeps_furniture}/>"Keep the furniture"</label>
+      }
+      <footer>
+        <button type="button" on.click={close()}>"Cancel"</button>
+        <button class="primary" disabled={@speakers.is_empty()}>
+          if @is_new { "Start blocking" } else { "Save the text" }
+        </button>
+      </footer>
+    </form>
+  </dialog.AlertDialog>
+}
