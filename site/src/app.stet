@@ -8,6 +8,7 @@ import ./state/library
 import ./state/screens
 import ./views/cue_sheets { CueSheets }
 import ./views/desk { Desk }
+import ./views/report_screen { Report }
 import ./views/text_editor { TextEditor }
 import ./views/top_bar { TopBar }
 
@@ -25,6 +26,7 @@ view Page() {
       <tabs.Panel id="screens" class="screen">
         match screens.showing {
           :blocking => <Desk/>
+          :report => <Report/>
           :cue_sheets => <CueSheets/>
         }
       </tabs.Panel>

@@ -3,6 +3,7 @@ import ./playhead
 
 pub table Screen | label: Str {
   blocking       | "Blocking"
+  report         | "Report"
   cue_sheets     | "Cue sheets"
 }
 
