@@ -31,6 +31,7 @@ pub const all: List<Command<Action>> = [
   Command { id: Action.nudge(0, -1), label: "Nudge it up", keys: "shift+up" },
   Command { id: Action.nudge(0, 1), label: "Nudge it down", keys: "shift+down" },
   Command { id: Action.remove, label: "Remove it", keys: "delete" },
+  Command { id: Action.remove, label: "Remove it, on a Mac", keys: "backspace" },
   Command { id: Action.let_go, label: "Let go of it, or cancel a drag", keys: "escape" },
   Command { id: Action.undo, label: "Undo", keys: "mod+z" },
   Command { id: Action.redo, label: "Redo", keys: "mod+shift+z" },

@@ -104,3 +104,14 @@ test "a second finger doesn't take over a drag, and a canceled touch changes not
   tab.cancel_touch()
   expect is_drawn_at(tab, "Pillar", 0, 180) and saved_scene(tab) == pillar_scene()
 }
+
+test "the arrows still step through the script after a press on the plan" {
+  tab = open_pillar_scene()
+  for place in [(0, 0), (200, -100)] {
+    carry(tab, place, place)
+    tab.pointer_up()
+    tab.press("right")
+  }
+
+  expect helpers.current_word(tab) == "there?"
+}

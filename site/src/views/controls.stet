@@ -69,6 +69,7 @@ pub view Slider(
       value={amount}
       on.input={on.slide(value)}
       on.change={document.keep_draft()}
+      on.keydown={if event.key.starts_with("Arrow") { event.stop_propagation() }}
       on.blur={document.keep_draft()}
     />
     <output>"{amount}{unit}"</output>

@@ -77,10 +77,12 @@ test "a new layout asks before it undoes seats that were arranged by hand" {
   expect tab.count(css(".seat")) == 60
 }
 
-test "the arrow keys work a slider, and leave the playhead alone" {
-  test_tabs.browser_only()
+test "the arrow keys work tabs and sliders, and leave the playhead alone" {
   tab = open_pillar_scene()
-  pick(tab, "Pillar")
+  tab.press_in("Cast", "right")
+  tab.point_at(css("#plan"), 0.0, 180.0)
+  tab.pointer_down()
+  tab.pointer_up()
   tab.press_in("Height", "right")
   expect saved_scene(tab).furniture[0].height == 325 and helpers.current_word(tab) == "Who"
 }

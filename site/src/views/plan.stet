@@ -3,6 +3,7 @@ import ../rules/arranging { Thing }
 import ../rules/cast { Figure }
 import ../rules/ground { Spot, stage }
 import ../rules/walks { Track, Walk }
+import ../state/commands
 import ../state/document
 import ../state/dragging
 import ../state/moment
@@ -18,7 +19,7 @@ pub view Plan() {
     role="group"
     aria-label="Ground plan"
     viewBox="{@room.left} {@room.top} {@room.width()} {@room.depth()}"
-    on.pointerdown={selection.clear()}
+    on.pointerdown={commands.run(:let_go)}
     on.pointermove={dragging.follow(event)}
     on.pointerup={dragging.release(event)}
     on.pointercancel={dragging.cancel()}
