@@ -29,3 +29,4 @@
 /* One row of a form beside the plan. */
 .setting { display: grid; grid-template-columns: 72px minmax(0, 1fr); grid-auto-flow: column; align-items: center; gap: 8px; font-weight: 400; }
 .setting > :first-child { color: var(--muted-foreground); font-size: 13px; }
+.setting > * { grid-area: auto; order: 0; margin: 0; }

@@ -8,11 +8,15 @@ pub fn seconds(ms: Int) -> Text {
   "{tenths / 10}.{tenths % 10} s"
 }
 
-// Names each thing once, in the order that they first come.
-pub fn list_of(names: [Text]) -> Text {
+// Names each thing once, in the order that they first come. Past `most`, the rest are counted.
+pub fn list_of(names: [Text], most: Size = 8) -> Text {
   var distinct = List<Text>()
   for name in names {
     if not distinct.has(name) { distinct.push(name) }
+  }
+
+  if distinct.size > most {
+    return "{distinct[..most - 1].join(", ")} and {distinct.size - most + 1} more"
   }
 
   last = distinct.pop() else return ""
@@ -23,3 +27,4 @@ expect clock(65_999) == "1:05"
 expect seconds(1) == "0.1 s" and seconds(2500) == "2.5 s"
 expect list_of(["Bo", "Bo"]) == "Bo"
 expect list_of(["Bo", "Tree", "Bo", "Ann"]) == "Bo, Tree and Ann"
+expect list_of(["A", "B", "C", "D"], most: 3) == "A, B and 2 more"

@@ -5,3 +5,5 @@ p { margin: 0; }
 b { color: var(--actor); }
 strong { color: #ff8b80; }
 #hint { margin-top: 2px; color: var(--muted-foreground); font-size: 13px; }
+
+@media (width < 1200px) { #verdict { font-size: 17px; } }

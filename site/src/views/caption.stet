@@ -17,7 +17,7 @@ pub view Caption() {
         } else {
           " is hidden from "
           <strong>"{moment.hidden_count} of {@seats}"</strong>
-          " by {wording.list_of(moment.blockers.filter_map(name => name))}"
+          " by {wording.list_of(moment.blockers.filter_map(name => name), most: 3)}"
         }
       } else if playhead.cue is none {
         "Opening places"

@@ -13,7 +13,27 @@ const layout = [
   Pane { label: "Details", size: 350, least: 300, most: 640 },
 ]
 
+// The three panes need this many pixels.
+const wide_from = 960
+
 pub view Desk() {
+  var width = Window.size().0
+
+  task follow_window {
+    loop {
+      await Window.wait_for(["resize"])
+      @width = Window.size().0
+    }
+  }
+
+  if @width >= wide_from {
+    <SideBySide/>
+  } else {
+    <div class="stacked"><Theater/><PromptBook/><Timeline/><Details/></div>
+  }
+}
+
+view SideBySide() {
   <div class="desk">
     <Panes panes={layout}>
       view pane(index) {

@@ -12,3 +12,6 @@ text { text-anchor: middle; dominant-baseline: central; pointer-events: none; }
 .placed:active { cursor: grabbing; }
 .placed:hover { filter: brightness(1.2); }
 .placed:is([aria-pressed="true"], :focus-visible) { filter: drop-shadow(0 0 7px #ffffffcc); }
+
+.watcher { fill: none; stroke: var(--limelight); stroke-width: 3; pointer-events: none; }
+.watcher path { stroke-width: 2; stroke-opacity: 0.6; }

@@ -36,6 +36,9 @@ pub view Plan() {
         <SeatSymbol seat={seat} is_shaded={moment.blockers.get(index) is some(some(_))}/>
       </Placed>
     }
+    if selection.watching is some(index) and document.scene.house.seats.get(index) is some(seat) {
+      <Watcher at={seat.at}/>
+    }
     for track in document.played.tracks key track.actor.name { <Marks track={track}/> }
     for figure in moment.tableau.figures key figure.name {
       <Placed thing={:actor(figure.name)} at={figure.at} label={figure.name}>
@@ -95,6 +98,16 @@ view Light(speaker: Figure) {
       if moment.blockers.get(index) is some(some(_)) {
         <path class="ray" d="M {speaker.at.x} {speaker.at.y} L {seat.at.x} {seat.at.y}"/>
       }
+    }
+  </g>
+}
+
+// Rings the seat whose view is shown, and draws its line of sight.
+view Watcher(at: Spot) {
+  <g class="watcher" aria-hidden="true">
+    <rect x={at.x - 29} y={at.y - 28} width="58" height="56" rx="16"/>
+    if moment.tableau.speaker is some(speaker) {
+      <path d="M {at.x} {at.y} L {speaker.at.x} {speaker.at.y}"/>
     }
   </g>
 }

@@ -7,10 +7,10 @@
 }
 .pages { flex: 1; min-height: 0; overflow-y: auto; padding: 10px 12px 48px; scroll-padding-block: 25%; }
 
+.top { display: grid; grid-template-columns: 1fr auto; align-items: center; gap: 6px; margin-bottom: 6px; }
 .places {
   display: block;
   width: 100%;
-  margin-bottom: 6px;
   padding: 7px;
   border: 1px dashed #bfae92;
   border-radius: 8px;

@@ -3,6 +3,7 @@ import icons { Icon }
 import ../rules/script { Cue, Line, Pace, Word }
 import ../state/document
 import ../state/editing
+import ../state/library
 import ../state/playhead
 import ../state/selection
 
@@ -18,14 +19,7 @@ pub view PromptBook() {
 
   <section class="book light" aria-label="Script">
     <div class="pages">
-      <button
-        class="plain places"
-        aria-pressed={playhead.cue is none}
-        id={if playhead.cue is none { "current-word" } else { none }}
-        on.click={playhead.go_to(none)}
-      >
-        "Opening places"
-      </button>
+      <TopOfScene/>
       for number, line in document.saved.script.lines key number {
         <Speech
           number={number}
@@ -42,6 +36,22 @@ pub view PromptBook() {
       }
     </footer>
   </section>
+}
+
+view TopOfScene() {
+  <div class="top">
+    <button
+      class="plain places"
+      aria-pressed={playhead.cue is none}
+      id={if playhead.cue is none { "current-word" } else { none }}
+      on.click={playhead.go_to(none)}
+    >
+      "Opening places"
+    </button>
+    <button class="ghost" on.click={library.start_writing(:rewrite)}>
+      <Icon name={icons.pencil}/>"Edit text"
+    </button>
+  </div>
 }
 
 view Speech(number: Size, line: Line, current_word: Size?) {

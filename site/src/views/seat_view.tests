@@ -11,6 +11,7 @@ test "the view starts from the worst seat, and follows the one that's picked" {
 
   pick(tab, "Seat A13")
   expect tab.texts(css("#finding")) == ["Ann is in view. This seat loses 2 of 9 words."]
+  expect tab.attribute(css(".watcher path"), "d") == "M 330 360 L 0 0"
   tab.type("The view from seat", "A4")
   expect tab.texts(css("#finding")) == ["Ann is in view. This seat loses 0 of 9 words."]
 }

@@ -49,7 +49,7 @@ pub view ActorSymbol(figure: Figure, is_speaking: Bool) {
     <circle class="shoulders" r={cast.shoulder_width / 2}/>
     <circle class="head" r={cast.head_size / 2}/>
     <text y="44">{figure.name}</text>
-    if figure.posture != :stand { <text class="posture" y="64">{figure.posture.state}</text> }
+    if figure.posture != :stand { <text class="posture" y="67">{figure.posture.state}</text> }
   </g>
 }
 

@@ -36,3 +36,11 @@
 .scrubber input::-webkit-slider-thumb { width: 1px; height: 100px; border: 0; appearance: none; }
 .scrubber input::-moz-range-thumb { width: 1px; height: 100%; border: 0; }
 .needle { position: absolute; inset-block: -4px; width: 2px; margin-left: -1px; background: var(--limelight); pointer-events: none; }
+
+/* Where the panes are stacked, the buttons stay at the bottom of the window. */
+@media (width < 960px) {
+  .timeline { flex-direction: column; max-height: none; padding-inline: 12px; }
+  .transport { position: fixed; z-index: 1; inset: auto 0 0; display: flex; height: 52px; border-top: 1px solid var(--border); background: var(--card); }
+  .transport .primary { width: 42px; height: 42px; }
+  .lanes { --names: 76px; align-self: stretch; }
+}

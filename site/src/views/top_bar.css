@@ -13,3 +13,12 @@ h1 { margin: 2px 0 0 6px; overflow: hidden; color: var(--muted-foreground); font
 .tools { display: flex; justify-content: end; gap: 4px; }
 
 @media print { .top-bar { display: none; } }
+
+@media (width < 760px) {
+  .top-bar { grid-template-columns: minmax(0, 1fr) auto; padding: 6px 8px 0 12px; column-gap: 4px; }
+  .masthead b { display: none; }
+  .masthead { grid-area: 2 / 1; }
+  .screens { grid-area: 2 / 2; }
+  .tools { grid-area: 1 / 1 / 2 / 3; justify-content: space-between; gap: 0; }
+  h1 { margin-left: 0; font-size: 14px; }
+}
