@@ -4,6 +4,7 @@ import widgets/tabs
 import widgets/toasts
 import widgets/tooltips
 import ./state/commands
+import ./state/document
 import ./state/library
 import ./state/screens
 import ./views/cue_sheets { CueSheets }
@@ -22,6 +23,11 @@ view Page() {
     }
   >
     <TopBar/>
+    if document.is_unreadable {
+      <p class="alert warning" role="alert">
+        "Your saved scene couldn’t be read, so this is the sample."
+      </p>
+    }
     <main>
       <tabs.Panel id="screens" class="screen">
         match screens.showing {

@@ -22,6 +22,7 @@ pub live saved = @store.value
 pub live scene = @draft else @saved
 pub live played = Performance(@scene)
 pub live surveyed = Survey(@saved)
+pub live is_unreadable = @store.is_unreadable
 pub live can_undo = @history.can_undo()
 pub live can_redo = @history.can_redo()
 
