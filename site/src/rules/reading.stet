@@ -91,7 +91,7 @@ fn opening_of(row: Str) -> Opening? {
   }
 
   alone = without_manner(row)
-  is_alone = is_name(alone) and is_in_capitals(alone) and (alone == row or row.ends_with(")"))
+  is_alone = is_name(alone) and is_in_capitals(alone)
   if dotted is none and is_alone {
     Opening { name: alone, rest: "", has_colon: false }
   } else {
@@ -103,7 +103,7 @@ fn opening_with_dot(row: Str) -> Opening? {
   words = unicode.words(row)
   last = try words.find_where(word => word.ends_with(".") and not titles.has(word))
   with_dot = words[..last + 1].join(" ")
-  name = try with_dot.strip_suffix(".")
+  name = without_manner(try with_dot.strip_suffix("."))
   if not (is_name(name) and is_in_capitals(name)) { return none }
   Opening { name, rest: words[last + 1..].join(" "), has_colon: false }
 }
@@ -116,7 +116,14 @@ fn Opening.can_follow(self, speech: Opening?, awaits_words: Bool) -> Bool {
 }
 
 // Drops the "(aside)" from "VIOLA (aside)".
-fn without_manner(name: Str) -> Str { unicode.trim(name.cut('(').0.cut('[').0) }
+fn without_manner(text: Str) -> Str {
+  name = unicode.trim(text)
+  if name.ends_with(")") or name.ends_with("]") {
+    unicode.trim(name.cut('(').0.cut('[').0)
+  } else {
+    name
+  }
+}
 
 fn is_name(text: Str) -> Bool {
   words = unicode.words(text)

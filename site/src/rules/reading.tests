@@ -31,6 +31,12 @@ test "speech that looks like a name or a direction stays speech" {
   expect read("ANN: One\nHELP!\nThe point is this: two") == ["Ann|One HELP! The point is this: two"]
 }
 
+test "a manner is dropped from a name, but no spoken word is" {
+  expect read("NORA (softly). Yes.\nRANK [rising]. No.") == ["Nora|Yes.", "Rank|No."]
+  expect read("ANN: One\nWell (he said) take this: two")
+    == ["Ann|One Well (he said) take this: two"]
+}
+
 test "a bracket that's never closed swallows nothing" {
   expect read("[A street\nANN: Hi\n[She goes]") == ["-|[A street", "Ann|Hi", "-|[She goes]"]
 }
