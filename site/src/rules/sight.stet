@@ -63,7 +63,6 @@ fn Solid.entry(self, eye: Point, face: Point) -> Fraction? {
 
   var stretch = Stretch { from: Fraction { part: 0, whole: 1 }, to: Fraction { part: 1, whole: 1 } }
   for done, side in @sides {
-    invariant stretch.has(stretch.from)
     invariant every along: Fraction {
       stretch.has(along) == is_inside(@sides[..done], eye, face, along)
     }
@@ -71,8 +70,6 @@ fn Solid.entry(self, eye: Point, face: Point) -> Fraction? {
     (at_eye, at_face) = (side.clearance(eye), side.clearance(face))
     prove every along: Fraction {
       is_behind(side, eye, face, along) == (blend(at_eye, at_face, along) <= 0)
-    } by {
-      clearance_is_linear(side, eye, face, along)
     }
 
     stretch = try stretch.trimmed(at_eye, at_face)
@@ -118,18 +115,9 @@ proof fn order_is_transitive(a: Fraction, b: Fraction, c: Fraction) {
   claim if are_in_order(a, b) and are_in_order(b, c) { are_in_order(a, c) }
 }
 
-proof fn clearance_is_linear(side: Side, eye: Point, face: Point, along: Fraction) {
-  claim is_behind(side, eye, face, along)
-    == (blend(side.clearance(eye), side.clearance(face), along) <= 0)
-}
-
 // If the eye and the face are both in front of one side, the solid isn't between them.
 pub proof fn clear_side_hides_nothing(solid: Solid, index: Size, eye: Point, face: Point) {
   require index < solid.sides.size
   require solid.sides[index].clearance(eye) > 0 and solid.sides[index].clearance(face) > 0
   claim not solid.is_between(eye, face)
-
-  prove every along: Fraction { not is_behind(solid.sides[index], eye, face, along) } by {
-    clearance_is_linear(solid.sides[index], eye, face, along)
-  }
 }

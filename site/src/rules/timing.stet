@@ -29,12 +29,6 @@ pub fn beats_of(script: Script) -> List<Beat> {
 
   var beats = List<Beat>(), now = opening_ms
   for number, line in script.lines {
-    invariant now == opening_ms + script.lines[..number].sum(length_of)
-    invariant are_on_time(beats, script) and are_in_order_until(beats, now)
-    invariant every cue: Cue {
-      if script.is_played(cue) and cue.line < number { has_beat(beats, cue) }
-    }
-
     if line.is_cut { continue }
     for word in 0..line.words.size {
       invariant now

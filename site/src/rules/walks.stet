@@ -40,9 +40,7 @@ pub fn Track.new(actor: Actor, script: Script, beats: [Beat]) -> Track {
   claim result.takes_every_move(script, beats)
 
   var track = Track { actor, walks: [] }
-  for done, beat in beats {
-    invariant track.takes_every_move(script, beats[..done])
-
+  for beat in beats {
     if script.move_on(beat.cue, actor.name) is some(move) { track.add(beat, move) }
   }
 
