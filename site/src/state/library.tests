@@ -74,3 +74,13 @@ test "two tabs share the scene, and neither can undo the other's work" {
   second.click("Cut line 2")
   expect first.count(css(".speech.cut")) == 2 and first.is_disabled("Undo")
 }
+
+test "a new scene can keep the furniture" {
+  tab = open_pillar_scene()
+  tab.click("Paste a scene")
+  tab.type("Title", "Act 2")
+  tab.type("Text", "NORA: Someone is coming.")
+  tab.click("Keep the furniture")
+  tab.click("Start blocking")
+  expect tab.texts(css("h1")) == ["Act 2"] and tab.texts(css(".piece")) == ["Pillar"]
+}

@@ -86,3 +86,15 @@ test "the arrow keys work tabs and sliders, and leave the playhead alone" {
   tab.press_in("Height", "right")
   expect saved_scene(tab).furniture[0].height == 325 and helpers.current_word(tab) == "Who"
 }
+
+test "steeper rows let the second see over a piece that still hides the first" {
+  tab = open_pillar_scene()
+  pick(tab, "Pillar")
+  tab.type("Height", "155")
+  tab.click("Done")
+  tab.click("Seats")
+  tab.click("2")
+  expect shaded_seats(tab) == ["A7", "A8", "B7", "B8"]
+  tab.type("Row rise", "50")
+  expect shaded_seats(tab) == ["A7", "A8"]
+}

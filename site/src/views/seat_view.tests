@@ -15,3 +15,11 @@ test "the view starts from the worst seat, and follows the one that's picked" {
   tab.type("The view from seat", "A4")
   expect tab.texts(css("#finding")) == ["Ann is in view. This seat loses 0 of 9 words."]
 }
+
+test "the picture is taken from the seat that's picked" {
+  // Looking from A13 at Ann, who's 488 cm away, Bo is 691 cm ahead and 221 cm to the left.
+  tab = open_pillar_scene()
+  pick(tab, "Seat A13")
+  expect tab.attribute(css(".person.actor-1"), "transform") == "translate(83.1 155.4) scale(0.438)"
+  expect tab.attribute(css(".ring"), "cy") == "-160"
+}

@@ -24,6 +24,7 @@ test "scrubbing finds an actor in the middle of a walk" {
   tab = open_pillar_scene()
   tab.type("Playhead", "3500")
   expect current_word(tab) == "to" and is_drawn_at(tab, "Bo", -220, 60)
+  expect tab.attribute(css(".needle"), "style") == "left: 76.087%;"
 }
 
 test "the keys step by words and lines, and stop at both ends" {
