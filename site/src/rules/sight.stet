@@ -31,7 +31,11 @@ pub fn Side.clearance(self, point: Point) -> Int {
   @x * point.x + @y * point.y + @z * point.z - @reach
 }
 
-pub fn Solid.holds(self, point: Point) -> Bool { @sides.all(side => side.clearance(point) <= 0) }
+pub fn Solid.holds(self, point: Point) -> Bool {
+  claim result == is_inside(@sides, point, point, Fraction { part: 0, whole: 1 })
+
+  @sides.all(side => side.clearance(point) <= 0)
+}
 
 // Whether the point that's `along` the way from the eye to the face is behind this side.
 pub spec fn is_behind(side: Side, eye: Point, face: Point, along: Fraction) -> Bool {
