@@ -18,6 +18,15 @@ A blocking editor for directors. It moves actors through a scene, and shades the
 
 The scene is saved in the browser at each change, and can be saved to a file. The browser holds one scene, and Undo lasts until a reload. Help lists the keys.
 
+## How a text is read
+
+A row that's all in brackets, or that's an entrance, an exit or a heading, is a direction with a line of its own.
+
+Within a speech, whatever runs from a square or round bracket to its mate is a direction too, even if it wraps over rows. It stays in its line, is cut and paced with it, and can cue a move. But nobody speaks it, so no seat loses it, and neither the report nor a cue sheet quotes it as the actor's words.
+- **A spoken parenthesis can't be told from a direction,** and is read as one. To have it counted, put dashes in place of its brackets.
+- A word with a letter or digit outside the brackets, like "friend(s)", is spoken. A bracket with no mate in its speech marks nothing.
+- A row that reads as a name ends the speech even if a bracket is open, unless the name holds the closing bracket, or is a "NAME." that finishes the sentence above it. A square bracket that begins a row runs to its mate, whatever is between.
+
 ## The rules, and what's proved
 
 The proofs cover what the functions in site/src/rules return. That they never panic is only tested.

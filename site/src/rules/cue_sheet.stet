@@ -9,7 +9,7 @@ import ./wording
 
 const lead_in_words = 4
 
-// `lead_in` is what's said just before `word`. A move whose line is cut has no walk.
+// `lead_in` is what comes just before `word`. A move whose line is cut has no walk.
 pub data Entry {
   cue: Cue,
   move: Move,
@@ -36,21 +36,32 @@ pub fn entry_on(scene: Scene, track: Track, cue: Cue) -> Entry? {
   move = try scene.script.move_on(cue, track.actor.name)
   line = scene.script.lines[cue.line]
   walk = track.walks.first_where(it => it.cue == cue)
+  speakers = line.speakers()
   Entry {
     cue,
     move,
     walk,
-    speaker: line.speaker else "Direction",
-    lead_in: lead_in(line, cue.word),
+    speaker: speakers[cue.word] else "Direction",
+    lead_in: lead_in(line, speakers, cue.word),
     word: line.words[cue.word].text,
     instruction: instruction(move, walk?.from),
     warnings: walk.map(it => warnings(scene, it)) else ["Not taken, since its line is cut."],
   }
 }
 
-fn lead_in(line: Line, word: Size) -> Text {
-  first = max(word - lead_in_words, 0)
-  (if first > 0 { "…" } else { "" }) + line.words[first..word].map(it => it.text + " ").join("")
+// A spoken cue is led into by spoken words alone, and a direction's by those of that direction.
+fn lead_in(line: Line, speakers: [Text?], word: Size) -> Text {
+  var earlier = List<Text>()
+  for index in 0..word {
+    if speakers[index] == speakers[word] {
+      earlier.push(line.words[index].text + " ")
+    } else if speakers[word] is none {
+      earlier.clear()
+    }
+  }
+
+  first = max(earlier.size - lead_in_words, 0)
+  (if first > 0 { "…" } else { "" }) + earlier[first..].join("")
 }
 
 fn instruction(move: Move, from: Spot?) -> Text {

@@ -38,3 +38,13 @@ test "a walk is flagged if it's late, if it goes through furniture, or if its li
 test "the sample's walks are all on time, and go round the furniture" {
   expect sheet(sample.box_tree_scene(), each(0..5)).flat_map(it => it.warnings) == []
 }
+
+test "a cue is led into by words of its own kind" {
+  var scene = fixtures.behind_pillar("ANN: One two three [She sits.] four five [She stands.] six")
+  for word in [8, 9] {
+    scene.script.tie(Cue { line: 0, word }, "Bo", Move { to: Spot { x: 0, y: 0 } })
+  }
+
+  expect sheet(scene, 1).map(it => "{it.speaker}: {it.lead_in}{it.word}")
+    == ["Direction: [She stands.]", "Ann: …two three four five six"]
+}

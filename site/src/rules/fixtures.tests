@@ -7,7 +7,9 @@ import ./scene { Scene }
 import ./script { Cue, Move }
 
 pub const pillar_source = "ANN: Who is there?\nBO: Only me.\nANN: Come to the window."
-pub const door_source = "ANN: Who is there? [She goes to the door and listens.] Speak.\nBO: Only me."
+
+pub const door_source =
+  "ANN: Who is there? [She goes to the door and listens.] Speak.\nBO: Only me."
 
 // Ann is at the center, 360 cm from one row of seats. Halfway there, a pillar that's 45 cm wide
 // casts a shadow of 90 cm, which covers A7 and A8. From Bo's place it covers A12 to A14.

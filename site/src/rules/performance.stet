@@ -50,26 +50,26 @@ pub fn Performance.track_of(self, name: Str) -> read Track? {
   @tracks.first_where(track => track.actor.name == name)
 }
 
-// When each of an actor's lines starts and ends.
-pub fn Performance.speeches_of(self, scene: Scene, name: Str) -> List<(Int, Int)> {
+// When an actor starts and stops speaking: once for each line, and again after a direction in it.
+pub fn Performance.speeches_of(self, name: Str) -> List<(Int, Int)> {
   @beats
-    .chunks_by(beat => beat.cue.line)
-    .filter(words => scene.script.lines[words[0].cue.line].speaker == name)
+    .chunks_by(beat => (beat.cue.line, beat.speaker))
+    .filter(words => words[0].speaker == name)
     .map(words => (words[0].start, words[words.size - 1].end))
 }
 
 // The stage at one moment. Nobody is the speaker during a pause or a stage direction.
 pub data Tableau { figures: List<Figure>, speaker: Figure? }
 
-pub fn Performance.tableau_at(self, scene: Scene, time: Int) -> Tableau {
+pub fn Performance.tableau_at(self, time: Int) -> Tableau {
   figures = @tracks.map(track => track.actor.figure(track.stance_at(time)))
-  name = @speaker_at(scene, time)
+  name = @speaker_at(time)
   Tableau { figures, speaker: figures.first_where(figure => figure.name == name) }
 }
 
-fn Performance.speaker_at(self, scene: Scene, time: Int) -> Text? {
+fn Performance.speaker_at(self, time: Int) -> Text? {
   beat = @beats[try timing.latest_beat(@beats, time)]
-  if time < beat.end { scene.script.lines[beat.cue.line].speaker } else { none }
+  if time < beat.end { beat.speaker } else { none }
 }
 
 pub fn Tableau.with_figure(self, moved: Figure) -> Tableau {

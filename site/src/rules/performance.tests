@@ -3,7 +3,7 @@ import ./ground { Spot }
 
 fn hidden_at(scene: Scene, time: Int) -> List<Text> {
   var found = List<Text>()
-  for index, blocker in Performance(scene).tableau_at(scene, time).blockers(scene) {
+  for index, blocker in Performance(scene).tableau_at(time).blockers(scene) {
     if blocker is some(name) { found.push("{scene.house.seats[index].label()} {name}") }
   }
 

@@ -5,6 +5,7 @@
 //     VIOLA
 //     And what should I do in Illyria?
 import unicode
+import ./brackets { Pair }
 import ./script { Line, Script, Word }
 
 const most_words_in_a_name = 4
@@ -15,14 +16,23 @@ const direction_words: List<Text> = [
   "Enter", "Re-enter", "Exit", "Exit.", "Exeunt", "Exeunt.", "Act", "Scene",
 ]
 
+// What sets a name apart from its speech.
+type Form = colon | dot | own_row
+
 // The row that begins a speech. `rest` is what follows the name there.
-data Opening { name: Text, rest: Text, has_colon: Bool }
+data Opening { name: Text, rest: Text, form: Form }
 
 pub fn read_script(text: Str) -> Script {
   var lines = List<Line>(), speech: Opening? = none, is_line_open = false
-  for row in rows_of(text) {
+
+  // The rows before this one carry on a direction that's already begun.
+  var direction_end = 0
+  rows = rows_of(text)
+  for at, row in rows {
     awaits_words = is_line_open and lines[lines.size - 1].words.is_empty()
-    if is_direction(row) {
+    if at < direction_end {
+      lines[lines.size - 1].words.append(words_of(row))
+    } else if is_all_in_brackets(rows[at..], speech) or is_worded_as_direction(row) {
       lines.push(Line { speaker: none, words: words_of(row) })
       is_line_open = false
     } else if opening_of(row) is some(opening) and opening.can_follow(speech, awaits_words) {
@@ -34,6 +44,8 @@ pub fn read_script(text: Str) -> Script {
       lines.push(Line { speaker: speech.map(it => tidy_name(it.name)), words: words_of(row) })
       is_line_open = true
     }
+
+    direction_end = max(direction_end, at + rows_to_mate(rows[at..], speech))
   }
 
   Script { lines: lines.filter(line => not line.words.is_empty()) }
@@ -69,12 +81,39 @@ fn rows_in_brackets(rows: [Text]) -> Int? {
   if rows[next].has('[') { none } else { next + 1 }
 }
 
+// How many rows it takes to reach the mates that the first row's brackets have in this speech.
+fn rows_to_mate(rows: [Text], speech: Opening?) -> Int {
+  if speech is none or not brackets.leaves_one_open(rows[0]) { return 1 }
+  var end = 1
+  while end < rows.size and not ends_speech(rows[end - 1], rows[end], speech) { end += 1 }
+  text = rows[..end].join("\n")
+  mates = brackets.pairs_in(text).filter(pair => pair.open < rows[0].size).map(pair => pair.close)
+  last = mates.max() else return 1
+  1 + text.bytes[..last].count(byte => byte == '\n')
+}
+
+// Whether a row begins another speech, though a bracket is open. Wrapping can bring a name from a
+// direction to the start of a row: "[She turns to" may be followed by "BO.]" or by "BO. He bows.]".
+fn ends_speech(row_above: Str, row: Str, speech: Opening?) -> Bool {
+  opening = opening_of(row) else return false
+  closes_bracket = opening.name.has(']') or opening.name.has(')')
+  is_mid_sentence = not unicode.split_suffix_where(row_above, unicode.is_letter).1.is_empty()
+  if is_worded_as_direction(row) or closes_bracket or (opening.form == :dot and is_mid_sentence) {
+    return false
+  }
+
+  opening.can_follow(speech, false)
+}
+
 fn words_of(text: Str) -> List<Word> { unicode.words(text).map(word => Word { text: word }) }
 
-fn is_direction(row: Str) -> Bool {
-  if row.starts_with("[") and row.find(']') == row.size - 1 { return true }
-  if row.starts_with("(") and row.find(')') == row.size - 1 { return true }
+// Whether the first row is one direction, which doesn't run on into the next.
+fn is_all_in_brackets(rows: [Text], speech: Opening?) -> Bool {
+  brackets.pairs_in(rows[0]).has(Pair { open: 0, close: rows[0].size - 1 })
+    and rows_to_mate(rows, speech) == 1
+}
 
+fn is_worded_as_direction(row: Str) -> Bool {
   // "Enter MARIA" is a direction, but "Enter not here" may be a line of verse.
   words = unicode.words(row)
   names_something = words.size == 1 or is_capitalized(words[1])
@@ -86,14 +125,14 @@ fn opening_of(row: Str) -> Opening? {
   if row.cut(':') is (before, some(rest)) and is_name(without_manner(before)) {
     // In "VIOLA. Nay: stay", the colon is part of the speech.
     if dotted is none {
-      return Opening { name: without_manner(before), rest, has_colon: true }
+      return Opening { name: without_manner(before), rest, form: :colon }
     }
   }
 
   alone = without_manner(row)
   is_alone = is_name(alone) and is_in_capitals(alone)
   if dotted is none and is_alone {
-    Opening { name: alone, rest: "", has_colon: false }
+    Opening { name: alone, rest: "", form: :own_row }
   } else {
     dotted
   }
@@ -105,14 +144,14 @@ fn opening_with_dot(row: Str) -> Opening? {
   with_dot = words[..last + 1].join(" ")
   name = without_manner(try with_dot.strip_suffix("."))
   if not (is_name(name) and is_in_capitals(name)) { return none }
-  Opening { name, rest: words[last + 1..].join(" "), has_colon: false }
+  Opening { name, rest: words[last + 1..].join(" "), form: :dot }
 }
 
 // Some rows only look like openings: a shouted "NO." under a name that has no words yet, or
 // "Marry: I will" in a script whose names take no colon.
 fn Opening.can_follow(self, speech: Opening?, awaits_words: Bool) -> Bool {
-  if not @has_colon { return not awaits_words }
-  is_in_capitals(@name) or (speech?.has_colon else true)
+  if @form != :colon { return not awaits_words }
+  is_in_capitals(@name) or speech is none or speech?.form == :colon
 }
 
 // Drops the "(aside)" from "VIOLA (aside)".
@@ -131,6 +170,7 @@ fn is_name(text: Str) -> Bool {
     and is_capitalized(words[0])
     and is_capitalized(words[words.size - 1])
     and text.chars.any(unicode.is_letter)
+    and not (text.starts_with("[") or text.starts_with("("))
     and not text.chars.any(letter => letter is '!' | '?' | ',' | ';' | ':')
 }
 

@@ -39,8 +39,33 @@ test "a manner is dropped from a name, but no spoken word is" {
 
 test "a bracket that's never closed swallows nothing" {
   expect read("[A street\nANN: Hi\n[She goes]") == ["-|[A street", "Ann|Hi", "-|[She goes]"]
+  expect read("ANN: Come\n(with your friend(s)") == ["Ann|Come (with your friend(s)"]
 }
 
 test "any text can be read, and no line is empty" (text: Text) {
   expect read_script(text).lines.all(line => not line.words.is_empty())
+}
+
+test "a direction that wraps stays in its line, whatever its rows begin with" {
+  direction = each(
+    "[Noise.\nEnter BO.]",
+    "(She turns to\nBO.)",
+    "[She turns to\nBO. He bows.]",
+    "[She goes\n(slowly)\nout.]",
+    "\n(She [goes)\nout]",
+    "\n(TURNING\nAWAY)",
+    "[One\n] and [two.\nExit BO.]",
+  )
+  expect read("ANN: Who? {direction} Speak.\nBO: Me.")
+    == ["Ann|Who? {direction.trim().replace("\n", " ")} Speak.", "Bo|Me."]
+}
+
+test "a bracket's mate isn't looked for in the next speech" {
+  after_name = each(": ", ". ", "\n")
+  expect read("ANN{after_name}One (two.\nBO{after_name}Three) four.")
+    == ["Ann|One (two.", "Bo|Three) four."]
+}
+
+test "a square bracket that begins a row runs to its mate, even past a name" {
+  expect read("ANN: Go.\n[Dark.\nTIME: night.]") == ["Ann|Go.", "-|[Dark. TIME: night.]"]
 }

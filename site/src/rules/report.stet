@@ -28,7 +28,7 @@ pub fn lost_lines(scene: Scene, survey: Survey) -> List<LostLine> {
       number: index + 1,
       worst_word: found.hidden_counts.find_min_by(count => -count) else 0,
       speaker: line.speaker else "",
-      words: unicode.truncate(line.text(), 42),
+      words: unicode.truncate(line.spoken_text(), 42),
       count: found.seats.size,
       seats: house.describe_seats(found.seats.map(seat => scene.house.seats[seat])),
       blockers: wording.list_of(found.blockers),

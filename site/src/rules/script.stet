@@ -1,6 +1,7 @@
 // The script, with the moves written into it. A move is kept in its word, and has no time of its
 // own, so there's nothing about it that a change to another line could put out of date.
 import json { Json }
+import ./brackets
 import ./ground { Spot }
 
 pub table Pace | label: Str  | ms_a_word: Int {
@@ -42,6 +43,24 @@ pub data Line {
 }
 
 pub fn Line.text(self) -> Text { @words.map(word => word.text).join(" ") }
+
+// Who says each word. Nobody says a direction, whether it's a whole line or in brackets within one.
+pub fn Line.speakers(self) -> List<Text?> {
+  claim result.size == @words.size
+
+  brackets
+    .enclosed(@words.map(word => word.text))
+    .map(is_direction => if is_direction { none } else { @speaker })
+}
+
+pub fn Line.spoken_text(self) -> Text {
+  var spoken = List<Text>()
+  for index, speaker in @speakers() {
+    if speaker is not none { spoken.push(@words[index].text) }
+  }
+
+  spoken.join(" ")
+}
 
 // The place of a word in the script.
 pub data Cue { line: Size, word: Size }

@@ -21,7 +21,7 @@ pub fn Survey.new(scene: Scene) -> Survey {
   var last = Tableau { figures: [], speaker: none }, blockers = List<Text?>()
   played = Performance(scene)
   for beat in played.beats {
-    tableau = played.tableau_at(scene, beat.start)
+    tableau = played.tableau_at(beat.start)
     if tableau.speaker is none { continue }
     if tableau != last { (last, blockers) = (tableau, tableau.blockers(scene)) }
 

@@ -30,7 +30,7 @@ table Phrase   | marked: Str {
   square       | "*[She *goes *— *slowly.]"
   round        | "*(she *waits), now"
   spaced       | "*( *aside *)"
-  run_together | "there?[She *sits *down.]Speak"
+  run_together | "there?[She *sits down.]Speak"
   nested       | "*[She *(slowly) *goes *[left] *out.]"
   crossed      | "*(she *[goes) *out]"
   entrance     | "*[Noise. *Enter *CY, *wet.]"

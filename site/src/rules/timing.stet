@@ -4,8 +4,8 @@ import ./script { Cue, Line, Retiming, Script }
 // The actors hold their opening places for this long before the first word.
 pub const opening_ms = 1000
 
-// One word of the performance.
-pub data Beat { cue: Cue, start: Int, end: Int }
+// One word of the performance. A direction's words have no speaker.
+pub data Beat { cue: Cue, speaker: Text?, start: Int, end: Int }
 
 pub spec fn length_of(line: Line) -> Int {
   if line.is_cut { 0 } else { line.words.size * line.pace.ms_a_word + line.pause * 1000 }
@@ -30,6 +30,7 @@ pub fn beats_of(script: Script) -> List<Beat> {
   var beats = List<Beat>(), now = opening_ms
   for number, line in script.lines {
     if line.is_cut { continue }
+    speakers = line.speakers()
     for word in 0..line.words.size {
       invariant now
         == opening_ms + script.lines[..number].sum(length_of) + word * line.pace.ms_a_word
@@ -40,6 +41,7 @@ pub fn beats_of(script: Script) -> List<Beat> {
 
       beats.push(Beat {
         cue: Cue { line: number, word },
+        speaker: speakers[word],
         start: now,
         end: now + line.pace.ms_a_word,
       })

@@ -14,7 +14,7 @@ fn figure_on_held_mark() -> Figure? {
 }
 
 pub live tableau = {
-  actual = document.played.tableau_at(document.scene, playhead.time)
+  actual = document.played.tableau_at(playhead.time)
   if @stand_in is some(figure) { actual.with_figure(figure) } else { actual }
 }
 

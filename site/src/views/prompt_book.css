@@ -33,9 +33,9 @@
 .speech p { margin: 0; font: 17.5px/1.55 var(--font-script); overflow-wrap: anywhere; }
 .loss { color: #b3261e; font-size: 12px; white-space: nowrap; }
 .direction h3 { color: #77695a; }
-.direction p { color: #6d5f4f; font-style: italic; }
 
 .word { display: inline; width: auto; min-height: 0; padding: 0; border-radius: 3px; font: inherit; }
+.word.unspoken { color: #6d5f4f; font-style: italic; }
 .word.masked { text-decoration: underline 2px #d9382f80; text-underline-offset: 4px; }
 .word:hover { background: #efe0bd; }
 .word[aria-current="true"] { background: var(--limelight); box-shadow: 0 0 0 2px var(--limelight); }

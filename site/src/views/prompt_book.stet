@@ -57,6 +57,7 @@ view TopOfScene() {
 view Speech(number: Size, line: Line, current_word: Size?) {
   live found = document.surveyed.lines.get(number)
   live seats_lost = @found?.seats.size else 0
+  live speakers = line.speakers()
 
   <article
     class="speech actor-{document.color_of(line.speaker else "")}"
@@ -77,6 +78,7 @@ view Speech(number: Size, line: Line, current_word: Size?) {
         <ScriptWord
           cue={Cue { line: number, word: index }}
           word={word}
+          is_spoken={@speakers[index] is not none}
           is_masked={(@found?.hidden_counts.get(index) else 0) > 0}
           is_current={current_word == index}
         />
@@ -88,10 +90,11 @@ view Speech(number: Size, line: Line, current_word: Size?) {
 }
 
 // The arrow keys step through the words, so they're left out of the Tab order.
-view ScriptWord(cue: Cue, word: Word, is_current: Bool, is_masked: Bool) {
+view ScriptWord(cue: Cue, word: Word, is_current: Bool, is_spoken: Bool, is_masked: Bool) {
   <span class="cued">
     <button
       class="plain word"
+      class.unspoken={not is_spoken}
       class.masked={is_masked}
       id={if is_current { "current-word" } else { none }}
       tabindex="-1"

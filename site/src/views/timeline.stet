@@ -88,7 +88,7 @@ view Lane(track: Track) {
 
   <span class="name actor-{@color}">{track.actor.name}</span>
   <div class="lane actor-{@color}">
-    for (start, end) in document.played.speeches_of(document.saved, track.actor.name) key start {
+    for (start, end) in document.played.speeches_of(track.actor.name) key start {
       <Bar class="talking" start={start} end={end}/>
     }
     for index, walk in track.walks key index {
