@@ -1,6 +1,8 @@
 import test_tabs { BrowserTab, css, open_tab }
-import ../helpers { current_word, open_pillar_scene, saved_scene }
-import ../rules/fixtures { pillar_scene }
+import ../helpers { click_word, current_word, open_pillar_scene, open_scene, saved_scene }
+import ../rules/fixtures { behind_pillar, pillar_scene }
+import ../rules/ground { Spot }
+import ../rules/script { Cue, Move }
 
 with test_tabs
 
@@ -40,6 +42,48 @@ test "a rewrite keeps a move on its word, and asks before dropping one" {
   tab.click("Save the text")
   tab.click("Drop")
   expect tab.count(css(".flag")) == 0 and tab.texts(css(".token")) == ["Bo"]
+}
+
+fn open_with_moves(source: Str, cues: [Cue]) -> BrowserTab {
+  var scene = behind_pillar(source)
+  for cue in cues {
+    scene.script.tie(cue, "Bo", Move { to: Spot { x: -200, y: 0 } })
+  }
+
+  open_scene(scene)
+}
+
+// Returns false if the page asks anything first.
+fn saves_text(tab: BrowserTab, text: Str) -> Bool {
+  choose(tab, "Edit the text")
+  tab.type("Text", text)
+  tab.click("Save the text")
+  saved_scene(tab).source == text
+}
+
+fn cue_words(tab: BrowserTab) -> List<Text> { tab.texts(css(".cued:has(.flag) > .word")) }
+
+test "deleting a direction's row and putting it back keeps the moves around it" {
+  source = "BO: Well?\nANN: I have waited all night for you.\n[She sits.]\nCome to the window."
+  tab = open_with_moves(source, [Cue { line: 1, word: 4 }, Cue { line: 3, word: 3 }])
+  expect saves_text(tab, source.replace("[She sits.]\n", ""))
+  expect cue_words(tab) == ["night", "window."]
+
+  click_word(tab, "night")
+  tab.type("Pace", "Slow pace")
+  tab.type("Pause after", "Then 2 s pause")
+  expect saves_text(tab, source)
+  expect cue_words(tab) == ["night", "window."]
+  expect saved_scene(tab).script.lines.map(line => (line.pace.name, line.pause))
+    == [("natural", 0), ("slow", 0), ("natural", 0), ("slow", 2)]
+}
+
+test "correcting a name that was missed keeps the moves after it" {
+  source = "BO\nSpeak, if you can: what are you there?\nFirst Witch\nAll hail!"
+  tab = open_with_moves(source, [Cue { line: 0, word: 11 }])
+  expect tab.texts(css(".speech h3")) == ["Bo"]
+  expect saves_text(tab, source.replace("First Witch", "FIRST WITCH"))
+  expect cue_words(tab) == ["hail!"] and tab.texts(css(".speech:has(.flag) h3")) == ["First Witch"]
 }
 
 test "Escape doesn't throw away typed text without asking" {
