@@ -1,6 +1,6 @@
 import ./ground { Spot }
 import ./reading { read_script }
-import ./script { Move }
+import ./script { Cue, Move, Pace, PauseSeconds }
 
 // Revises a scene in which a star marks each word that has a move, and returns it marked that way.
 fn revised(marked: Str, draft: Str) -> (Text, List<Text>) {
@@ -60,4 +60,82 @@ test "a move stays on its word whichever earlier lines are deleted" (
   }
 
   expect keeps(before + "A: yes no*", after + "A: yes no*")
+}
+
+type Divider = space | direction | same_name | other_name | interruption
+
+// What's just before a word, in the old text and the new.
+type Seam = untouched | changed(Divider, Divider) | name_corrected | name_spoiled
+
+// If the word begins a line of the old text, that line gets this pace, pause and cut.
+data Slot { seam: Seam, is_yes: Bool, pace: Pace, pause: PauseSeconds, is_cut: Bool }
+
+// There are only two words, which the directions and interruptions echo, so that it's easy to take
+// one for another.
+fn script_of(slots: [Slot], is_new: Bool) -> Script {
+  var text = "ANN:"
+  for number, slot in slots {
+    text += match slot.seam {
+      _ if number == 0 => " "
+      :untouched => " "
+      :name_corrected => if is_new { "\nFIRST WITCH\n" } else { "\nFirst Witch\n" }
+      :name_spoiled => if is_new { "\nOld Man\n" } else { "\nOLD MAN\n" }
+      :changed(before, after) => match if is_new { after } else { before } {
+        :space => " "
+        :direction => "\n[no {number}]\n"
+        :same_name => "\nANN: "
+        :other_name => "\nBO: "
+        :interruption => "\nCY: no {number}\nANN: "
+      }
+    }
+
+    text += if slot.is_yes { "yes" } else { "no" }
+  }
+
+  read_script(text)
+}
+
+// Where each slot's word is.
+fn cues_in(script: Script) -> List<Cue> {
+  var cues = List<Cue>()
+  for number, line in script.lines {
+    for index, word in line.words {
+      if line.speaker != "Cy" and word.text is "yes" | "no" {
+        cues.push(Cue { line: number, word: index })
+      }
+    }
+  }
+
+  cues
+}
+
+test "however speeches are split and joined, each word keeps its move and each part its timing" (
+  slots: List<Slot>,
+) {
+  var before = script_of(slots, false)
+  old_cues = cues_in(before)
+  for number, cue in old_cues {
+    before.tie(cue, "Ann", Move { to: Spot { x: 0, y: 0 }, note: "{number}" })
+    if cue.word == 0 {
+      edit line = before.lines[cue.line]
+      slot = slots[number]
+      line = Line { ..line, pace: slot.pace, pause: slot.pause, is_cut: slot.is_cut }
+    }
+  }
+
+  Revision { script: after, lost } = revise(before, script_of(slots, true))
+  new_cues = cues_in(after)
+  expect lost == []
+  expect new_cues.map(cue => after.move_on(cue, "Ann")?.note)
+    == List.filled_by(slots.size, number => some("{number}"))
+
+  numbers = List.filled_by(slots.size, number => number)
+  for speech in numbers.chunks_by(number => new_cues[number].line) {
+    (first, last) = (speech[0], speech[speech.size - 1])
+    line = after.lines[new_cues[first].line]
+    was_last = old_cues.get(last + 1)?.line != old_cues[last].line
+    expect line.pace == before.lines[old_cues[first].line].pace
+    expect line.pause == if was_last { before.lines[old_cues[last].line].pause } else { 0 }
+    expect line.is_cut == speech.all(number => before.lines[old_cues[number].line].is_cut)
+  }
 }
