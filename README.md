@@ -27,6 +27,14 @@ Within a speech, whatever runs from a square or round bracket to its mate is a d
 - A word with a letter or digit outside the brackets, like "friend(s)", is spoken. A bracket with no mate in its speech marks nothing.
 - A row that reads as a name ends the speech even if a bracket is open, unless the name holds the closing bracket, or is a "NAME." that finishes the sentence above it. A square bracket that begins a row runs to its mate, whatever is between.
 
+## Splitting and joining speeches
+
+Putting in or deleting a direction's row, a name or another speech can split a speech or join two. If their words stay as they were, each move stays on its word, and nothing is asked.
+- The parts of a split speech all keep its pace, and are cut if it was, and the last has its pause.
+- A joined speech has its first part's pace and its last part's pause, and is cut only if every part was. A direction that's moved from its own row into the speech is one of those parts.
+- If a missed name is corrected, it's no longer words of the script, so the page asks about a move that was on the name itself.
+- If the same edit also rewords the speech, or carries part of it past another speech, the page may ask about some of its moves. Save between the two changes to keep them.
+
 ## The rules, and what's proved
 
 The proofs cover what the functions in site/src/rules return. That they never panic is only tested.

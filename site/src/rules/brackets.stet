@@ -42,7 +42,9 @@ pub fn enclosed(words: [Text]) -> List<Bool> {
 fn is_enclosed(word: Str, is_inside: [Bool]) -> Bool {
   if not is_inside.has(true) { return false }
   for (at, letter) in unicode.char_indices(word) {
-    if not is_inside[at] and (unicode.is_letter(letter) or unicode.is_digit(letter)) { return false }
+    if not is_inside[at] and (unicode.is_letter(letter) or unicode.is_digit(letter)) {
+      return false
+    }
   }
 
   true

@@ -8,7 +8,7 @@ import unicode
 import ./brackets { Pair }
 import ./script { Line, Script, Word }
 
-const most_words_in_a_name = 4
+pub const most_words_in_a_name = 4
 const titles: List<Text> = ["MR.", "MRS.", "MS.", "DR.", "ST."]
 const headings: List<Text> = ["ACT", "SCENE"]
 
@@ -175,7 +175,7 @@ fn is_name(text: Str) -> Bool {
 }
 
 // A script that has no capitals, such as Japanese, counts too.
-fn is_capitalized(word: Str) -> Bool {
+pub fn is_capitalized(word: Str) -> Bool {
   for initial in word.chars { return not unicode.is_lower(initial) }
   false
 }

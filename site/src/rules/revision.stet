@@ -1,5 +1,5 @@
 // Carries the blocking over to a new draft of the text, by finding each old word in it.
-import unicode
+import ./regrouping { Piece }
 import ./script { Line, Script, Word }
 
 // A move whose word isn't in the new draft.
@@ -8,9 +8,17 @@ pub data Revision { script: Script, lost: List<LostMove> }
 
 pub fn revise(before: Script, draft: Script) -> Revision {
   var revision = Revision { script: draft, lost: [] }
-  places = find_lines(before.lines, draft.lines)
+  pieces = regrouping.find_pieces(before.lines, draft.lines)
+  for parts in pieces.chunks_by(piece => piece.to.line) {
+    time_by_parts(before, pieces, parts, edit revision.script.lines[parts[0].to.line])
+  }
+
+  places = find_lines(before.lines, draft.lines, pieces)
   for number, line in before.lines {
-    if places[number] is some(place) {
+    own_pieces = pieces.filter(piece => piece.from.line == number)
+    if not own_pieces.is_empty() {
+      revision.lost.append(carry_pieces_over(line, own_pieces, edit revision.script))
+    } else if places[number] is some(place) {
       revision.lost.append(carry_over(line, edit revision.script.lines[place]))
     } else {
       revision.lost.append(line.words.flat_map(moves_lost_with))
@@ -35,18 +43,48 @@ fn carry_over(before: Line, edit after: Line) -> List<LostMove> {
   lost
 }
 
+// A line that was split off or joined up has its first part's pace, and is cut if every part was.
+// A pause stays after the last piece of its old line, so long as a line still ends there.
+fn time_by_parts(before: Script, pieces: [Piece], parts: [Piece], edit after: Line) {
+  last = parts[parts.size - 1].from
+  goes_on = pieces.any(piece => piece.from.line == last.line and piece.from.word > last.word)
+  after.pace = before.lines[parts[0].from.line].pace
+  after.pause = if goes_on { 0 } else { before.lines[last.line].pause }
+  after.is_cut = parts.all(part => before.lines[part.from.line].is_cut)
+}
+
+fn carry_pieces_over(take before: Line, pieces: [Piece], edit after: Script) -> List<LostMove> {
+  for piece in pieces {
+    for step in 0..piece.size {
+      after.lines[piece.to.line].words[piece.to.word + step].moves =
+        replace(edit before.words[piece.from.word + step].moves, Map())
+    }
+  }
+
+  before.words.flat_map(moves_lost_with)
+}
+
 fn moves_lost_with(word: Word) -> List<LostMove> {
   word.moves.map((actor, _) => LostMove { actor, word: word.text })
 }
 
 // Where each old line is in the draft. One that's out of order is found if it's unchanged.
-fn find_lines(before: [Line], after: [Line]) -> List<Size?> {
-  (old_keys, new_keys) = (before.map(line_key_of), after.map(line_key_of))
+fn find_lines(before: [Line], after: [Line], pieces: [Piece]) -> List<Size?> {
+  var old_keys = before.map(line_key_of), new_keys = after.map(line_key_of)
+  for parts in pieces.chunks_by(piece => piece.to.line) {
+    note_pieces(edit old_keys, parts, piece => piece.from.line)
+  }
+
+  for parts in pieces.chunks_by(piece => piece.from.line) {
+    note_pieces(edit new_keys, parts, piece => piece.to.line)
+  }
+
   var places = align(old_keys, new_keys, line_likeness)
   for place, new_key in new_keys {
     for number, old_key in old_keys {
       is_same = places[number] is none
-        and (old_key.speaker, old_key.text) == (new_key.speaker, new_key.text)
+        and (old_key.speaker, old_key.text, old_key.pieces)
+          == (new_key.speaker, new_key.text, new_key.pieces)
       if is_same and not places.has(place) { places[number] = place }
     }
   }
@@ -54,13 +92,28 @@ fn find_lines(before: [Line], after: [Line]) -> List<Size?> {
   places
 }
 
-// `bare` is the word without its capitals and punctuation.
+// `parts` make up one line of the other draft.
+fn note_pieces(edit keys: [LineKey], parts: [Piece], line_of: fn(Piece) -> Size) {
+  for part in parts { keys[line_of(part)].pieces.push(part) }
+  for line in line_of(parts[0])..=line_of(parts[parts.size - 1]) {
+    keys[line].is_among_pieces = true
+  }
+}
+
 data WordKey { text: Text, bare: Text, has_moves: Bool }
-data LineKey { speaker: Text?, text: Text, bare_words: Set<Text>, has_moves: Bool }
+
+// A line has `pieces` only if it was split or joined.
+data LineKey {
+  speaker: Text?,
+  text: Text,
+  bare_words: Set<Text>,
+  has_moves: Bool,
+  pieces: List<Piece> = [],
+  is_among_pieces: Bool = false,
+}
 
 fn key_of(word: Word) -> WordKey {
-  bare = unicode.lower(unicode.trim_where(word.text, unicode.is_punctuation_or_symbol))
-  WordKey { text: word.text, bare, has_moves: word.moves.size > 0 }
+  WordKey { text: word.text, bare: script.bare(word.text), has_moves: word.moves.size > 0 }
 }
 
 fn line_key_of(line: Line) -> LineKey {
@@ -81,6 +134,12 @@ fn word_likeness(before: WordKey, after: WordKey) -> Int {
 }
 
 fn line_likeness(before: LineKey, after: LineKey) -> Int {
+  // A line with pieces is found already, and is only here to keep the others in order. One
+  // between two pieces has been put in, deleted or moved, so it isn't any like line nearby.
+  if before.is_among_pieces or after.is_among_pieces {
+    return if before.pieces.any(piece => after.pieces.has(piece)) { 1000 } else { 0 }
+  }
+
   extra = if before.has_moves { 1 } else { 0 }
   if before.text == after.text {
     return extra + if before.speaker == after.speaker { 1000 } else { 300 }

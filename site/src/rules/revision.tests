@@ -15,7 +15,7 @@ fn revised(marked: Str, draft: Str) -> (Text, List<Text>) {
   revision = revise(before, read_script(draft))
   rows = revision.script.lines.map(line => {
     words = line.words.map(word => word.text + "*".repeat(word.moves.size))
-    "{line.speaker else ""}: {words.join(" ")}"
+    line.speaker.map(name => "{name}: {words.join(" ")}") else words.join(" ")
   })
 
   (rows.join("\n"), revision.lost.map(move => move.word))
@@ -33,6 +33,7 @@ expect keeps("A: Yes*\nB: Well\nA: Yes\nB: Good", "A: Yes*\nB: Good")
 expect keeps("A: Never, never, never,* never", "A: Never, never,* never")
 expect keeps("A: One*\nB: Two*\nA: Three*", "A: Three*\nA: One*\nB: Two*")
 expect keeps("A: Come here*", "C: Come here*")
+expect keeps("Bo: Yes\nCy: O* Bo, come*", "Bo: Yes\nCy: O* Cy, come*")
 
 test "a move whose word has gone is reported, and isn't put on the same word in another line" {
   (text, lost) = revised("A: Go to the door*\nB: Shut the door now*", "B: Shut the door")
@@ -62,10 +63,70 @@ test "a move stays on its word whichever earlier lines are deleted" (
   expect keeps(before + "A: yes no*", after + "A: yes no*")
 }
 
-type Divider = space | direction | same_name | other_name | interruption
+test "a speech can be split or joined in many ways" {
+  (one, other) = each(
+    ("A: Go to* the* door*", "A: Go to*\n[She goes to the door]\nA: the* door*"),
+    ("A: Stay. No.* Never*", "A: Stay.\nB: No.\nA: No.* Never*"),
+    ("A: Stay,* and* sit.*", "A: Stay—*\nB: Why?\nA: And* sit.*"),
+    ("A: Stay* [She* sits.] here*", "A: Stay*\n[She* sits.]\nA: here*"),
+    ("A: One* two*\n[She sits* down.]\nA: three*", "A: One*\n[She sits* down.]\nA: two* three*"),
+    ("A: No* No\nA: No", "A: No*\nA: No\nA: No"),
+    ("A: Who?* Ber. (off stage) He.*", "A: Who?*\nBarnardo: He.*"),
+    ("A: Who?\n[Thunder]\nA: 1 Witch Hail!*", "A: Who?\n[Thunder]\nFirst Witch: Hail!*"),
+    ("A: Who?* Bo Me.* Cy\n[Off]\nA: And me.*", "A: Who?*\nBo: Me.*\n[Off]\nCy: And me.*"),
+  )
+  expect keeps(one, other) and keeps(other, one)
+}
+
+test "other lines can be deleted, reworded and moved in the same edit as a join" {
+  expect keeps(
+    "B: Well?*\nB: Cut me\nA: I wait*\n[She sits.]\nA: Come here*\nB: Shut the door*",
+    "A: I wait* Come here*\nB: Shut that door*\nB: Well?*",
+  )
+}
+
+test "a move is still reported if its word went in a split or a join" {
+  expect revised("A: Go to\n[to the* door]\nA: the door*", "A: Go to the door")
+    == ("A: Go to the door*", ["the"])
+  expect revised("A: Who? Old Man* Man* of Kent", "A: Who?\nOLD MAN: Man of Kent")
+    == ("A: Who?\nOld Man: Man* of Kent", ["Man"])
+}
+
+test "a direction that's put in or deleted isn't taken for a like one nearby" {
+  (one, other) = each(
+    ("A: One two\n[A* pause]", "A: One\n[A pause]\nA: two\n[A* pause]"),
+    ("[A* pause]\nA: One two", "[A* pause]\nA: One\n[A pause]\nA: two"),
+  )
+  expect keeps(one, other) and keeps(other, one)
+  expect revised("A: One\n[A* pause]\ntwo\n[A pause]", "A: One two\n[A pause]")
+    == ("A: One two\n[A pause]", ["[A"])
+}
+
+test "a trimmed line isn't taken for a split, though its neighbor has the words that went" {
+  expect revised("A: Go. Now.*\nB: Now.\nA: End", "A: Go.\nB: Now.")
+    == ("A: Go.\nB: Now.", ["Now."])
+  expect revised("B: So\nA: Now.\nB: Now.* Go.", "A: Now.\nB: Go.") == ("A: Now.\nB: Go.", ["Now."])
+}
+
+type Divider = direction | same_name | other_name | interruption
+
+fn Divider.text(self, number: Int) -> Text {
+  match self {
+    :direction => "\n[no]\n"
+    :same_name => "\nANN: "
+    :other_name => "\nBO: "
+    :interruption => "\nCY: no {number}\nANN: "
+  }
+}
 
 // What's just before a word, in the old text and the new.
-type Seam = untouched | changed(Divider, Divider) | name_corrected | name_spoiled
+type Seam =
+  | untouched
+  | kept(Divider)
+  | split(Divider)
+  | joined(Divider)
+  | name_corrected
+  | name_spoiled
 
 // If the word begins a line of the old text, that line gets this pace, pause and cut.
 data Slot { seam: Seam, is_yes: Bool, pace: Pace, pause: PauseSeconds, is_cut: Bool }
@@ -80,13 +141,9 @@ fn script_of(slots: [Slot], is_new: Bool) -> Script {
       :untouched => " "
       :name_corrected => if is_new { "\nFIRST WITCH\n" } else { "\nFirst Witch\n" }
       :name_spoiled => if is_new { "\nOld Man\n" } else { "\nOLD MAN\n" }
-      :changed(before, after) => match if is_new { after } else { before } {
-        :space => " "
-        :direction => "\n[no {number}]\n"
-        :same_name => "\nANN: "
-        :other_name => "\nBO: "
-        :interruption => "\nCY: no {number}\nANN: "
-      }
+      :kept(divider) => divider.text(number)
+      :split(divider) => if is_new { divider.text(number) } else { " " }
+      :joined(divider) => if is_new { " " } else { divider.text(number) }
     }
 
     text += if slot.is_yes { "yes" } else { "no" }

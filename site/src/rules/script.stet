@@ -1,6 +1,7 @@
 // The script, with the moves written into it. A move is kept in its word, and has no time of its
 // own, so there's nothing about it that a change to another line could put out of date.
 import json { Json }
+import unicode
 import ./brackets
 import ./ground { Spot }
 
@@ -30,6 +31,11 @@ pub data Move { to: Spot, gait: Gait = :walk, posture: Posture = :stand, note: T
 // `moves` is keyed by the actor's name, so a word gives each actor one move at most.
 pub data Word { text: Text, moves: Map<Text, Move> = Map() }
 
+// A word without its capitals and punctuation.
+pub fn bare(word: Str) -> Text {
+  unicode.lower(unicode.trim_where(word, unicode.is_punctuation_or_symbol))
+}
+
 pub const longest_pause = 10
 pub type PauseSeconds = Int where 0 <= it <= longest_pause
 
@@ -48,8 +54,7 @@ pub fn Line.text(self) -> Text { @words.map(word => word.text).join(" ") }
 pub fn Line.speakers(self) -> List<Text?> {
   claim result.size == @words.size
 
-  brackets
-    .enclosed(@words.map(word => word.text))
+  brackets.enclosed(@words.map(word => word.text))
     .map(is_direction => if is_direction { none } else { @speaker })
 }
 
