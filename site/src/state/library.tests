@@ -26,6 +26,34 @@ test "a pasted scene gets its cast on a bare stage, and Undo brings back the old
   expect saved_scene(tab) == pillar_scene()
 }
 
+test "short speeches beside their names go to the right actors" {
+  gap = each("  ", "\t")
+  tab = open_pillar_scene()
+  tab.click("Paste a scene")
+  tab.type(
+    "Text",
+    "BARNARDO{gap}Who's there?\nFRANCISCO\nNay, answer me.\nBARNARDO{gap}Long live the King!",
+  )
+  tab.click("Start blocking")
+  expect tab.texts(css(".speech h3")) == ["Barnardo", "Francisco", "Barnardo"]
+  expect tab.texts(css(".token")) == ["Barnardo", "Francisco"]
+  expect tab.screen().contains(" of 9 words.")
+}
+
+test "the forms that are read stay in view while a text is pasted or edited" {
+  forms: List<Text> = [
+    "NAME: and the speech",
+    "NAME. and the speech",
+    "NAME, then a tab or two or more spaces, and the speech",
+    "NAME on a row of its own, with the speech below",
+  ]
+  tab = open_pillar_scene()
+  tab.click(each("Paste a scene", "Edit text"))
+  expect tab.texts(css("#forms li")) == forms
+  tab.type("Text", "NORA: Hide the tree.")
+  expect tab.is_visible("Found 1 line for Nora.") and tab.texts(css("#forms li")) == forms
+}
+
 test "a rewrite keeps a move on its word, and asks before dropping one" {
   tab = open_pillar_scene()
   choose(tab, "Edit the text")
