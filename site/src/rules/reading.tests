@@ -69,3 +69,38 @@ test "a bracket's mate isn't looked for in the next speech" {
 test "a square bracket that begins a row runs to its mate, even past a name" {
   expect read("ANN: Go.\n[Dark.\nTIME: night.]") == ["Ann|Go.", "-|[Dark. TIME: night.]"]
 }
+
+table Role | typed: Str      | name: Str {
+  ann      | "ANN"           | "Ann"
+  toby     | "SIR TOBY"      | "Sir Toby"
+  alving   | "MRS. ALVING"   | "Mrs. Alving"
+  elise    | "ÉLISE (aside)" | "Élise"
+}
+
+table Layout    | after_name: Str {
+  colon         | ": "
+  aligned_colon | "  :\t"
+  dot           | ". "
+  dot_and_gap   | ".  "
+  own_row       | "\n"
+  tab           | "\t"
+  two_spaces    | "  "
+  wide_gap      | " \u{a0}  "
+}
+
+// Most of these could be taken for a name, or for the rest of one.
+table Saying         | text: Str {
+  plain              | "Who's there?"
+  shout              | "NO."
+  one_letter         | "I. And you?"
+  with_colon         | "Marcellus: stay"
+  between_directions | "[Rising] Yes [She goes]"
+}
+
+test "whatever the mix of forms, each actor gets their own words and no others" (
+  speeches: List<(Role, Layout, Saying)>,
+) {
+  rows = speeches.map(((role, layout, saying)) => "{role.typed}{layout.after_name}{saying.text}")
+  expect read("BO  Stand.\n{rows.join("\n")}")
+    == ["Bo|Stand."] + speeches.map(((role, _, saying)) => "{role.name}|{saying.text}")
+}
