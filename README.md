@@ -20,6 +20,14 @@ The scene is saved in the browser at each change, and can be saved to a file. Th
 
 ## How a text is read
 
+A speech begins with a name in capitals, in one of four forms, which the editor keeps in view:
+- `NAME:` and the speech. `Name:` will do too, for the first speech or after another that has a colon.
+- `NAME.` and the speech.
+- `NAME`, then a tab or two or more spaces, and the speech.
+- `NAME` on a row of its own, with the speech below.
+
+No other layout is guessed at, so any other row of words goes to the speaker above it. Capitals on both sides of a gap, as in `SIR  TOBY.`, are one name, unless the text has other speeches in the third form.
+
 A row that's all in brackets, or that's an entrance, an exit or a heading, is a direction with a line of its own.
 
 Within a speech, whatever runs from a square or round bracket to its mate is a direction too, even if it wraps over rows. It stays in its line, is cut and paced with it, and can cue a move. But nobody speaks it, so no seat loses it, and neither the report nor a cue sheet quotes it as the actor's words.

@@ -4,6 +4,7 @@
 //     CAPTAIN. This is Illyria, lady.
 //     VIOLA
 //     And what should I do in Illyria?
+//     CAPTAIN  It is perchance that you yourself were saved.
 import unicode
 import ./brackets { Pair }
 import ./script { Line, Script, Word }
@@ -17,7 +18,7 @@ const direction_words: List<Text> = [
 ]
 
 // What sets a name apart from its speech.
-type Form = colon | dot | own_row
+type Form = colon | dot | gap | own_row
 
 // The row that begins a speech. `rest` is what follows the name there.
 data Opening { name: Text, rest: Text, form: Form }
@@ -28,6 +29,7 @@ pub fn read_script(text: Str) -> Script {
   // The rows before this one carry on a direction that's already begun.
   var direction_end = 0
   rows = rows_of(text)
+  has_gaps = rows.any(surely_opens_with_gap)
   for at, row in rows {
     awaits_words = is_line_open and lines[lines.size - 1].words.is_empty()
     if at < direction_end {
@@ -35,7 +37,8 @@ pub fn read_script(text: Str) -> Script {
     } else if is_all_in_brackets(rows[at..], speech) or is_worded_as_direction(row) {
       lines.push(Line { speaker: none, words: words_of(row) })
       is_line_open = false
-    } else if opening_of(row) is some(opening) and opening.can_follow(speech, awaits_words) {
+    } else if opening_of(row, prefers_gap: has_gaps) is some(opening)
+        and opening.can_follow(speech, awaits_words) {
       lines.push(Line { speaker: tidy_name(opening.name), words: words_of(opening.rest) })
       (speech, is_line_open) = (opening, true)
     } else if is_line_open {
@@ -120,7 +123,46 @@ fn is_worded_as_direction(row: Str) -> Bool {
   headings.has(words[0]) or (direction_words.has(words[0]) and names_something)
 }
 
-fn opening_of(row: Str) -> Opening? {
+// "SIR  TOBY." and "BO  NO." look alike. Such capitals are all one name, unless `prefers_gap`,
+// which is for a text whose other rows show that it puts speeches beside their names.
+fn opening_of(row: Str, prefers_gap: Bool = false) -> Opening? {
+  gapped = opening_with_gap(row) else return opening_without_gap(row)
+  other = opening_without_gap(row) else return gapped
+  if other.name != gapped.name and is_in_capitals(other.name) and not prefers_gap { return other }
+
+  // The gap wins if the other reading would take spoken words for the name or its manner.
+  if gapped.spoken_count() > other.spoken_count() { gapped } else { other }
+}
+
+fn surely_opens_with_gap(row: Str) -> Bool {
+  opening_with_gap(row) is not none
+    and opening_of(row)?.form == :gap
+    and not is_worded_as_direction(row)
+}
+
+fn Opening.spoken_count(self) -> Int {
+  brackets.enclosed(words_of(@rest).map(word => word.text)).count(is_direction => not is_direction)
+}
+
+// A gap is a tab, or two or more spaces.
+fn opening_with_gap(row: Str) -> Opening? {
+  var unread = row
+  while not unread.is_empty() {
+    (word, after_word) = unicode.split_prefix_where(unread, letter => not letter.is_space())
+    (spaces, rest) = unicode.split_prefix_where(after_word, letter => letter.is_space())
+    if (spaces == "\t" or spaces.char_count() >= 2) and not titles.has(word) {
+      name = without_manner(try row.strip_suffix(after_word))
+      if not (is_name(name) and is_in_capitals(name)) or rest.starts_with(":") { return none }
+      return Opening { name, rest, form: :gap }
+    }
+
+    unread = rest
+  }
+
+  none
+}
+
+fn opening_without_gap(row: Str) -> Opening? {
   dotted = opening_with_dot(row)
   if row.cut(':') is (before, some(rest)) and is_name(without_manner(before)) {
     // In "VIOLA. Nay: stay", the colon is part of the speech.
@@ -150,8 +192,11 @@ fn opening_with_dot(row: Str) -> Opening? {
 // Some rows only look like openings: a shouted "NO." under a name that has no words yet, or
 // "Marry: I will" in a script whose names take no colon.
 fn Opening.can_follow(self, speech: Opening?, awaits_words: Bool) -> Bool {
-  if @form != :colon { return not awaits_words }
-  is_in_capitals(@name) or speech is none or speech?.form == :colon
+  match @form {
+    :gap => true
+    :dot | :own_row => not awaits_words
+    :colon => is_in_capitals(@name) or speech is none or speech?.form == :colon
+  }
 }
 
 // Drops the "(aside)" from "VIOLA (aside)".

@@ -70,6 +70,21 @@ test "a square bracket that begins a row runs to its mate, even past a name" {
   expect read("ANN: Go.\n[Dark.\nTIME: night.]") == ["Ann|Go.", "-|[Dark. TIME: night.]"]
 }
 
+test "a gap begins a speech even under a title that looks like a name" {
+  expect read("HAMLET\nBARNARDO  Who's there?\nMRS.  ALVING\tI am.")
+    == ["Barnardo|Who's there?", "Mrs. Alving|I am."]
+}
+
+test "a gap begins a speech only after a name in capitals" {
+  row = each("BO Who's there?", "Bo  Who's there?", "I  am here", "HELP!  Come", "MR.  Brown is in")
+  expect read("ANN: One\n{row}") == ["Ann|One {row.replace("  ", " ")}"]
+}
+
+test "a name may have two spaces in it, in a text that has no speeches after gaps" {
+  expect read("SCENE  A garden\nSIR  TOBY{each(": ", ". ", "\n")}Peace")
+    == ["-|SCENE A garden", "Sir Toby|Peace"]
+}
+
 table Role | typed: Str      | name: Str {
   ann      | "ANN"           | "Ann"
   toby     | "SIR TOBY"      | "Sir Toby"

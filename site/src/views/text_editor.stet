@@ -51,11 +51,12 @@ pub view TextEditor(purpose: Writing) {
       </label>
       <p id="speakers-found" class="muted">
         if @speakers.is_empty() {
-          "Begin each speech with “NAME:” or “NAME.”, or with the name in capitals on a row of its own. Put each direction on its own row, in [brackets]."
+          "No speakers found yet."
         } else {
           "Found {@speakers.size.with_noun("line")} for {wording.list_of(@speakers)}."
         }
       </p>
+      <Forms/>
       if @is_new {
         <label><input type="checkbox" checked={edit @keeps_furniture}/>"Keep the furniture"</label>
       }
@@ -67,4 +68,17 @@ pub view TextEditor(purpose: Writing) {
       </footer>
     </form>
   </dialog.AlertDialog>
+}
+
+view Forms() {
+  <div id="forms" class="muted">
+    <p>"Begin each speech with the name in capitals, in one of these ways:"</p>
+    <ul>
+      <li><b>"NAME:"</b>" and the speech"</li>
+      <li><b>"NAME."</b>" and the speech"</li>
+      <li><b>"NAME"</b>", then a tab or two or more spaces, and the speech"</li>
+      <li><b>"NAME"</b>" on a row of its own, with the speech below"</li>
+    </ul>
+    <p>"Put directions in [square] or (round) brackets. Other rows go to the speaker above."</p>
+  </div>
 }
