@@ -32,3 +32,48 @@ test "a scene reads back, unless its cast is short or has a name twice" {
   expect Scene.read(json.encode(Scene { ..scene, cast: scene.cast[..1] })) is none
   expect Scene.read(json.encode(Scene { ..scene, cast: scene.cast + scene.cast })) is none
 }
+
+// A scene as an earlier version saved it, which read `source` as this one reads `as_read`. Ann has
+// a move on the last word of each line.
+fn saved_earlier(source: Str, as_read: Str) -> Scene {
+  var scene = Scene { ..Scene("Old", as_read, [], House(:end_on, 1)), source }
+  for edit line in scene.script.lines {
+    line.words[line.words.size - 1].moves["Ann"] = Move { to: Spot { x: 0, y: 0 } }
+  }
+
+  scene
+}
+
+fn reopened(scene: Scene) -> Scene { Scene.read(json.encode(scene)) else panic("it's unreadable") }
+
+fn said(scene: Scene) -> List<Text> {
+  scene.script.lines.map(line => "{line.speaker else "-"}|{line.spoken_text()}")
+}
+
+fn cue_words(scene: Scene) -> List<Text> {
+  words = scene.script.lines.flat_map(line => line.words)
+  words.filter(word => word.moves.size > 0).map(word => word.text)
+}
+
+test "a scene that was saved with a line broken inside a direction opens mended" {
+  scene = reopened(
+    saved_earlier(
+      "ANN: Who? [She turns to\nBO. He bows.] Speak.",
+      "ANN: Who? [She turns to\nBO: He bows.] Speak.",
+    )
+  )
+  expect said(scene) == ["Ann|Who? Speak."] and cue_words(scene) == ["to", "Speak."]
+}
+
+test "opening a scene never costs it a move" {
+  scene = saved_earlier("ANN: Who (is\nBO  [Off]\nCY  Me.", "ANN: Who (is BO\nANN: CY Me.")
+  expect reopened(scene) == scene
+}
+
+test "a saved scene's missed names are found when its text is next saved" {
+  saved = saved_earlier("BO  Who's there?\nANN\nNay.\nBO  Me.", "BO Who's there?\nANN: Nay. BO Me.")
+  var scene = reopened(saved)
+  expect scene == saved and scene.rewrite(saved.source) == []
+  expect said(scene) == ["Bo|Who's there?", "Ann|Nay.", "Bo|Me."]
+  expect cue_words(scene) == ["there?", "Me."]
+}
