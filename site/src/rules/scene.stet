@@ -1,5 +1,6 @@
 // All that a director saves: the script, the cast, the furniture and the seats.
 import json { Json }
+import ./brackets
 import ./cast { Actor, Stance }
 import ./furniture { Kind, Piece }
 import ./ground { Spot }
@@ -31,7 +32,15 @@ pub fn Scene.read(text: Str) -> Scene? {
   scene = try json.try_decode<Scene>(text)
   names = Set.of(scene.cast.map(actor => actor.name))
   is_whole = names.size == scene.cast.size and names_in(scene.script).all(name => names.has(name))
-  if is_whole { scene } else { none }
+  if is_whole { scene.with_directions_mended() } else { none }
+}
+
+// A scene from an earlier version may have a line that ends partway through a direction. Reading
+// its text again joins that up. Nobody is there to ask, so it's left alone if a move would be lost.
+fn Scene.with_directions_mended(self) -> Scene {
+  if not @script.lines.any(line => brackets.leaves_one_open(line.text())) { return self }
+  var mended = self
+  if mended.rewrite(@source).is_empty() { mended } else { self }
 }
 
 // Takes a new draft of the text. New speakers join the cast, and anyone who has just lost the last
