@@ -52,9 +52,16 @@ The proofs cover what the functions in site/src/rules return. That they never pa
 - Proved: cutting, restoring, pacing or pausing a line leaves every word with its moves, and shifts later words by just the time that the line lost or gained. Every move on a line that isn't cut becomes a walk, cued at the time of its word. (script, timing, performance)
 - Only tested: finding each word again when the text itself is edited. That's a best match, and the page asks before it drops a move whose word it can't find. (revision)
 
+**Splitting or joining speeches never drops a move, or puts it on another word.**
+- Only tested, on drawn edits of a text in which every word has a move. (regrouping, revision)
+
 **A speaker counts as hidden from a seat only when something stands between them.**
 - Proved: a seat is given a blocker exactly when the straight line from its eye to the speaker's face touches a piece of furniture or another actor, leaving out a shape that the face is itself inside. The blocker that's named is such a thing. Nothing lower than both the eye and the face hides anyone, nor does a round shape that's wholly upstage of both, and nobody hides themselves. (sight, solids, masking)
-- Only tested: that the shapes, eyes and faces have the right sizes and places, and who is speaking at a given moment.
+- Only tested: that the shapes, eyes and faces have the right sizes and places, and that the plan has a speaker for every spoken word.
+
+**No seat is ever counted as losing a word that nobody speaks.**
+- Proved: only a word that has a speaker, on a line that isn't cut, is marked as lost. The total counts just those words, and no seat loses more than that total. Someone is the speaker only during one of their own words, and with no speaker no seat has a blocker. (timing, survey, performance)
+- Only tested: which words the brackets leave with no speaker, and each seat's exact count. (brackets, reading)
 
 **No actor is ever given two walks at once.**
 - Proved: no two of an actor's walks overlap. Each starts on its word, or else just as the walk before it ends. Each begins where the last one stopped, and has enough time for its speed. (walks)
@@ -70,7 +77,7 @@ Reading a pasted scene, the report's totals, the cue sheets, the view from a sea
 - The plan's shading is for the playhead's exact moment. The script's underlines, the timeline and the report look only as each word begins, so they can miss someone who crosses within a word.
 - The stage is 8 m by 5 m. At a natural pace each word takes 0.4 s. A stage direction takes time in the same way, so that it can cue a move, but has no speaker.
 - Walks are straight. One that goes through furniture is flagged, and two moves will take it round.
-- The whole scene is checked again after each change. For 2,800 words, 280 moves and 264 seats, that took about 0.6 s.
+- The whole scene is checked again after each change. For 2,800 words, 280 moves and 264 seats, that took about 0.6 s. Matching a new draft of that size takes 0.1 to 0.2 s, but for a whole play of 20,000 words that's changed throughout, about 8 s.
 
 ## The code
 

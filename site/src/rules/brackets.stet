@@ -6,6 +6,8 @@ pub data Pair { open: Size, close: Size }
 
 // A closing bracket's mate is the nearest one of its kind that's still open.
 pub fn pairs_in(text: Str) -> List<Pair> {
+  claim every pair in result { pair.open < pair.close < text.size }
+
   var pairs = List<Pair>(), square = List<Size>(), round = List<Size>()
   for at, byte in text.bytes {
     match byte {
@@ -26,17 +28,20 @@ pub fn leaves_one_open(text: Str) -> Bool {
 
 // For each word, whether it's in brackets, and has no letter or digit outside them.
 pub fn enclosed(words: [Text]) -> List<Bool> {
-  text = words.join("")
-  var is_inside = List.filled(text.size, false)
-  for pair in pairs_in(text) { is_inside[pair.open..pair.close + 1].fill(true) }
-
-  var found = List<Bool>(), start = 0
+  var text = "", starts = List<Size>()
   for word in words {
-    found.push(is_enclosed(word, is_inside[start..start + word.size]))
-    start += word.size
+    invariant every at, start in starts { start + words[at].size <= text.size }
+
+    starts.push(text.size)
+    text.add(word)
   }
 
-  found
+  var is_inside = List.filled(text.size, false)
+  for pair in pairs_in(text) { is_inside[pair.open..pair.close + 1].fill(true) }
+  List.filled_by(
+    words.size,
+    at => is_enclosed(words[at], is_inside[starts[at]..starts[at] + words[at].size]),
+  )
 }
 
 fn is_enclosed(word: Str, is_inside: [Bool]) -> Bool {

@@ -15,6 +15,7 @@ pub type Performance {
 
 pub fn Performance.new(scene: Scene) -> Performance {
   claim result.tracks.map(track => track.actor) == scene.cast
+  claim every beat in result.beats { beat.speaker == scene.script.speaker_of(beat.cue) }
 
   // Each walk is a move from the script, and is cued at the moment that its word is said.
   claim every track in result.tracks {
@@ -62,6 +63,12 @@ pub fn Performance.speeches_of(self, name: Str) -> List<(Int, Int)> {
 pub data Tableau { figures: List<Figure>, speaker: Figure? }
 
 pub fn Performance.tableau_at(self, time: Int) -> Tableau {
+  claim if result.speaker is some(figure) {
+    any beat in @beats {
+      beat.speaker == figure.name and beat.start <= time < beat.end
+    }
+  }
+
   figures = @tracks.map(track => track.actor.figure(track.stance_at(time)))
   name = @speaker_at(time)
   Tableau { figures, speaker: figures.first_where(figure => figure.name == name) }
@@ -81,6 +88,10 @@ pub fn Tableau.with_figure(self, moved: Figure) -> Tableau {
 
 // For each seat, what hides the speaker from it, if anything does.
 pub fn Tableau.blockers(self, scene: Scene) -> List<Text?> {
+  claim if @speaker is none {
+    every blocker in result { blocker is none }
+  }
+
   match @speaker {
     some(speaker) => masking.blockers(scene.house, speaker, @figures, scene.furniture)
     none => List.filled(scene.house.seats.size, none)

@@ -53,6 +53,7 @@ pub fn Line.text(self) -> Text { @words.map(word => word.text).join(" ") }
 // Who says each word. Nobody says a direction, whether it's a whole line or in brackets within one.
 pub fn Line.speakers(self) -> List<Text?> {
   claim result.size == @words.size
+  claim every speaker in result { speaker is none or speaker == @speaker }
 
   brackets.enclosed(@words.map(word => word.text))
     .map(is_direction => if is_direction { none } else { @speaker })
@@ -78,6 +79,10 @@ pub fn Script.has(self, cue: Cue) -> Bool {
 }
 
 pub fn Script.is_played(self, cue: Cue) -> Bool { @has(cue) and not @lines[cue.line].is_cut }
+
+pub fn Script.speaker_of(self, cue: Cue) -> Text? {
+  if @is_played(cue) { @lines[cue.line].speakers()[cue.word] } else { none }
+}
 
 pub fn Script.word_at(self, cue: Cue) -> Text? { @lines.get(cue.line)?.words.get(cue.word)?.text }
 

@@ -1,6 +1,7 @@
 // Checks the sightlines through a whole scene, at the moment that each word begins.
 import ./performance { Performance, Tableau }
 import ./scene { Scene }
+import ./timing { Beat }
 
 // `hidden_counts` has the number of seats that lose each word. `seats` are the places in the house
 // of those that lose any, and `blockers` names what's in their way.
@@ -10,6 +11,11 @@ pub data LineSurvey { hidden_counts: List<Int>, seats: List<Size> = [], blockers
 pub data Survey { lines: List<LineSurvey>, words_lost: List<Int>, words_spoken: Int = 0 }
 
 pub fn Survey.new(scene: Scene) -> Survey {
+  // No seat is ever counted as losing a word that nobody speaks.
+  claim marks_only_speech(result.lines, timing.beats_of(scene.script))
+  claim result.words_spoken == timing.beats_of(scene.script).count(beat => beat.speaker is not none)
+  claim every lost in result.words_lost { lost <= result.words_spoken }
+
   var survey = Survey {
     lines: scene.script.lines.map(line => LineSurvey {
       hidden_counts: List.filled(line.words.size, 0),
@@ -21,12 +27,20 @@ pub fn Survey.new(scene: Scene) -> Survey {
   var last = Tableau { figures: [], speaker: none }, blockers = List<Text?>()
   played = Performance(scene)
   for beat in played.beats {
+    invariant marks_only_speech(survey.lines, played.beats)
+    invariant every lost in survey.words_lost { lost <= survey.words_spoken }
+
+    if beat.speaker is none { continue }
     tableau = played.tableau_at(beat.start)
-    if tableau.speaker is none { continue }
     if tableau != last { (last, blockers) = (tableau, tableau.blockers(scene)) }
 
     survey.words_spoken += 1
     for seat, blocker in blockers {
+      invariant marks_only_speech(survey.lines, played.beats)
+      invariant every other, lost in survey.words_lost {
+        if other < seat { lost <= survey.words_spoken } else { lost < survey.words_spoken }
+      }
+
       name = blocker else continue
       survey.words_lost[seat] += 1
       survey.lines[beat.cue.line].record(beat.cue.word, seat, name)
@@ -34,6 +48,16 @@ pub fn Survey.new(scene: Scene) -> Survey {
   }
 
   survey
+}
+
+spec fn marks_only_speech(lines: [LineSurvey], beats: [Beat]) -> Bool {
+  every line, found in lines {
+    every word, count in found.hidden_counts {
+      count == 0 or any beat in beats {
+        beat.cue.line == line and beat.cue.word == word and beat.speaker is not none
+      }
+    }
+  }
 }
 
 fn LineSurvey.record(edit self, word: Size, seat: Size, blocker: Text) {

@@ -21,6 +21,7 @@ pub spec fn time_of(script: Script, cue: Cue) -> Int {
 
 pub fn beats_of(script: Script) -> List<Beat> {
   claim are_on_time(result, script)
+  claim every beat in result { beat.speaker == script.speaker_of(beat.cue) }
   claim every cue: Cue {
     if script.is_played(cue) { has_beat(result, cue) }
   }
@@ -35,6 +36,7 @@ pub fn beats_of(script: Script) -> List<Beat> {
       invariant now
         == opening_ms + script.lines[..number].sum(length_of) + word * line.pace.ms_a_word
       invariant are_on_time(beats, script) and are_in_order_until(beats, now)
+      invariant every beat in beats { beat.speaker == script.speaker_of(beat.cue) }
       invariant every cue: Cue {
         if script.is_played(cue) and (cue.line, cue.word) < (number, word) { has_beat(beats, cue) }
       }
