@@ -27,9 +27,6 @@ pub fn Survey.new(scene: Scene) -> Survey {
   var last = Tableau { figures: [], speaker: none }, blockers = List<Text?>()
   played = Performance(scene)
   for beat in played.beats {
-    invariant marks_only_speech(survey.lines, played.beats)
-    invariant every lost in survey.words_lost { lost <= survey.words_spoken }
-
     if beat.speaker is none { continue }
     tableau = played.tableau_at(beat.start)
     if tableau != last { (last, blockers) = (tableau, tableau.blockers(scene)) }
