@@ -34,3 +34,13 @@ pub fn pick(tab: BrowserTab, label: Str) { tab.press_in(on_plan(label), "enter")
 pub fn saved_scene(tab: BrowserTab) -> Scene {
   Scene.read(tab.stored(:local, "scene") else "") else panic("no scene is saved")
 }
+
+// Returns false if the page asks anything first.
+pub fn saves_text(tab: BrowserTab, text: Str) -> Bool {
+  tab.click("Edit text")
+  tab.type("Text", text)
+  tab.click("Save the text")
+  saved_scene(tab).source == text
+}
+
+pub fn cue_words(tab: BrowserTab) -> List<Text> { tab.texts(css(".cued:has(.flag) > .word")) }

@@ -1,5 +1,5 @@
 import test_tabs { BrowserTab, css, open_tab }
-import ../helpers { click_word, current_word, open_pillar_scene, open_scene, saved_scene }
+import ../helpers { click_word, cue_words, current_word, open_pillar_scene, open_scene, saved_scene, saves_text }
 import ../rules/fixtures { behind_pillar, pillar_scene }
 import ../rules/ground { Spot }
 import ../rules/script { Cue, Move }
@@ -80,16 +80,6 @@ fn open_with_moves(source: Str, cues: [Cue]) -> BrowserTab {
 
   open_scene(scene)
 }
-
-// Returns false if the page asks anything first.
-fn saves_text(tab: BrowserTab, text: Str) -> Bool {
-  choose(tab, "Edit the text")
-  tab.type("Text", text)
-  tab.click("Save the text")
-  saved_scene(tab).source == text
-}
-
-fn cue_words(tab: BrowserTab) -> List<Text> { tab.texts(css(".cued:has(.flag) > .word")) }
 
 test "deleting a direction's row and putting it back keeps the moves around it" {
   source = "BO: Well?\nANN: I have waited all night for you.\n[She sits.]\nCome to the window."
