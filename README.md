@@ -13,7 +13,7 @@ A blocking editor for directors. It moves actors through a scene, and shades the
 2. **Arrange the furniture and the seats.** Start from end on, thrust, traverse or in the round, and drag any seat.
 3. **Pick a word, then drag an actor.** That ties a walk to the word. While you drag, the seats show how it would be with the actor there. A move's flag in the script opens its speed, posture, note and cue.
 4. **Play or scrub.** A seat is red while the speaker is hidden from it. Pick a seat to see the stage from there.
-5. **Cut, slow or rewrite lines.** The moves stay on their words.
+5. **Cut, slow or rewrite lines.** The moves stay on their words. The scissors take whole lines, and Edit text makes any other cut.
 6. **Report** lists the lines that seats lose, and **Cue sheets** has each actor's moves to print.
 
 The scene is saved in the browser at each change, and can be saved to a file. The browser holds one scene, and Undo lasts until a reload. Help lists the keys.
@@ -44,16 +44,29 @@ Putting in or deleting a direction's row, a name or another speech can split a s
 - If a missed name is corrected, it's no longer words of the script, so the page asks about a move that was on the name itself.
 - If the same edit also rewords the speech, or carries part of it past another speech, the page may ask about some of its moves. Save between the two changes to keep them.
 
+## Deleting text
+
+A save may only delete text, in one place or several, even from the middle of one speech into another. Then each word that's left keeps its own moves, whoever now says it, and the page asks about just the moves whose words went.
+- Capitals and punctuation can be mended where a cut's ends meet, as far as the nearest spoken word on each side.
+- A speech that a cut joins is timed as any joined speech is. Its parts are the old lines that still have words in it.
+- **Repeated words can leave it open which ones went.** The page takes the reading with the fewest separate passages deleted, counting speakers' names as text, and among those, one that keeps the most moves. That may not be the cut that you made. Since a cut's ends may have been mended, "me" and "me?" count as the same word there.
+- A word is whatever stands between spaces. If a cut takes part of "late—and", the page asks about that word's moves. If a dash at a cut makes one word of two, it has the moves of both, but where one actor has a move on each, the page asks about the second.
+- A save that also adds, rewords or reorders text gets a best match. Deleting some of a word's letters is rewording.
+- Rarely, the new text could also come just from splitting one speech and joining others. It's taken as that if fewer moves are lost.
+
 ## The rules, and what's proved
 
 The proofs cover what the functions in site/src/rules return. That they never panic is only tested.
 
 **A move stays attached to its word when earlier lines are cut or slowed.** A move is kept inside its word, and its time is always worked out afresh.
 - Proved: cutting, restoring, pacing or pausing a line leaves every word with its moves, and shifts later words by just the time that the line lost or gained. Every move on a line that isn't cut becomes a walk, cued at the time of its word. (script, timing, performance)
-- Only tested: finding each word again when the text itself is edited. That's a best match, and the page asks before it drops a move whose word it can't find. (revision)
+- Only tested: finding each word again when text is added, reworded or reordered. That's a best match, and the page asks before it drops a move whose word it can't find. (revision)
 
 **Splitting or joining speeches never drops a move, or puts it on another word.**
 - Only tested, on drawn edits of a text in which every word has a move. (regrouping, revision)
+
+**Deleting text never takes a move from a word that's left, and never puts a move on another word.**
+- Only tested, on drawn deletions. Where words repeat, the answer is compared with a model that tries every way to delete them. (tokens, cutting, revision)
 
 **A speaker counts as hidden from a seat only when something stands between them.**
 - Proved: a seat is given a blocker exactly when the straight line from its eye to the speaker's face touches a piece of furniture or another actor, leaving out a shape that the face is itself inside. The blocker that's named is such a thing. Nothing lower than both the eye and the face hides anyone, nor does a round shape that's wholly upstage of both, and nobody hides themselves. (sight, solids, masking)

@@ -63,7 +63,10 @@ fn text_of(slots: [Slot], is_new: Bool) -> Text {
   text
 }
 
-fn bare_words(line: Line) -> List<Text> { line.words.map(word => script.bare(word.text)) }
+// This leaves out the names that are read as words when the speech above them is empty.
+fn bare_words(line: Line) -> List<Text> {
+  line.words.map(word => script.bare(word.text)).filter(word => word is not "old" | "man" | "bo")
+}
 
 test "whatever is deleted, each word that's left keeps its move and each part its timing" (
   slots: List<Slot>,
@@ -85,6 +88,7 @@ test "whatever is deleted, each word that's left keeps its move and each part it
 
   for line in after.script.lines {
     words = bare_words(line)
+    if words.is_empty() { continue }
     parts = before.script.lines.filter(part => bare_words(part).any(word => words.has(word)))
     last = parts[parts.size - 1]
     ends_here = bare_words(last).last_where(word => left.has(word)) == words.last()

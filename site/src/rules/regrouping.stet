@@ -30,6 +30,26 @@ pub fn find_pieces(before: [Line], after: [Line]) -> List<Piece> {
   })
 }
 
+// Whether these pieces split a speech, and the draft changes nothing but what they split and join.
+pub fn only_splits_and_joins(before: [Line], after: [Line], pieces: [Piece]) -> Bool {
+  (of_old_lines, of_new_lines) =
+    (pieces.chunks_by(it => it.from.line), pieces.chunks_by(it => it.to.line))
+  of_old_lines.any(parts => parts.size > 1)
+    and texts_outside(before, of_new_lines, it => it.from.line)
+      == texts_outside(after, of_old_lines, it => it.to.line)
+}
+
+// The lines that aren't anywhere from a group's first piece to its last. Their speakers are left
+// out, since a name that's put in or deleted also decides who goes on after a direction.
+fn texts_outside(lines: [Line], groups: [[Piece]], line_of: fn(Piece) -> Size) -> List<Text> {
+  var texts = lines.map(line => some(line.text()))
+  for parts in groups {
+    texts[line_of(parts[0])..line_of(parts[parts.size - 1]) + 1].fill(none)
+  }
+
+  texts.filter_map(text => text)
+}
+
 fn key_of(line: Line) -> (Text?, Text) { (line.speaker, line.text()) }
 
 // A line, ready to compare. `phrase` is its bare words, with a space on both sides of each. If a

@@ -1,19 +1,43 @@
 // Carries the blocking over to a new draft of the text, by finding each old word in it.
+import ./cutting
+import ./reading
 import ./regrouping { Piece }
 import ./script { Line, Script, Word }
+import ./tokens { tokens_of }
 
 // A move whose word isn't in the new draft.
 pub data LostMove { actor: Text, word: Text }
 pub data Revision { script: Script, lost: List<LostMove> }
 
-pub fn revise(before: Script, draft: Script) -> Revision {
-  var revision = Revision { script: draft, lost: [] }
+// `before` was read from `old_source`. If the new one does more than delete, it gets a best match.
+pub fn revise(before: Script, old_source: Str, new_source: Str) -> Revision {
+  draft = reading.read_script(new_source)
+  cut = as_cut(before, old_source, draft, new_source)
+  if cut is some(it) and it.lost.is_empty() { return it }
+
   pieces = regrouping.find_pieces(before.lines, draft.lines)
+  if cut is some(it) and not regrouping.only_splits_and_joins(before.lines, draft.lines, pieces) {
+    return it
+  }
+
+  // With repeated words, a split and a join can look like a cut, and they must never drop a move.
+  matched = carry_all_over(before, draft, pieces, find_lines(before.lines, draft.lines, pieces))
+  if cut is some(it) and it.lost.size <= matched.lost.size { it } else { matched }
+}
+
+fn as_cut(before: Script, old_source: Str, draft: Script, new_source: Str) -> Revision? {
+  left =
+    try cutting.find_pieces(try tokens_of(old_source, before), try tokens_of(new_source, draft))
+  carry_all_over(before, draft, left, List.filled(before.lines.size, none))
+}
+
+// An old line goes where its pieces do, or if it has none, to its place in the draft.
+fn carry_all_over(before: Script, draft: Script, pieces: [Piece], places: [Size?]) -> Revision {
+  var revision = Revision { script: draft, lost: [] }
   for parts in pieces.chunks_by(piece => piece.to.line) {
     time_by_parts(before, pieces, parts, edit revision.script.lines[parts[0].to.line])
   }
 
-  places = find_lines(before.lines, draft.lines, pieces)
   for number, line in before.lines {
     own_pieces = pieces.filter(piece => piece.from.line == number)
     if not own_pieces.is_empty() {
@@ -56,12 +80,22 @@ fn time_by_parts(before: Script, pieces: [Piece], parts: [Piece], edit after: Li
 fn carry_pieces_over(take before: Line, pieces: [Piece], edit after: Script) -> List<LostMove> {
   for piece in pieces {
     for step in 0..piece.size {
-      after.lines[piece.to.line].words[piece.to.word + step].moves =
-        replace(edit before.words[piece.from.word + step].moves, Map())
+      hand_over(
+        edit before.words[piece.from.word + step],
+        edit after.lines[piece.to.line].words[piece.to.word + step],
+      )
     }
   }
 
   before.words.flat_map(moves_lost_with)
+}
+
+// A dash at a cut can make one word of two. If an actor has a move on each, the second stays
+// behind.
+fn hand_over(edit from: Word, edit to: Word) {
+  for actor, move in take replace(edit from.moves, Map()) {
+    if to.moves.has(actor) { from.moves[actor] = move } else { to.moves[actor] = move }
+  }
 }
 
 fn moves_lost_with(word: Word) -> List<LostMove> {

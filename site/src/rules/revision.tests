@@ -12,7 +12,7 @@ fn revised(marked: Str, draft: Str) -> (Text, List<Text>) {
     }
   }
 
-  revision = revise(before, read_script(draft))
+  revision = revise(before, marked.replace("*", ""), draft)
   rows = revision.script.lines.map(line => {
     words = line.words.map(word => word.text + "*".repeat(word.moves.size))
     line.speaker.map(name => "{name}: {words.join(" ")}") else words.join(" ")
@@ -43,7 +43,7 @@ test "a move whose word has gone is reported, and isn't put on the same word in 
 test "a line keeps its pace, its pause and its cut" {
   var before = read_script("A: One two")
   for change in [script.Retiming.cut, :pace(:slow), :pause(3)] { before.retime(0, change) }
-  lines = revise(before, read_script("B: New\nA: One two three")).script.lines
+  lines = revise(before, "A: One two", "B: New\nA: One two three").script.lines
   expect lines.map(line => (line.is_cut, line.pace.name, line.pause))
     == [(false, "natural", 0), (true, "slow", 3)]
 }
@@ -108,6 +108,74 @@ test "a trimmed line isn't taken for a split, though its neighbor has the words 
   expect revised("B: So\nA: Now.\nB: Now.* Go.", "A: Now.\nB: Go.") == ("A: Now.\nB: Go.", ["Now."])
 }
 
+test "a cut's ends can be mended in many ways" {
+  draft = each(
+    "A: Come* in;* shut* the door.*",
+    "A: Come* in* — shut* the door.*",
+    "A: Come* in…* “Shut* the door.*",
+    "A: Come* in.*\nB: Shut* the door.*",
+    "A: Come* in.*\n[She sits.]\nA: Shut* the door.*",
+  )
+  source = "A: Come* in,* it is cold.\n[She sits.]\nA: Well?\nB: I know, shut* the door.*"
+  expect keeps(source, draft)
+}
+
+expect keeps("A: I said “go* now, or\nB: stay here”* to him", "A: I said go* here* to him")
+expect keeps("A: Go* now\nB: (and truly)* stay", "A: Go.* Truly,* stay")
+expect keeps("A: Go* —* now\nB: or — stay*", "A: Go* —* stay*")
+
+expect revised("ANN. Go\nBO. stay*\nCY. Oh, sit*", "ANN.\nBO. Stay sit")
+  == ("Ann: BO. Stay* sit*", [])
+
+expect revised("ANN: Go* on\nCY: now*\nBO  No (sits, sighs)", "ANN: Go now\nBO  (Sits)")
+  == ("Ann: Go* now*", [])
+
+expect keeps("A: Come now, Bo.*\nBO: Yes", "A: Come, Bo.* Yes")
+
+test "a dash that makes one word of two keeps their moves, unless they're the same actor's" {
+  expect revised("A: Come in now.\nB: Oh, shut* it.*", "A: Come in—shut it.")
+    == ("A: Come in—shut* it.*", [])
+  expect revised("A: Come in* now.\nB: Oh, shut* it.", "A: Come in—shut it.")
+    == ("A: Come in—shut* it.", ["shut"])
+}
+
+test "a cut can end at a dash within a word, and only that word's move is reported" {
+  expect revised("A: Come* in—it* is cold.\nB: Oh—shut it.*", "A: Come in. Shut it.")
+    == ("A: Come* in. Shut it.*", ["in—it"])
+}
+
+test "a speaker's name counts as text only where it's written" {
+  expect revised("A: Go* on.\nB: Go on. Now.", "B: Go on. Now.") == ("B: Go on. Now.", ["Go"])
+  expect revised("A: Go* on.\nB: No.\n[He sits.]\nNot yet.*", "A: Go\n[He sits.]\nNot yet.")
+    == ("A: Go*\n[He sits.]\nA: Not yet.*", [])
+}
+
+test "a deleted speech gives no timing to one that begins with the same word" {
+  source = "A: I went.\nB: Why?\nA: I forget."
+  var before = read_script(source)
+  before.retime(0, :pace(:slow))
+  expect revise(before, source, "A: I forget.").script.lines == before.lines[2..]
+}
+
+test "a word that's changed away from any cut makes it a best match" {
+  expect keeps("B: So\nB: Well?\nA: Yes.\nA: Yes!*", "B: Well?\nA: Yes!*\nA: Yes.")
+}
+
+test "a join and a split keep their moves, though deleting could give the same text" {
+  expect keeps("A: Go.\nB: No.\nA: No.* Stay.", "A: Go. No.*\nA: Stay.")
+  expect revised(
+    "A: Go.\nC: No.\nA: No.* Stay.\nB: Here.\n[Off]\nNow.",
+    "A: Go. No.\nA: Stay. Here.\n[Off]\nNow.",
+  ) == ("A: Go. No.*\nA: Stay. Here.\n[Off]\nA: Now.", [])
+  expect revised("ANN: Go.\nOLD MAN\nNo.*\nCY: No. Why?\nANN: Stay.", "ANN: Go. Old Man No. Stay.")
+    == ("Ann: Go. Old Man No.* Stay.", [])
+}
+
+test "a cut isn't taken for a split just because a later speech has the words that went" {
+  expect revised("A: Come. Shut it.*\nB: Shut it now.", "A: Come.\nB: Shut it.")
+    == ("A: Come.\nB: Shut it.", ["it."])
+}
+
 type Divider = direction | same_name | other_name | interruption
 
 fn Divider.text(self, number: Int) -> Text {
@@ -133,7 +201,7 @@ data Slot { seam: Seam, is_yes: Bool, pace: Pace, pause: PauseSeconds, is_cut: B
 
 // There are only two words, which the directions and interruptions echo, so that it's easy to take
 // one for another.
-fn script_of(slots: [Slot], is_new: Bool) -> Script {
+fn text_of(slots: [Slot], is_new: Bool) -> Text {
   var text = "ANN:"
   for number, slot in slots {
     text += match slot.seam {
@@ -149,7 +217,7 @@ fn script_of(slots: [Slot], is_new: Bool) -> Script {
     text += if slot.is_yes { "yes" } else { "no" }
   }
 
-  read_script(text)
+  text
 }
 
 // Where each slot's word is.
@@ -169,7 +237,7 @@ fn cues_in(script: Script) -> List<Cue> {
 test "however speeches are split and joined, each word keeps its move and each part its timing" (
   slots: List<Slot>,
 ) {
-  var before = script_of(slots, false)
+  var before = read_script(text_of(slots, false))
   old_cues = cues_in(before)
   for number, cue in old_cues {
     before.tie(cue, "Ann", Move { to: Spot { x: 0, y: 0 }, note: "{number}" })
@@ -180,7 +248,7 @@ test "however speeches are split and joined, each word keeps its move and each p
     }
   }
 
-  Revision { script: after, lost } = revise(before, script_of(slots, true))
+  Revision { script: after, lost } = revise(before, text_of(slots, false), text_of(slots, true))
   new_cues = cues_in(after)
   expect lost == []
   expect new_cues.map(cue => after.move_on(cue, "Ann")?.note)

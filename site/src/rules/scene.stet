@@ -5,7 +5,6 @@ import ./cast { Actor, Stance }
 import ./furniture { Kind, Piece }
 import ./ground { Spot }
 import ./house { House }
-import ./reading
 import ./revision { LostMove }
 import ./script { Script }
 
@@ -46,7 +45,7 @@ fn Scene.with_directions_mended(self) -> Scene {
 // Takes a new draft of the text. New speakers join the cast, and anyone who has just lost the last
 // of their lines and moves leaves it.
 pub fn Scene.rewrite(edit self, source: Str) -> List<LostMove> {
-  revised = revision.revise(@script, reading.read_script(source))
+  revised = revision.revise(@script, @source, source)
   (had_parts, have_parts) = (names_in(@script), names_in(revised.script))
   @source = source
   @script = revised.script

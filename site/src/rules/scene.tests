@@ -77,3 +77,13 @@ test "a saved scene's missed names are found when its text is next saved" {
   expect said(scene) == ["Bo|Who's there?", "Ann|Nay.", "Bo|Me."]
   expect cue_words(scene) == ["there?", "Me."]
 }
+
+test "a cut keeps its moves in a saved scene whose names were missed" {
+  var scene = saved_earlier(
+    "ANN\nWho's there? Speak.\nBO  Only me, Ann.\nANN\nCome in.",
+    "ANN: Who's there? Speak. BO Only me, Ann.\nANN: Come in.",
+  )
+  expect scene.rewrite("ANN\nWho's there?\nBO  Ann. Come in.") == []
+  expect said(scene) == ["Ann|Who's there?", "Bo|Ann. Come in."]
+  expect cue_words(scene) == ["Ann.", "in."]
+}

@@ -7,19 +7,18 @@ import ./script { Cue, Script }
 pub type Role = name | speech | direction
 
 // A word, or a part of one such as "late—and", since a cut can end at the dash. `key` is what stays
-// the same if its capitals or punctuation are mended. `cue` and `moves` are its whole word's.
+// the same if its capitals or punctuation are mended. A mark is punctuation that stands alone, such
+// as a dash between spaces. `cue` and `moves` are the whole word's.
 pub data Token {
   text: Text,
   key: Text,
+  is_mark: Bool = false,
   role: Role = :name,
   cue: Cue? = none,
   moves: Size = 0,
   starts_word: Bool = true,
   starts_line: Bool = false,
 }
-
-// Whether it's punctuation that stands alone, such as a dash between spaces.
-pub fn Token.is_mark(self) -> Bool { @key.chars.all(unicode.is_punctuation_or_symbol) }
 
 // The lines are looked for in the source, which isn't read again, since an earlier version may have
 // read it differently. This is none if they aren't there.
@@ -93,5 +92,6 @@ fn parts_of(word: Str) -> List<Token> {
 fn part_of(word: Str, start: Int, end: Int) -> Token {
   text = word[start..end]
   bare = script.bare(text)
-  Token { text, key: if bare.is_empty() { text } else { bare }, starts_word: start == 0 }
+  is_mark = bare.is_empty()
+  Token { text, key: if is_mark { text } else { bare }, is_mark, starts_word: start == 0 }
 }

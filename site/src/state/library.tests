@@ -1,5 +1,7 @@
 import test_tabs { BrowserTab, css, open_tab }
-import ../helpers { click_word, cue_words, current_word, open_pillar_scene, open_scene, saved_scene, saves_text }
+import ../helpers {
+  click_word, cue_words, current_word, open_pillar_scene, open_scene, saved_scene, saves_text,
+}
 import ../rules/fixtures { behind_pillar, pillar_scene }
 import ../rules/ground { Spot }
 import ../rules/script { Cue, Move }

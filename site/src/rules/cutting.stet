@@ -1,0 +1,198 @@
+// Finds the words that are left in a draft that only deletes text.
+//
+// Each token of such a draft is an old one, in the same order, perhaps with its capitals or
+// punctuation mended at a cut. The search takes the new tokens in turn, and keeps the best reading
+// for each old token that the latest one could be.
+import ./brackets
+import ./regrouping { Piece }
+import ./tokens { Token }
+
+// What's left of the old lines, in order, or none if the draft does more than delete.
+pub fn find_pieces(before: [Token], after: [Token]) -> List<Piece>? {
+  // Both texts are given an end, so that a cut that reaches it is like any other.
+  end = Token { text: "", key: "", role: :speech, starts_line: true }
+  (old_tokens, new_tokens) = (before + [end], after + [end])
+  places = try search(old_tokens, new_tokens)
+
+  var pieces = List<Piece>(), at = 0
+  for parts in before.chunks_by(token => token.cue) {
+    cues = places[at..at + parts.size].filter_map(place => new_tokens[try place].cue)
+    at += parts.size
+    (some(from), some(to)) = (parts[0].cue, cues.first()) else continue
+
+    // A part of a word doesn't take the word's moves, but it keeps its line's timing.
+    size = if cues.count(cue => cue == to) == parts.size { 1 } else { 0 }
+    add_piece(edit pieces, Piece { from, to, size })
+  }
+
+  pieces
+}
+
+fn add_piece(edit pieces: List<Piece>, piece: Piece) {
+  if edit pieces.last() is some(last)
+      and (last.from.line, last.from.word + last.size) == (piece.from.line, piece.from.word)
+      and (last.to.line, last.to.word + last.size) == (piece.to.line, piece.to.word) {
+    last.size += piece.size
+  } else {
+    pieces.push(piece)
+  }
+}
+
+// The best reading deletes the fewest passages, and then keeps the most moves. Ties go to the one
+// that mends the least, and then to the one whose cuts least often begin or end within a line.
+data Cost { passages: Int = 0, minus_moves: Int = 0, mends: Int = 0, ragged_ends: Int = 0 }
+Cost is Ordered
+
+// What lies between the last spoken word and the next. A mend has to be at a cut, with no spoken
+// word between them.
+type Seam = plain | cut | awaits_cut
+
+// A reading of the draft so far, which uses up the old tokens before `next`. `last` is where its
+// last pair of tokens is in the links.
+data Reading { next: Size = 0, seam: Seam = :plain, cost: Cost = Cost {}, last: Size? = none }
+data Link { from: Size, to: Size, previous: Size? }
+
+// Where each old token is in the draft.
+fn search(before: [Token], after: [Token]) -> List<Size?>? {
+  latest = try latest_places(before, after)
+  places_of = List.filled_by(before.size, at => Size(at)).group_by(at => before[at].key)
+
+  var readings: List<Reading> = [Reading {}], links = List<Link>()
+  for to, token in after {
+    // `leap` is the best of the `passed` readings to begin a cut from.
+    var onward = List<Reading>(), leap: Reading? = none, passed = 0
+    for from in places_of.get(token.key) else [] {
+      if from > latest[to] { break }
+      while readings.get(passed) is some(reading) and reading.next < from {
+        begun = reading.cutting_from(before[reading.next])
+        if leap is not some(best) or begun.cost < best.cost { leap = begun }
+        passed += 1
+      }
+
+      var starts = readings[passed..].first_items(Seam.all.size).filter(it => it.next == from)
+      if leap is some(begun) { starts.push(begun.cutting_to(before[from])) }
+      for start in starts {
+        for reading in start.pairing(before[from], token) {
+          links.push(Link { from, to, previous: reading.last })
+          offer(edit onward, Reading { ..reading, next: from + 1, last: links.size - 1 })
+        }
+      }
+    }
+
+    // A mend may put in a mark that stands alone.
+    if token.is_mark {
+      for reading in readings.filter_map(it => it.mending(false)) { offer(edit onward, reading) }
+    }
+
+    readings = onward
+  }
+
+  var places = List<Size?>.filled(before.size, none)
+  var next = (try readings.min_by(it => it.cost)).last
+  while next is some(at) {
+    places[links[at].from] = links[at].to
+    next = links[at].previous
+  }
+
+  places
+}
+
+// The last old token that each new one could be, and still leave room for the rest.
+fn latest_places(before: [Token], after: [Token]) -> List<Int>? {
+  var latest = List<Int>(), end = before.size
+  for token in reverse after {
+    if not token.is_mark {
+      end = try before[..end].find_last_where(it => it.key == token.key)
+    }
+
+    latest.push(end)
+  }
+
+  latest.reversed()
+}
+
+// Keeps the readings in order, and only the best of those that can go on in the same ways.
+fn offer(edit readings: List<Reading>, reading: Reading) {
+  var at = readings.size
+  while at > 0 and readings[at - 1].next >= reading.next {
+    at -= 1
+    if readings[at].next == reading.next and readings[at].seam == reading.seam {
+      if reading.cost < readings[at].cost { readings[at] = reading }
+      return
+    }
+  }
+
+  readings.insert(at, reading)
+}
+
+fn Reading.cutting_from(take self, first_gone: Token) -> Reading {
+  @cost.passages += 1
+  if not first_gone.starts_word { @cost.minus_moves += first_gone.moves }
+  if not first_gone.starts_line { @cost.ragged_ends += 1 }
+  self
+}
+
+fn Reading.cutting_to(take self, first_left: Token) -> Reading {
+  @seam = :cut
+  if not first_left.starts_line { @cost.ragged_ends += 1 }
+  self
+}
+
+// The ways to go on by taking two tokens with the same key for one.
+fn Reading.pairing(take self, before: Token, after: Token) -> List<Reading> {
+  if before.starts_word and after.role != :name { @cost.minus_moves -= before.moves }
+  is_spoken = before.role == :speech and after.role == :speech and not after.is_mark
+  var ways = List<Reading>()
+  if before.text == after.text {
+    if @passing(is_spoken) is some(way) { ways.push(way) }
+    return ways
+  }
+
+  // Punctuation that's deleted from either end of a word may be a passage of its own. It
+  // always counts as one if it changes the word's role, as a bracket or a name's colon does.
+  var trimmed = self
+  trimmed.cost.passages += if before.text.starts_with(after.text)
+      or before.text.ends_with(after.text) {
+    1
+  } else {
+    2
+  }
+
+  if is_shortened(before.text, after.text) { ways.push(Reading { ..trimmed, seam: :cut }) }
+  if could_be_mended(before, after) {
+    start = if before.role == after.role { self } else { trimmed }
+    if start.mending(is_spoken) is some(way) { ways.push(way) }
+  }
+
+  ways
+}
+
+fn Reading.passing(take self, is_spoken: Bool) -> Reading? {
+  if not is_spoken { return self }
+  if @seam == :awaits_cut { none } else { Reading { ..self, seam: :plain } }
+}
+
+fn Reading.mending(self, is_spoken: Bool) -> Reading? {
+  var mended = try @passing(is_spoken)
+  mended.cost.mends += 1
+  if @seam != :cut { mended.seam = :awaits_cut }
+  mended
+}
+
+// To correct a missed name, or to put a spoken word in brackets, is more than a mend.
+fn could_be_mended(before: Token, after: Token) -> Bool {
+  match (before.role, after.role) {
+    (:name, :speech) | (:speech, :name) => false
+    (:speech, :direction) => brackets.pairs_in(after.text).is_empty()
+    else => true
+  }
+}
+
+fn is_shortened(before: Str, after: Str) -> Bool {
+  var found = 0
+  for byte in before.bytes {
+    if after.get(found) == byte { found += 1 }
+  }
+
+  found == after.size
+}
