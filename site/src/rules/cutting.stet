@@ -12,7 +12,10 @@ pub fn find_pieces(before: [Token], after: [Token]) -> List<Piece>? {
   // Both texts are given an end, so that a cut that reaches it is like any other.
   end = Token { text: "", key: "", role: :speech, starts_line: true }
   (old_tokens, new_tokens) = (before + [end], after + [end])
-  places = try search(old_tokens, new_tokens)
+
+  // Most saves delete one passage, and that's quick to find however often the words repeat.
+  places =
+    try (search(old_tokens, new_tokens, 1) else search(old_tokens, new_tokens, Int.max_value()))
 
   var pieces = List<Piece>(), at = 0
   for parts in before.chunks_by(token => token.cue) {
@@ -53,7 +56,7 @@ data Reading { next: Size = 0, seam: Seam = :plain, cost: Cost = Cost {}, last: 
 data Link { from: Size, to: Size, previous: Size? }
 
 // Where each old token is in the draft.
-fn search(before: [Token], after: [Token]) -> List<Size?>? {
+fn search(before: [Token], after: [Token], most_passages: Int) -> List<Size?>? {
   latest = try latest_places(before, after)
   places_of = List.filled_by(before.size, at => Size(at)).group_by(at => before[at].key)
 
@@ -70,7 +73,13 @@ fn search(before: [Token], after: [Token]) -> List<Size?>? {
       }
 
       var starts = readings[passed..].first_items(Seam.all.size).filter(it => it.next == from)
-      if leap is some(begun) { starts.push(begun.cutting_to(before[from])) }
+      if leap is some(begun) {
+        needs_another = before.size - from > after.size - to
+        if begun.cost.passages + Int(needs_another) <= most_passages {
+          starts.push(begun.cutting_to(before[from]))
+        }
+      }
+
       for start in starts {
         for reading in start.pairing(before[from], token) {
           links.push(Link { from, to, previous: reading.last })
@@ -84,6 +93,8 @@ fn search(before: [Token], after: [Token]) -> List<Size?>? {
       for reading in readings.filter_map(it => it.mending(false)) { offer(edit onward, reading) }
     }
 
+    onward.retain(reading => reading.cost.passages <= most_passages)
+    if onward.is_empty() { return none }
     readings = onward
   }
 

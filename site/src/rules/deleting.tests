@@ -192,3 +192,14 @@ test "a passage that could have been any of several is the one that costs the fe
     [opening] + List.filled_by(drawn.size, at => Item { ..drawn[at], is_deleted: from <= at < to })
   )
 }
+
+test "a long cut is found in 2,800 words that repeat" {
+  speech = "\nANN: one two three four five six seven eight nine ten"
+  var scene = behind_pillar(speech.repeat(280))
+  scene.script.lines[69].words[2].moves["Ann"] = noted("before")
+  scene.script.lines[100].words[4].moves["Ann"] = noted("within")
+  scene.script.lines[210].words[7].moves["Ann"] = noted("after")
+  lost = scene.rewrite("{speech.repeat(69)}\nANN: one two three eight nine ten{speech.repeat(69)}")
+  expect lost.map(move => move.word) == ["five"]
+  expect scene.script.lines[69].words.map(word => word.moves.size) == [0, 0, 1, 1, 0, 0]
+}
