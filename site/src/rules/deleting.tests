@@ -193,6 +193,14 @@ test "a passage that could have been any of several is the one that costs the fe
   )
 }
 
+test "several cuts that leave one speech keep as many moves as their fewest passages can" (
+  items: Items,
+) {
+  expect_a_best_reading(
+    [opening] + items.map(item => Item { ..item, is_deleted: item.is_deleted or item.term.is_name })
+  )
+}
+
 test "a long cut is found in 2,800 words that repeat" {
   speech = "\nANN: one two three four five six seven eight nine ten"
   var scene = behind_pillar(speech.repeat(280))
