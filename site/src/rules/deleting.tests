@@ -98,12 +98,13 @@ test "whatever is deleted, each word that's left keeps its move and each part it
 }
 
 // With so few words, the text often leaves it open which ones went.
-table Term | written: Str | mended: Str | is_name: Bool {
-  no       | " no,"       | " No."      | false
-  no_more  | " No."       | " no,"      | false
-  yes      | " yes,"      | " Yes."     | false
-  ann      | "\nANN:"     | "\nANN:"    | true
-  bo       | "\nBO:"      | "\nBO:"     | true
+table Term | word: Str | mended_word: Str | stop: Str | mended_stop: Str | is_name: Bool {
+  no       | " no"     | " No"            | ","       | "."              | false
+  no_more  | " No"     | " no"            | "."       | ","              | false
+  or_no    | " no"     | " No"            | "."       | ","              | false
+  yes      | " yes"    | " Yes"           | ","       | "."              | false
+  ann      | "\nANN"   | "\nANN"          | ":"       | ":"              | true
+  bo       | "\nBO"    | "\nBO"           | ":"       | ":"              | true
 }
 
 type MoveCount = Int where 0 <= it <= 2
@@ -112,10 +113,15 @@ type Items = List<Item> where it.size <= 9
 
 const opening = Item { term: :ann, moves: 0, is_deleted: false, is_mended: false }
 
-// Whether only names stand between this item and a deleted one.
-fn is_at_a_cut(items: [Item], at: Size) -> Bool {
-  items[..at].last_where(it => it.is_deleted or not it.term.is_name)?.is_deleted == true
-    or items[at + 1..].first_where(it => it.is_deleted or not it.term.is_name)?.is_deleted == true
+// The ways to write an item, from untouched to fully mended. Its capital can be mended after a cut,
+// and its stop before one, even with a name between.
+fn spellings(items: [Item], at: Size) -> List<Text> {
+  term = items[at].term
+  above = items[..at].last_where(it => it.is_deleted or not it.term.is_name)
+  below = items[at + 1..].first_where(it => it.is_deleted or not it.term.is_name)
+  word = if above?.is_deleted == true { term.mended_word } else { term.word }
+  stop = if below?.is_deleted == true { term.mended_stop } else { term.stop }
+  [term.word + term.stop, word + term.stop, term.word + stop, word + stop]
 }
 
 fn places_left(items: [Item]) -> List<Size> {
@@ -123,10 +129,7 @@ fn places_left(items: [Item]) -> List<Size> {
 }
 
 fn draft_of(items: [Item]) -> List<Text> {
-  places_left(items).map(at => {
-    term = items[at].term
-    Text(if items[at].is_mended and is_at_a_cut(items, at) { term.mended } else { term.written })
-  })
+  places_left(items).map(at => spellings(items, at)[if items[at].is_mended { 3 } else { 0 }])
 }
 
 // Tries every way to delete items. For each of the best that give the draft, it returns the notes
@@ -138,13 +141,7 @@ fn best_outcomes(items: [Item]) -> List<List<List<Text>>> {
     for at, edit item in tried { item.is_deleted = (choice >> at) % 2 == 1 }
     left = places_left(tried)
     var fits = left.size == draft.size
-    for index, at in left {
-      term = items[at].term
-      fits = fits
-        and (draft[index] == term.written
-          or (draft[index] == term.mended and is_at_a_cut(tried, at)))
-    }
-
+    for index, at in left { fits = fits and spellings(tried, at).has(draft[index]) }
     if not fits { continue }
     passages = tried.chunks_by(item => item.is_deleted).count(run => run[0].is_deleted)
     notes =
@@ -158,7 +155,7 @@ fn best_outcomes(items: [Item]) -> List<List<List<Text>>> {
 
 // Each move's note is its item's place.
 fn scene_of(items: [Item]) -> Scene {
-  var scene = behind_pillar(items.map(item => Text(item.term.written)).join("")), at = 0
+  var scene = behind_pillar(items.map(item => item.term.word + item.term.stop).join("")), at = 0
   for edit line in scene.script.lines {
     for edit word in line.words {
       while items[at].term.is_name { at += 1 }

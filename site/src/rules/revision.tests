@@ -144,6 +144,12 @@ test "a cut can end at a dash within a word, and only that word's move is report
     == ("A: Come* in. Shut it.*", ["in—it"])
 }
 
+test "like words are told apart by punctuation that isn't where a cut's ends meet" {
+  expect revised("A: Ask for me?\nB: He knows me.*\nA: So.", "A: Ask for me?\nA: So.")
+    == ("A: Ask for me?\nA: So.", ["me."])
+  expect keeps("A: Go to the door and then go* to bed.", "A: Go* to bed.")
+}
+
 test "a speaker's name counts as text only where it's written" {
   expect revised("A: Go* on.\nB: Go on. Now.", "B: Go on. Now.") == ("B: Go on. Now.", ["Go"])
   expect revised("A: Go* on.\nB: No.\n[He sits.]\nNot yet.*", "A: Go\n[He sits.]\nNot yet.")
