@@ -49,7 +49,7 @@ Putting in or deleting a direction's row, a name or another speech can split a s
 A save may only delete text, in one place or several, even from the middle of one speech into another. Then each word that's left keeps its own moves, whoever now says it, and the page asks about just the moves whose words went.
 - Capitals and punctuation can be mended where a cut's ends meet, as far as the nearest spoken word on each side.
 - A speech that a cut joins is timed as any joined speech is. Its parts are the old lines that still have words in it.
-- **Repeated words can leave it open which ones went.** The page takes the reading with the fewest separate passages deleted, counting speakers' names as text, and among those, one that keeps the most moves. That may not be the cut that you made. Since a cut's ends may have been mended, "me" and "me?" count as the same word there.
+- **Repeated words can leave it open which ones went.** The page takes the reading with the fewest separate passages deleted, counting speakers' names as text, and among those, one that keeps the most moves. That may not be the cut that you made. A capital just after a cut, or punctuation just before one, doesn't settle it, since that may have been mended.
 - A word is whatever stands between spaces. If a cut takes part of "late—and", the page asks about that word's moves. If a dash at a cut makes one word of two, it has the moves of both, but where one actor has a move on each, the page asks about the second.
 - A save that also adds, rewords or reorders text gets a best match. Deleting some of a word's letters is rewording.
 - Rarely, the new text could also come just from splitting one speech and joining others. It's taken as that if fewer moves are lost.

@@ -3,6 +3,7 @@
 // Each token of such a draft is an old one, in the same order, perhaps with its capitals or
 // punctuation mended at a cut. The search takes the new tokens in turn, and keeps the best reading
 // for each old token that the latest one could be.
+import unicode
 import ./brackets
 import ./regrouping { Piece }
 import ./tokens { Token }
@@ -14,8 +15,7 @@ pub fn find_pieces(before: [Token], after: [Token]) -> List<Piece>? {
   (old_tokens, new_tokens) = (before + [end], after + [end])
 
   // Most saves delete one passage, and that's quick to find however often the words repeat.
-  places =
-    try (search(old_tokens, new_tokens, 1) else search(old_tokens, new_tokens, Int.max_value()))
+  places = try (search(old_tokens, new_tokens, :one_passage) else search(old_tokens, new_tokens, :any_number))
 
   var pieces = List<Piece>(), at = 0
   for parts in before.chunks_by(token => token.cue) {
@@ -43,7 +43,8 @@ fn add_piece(edit pieces: List<Piece>, piece: Piece) {
 
 // The best reading deletes the fewest passages, and then keeps the most moves. Ties go to the one
 // that mends the least, and then to the one whose cuts least often begin or end within a line.
-data Cost { passages: Int = 0, minus_moves: Int = 0, mends: Int = 0, ragged_ends: Int = 0 }
+// A far mend is at the end of a word that's away from the cut, and is only a last resort.
+data Cost { far_mends: Int = 0, passages: Int = 0, minus_moves: Int = 0, mends: Int = 0, ragged_ends: Int = 0 }
 Cost is Ordered
 
 // What lies between the last spoken word and the next. A mend has to be at a cut, with no spoken
@@ -55,8 +56,14 @@ type Seam = plain | cut | awaits_cut
 data Reading { next: Size = 0, seam: Seam = :plain, cost: Cost = Cost {}, last: Size? = none }
 data Link { from: Size, to: Size, previous: Size? }
 
+type Scope = one_passage | any_number
+
+fn Scope.allows(self, cost: Cost, passages_to_come: Int = 0) -> Bool {
+  self == :any_number or (cost.far_mends == 0 and cost.passages + passages_to_come <= 1)
+}
+
 // Where each old token is in the draft.
-fn search(before: [Token], after: [Token], most_passages: Int) -> List<Size?>? {
+fn search(before: [Token], after: [Token], scope: Scope) -> List<Size?>? {
   latest = try latest_places(before, after)
   places_of = List.filled_by(before.size, at => Size(at)).group_by(at => before[at].key)
 
@@ -73,11 +80,9 @@ fn search(before: [Token], after: [Token], most_passages: Int) -> List<Size?>? {
       }
 
       var starts = readings[passed..].first_items(Seam.all.size).filter(it => it.next == from)
-      if leap is some(begun) {
-        needs_another = before.size - from > after.size - to
-        if begun.cost.passages + Int(needs_another) <= most_passages {
-          starts.push(begun.cutting_to(before[from]))
-        }
+      needs_a_later_cut = before.size - from > after.size - to
+      if leap is some(begun) and scope.allows(begun.cost, passages_to_come: Int(needs_a_later_cut)) {
+        starts.push(begun.cutting_to(before[from]))
       }
 
       for start in starts {
@@ -90,10 +95,10 @@ fn search(before: [Token], after: [Token], most_passages: Int) -> List<Size?>? {
 
     // A mend may put in a mark that stands alone.
     if token.is_mark {
-      for reading in readings.filter_map(it => it.mending(false)) { offer(edit onward, reading) }
+      for reading in readings.filter_map(it => it.adding_a_mark()) { offer(edit onward, reading) }
     }
 
-    onward.retain(reading => reading.cost.passages <= most_passages)
+    onward.retain(reading => scope.allows(reading.cost))
     if onward.is_empty() { return none }
     readings = onward
   }
@@ -159,22 +164,25 @@ fn Reading.pairing(take self, before: Token, after: Token) -> List<Reading> {
     return ways
   }
 
-  // Punctuation that's deleted from either end of a word may be a passage of its own. It
-  // always counts as one if it changes the word's role, as a bracket or a name's colon does.
-  var trimmed = self
-  trimmed.cost.passages += if before.text.starts_with(after.text)
-      or before.text.ends_with(after.text) {
-    1
-  } else {
-    2
-  }
+  (old_front, old_back) = unicode.split_suffix_where(before.text, unicode.is_punctuation_or_symbol)
+  (new_front, new_back) = unicode.split_suffix_where(after.text, unicode.is_punctuation_or_symbol)
+  (front_changed, back_changed) = (old_front != new_front, old_back != new_back)
 
+  // Punctuation that's deleted from either end of a word may be a passage of its own. It always is
+  // if it changes the word's role, as a bracket does.
+  var trimmed = copy self
+  trimmed.cost.passages += Int(front_changed) + Int(back_changed)
   if is_shortened(before.text, after.text) { ways.push(Reading { ..trimmed, seam: :cut }) }
-  if could_be_mended(before, after) {
-    start = if before.role == after.role { self } else { trimmed }
-    if start.mending(is_spoken) is some(way) { ways.push(way) }
+  if not could_be_mended(before, after) { return ways }
+
+  var mended = if before.role == after.role { copy self } else { copy trimmed }
+  mended.cost.mends += 1
+  if (@seam == :cut or not front_changed) and mended.passing(is_spoken) is some(near) {
+    ways.push(if back_changed { Reading { ..near, seam: :awaits_cut } } else { near })
   }
 
+  mended.cost.far_mends += 1
+  if mended.passing_by_a_cut(is_spoken) is some(far) { ways.push(far) }
   ways
 }
 
@@ -183,11 +191,15 @@ fn Reading.passing(take self, is_spoken: Bool) -> Reading? {
   if @seam == :awaits_cut { none } else { Reading { ..self, seam: :plain } }
 }
 
-fn Reading.mending(self, is_spoken: Bool) -> Reading? {
-  var mended = try @passing(is_spoken)
-  mended.cost.mends += 1
-  if @seam != :cut { mended.seam = :awaits_cut }
-  mended
+// Goes past a token that needs a cut on one side or the other.
+fn Reading.passing_by_a_cut(self, is_spoken: Bool) -> Reading? {
+  passed = try @passing(is_spoken)
+  if @seam == :cut { passed } else { Reading { ..passed, seam: :awaits_cut } }
+}
+
+fn Reading.adding_a_mark(take self) -> Reading? {
+  @cost.mends += 1
+  @passing_by_a_cut(false)
 }
 
 // To correct a missed name, or to put a spoken word in brackets, is more than a mend.
