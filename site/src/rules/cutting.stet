@@ -15,7 +15,8 @@ pub fn find_pieces(before: [Token], after: [Token]) -> List<Piece>? {
   (old_tokens, new_tokens) = (before + [end], after + [end])
 
   // Most saves delete one passage, and that's quick to find however often the words repeat.
-  places = try (search(old_tokens, new_tokens, :one_passage) else search(old_tokens, new_tokens, :any_number))
+  places = try (search(old_tokens, new_tokens, :one_passage)
+    else search(old_tokens, new_tokens, :any_number))
 
   var pieces = List<Piece>(), at = 0
   for parts in before.chunks_by(token => token.cue) {
@@ -44,7 +45,14 @@ fn add_piece(edit pieces: List<Piece>, piece: Piece) {
 // The best reading deletes the fewest passages, and then keeps the most moves. Ties go to the one
 // that mends the least, and then to the one whose cuts least often begin or end within a line.
 // A far mend is at the end of a word that's away from the cut, and is only a last resort.
-data Cost { far_mends: Int = 0, passages: Int = 0, minus_moves: Int = 0, mends: Int = 0, ragged_ends: Int = 0 }
+data Cost {
+  far_mends: Int = 0,
+  passages: Int = 0,
+  minus_moves: Int = 0,
+  mends: Int = 0,
+  ragged_ends: Int = 0,
+}
+
 Cost is Ordered
 
 // What lies between the last spoken word and the next. A mend has to be at a cut, with no spoken
@@ -81,7 +89,8 @@ fn search(before: [Token], after: [Token], scope: Scope) -> List<Size?>? {
 
       var starts = readings[passed..].first_items(Seam.all.size).filter(it => it.next == from)
       needs_a_later_cut = before.size - from > after.size - to
-      if leap is some(begun) and scope.allows(begun.cost, passages_to_come: Int(needs_a_later_cut)) {
+      if leap is some(begun)
+          and scope.allows(begun.cost, passages_to_come: Int(needs_a_later_cut)) {
         starts.push(begun.cutting_to(before[from]))
       }
 
@@ -197,9 +206,10 @@ fn Reading.passing_by_a_cut(self, is_spoken: Bool) -> Reading? {
   if @seam == :cut { passed } else { Reading { ..passed, seam: :awaits_cut } }
 }
 
-fn Reading.adding_a_mark(take self) -> Reading? {
-  @cost.mends += 1
-  @passing_by_a_cut(false)
+fn Reading.adding_a_mark(self) -> Reading? {
+  var mended = try @passing_by_a_cut(false)
+  mended.cost.mends += 1
+  mended
 }
 
 // To correct a missed name, or to put a spoken word in brackets, is more than a mend.
