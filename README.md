@@ -46,7 +46,7 @@ Putting in or deleting a direction's row, a name or another speech can split a s
 
 ## Deleting text
 
-A save may only delete text, in one place or several, even from the middle of one speech into another. Then each word that's left keeps its own moves, whoever now says it, and the page asks about just the moves whose words went.
+A cut can run from the middle of one speech into another. When a save only deletes text, in one place or several, each word that's left keeps its own moves, whoever now says it, and the page asks about just the moves whose words went.
 - Capitals and punctuation can be mended where a cut's ends meet, as far as the nearest spoken word on each side.
 - A speech that a cut joins is timed as any joined speech is. Its parts are the old lines that still have words in it.
 - **Repeated words can leave it open which ones went.** The page takes the reading with the fewest separate passages deleted, counting speakers' names as text, and among those, one that keeps the most moves. That may not be the cut that you made. A capital just after a cut, or punctuation just before one, doesn't settle it, since that may have been mended.
@@ -90,7 +90,7 @@ Reading a pasted scene, the report's totals, the cue sheets, the view from a sea
 - The plan's shading is for the playhead's exact moment. The script's underlines, the timeline and the report look only as each word begins, so they can miss someone who crosses within a word.
 - The stage is 8 m by 5 m. At a natural pace each word takes 0.4 s. A stage direction takes time in the same way, so that it can cue a move, but has no speaker.
 - Walks are straight. One that goes through furniture is flagged, and two moves will take it round.
-- The whole scene is checked again after each change. For 2,800 words, 280 moves and 264 seats, that took about 0.6 s. Matching a new draft of that size takes 0.1 to 0.2 s, but for a whole play of 20,000 words that's changed throughout, about 8 s. Finding a cut takes under 0.1 s at 2,800 words. Several long cuts in a text of just a few words, repeated over and over, can take a second or two.
+- The whole scene is checked again after each change. For 2,800 words, 280 moves and 264 seats, that took about 0.6 s. Matching a new draft of that size takes 0.1 to 0.2 s, but for a whole play of 20,000 words that's changed throughout, about 8 s. Finding a cut usually takes under 0.1 s at 2,800 words. Several long cuts in a text of just a few words, repeated over and over, can take a second or two.
 
 ## The code
 
