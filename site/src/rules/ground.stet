@@ -28,6 +28,10 @@ pub fn Bounds.nearest(self, x: Int, y: Int) -> Spot {
 }
 
 pub fn Spot.distance_to(self, other: Spot) -> Size {
+  // It's the straight distance, rounded down to a centimeter.
+  spec squared = (other.x - @x) * (other.x - @x) + (other.y - @y) * (other.y - @y)
+  claim result * result <= squared < (result + 1) * (result + 1)
+
   (across, down) = ((other.x - @x).abs(), (other.y - @y).abs())
   (across * across + down * down).isqrt()
 }

@@ -28,6 +28,12 @@ pub type Track { pub readonly actor: Actor, pub readonly walks: List<Walk> }
     (walk.end - walk.start) * walk.move.gait.cm_a_second
       >= walk.from.distance_to(walk.move.to) * 1000
   }
+  // Nobody dawdles either: a millisecond less wouldn't be enough.
+  claim every walk in @walks {
+    (walk.end - walk.start - 1) * walk.move.gait.cm_a_second
+      < walk.from.distance_to(walk.move.to) * 1000
+  }
+  claim every walk in @walks { walk.cued_at <= walk.start <= walk.end }
 
 pub fn Track.new(actor: Actor, script: Script, beats: [Beat]) -> Track {
   claim result.actor == actor
@@ -65,6 +71,23 @@ fn Track.add(edit self, beat: Beat, move: Move) {
 
 // An actor stands to walk, and goes in a straight line at an even speed.
 pub fn Track.stance_at(self, time: Int) -> Stance {
+  claim if every walk in @walks { time < walk.start } { result == @actor.opening }
+
+  // They stay where a walk ended, in its posture, until the next one starts.
+  claim every i, walk in @walks {
+    if walk.end <= time and (i + 1 == @walks.size or time < @walks[i + 1].start) {
+      result.at == walk.move.to and result.posture == walk.move.posture
+    }
+  }
+
+  claim every walk in @walks {
+    if walk.start <= time < walk.end {
+      result.posture == :stand
+        and walk.is_on_course(time, walk.from.x, walk.move.to.x, result.at.x)
+        and walk.is_on_course(time, walk.from.y, walk.move.to.y, result.at.y)
+    }
+  }
+
   walk = @walks.last_where(it => it.start <= time) else return @actor.opening
   if time >= walk.end {
     return Stance { at: walk.move.to, posture: walk.move.posture }
@@ -74,4 +97,9 @@ pub fn Track.stance_at(self, time: Int) -> Stance {
   x = walk.from.x + (walk.move.to.x - walk.from.x) * gone / duration
   y = walk.from.y + (walk.move.to.y - walk.from.y) * gone / duration
   Stance { at: Spot { x, y } }
+}
+
+// Whether, to within a centimeter, `at` is as far along the way as `time` is through the walk.
+pub spec fn Walk.is_on_course(self, time: Int, from: Int, to: Int, at: Int) -> Bool {
+  ((at - from) * (@end - @start) - (to - from) * (time - @start)).abs() < @end - @start
 }
