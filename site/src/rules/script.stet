@@ -54,6 +54,18 @@ pub fn Line.text(self) -> Text { @words.map(word => word.text).join(" ") }
 pub fn Line.speakers(self) -> List<Text?> {
   claim result.size == @words.size
   claim every speaker in result { speaker is none or speaker == @speaker }
+  claim every at, speaker in result {
+    if brackets.is_wholly_outside(@words.map(word => word.text), at) { speaker == @speaker }
+  }
+
+  claim every at, speaker in result {
+    if brackets.is_wholly_inside(@words.map(word => word.text), at) { speaker is none }
+  }
+
+  // A speech with no bracket in it is all spoken.
+  claim if every word in @words { brackets.opens_none(word.text.bytes) } {
+    every speaker in result { speaker == @speaker }
+  }
 
   brackets.enclosed(@words.map(word => word.text))
     .map(is_direction => if is_direction { none } else { @speaker })
