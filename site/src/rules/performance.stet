@@ -1,5 +1,6 @@
 // A scene as it would be played: when each word comes, and where everyone is at any moment.
 import ./cast { Figure }
+import ./house { Seat }
 import ./masking
 import ./scene { Scene }
 import ./script { Cue }
@@ -12,9 +13,16 @@ pub type Performance {
   pub readonly tracks: List<Track>,
   pub readonly length: Int,
 }
+  claim timing.are_in_order(@beats)
+  // The playhead can reach the end of every word and every walk.
+  claim every beat in @beats { beat.start < beat.end <= @length }
+  claim every track in @tracks {
+    every walk in track.walks { walk.end <= @length }
+  }
 
 pub fn Performance.new(scene: Scene) -> Performance {
   claim result.tracks.map(track => track.actor) == scene.cast
+  claim result.beats == timing.beats_of(scene.script)
   claim every beat in result.beats { beat.speaker == scene.script.speaker_of(beat.cue) }
 
   // Each walk is a move from the script, and is cued at the moment that its word is said.
@@ -34,6 +42,9 @@ pub fn Performance.new(scene: Scene) -> Performance {
       }
     }
   }
+
+  // Nor is one taken twice, or out of its turn.
+  claim every track in result.tracks { track.follows_the_script() }
 
   beats = timing.beats_of(scene.script)
   tracks = scene.cast.map(actor => Track(actor, scene.script, beats))
@@ -69,17 +80,47 @@ pub fn Performance.tableau_at(self, time: Int) -> Tableau {
     }
   }
 
+  // Everyone is on the plan, where their walks have put them.
+  claim result.figures.size == @tracks.size
+  claim every i, track in @tracks {
+    result.figures[i] == track.actor.figure(track.stance_at(time))
+  }
+
+  claim if result.speaker is some(figure) { result.figures.has(figure) }
+
+  // All through each of an actor's words, they're the speaker.
+  claim every beat in @beats {
+    if beat.start <= time < beat.end and any track in @tracks { track.actor.name == beat.speaker } {
+      result.speaker is some(figure) and figure.name == beat.speaker
+    }
+  }
+
   figures = @tracks.map(track => track.actor.figure(track.stance_at(time)))
   name = @speaker_at(time)
   Tableau { figures, speaker: figures.first_where(figure => figure.name == name) }
 }
 
 fn Performance.speaker_at(self, time: Int) -> Text? {
+  claim every beat in @beats {
+    if beat.start <= time < beat.end { result == beat.speaker }
+  }
+
   beat = @beats[try timing.latest_beat(@beats, time)]
   if time < beat.end { beat.speaker } else { none }
 }
 
 pub fn Tableau.with_figure(self, moved: Figure) -> Tableau {
+  // Only that actor moves, and whoever was speaking still is, from their place on the plan.
+  claim result.figures.size == @figures.size
+  claim every i, figure in @figures {
+    result.figures[i] == if figure.name == moved.name { moved } else { figure }
+  }
+
+  claim result.speaker?.name == @speaker?.name
+  claim if @speaker is some(was) and @figures.has(was) {
+    result.speaker is some(figure) and result.figures.has(figure)
+  }
+
   Tableau {
     figures: @figures.map(figure => if figure.name == moved.name { moved } else { figure }),
     speaker: if @speaker?.name == moved.name { moved } else { @speaker },
@@ -92,8 +133,21 @@ pub fn Tableau.blockers(self, scene: Scene) -> List<Text?> {
     every blocker in result { blocker is none }
   }
 
+  claim result.size == scene.house.seats.size
+  claim every i, seat in scene.house.seats {
+    match result[i] {
+      some(name) => @is_hidden_by(name, scene, seat)
+      none => every name: Text { not @is_hidden_by(name, scene, seat) }
+    }
+  }
+
   match @speaker {
     some(speaker) => masking.blockers(scene.house, speaker, @figures, scene.furniture)
     none => List.filled(scene.house.seats.size, none)
   }
+}
+
+pub spec fn Tableau.is_hidden_by(self, name: Str, scene: Scene, seat: Seat) -> Bool {
+  @speaker is some(speaker)
+    and masking.is_in_the_way(name, scene.house.eye(seat), speaker, @figures, scene.furniture)
 }

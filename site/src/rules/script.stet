@@ -83,6 +83,8 @@ pub fn Line.spoken_text(self) -> Text {
 // The place of a word in the script.
 pub data Cue { line: Size, word: Size }
 
+pub spec fn Cue.is_before(self, other: Cue) -> Bool { (@line, @word) < (other.line, other.word) }
+
 pub data Script { lines: List<Line> }
 pub Script is Json
 
@@ -139,6 +141,13 @@ pub fn Script.retime(edit self, line: Size, change: Retiming) {
   claim every other in 0..@lines.size {
     other == line or identical(@lines[other], (old @lines)[other])
   }
+
+  // The line gets the change that was asked for, and no other.
+  spec was = (old @lines)[line]
+  claim @lines[line].speaker == was.speaker
+  claim @lines[line].is_cut == (change == :cut or (was.is_cut and change != :restore))
+  claim @lines[line].pace == if change is :pace(pace) { pace } else { was.pace }
+  claim @lines[line].pause == if change is :pause(seconds) { seconds } else { was.pause }
 
   match change {
     :cut => @lines[line].is_cut = true

@@ -19,6 +19,12 @@ pub spec fn time_of(script: Script, cue: Cue) -> Int {
     + cue.word * script.lines[cue.line].pace.ms_a_word
 }
 
+pub spec fn end_of(script: Script, cue: Cue) -> Int {
+  require script.has(cue)
+
+  time_of(script, cue) + script.lines[cue.line].pace.ms_a_word
+}
+
 pub fn beats_of(script: Script) -> List<Beat> {
   claim are_on_time(result, script)
   claim every beat in result { beat.speaker == script.speaker_of(beat.cue) }
@@ -27,6 +33,7 @@ pub fn beats_of(script: Script) -> List<Beat> {
   }
 
   claim every i in 1..result.size { result[i - 1].end <= result[i].start }
+  claim are_in_order(result)
 
   var beats = List<Beat>(), now = opening_ms
   for number, line in script.lines {
@@ -36,6 +43,7 @@ pub fn beats_of(script: Script) -> List<Beat> {
       invariant now
         == opening_ms + script.lines[..number].sum(length_of) + word * line.pace.ms_a_word
       invariant are_on_time(beats, script) and are_in_order_until(beats, now)
+      invariant every beat in beats { (beat.cue.line, beat.cue.word) < (number, word) }
       invariant every beat in beats { beat.speaker == script.speaker_of(beat.cue) }
       invariant every cue: Cue {
         if script.is_played(cue) and (cue.line, cue.word) < (number, word) { has_beat(beats, cue) }
@@ -59,7 +67,10 @@ pub fn beats_of(script: Script) -> List<Beat> {
 
 pub spec fn are_on_time(beats: [Beat], script: Script) -> Bool {
   every beat in beats {
-    script.is_played(beat.cue) and time_of(script, beat.cue) == beat.start and beat.start < beat.end
+    script.is_played(beat.cue)
+      and time_of(script, beat.cue) == beat.start
+      and beat.start < beat.end
+      and beat.end == end_of(script, beat.cue)
   }
 }
 
@@ -67,9 +78,17 @@ pub spec fn has_beat(beats: [Beat], cue: Cue) -> Bool {
   any beat in beats { beat.cue == cue }
 }
 
+// The words come one at a time, each just once, as the script has them.
+pub spec fn are_in_order(beats: [Beat]) -> Bool {
+  every later in 0..beats.size {
+    every earlier in 0..later {
+      beats[earlier].end <= beats[later].start and beats[earlier].cue.is_before(beats[later].cue)
+    }
+  }
+}
+
 spec fn are_in_order_until(beats: [Beat], now: Int) -> Bool {
-  (every beat in beats { beat.end <= now })
-    and every i in 1..beats.size { beats[i - 1].end <= beats[i].start }
+  are_in_order(beats) and every beat in beats { beat.end <= now }
 }
 
 // The place in `beats` of the last word to have begun by this time.

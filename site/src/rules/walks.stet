@@ -44,9 +44,16 @@ pub fn Track.new(actor: Actor, script: Script, beats: [Beat]) -> Track {
       .filter(beat => script.move_on(beat.cue, actor.name) is not none)
       .map(beat => (beat.cue, beat.start, script.move_on(beat.cue, actor.name)))
   claim result.takes_every_move(script, beats)
+  claim if timing.are_in_order(beats) { result.follows_the_script() }
 
   var track = Track { actor, walks: [] }
-  for beat in beats {
+  for done, beat in beats {
+    invariant if timing.are_in_order(beats) {
+      track.follows_the_script() and every walk in track.walks {
+        every later in beats[done..] { walk.cue.is_before(later.cue) }
+      }
+    }
+
     if script.move_on(beat.cue, actor.name) is some(move) { track.add(beat, move) }
   }
 
@@ -56,6 +63,12 @@ pub fn Track.new(actor: Actor, script: Script, beats: [Beat]) -> Track {
 pub spec fn Track.takes_every_move(self, script: Script, beats: [Beat]) -> Bool {
   every beat in beats {
     script.move_on(beat.cue, @actor.name) is none or any walk in @walks { walk.cue == beat.cue }
+  }
+}
+
+pub spec fn Track.follows_the_script(self) -> Bool {
+  every later in 0..@walks.size {
+    every earlier in 0..later { @walks[earlier].cue.is_before(@walks[later].cue) }
   }
 }
 
