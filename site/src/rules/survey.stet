@@ -1,6 +1,7 @@
 // Checks the sightlines through a whole scene, at the moment that each word begins.
 import ./performance { Performance, Tableau }
 import ./scene { Scene }
+import ./script { Cue }
 import ./timing { Beat }
 
 // `hidden_counts` has the number of seats that lose each word. `seats` are the places in the house
@@ -16,6 +17,13 @@ pub fn Survey.new(scene: Scene) -> Survey {
   claim result.words_spoken == timing.beats_of(scene.script).count(beat => beat.speaker is not none)
   claim every lost in result.words_lost { lost <= result.words_spoken }
 
+  // The report agrees with the plan as each word begins: by word, by seat and by line.
+  spec shown = Performance(scene)
+  claim result.fits(scene)
+  claim result.agrees_by_word(scene, shown, shown.beats)
+  claim result.agrees_by_seat(scene, shown, shown.beats)
+  claim result.agrees_by_line(scene, shown, shown.beats)
+
   var survey = Survey {
     lines: scene.script.lines.map(line => LineSurvey {
       hidden_counts: List.filled(line.words.size, 0),
@@ -26,25 +34,112 @@ pub fn Survey.new(scene: Scene) -> Survey {
   // Mostly nobody moves from one word to the next, so the last answer still holds.
   var last = Tableau { figures: [], speaker: none }, blockers = List<Text?>()
   played = Performance(scene)
-  for beat in played.beats {
+  for done, beat in played.beats {
+    invariant last.speaker is none or blockers == last.blockers(scene)
+    invariant if last.speaker is none {
+      every blocker in blockers { blocker is none }
+    }
+
+    invariant blockers.size <= scene.house.seats.size
+    invariant survey.fits(scene)
+    invariant marks_only_speech(survey.lines, played.beats[..done])
+    invariant survey.words_spoken == played.beats[..done].count(it => it.speaker is not none)
+    invariant every lost in survey.words_lost { lost <= survey.words_spoken }
+    invariant survey.agrees_by_word(scene, played, played.beats[..done])
+    invariant survey.agrees_by_seat(scene, played, played.beats[..done])
+    invariant survey.agrees_by_line(scene, played, played.beats[..done])
+
     if beat.speaker is none { continue }
     tableau = played.tableau_at(beat.start)
     if tableau != last { (last, blockers) = (tableau, tableau.blockers(scene)) }
-
-    survey.words_spoken += 1
-    for seat, blocker in blockers {
-      invariant marks_only_speech(survey.lines, played.beats)
-      invariant every other, lost in survey.words_lost {
-        if other < seat { lost <= survey.words_spoken } else { lost < survey.words_spoken }
-      }
-
-      name = blocker else continue
-      survey.words_lost[seat] += 1
-      survey.lines[beat.cue.line].record(beat.cue.word, seat, name)
-    }
+    survey.add_word(beat.cue, blockers)
   }
 
   survey
+}
+
+fn Survey.add_word(edit self, cue: Cue, blockers: [Text?]) {
+  proved require cue.line < @lines.size and cue.word < @lines[cue.line].hidden_counts.size
+  proved require blockers.size <= @words_lost.size
+  claim @words_spoken == old @words_spoken + 1
+  claim @words_lost.size == old @words_lost.size
+  claim every seat, lost in old @words_lost {
+    @words_lost[seat] == lost + Int(is_shaded(blockers, seat))
+  }
+
+  claim @lines.size == old @lines.size
+  claim every line, was in old @lines { line == cue.line or @lines[line] == was }
+  claim @lines[cue.line].has_added((old @lines)[cue.line], cue.word, blockers)
+
+  @words_spoken += 1
+  for seat, blocker in blockers {
+    if blocker is not none { @words_lost[seat] += 1 }
+  }
+
+  @lines[cue.line].record(cue.word, blockers)
+}
+
+fn LineSurvey.record(edit self, word: Size, blockers: [Text?]) {
+  proved require word < @hidden_counts.size
+  claim @has_added(old self, word, blockers)
+
+  for seat, blocker in blockers {
+    invariant @has_added(old self, word, blockers[..seat])
+
+    name = blocker else continue
+    @hidden_counts[word] += 1
+    if not @seats.has(seat) { @seats.push(seat) }
+    if not @blockers.has(name) { @blockers.push(name) }
+  }
+}
+
+// How much of the speaking the house sees. It's rounded down, so 100 means all of it.
+pub fn Survey.percent_seen(self) -> Int? {
+  views = @words_spoken * @words_lost.size
+  if views == 0 { none } else { (views - @words_lost.sum()) * 100 / views }
+}
+
+// What the plan shows for each seat when the playhead is at the start of a word.
+pub spec fn plan_on(scene: Scene, played: Performance, beat: Beat) -> List<Text?> {
+  played.tableau_at(beat.start).blockers(scene)
+}
+
+pub spec fn is_shaded(plan: [Text?], seat: Int) -> Bool { plan.get(seat) is some(some(_)) }
+
+// Whether there's a count for each seat and each word.
+pub spec fn Survey.fits(self, scene: Scene) -> Bool {
+  @words_lost.size == scene.house.seats.size
+    and @lines.size == scene.script.lines.size
+    and every i, line in scene.script.lines { @lines[i].hidden_counts.size == line.words.size }
+}
+
+pub spec fn Survey.agrees_by_word(self, scene: Scene, played: Performance, beats: [Beat]) -> Bool {
+  every beat in beats {
+    @lines.get(beat.cue.line)?.hidden_counts.get(beat.cue.word)
+      == plan_on(scene, played, beat).count(blocker => blocker is not none)
+  }
+}
+
+pub spec fn Survey.agrees_by_seat(self, scene: Scene, played: Performance, beats: [Beat]) -> Bool {
+  every seat, lost in @words_lost {
+    lost == beats.count(beat => is_shaded(plan_on(scene, played, beat), seat))
+  }
+}
+
+pub spec fn Survey.agrees_by_line(self, scene: Scene, played: Performance, beats: [Beat]) -> Bool {
+  every line, found in @lines {
+    found.has_each_seat_once()
+      and (every seat: Size {
+        found.seats.has(seat) == any beat in beats {
+          beat.cue.line == line and is_shaded(plan_on(scene, played, beat), seat)
+        }
+      })
+      and every name: Text {
+        found.blockers.has(name) == any beat in beats {
+          beat.cue.line == line and plan_on(scene, played, beat).has(name)
+        }
+      }
+  }
 }
 
 spec fn marks_only_speech(lines: [LineSurvey], beats: [Beat]) -> Bool {
@@ -57,14 +152,23 @@ spec fn marks_only_speech(lines: [LineSurvey], beats: [Beat]) -> Bool {
   }
 }
 
-fn LineSurvey.record(edit self, word: Size, seat: Size, blocker: Text) {
-  @hidden_counts[word] += 1
-  if not @seats.has(seat) { @seats.push(seat) }
-  if not @blockers.has(blocker) { @blockers.push(blocker) }
+spec fn LineSurvey.has_added(self, was: LineSurvey, word: Size, plan: [Text?]) -> Bool {
+  @hidden_counts.size == was.hidden_counts.size
+    and (every at, count in was.hidden_counts {
+      @hidden_counts[at]
+        == count + if at == word { plan.count(blocker => blocker is not none) } else { 0 }
+    })
+    and (every seat: Size {
+      @seats.has(seat) == (was.seats.has(seat) or is_shaded(plan, seat))
+    })
+    and (every name: Text {
+      @blockers.has(name) == (was.blockers.has(name) or plan.has(name))
+    })
+    and if was.has_each_seat_once() { @has_each_seat_once() }
 }
 
-// How much of the speaking the house sees. It's rounded down, so 100 means all of it.
-pub fn Survey.percent_seen(self) -> Int? {
-  views = @words_spoken * @words_lost.size
-  if views == 0 { none } else { (views - @words_lost.sum()) * 100 / views }
+pub spec fn LineSurvey.has_each_seat_once(self) -> Bool {
+  every later in 0..@seats.size {
+    every earlier in 0..later { @seats[earlier] != @seats[later] }
+  }
 }
