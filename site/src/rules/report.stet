@@ -20,6 +20,11 @@ pub data LostLine {
 pub LostLine is fields.Fields
 
 pub fn lost_lines(scene: Scene, survey: Survey) -> List<LostLine> {
+  // Each line that a seat loses has one row, and no other line has any.
+  claim result.map(row => row.number - 1)
+    == range_list(0, survey.lines.size).filter(line => not survey.lines[line].seats.is_empty())
+  claim every row in result { row.sums_up(survey) }
+
   var rows = List<LostLine>()
   for index, found in survey.lines {
     if found.seats.is_empty() { continue }
@@ -36,4 +41,11 @@ pub fn lost_lines(scene: Scene, survey: Survey) -> List<LostLine> {
   }
 
   rows
+}
+
+pub spec fn LostLine.sums_up(self, survey: Survey) -> Bool {
+  found = survey.lines.get(@number - 1) else return false
+  @count == found.seats.size and every count in found.hidden_counts {
+    found.hidden_counts.get(@worst_word) is some(most) and count <= most
+  }
 }

@@ -95,6 +95,13 @@ fn LineSurvey.record(edit self, word: Size, blockers: [Text?]) {
 
 // How much of the speaking the house sees. It's rounded down, so 100 means all of it.
 pub fn Survey.percent_seen(self) -> Int? {
+  spec possible = @words_spoken * @words_lost.size
+  spec seen = possible - @words_lost.sum()
+  claim (result is none) == (@words_spoken == 0 or @words_lost.is_empty())
+  claim if result is some(percent) and possible > 0 and seen >= 0 {
+    percent * possible <= 100 * seen < (percent + 1) * possible
+  }
+
   views = @words_spoken * @words_lost.size
   if views == 0 { none } else { (views - @words_lost.sum()) * 100 / views }
 }
