@@ -2,7 +2,7 @@
 import unicode
 import ./ground { Spot, stage }
 import ./scene { Scene }
-import ./script { Cue, Line, Move }
+import ./script { Cue, Line, Move, Script }
 import ./sight { Point }
 import ./walks { Track, Walk }
 import ./wording
@@ -22,9 +22,27 @@ pub data Entry {
 }
 
 pub fn entries(scene: Scene, track: Track) -> List<Entry> {
+  // The sheet has each of its actor's moves just once, in the script's order, and nothing else.
+  claim every cue: Cue {
+    if scene.script.move_on(cue, track.actor.name) is not none { lists(result, cue) }
+  }
+
+  claim are_in_order(result)
+  claim every entry in result { entry.is_true_to(scene.script, track) }
+
   var found = List<Entry>()
   for number, line in scene.script.lines {
     for word in 0..line.words.size {
+      invariant are_in_order(found)
+      invariant every entry in found { entry.is_true_to(scene.script, track) }
+      invariant every entry in found { (entry.cue.line, entry.cue.word) < (number, word) }
+      invariant every cue: Cue {
+        if scene.script.move_on(cue, track.actor.name) is not none
+            and (cue.line, cue.word) < (number, word) {
+          lists(found, cue)
+        }
+      }
+
       if entry_on(scene, track, Cue { line: number, word }) is some(entry) { found.push(entry) }
     }
   }
@@ -32,7 +50,35 @@ pub fn entries(scene: Scene, track: Track) -> List<Entry> {
   found
 }
 
+pub spec fn lists(sheet: [Entry], cue: Cue) -> Bool {
+  any entry in sheet { entry.cue == cue }
+}
+
+pub spec fn are_in_order(sheet: [Entry]) -> Bool {
+  every later in 0..sheet.size {
+    every earlier in 0..later { sheet[earlier].cue.is_before(sheet[later].cue) }
+  }
+}
+
+// Whether it gives the actor's move on its cue, with that word, whoever says it, and the walk that
+// the plan shows. One that's late or isn't taken has a warning.
+pub spec fn Entry.is_true_to(self, script: Script, track: Track) -> Bool {
+  script.has(@cue)
+    and script.move_on(@cue, track.actor.name) == @move
+    and script.lines[@cue.line].words[@cue.word].text == @word
+    and @speaker == (script.lines[@cue.line].speakers()[@cue.word] else "Direction")
+    and match @walk {
+      some(walk) => track.walks.has(walk)
+        and walk.cue == @cue
+        and (walk.start == walk.cued_at or not @warnings.is_empty())
+      none => not @warnings.is_empty() and every walk in track.walks { walk.cue != @cue }
+    }
+}
+
 pub fn entry_on(scene: Scene, track: Track, cue: Cue) -> Entry? {
+  claim (result is none) == (scene.script.move_on(cue, track.actor.name) is none)
+  claim if result is some(entry) { entry.cue == cue and entry.is_true_to(scene.script, track) }
+
   move = try scene.script.move_on(cue, track.actor.name)
   line = scene.script.lines[cue.line]
   walk = track.walks.first_where(it => it.cue == cue)

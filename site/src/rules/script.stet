@@ -101,6 +101,8 @@ pub fn Script.speaker_of(self, cue: Cue) -> Text? {
 pub fn Script.word_at(self, cue: Cue) -> Text? { @lines.get(cue.line)?.words.get(cue.word)?.text }
 
 pub fn Script.move_on(self, cue: Cue, actor: Str) -> Move? {
+  claim result == @lines.get(cue.line)?.words.get(cue.word)?.moves.get(actor)
+
   if not @has(cue) { return none }
   @lines[cue.line].words[cue.word].moves.get(actor)
 }
