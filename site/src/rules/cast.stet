@@ -2,6 +2,7 @@
 import json { Json }
 import ./ground { Spot }
 import ./script { Posture }
+import ./shapes
 import ./sight { Point, Solid }
 import ./solids { Extent }
 
@@ -20,6 +21,13 @@ pub Actor is Json
 pub data Figure { name: Text, at: Spot, posture: Posture, top: Extent }
 
 pub fn Actor.figure(self, stance: Stance) -> Figure {
+  claim result.name == @name and result.at == stance.at and result.posture == stance.posture
+  claim result.top == match stance.posture {
+    :stand => @height
+    :sit => @height * 3 / 4
+    :crouch => @height * 11 / 20
+  }
+
   Figure {
     name: @name,
     at: stance.at,
@@ -28,9 +36,16 @@ pub fn Actor.figure(self, stance: Stance) -> Figure {
   }
 }
 
-pub fn Figure.face(self) -> Point { Point { x: @at.x, y: @at.y, z: @top - head_size / 2 } }
+pub fn Figure.face(self) -> Point {
+  claim result.x == @at.x and result.y == @at.y and result.z == @top - 12
+
+  Point { x: @at.x, y: @at.y, z: @top - head_size / 2 }
+}
 
 // The body up to the shoulders, and the head.
 pub fn Figure.solids(self) -> List<Solid> {
+  claim result.size == 2
+  claim shapes.is_round(result[0], @at, 50, @top - 24) and shapes.is_round(result[1], @at, 24, @top)
+
   [solids.column(@at, shoulder_width, @top - head_size), solids.column(@at, head_size, @top)]
 }

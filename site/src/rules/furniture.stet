@@ -1,6 +1,7 @@
 // The furniture. Every piece counts as solid from the floor to its top.
 import json { Json }
 import ./ground { Spot }
+import ./shapes
 import ./sight { Solid }
 import ./solids { Turn }
 
@@ -38,6 +39,12 @@ pub fn Piece.new(kind: Kind, at: Spot) -> Piece {
 }
 
 pub fn Piece.solid(self) -> Solid {
+  claim if @kind.is_round {
+    shapes.is_round(result, @at, @width, @height)
+  } else {
+    shapes.is_box(result, @at, @width, @depth, @height, @turn)
+  }
+
   if @kind.is_round {
     solids.column(@at, @width, @height)
   } else {

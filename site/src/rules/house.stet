@@ -105,6 +105,10 @@ fn House.next_number(self, row: Row) -> Size {
 }
 
 pub fn House.eye(self, seat: Seat) -> Point {
+  // An eye is over its seat, 115 cm above the floor of its row.
+  claim result.x == seat.at.x and result.y == seat.at.y
+  claim @stage_height + result.z == seat.row * @rake + 115
+
   Point { x: seat.at.x, y: seat.at.y, z: seated_eye_height + seat.row * @rake - @stage_height }
 }
 

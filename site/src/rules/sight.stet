@@ -50,10 +50,33 @@ pub spec fn is_inside(sides: [Side], eye: Point, face: Point, along: Fraction) -
   every side in sides { is_behind(side, eye, face, along) }
 }
 
+// A point that may fall between whole centimeters. Each of its numbers is to be divided by `parts`.
+pub spec data Place { x: Int, y: Int, z: Int, parts: Int } where parts > 0
+
+pub spec fn place_along(eye: Point, face: Point, along: Fraction) -> Place {
+  rest = along.whole - along.part
+  Place {
+    x: eye.x * rest + face.x * along.part,
+    y: eye.y * rest + face.y * along.part,
+    z: eye.z * rest + face.z * along.part,
+    parts: along.whole,
+  }
+}
+
+pub spec fn Side.has_behind(self, place: Place) -> Bool {
+  @x * place.x + @y * place.y + @z * place.z <= @reach * place.parts
+}
+
+pub spec fn Solid.fills(self, place: Place) -> Bool {
+  every side in @sides { side.has_behind(place) }
+}
+
 // A solid that holds the face is around the speaker and not in front of them. That happens when
 // two actors brush past each other, and it hides nobody.
 pub fn Solid.is_between(self, eye: Point, face: Point) -> Bool {
   claim result == (not @holds(face) and any along: Fraction { is_inside(@sides, eye, face, along) })
+  claim result
+    == (not @holds(face) and any along: Fraction { @fills(place_along(eye, face, along)) })
 
   @entry(eye, face) is not none and not @holds(face)
 }

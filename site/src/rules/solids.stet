@@ -1,6 +1,7 @@
 // The two shapes that people and furniture are made of. Both rise from the floor.
 import ./ground { Spot }
-import ./sight { Point, Side, Solid, Thousandths }
+import ./shapes
+import ./sight { Place, Point, Side, Solid, Thousandths }
 
 pub type Extent = Int where 0 <= it <= 800
 
@@ -15,11 +16,18 @@ const cosines: List<Thousandths> = [
 
 // The upright side that faces along `turn`, on a solid that's `across` wide that way.
 fn wall(center: Spot, turn: Turn, across: Extent) -> Side {
+  claim every place: Place {
+    result.has_behind(place)
+      == (shapes.arrow_to(place, center).along(shapes.heading(turn)) <= 500 * across * place.parts)
+  }
+
   (x, y) = (cosines[turn], cosines[(turn + 18) % 24])
   Side { x, y, z: 0, reach: x * center.x + y * center.y + across * 500 }
 }
 
 pub fn block(center: Spot, width: Extent, depth: Extent, height: Extent, turn: Turn) -> Solid {
+  claim shapes.is_box(result, center, width, depth, height, turn)
+
   Solid {
     sides: [
       Side { x: 0, y: 0, z: 1, reach: height },
@@ -33,8 +41,12 @@ pub fn block(center: Spot, width: Extent, depth: Extent, height: Extent, turn: T
 
 // A column is a square block with its corners shaved off. Its 24 sides are within 1% of a circle.
 pub fn column(center: Spot, width: Extent, height: Extent) -> Solid {
+  claim shapes.is_round(result, center, width, height)
+
   shaved = shaved_turns.map(turn => wall(center, turn, width))
-  Solid { sides: block(center, width, width, height, 0).sides + shaved }
+  solid = Solid { sides: block(center, width, width, height, 0).sides + shaved }
+  proof shapes.many_walls_are_round(solid, center, width, height)
+  solid
 }
 
 const shaved_turns: List<Turn> = [

@@ -43,3 +43,8 @@ test "a column agrees with the distance to a true circle" (
   if distances.all(distance => distance > 51.0) { expect not is_hidden }
   if distances[1000] > 51.0 and distances.any(distance => distance < 49.9) { expect is_hidden }
 }
+
+test "the cosines are those of the angles that the plan draws" {
+  turn = each(0..24)
+  expect F64(cosines[turn]) == (F64(turn * degrees_a_step).to_radians().cos() * 1000.0).round()
+}
