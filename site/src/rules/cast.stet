@@ -4,7 +4,7 @@ import ./ground { Spot }
 import ./script { Posture }
 import ./shapes
 import ./sight { Point, Solid }
-import ./solids { Extent }
+import ./solids
 
 pub const shortest = 100
 pub const tallest = 215
@@ -12,13 +12,14 @@ pub type Height = Int where shortest <= it <= tallest
 
 pub const shoulder_width = 50
 pub const head_size = 24
+pub type Top = Int where head_size <= it <= tallest
 
 pub data Stance { at: Spot, posture: Posture = :stand }
 pub data Actor { name: Text, height: Height = 172, opening: Stance }
 pub Actor is Json
 
 // An actor at one moment. `top` is the height of the top of their head.
-pub data Figure { name: Text, at: Spot, posture: Posture, top: Extent }
+pub data Figure { name: Text, at: Spot, posture: Posture, top: Top }
 
 pub fn Actor.figure(self, stance: Stance) -> Figure {
   claim result.name == @name and result.at == stance.at and result.posture == stance.posture

@@ -80,4 +80,7 @@ proof fn squares_add_up(out: Arrow, way: Arrow, least: Int, most: Int) {
   prove out.along(out) >= 0
 }
 
-proof fn squares_keep_order(a: Int, b: Int) { claim (a.abs() <= b) == (b >= 0 and a * a <= b * b) }
+pub proof fn squares_keep_order(a: Int, b: Int) {
+  claim a * a >= 0
+  claim (a.abs() <= b) == (b >= 0 and a * a <= b * b)
+}
