@@ -24,6 +24,8 @@ type Form = colon | dot | gap | own_row
 data Opening { name: Text, rest: Text, form: Form }
 
 pub fn read_script(text: Str) -> Script {
+  claim script.has_no_moves(result.lines)
+
   var lines = List<Line>(), speech: Opening? = none, is_line_open = false
 
   // The rows before this one carry on a direction that's already begun.
@@ -31,6 +33,8 @@ pub fn read_script(text: Str) -> Script {
   rows = rows_of(text)
   has_gaps = rows.any(surely_opens_with_gap)
   for at, row in rows {
+    invariant script.has_no_moves(lines)
+
     awaits_words = is_line_open and lines[lines.size - 1].words.is_empty()
     if at < direction_end {
       lines[lines.size - 1].words.append(words_of(row))

@@ -37,6 +37,8 @@ pub fn Scene.read(text: Str) -> Scene? {
 // A scene from an earlier version may have a line that ends partway through a direction. Reading
 // its text again joins that up. Nobody is there to ask, so it's left alone if a move would be lost.
 fn Scene.with_directions_mended(self) -> Scene {
+  claim revision.accounts_for(@script, result.script, [])
+
   if not @script.lines.any(line => brackets.leaves_one_open(line.text())) { return self }
   var mended = self
   if mended.rewrite(@source).is_empty() { mended } else { self }
@@ -45,6 +47,8 @@ fn Scene.with_directions_mended(self) -> Scene {
 // Takes a new draft of the text. New speakers join the cast, and anyone who has just lost the last
 // of their lines and moves leaves it.
 pub fn Scene.rewrite(edit self, source: Str) -> List<LostMove> {
+  claim revision.accounts_for(old @script, @script, result)
+
   revised = revision.revise(@script, @source, source)
   (had_parts, have_parts) = (names_in(@script), names_in(revised.script))
   @source = source

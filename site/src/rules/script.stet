@@ -132,6 +132,25 @@ spec fn differ_only_in(a: Script, b: Script, cue: Cue, actor: Str) -> Bool {
   }
 }
 
+pub spec data ActorMove { actor: Text, move: Move }
+
+// How many words give the actor just this move.
+pub spec fn Script.times_given(self, given: ActorMove) -> Int {
+  @lines.sum(line => times_given(line.words, given))
+}
+
+pub spec fn times_given(words: [Word], given: ActorMove) -> Int {
+  words.count(word => word.gives(given))
+}
+
+pub spec fn Word.gives(self, given: ActorMove) -> Bool { @moves.get(given.actor) == given.move }
+
+pub spec fn has_no_moves(lines: [Line]) -> Bool {
+  every line in lines {
+    every word in line.words { word.moves.size == 0 }
+  }
+}
+
 pub type Retiming = cut | restore | pace(Pace) | pause(PauseSeconds)
 
 pub fn Script.retime(edit self, line: Size, change: Retiming) {
