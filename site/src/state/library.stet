@@ -4,6 +4,7 @@ import json
 import unicode
 import widgets/dialog
 import widgets/toasts
+import ../rules/revision { LostMove }
 import ../rules/sample
 import ../rules/scene { Scene }
 import ../rules/wording
@@ -31,23 +32,26 @@ pub fn start_scene(title: Str, source: Str, keeps_furniture: Bool) {
 }
 
 pub fn rewrite(title: Str, source: Str) {
-  var trial = copy document.saved
-  lost = trial.rewrite(source)
-  if not lost.is_empty() {
-    question = "Drop {lost.size.with_noun("move")}?"
-    detail =
-      "The new text has no cue for {wording.list_of(lost.map(it => "{it.actor} on “{it.word}”"))}."
-    if not await dialog.confirm(question, detail: detail, accept: "Drop", decline: "Keep editing") {
-      return
+  // Another tab can change the scene while we ask, so a yes only covers the moves that were named.
+  var agreed = List<LostMove>()
+  loop {
+    var revised = Scene { ..document.saved, title: tidy_title(title) }
+    lost = revised.rewrite(source)
+    if lost.is_empty() or lost == agreed {
+      document.change(it => it = copy revised)
+      return return_to_top()
     }
+
+    if not await agrees_to_drop(lost) { return }
+    agreed = lost
   }
+}
 
-  document.change(scene => {
-    scene.title = tidy_title(title)
-    _ = scene.rewrite(source)
-  })
-
-  return_to_top()
+fn agrees_to_drop(lost: [LostMove]) -> Bool {
+  question = "Drop {lost.size.with_noun("move")}?"
+  detail =
+    "The new text has no cue for {wording.list_of(lost.map(it => "{it.actor} on “{it.word}”"))}."
+  await dialog.confirm(question, detail: detail, accept: "Drop", decline: "Keep editing")
 }
 
 fn tidy_title(typed: Str) -> Text {

@@ -1,6 +1,6 @@
 import test_tabs { BrowserTab, css, open_tab }
 import ../helpers {
-  click_word, cue_words, current_word, open_pillar_scene, open_scene, saved_scene, saves_text,
+  click_word, cue_words, current_word, open_pillar_scene, open_scene, pick, saved_scene, saves_text,
 }
 import ../rules/fixtures { behind_pillar, pillar_scene }
 import ../rules/ground { Spot }
@@ -72,6 +72,36 @@ test "a rewrite keeps a move on its word, and asks before dropping one" {
   tab.click("Save the text")
   tab.click("Drop")
   expect tab.count(css(".flag")) == 0 and tab.texts(css(".token")) == ["Bo"]
+}
+
+test "a move that another tab adds while the page is asking isn't dropped unasked" {
+  first = open_pillar_scene()
+  expect not saves_text(first, "ANN: Who is there?\nBO: Only me.")
+  expect first.is_visible("The new text has no cue for Bo on “Come”.")
+
+  second = open_tab("/")
+  click_word(second, "window.")
+  pick(second, "Ann")
+  second.press("shift+left")
+
+  first.click("Drop")
+  expect cue_words(second) == ["Come", "window."]
+  expect first.is_visible("The new text has no cue for Bo on “Come” and Ann on “window.”.")
+  first.click("Drop")
+  expect cue_words(second) == [] and saved_scene(first).script.lines.size == 2
+}
+
+test "another tab's move on a word that stays is kept, with no second question" {
+  first = open_pillar_scene()
+  expect not saves_text(first, "ANN: Who is there?\nBO: Only me.")
+
+  second = open_tab("/")
+  click_word(second, "Only")
+  pick(second, "Ann")
+  second.press("shift+left")
+
+  first.click("Drop")
+  expect cue_words(first) == ["Only"] and cue_words(second) == ["Only"]
 }
 
 fn open_with_moves(source: Str, cues: [Cue]) -> BrowserTab {
