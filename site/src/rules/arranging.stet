@@ -18,6 +18,8 @@ pub fn spot_of(scene: Scene, thing: Thing) -> Spot? {
 
 // Placing a mark that isn't there yet gives the actor a new move.
 pub fn place(edit scene: Scene, thing: Thing, x: Int, y: Int) {
+  claim if (old scene).is_fully_cast() { scene.is_fully_cast() }
+
   to = stage_and_wings.nearest(x, y)
   match thing {
     :actor(name) => scene.cast[scene.actor_index(name) else return].opening.at = to
@@ -33,6 +35,8 @@ pub fn place(edit scene: Scene, thing: Thing, x: Int, y: Int) {
 }
 
 pub fn remove(edit scene: Scene, thing: Thing) {
+  claim if (old scene).is_fully_cast() { scene.is_fully_cast() }
+
   if spot_of(scene, thing) is none { return }
   match thing {
     :actor(name) => scene.remove_silent_actor(name)

@@ -88,6 +88,10 @@ pub fn Performance.tableau_at(self, time: Int) -> Tableau {
 
   claim if result.speaker is some(figure) { result.figures.has(figure) }
 
+  claim every beat in @beats {
+    if beat.start <= time < beat.end and beat.speaker is none { result.speaker is none }
+  }
+
   // All through each of an actor's words, they're the speaker.
   claim every beat in @beats {
     if beat.start <= time < beat.end and any track in @tracks { track.actor.name == beat.speaker } {
@@ -107,6 +111,27 @@ fn Performance.speaker_at(self, time: Int) -> Text? {
 
   beat = @beats[try timing.latest_beat(@beats, time)]
   if time < beat.end { beat.speaker } else { none }
+}
+
+// From the script to the plan: all through a spoken word, its speaker is the one who's looked for.
+pub proof fn each_spoken_word_has_its_speaker(scene: Scene, cue: Cue, time: Int) {
+  require Performance(scene) returns _
+  require scene.is_fully_cast() and scene.script.is_played(cue)
+  require timing.time_of(scene.script, cue) <= time < timing.end_of(scene.script, cue)
+
+  spec played = Performance(scene)
+  claim played.tableau_at(time).speaker?.name == scene.script.speaker_of(cue)
+
+  prove any beat in played.beats {
+    beat.start <= time < beat.end and beat.speaker == scene.script.speaker_of(cue)
+  }
+
+  if scene.script.speaker_of(cue) is some(name) {
+    prove scene.script.lines[cue.line].speaker == name
+    prove scene.script.has_part(name)
+    prove every at, actor in scene.cast { played.tracks[at].actor == actor }
+    prove any track in played.tracks { track.actor.name == name }
+  }
 }
 
 pub fn Tableau.with_figure(self, moved: Figure) -> Tableau {

@@ -20,7 +20,27 @@ pub data Scene {
 
 pub Scene is Json
 
+// Whoever speaks or moves is in the cast, just once. A speaker who was missing would never be
+// hidden, and an actor who was there twice could have two walks at once.
+pub spec fn Scene.is_fully_cast(self) -> Bool {
+  has_each_name_once(@cast) and every name: Text {
+    if @script.has_part(name) { is_in(@cast, name) }
+  }
+}
+
+pub spec fn is_in(actors: [Actor], name: Str) -> Bool {
+  any actor in actors { actor.name == name }
+}
+
+pub spec fn has_each_name_once(actors: [Actor]) -> Bool {
+  every later in 0..actors.size {
+    every earlier in 0..later { actors[earlier].name != actors[later].name }
+  }
+}
+
 pub fn Scene.new(title: Str, source: Str, furniture: [Piece], house: House) -> Scene {
+  claim result.is_fully_cast()
+
   var scene = Scene { title, source, script: Script { lines: [] }, cast: [], furniture, house }
   _ = scene.rewrite(source)
   scene
@@ -28,16 +48,24 @@ pub fn Scene.new(title: Str, source: Str, furniture: [Piece], house: House) -> S
 
 // Reads a saved scene, unless it's damaged or its cast doesn't match its script.
 pub fn Scene.read(text: Str) -> Scene? {
+  claim if result is some(it) { it.is_fully_cast() }
+
   scene = try json.try_decode<Scene>(text)
-  names = Set.of(scene.cast.map(actor => actor.name))
-  is_whole = names.size == scene.cast.size and names_in(scene.script).all(name => names.has(name))
-  if is_whole { scene.with_directions_mended() } else { none }
+  if scene.cast_matches_script() { scene.with_directions_mended() } else { none }
+}
+
+pub fn Scene.cast_matches_script(self) -> Bool {
+  claim if result { @is_fully_cast() }
+
+  names = Set.of(@cast.map(actor => actor.name))
+  names.size == @cast.size and names_in(@script).all(name => names.has(name))
 }
 
 // A scene from an earlier version may have a line that ends partway through a direction. Reading
 // its text again joins that up. Nobody is there to ask, so it's left alone if a move would be lost.
 fn Scene.with_directions_mended(self) -> Scene {
   claim revision.accounts_for(@script, result.script, [])
+  claim if @is_fully_cast() { result.is_fully_cast() }
 
   if not @script.lines.any(line => brackets.leaves_one_open(line.text())) { return self }
   var mended = self
@@ -48,6 +76,7 @@ fn Scene.with_directions_mended(self) -> Scene {
 // of their lines and moves leaves it.
 pub fn Scene.rewrite(edit self, source: Str) -> List<LostMove> {
   claim revision.accounts_for(old @script, @script, result)
+  claim if (old self).is_fully_cast() { @is_fully_cast() }
 
   revised = revision.revise(@script, @source, source)
   (had_parts, have_parts) = (names_in(@script), names_in(revised.script))
@@ -60,6 +89,10 @@ pub fn Scene.rewrite(edit self, source: Str) -> List<LostMove> {
 
 // Everyone who speaks or moves, with repeats.
 fn names_in(script: Script) -> List<Text> {
+  claim every name: Text {
+    if script.has_part(name) { result.has(name) }
+  }
+
   script.lines.filter_map(line => line.speaker)
     + script.lines.flat_map(line => line.words.flat_map(word => word.moves.keys()))
 }
@@ -69,17 +102,24 @@ pub fn Scene.actor_index(self, name: Str) -> Size? { @cast.find_where(actor => a
 pub fn Scene.has_lines(self, name: Str) -> Bool { @script.lines.any(line => line.speaker == name) }
 
 pub fn Scene.add_actor(edit self, name: Str) {
+  claim identical(@script, old @script)
+  claim every other: Text {
+    is_in(@cast, other) == (other == name or is_in(old @cast, other))
+  }
+
+  claim if has_each_name_once(old @cast) { has_each_name_once(@cast) }
+
   if @actor_index(name) is none {
     @cast.push(Actor { name, opening: Stance { at: @free_spot() } })
   }
 }
 
 pub fn Scene.remove_silent_actor(edit self, name: Str) {
+  claim if (old self).is_fully_cast() { @is_fully_cast() }
+
   if @has_lines(name) { return }
   @cast.retain(actor => actor.name != name)
-  for edit line in @script.lines {
-    for edit word in line.words { _ = word.moves.swap_remove(name) }
-  }
+  @script.untie_all(name)
 }
 
 pub fn Scene.add_piece(edit self, kind: Kind) { @furniture.push(Piece(kind, @free_spot())) }

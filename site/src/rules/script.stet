@@ -124,11 +124,39 @@ pub fn Script.untie(edit self, cue: Cue, actor: Str) {
   _ = @lines[cue.line].words[cue.word].moves.swap_remove(actor)
 }
 
+pub fn Script.untie_all(edit self, actor: Str) {
+  claim @lines.size == old @lines.size
+  claim every at, line in @lines { line.is_without(actor, (old @lines)[at]) }
+
+  for edit line in @lines { line.untie_all(actor) }
+}
+
+fn Line.untie_all(edit self, actor: Str) {
+  claim @is_without(actor, old self)
+
+  for edit word in @words { _ = word.moves.swap_remove(actor) }
+}
+
+// Whether this is the line that it was, with everyone else's moves but none of this actor's.
+pub spec fn Line.is_without(self, actor: Str, was: Line) -> Bool {
+  @speaker == was.speaker and @words.size == was.words.size and every at, word in @words {
+    every name: Text {
+      word.moves.get(name) == if name == actor { none } else { was.words[at].moves.get(name) }
+    }
+  }
+}
+
 spec fn differ_only_in(a: Script, b: Script, cue: Cue, actor: Str) -> Bool {
   every other: Cue {
     every name: Text {
       (other == cue and name == actor) or a.move_on(other, name) == b.move_on(other, name)
     }
+  }
+}
+
+pub spec fn Script.has_part(self, name: Str) -> Bool {
+  any line in @lines {
+    line.speaker == name or any word in line.words { word.moves.has(name) }
   }
 }
 

@@ -26,6 +26,9 @@ pub live is_unreadable = @store.is_unreadable
 pub live can_undo = @history.can_undo()
 pub live can_redo = @history.can_redo()
 
+// No control may leave a speaker out of the cast, or put an actor in it twice.
+tested claim @saved.cast_matches_script()
+
 pub fn change(make_change: fn(edit Scene)) {
   var changed = copy @saved
   make_change(edit changed)
