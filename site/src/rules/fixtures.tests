@@ -1,10 +1,11 @@
-// A scene that's small enough to work out by hand.
+// Scenes that are small enough to work out by hand, and others that are drawn from a seed.
+import random
 import ./cast { Actor, Stance }
-import ./furniture { Piece }
+import ./furniture { Kind, Piece }
 import ./ground { Spot }
-import ./house { House }
+import ./house { House, Layout }
 import ./scene { Scene }
-import ./script { Cue, Move }
+import ./script { Cue, Gait, Move, Pace, Posture }
 
 pub const pillar_source = "ANN: Who is there?\nBO: Only me.\nANN: Come to the window."
 
@@ -32,4 +33,52 @@ pub fn pillar_scene() -> Scene {
   })
 
   scene
+}
+
+// No two words are alike.
+const busy_source = """
+  ANN: Who is (she listens) there?
+  BO: Only me.
+  [Enter Maid.]
+  CY: And I, too.
+  ANN: Come in.
+  """
+
+// Each move's note names its actor and its word.
+pub fn busy_scene(seed: u32) -> Scene {
+  var dice = random.new(seed)
+  var scene = Scene("Busy", busy_source, [], House(Layout.all[dice.below(4)], 2))
+  (scene.house.rake, scene.house.stage_height) = (dice.below(51), dice.below(101))
+  scene.add_actor("Maid")
+  for edit actor in scene.cast {
+    actor.height = 100 + dice.below(116)
+    actor.opening = Stance { at: any_spot(edit dice), posture: Posture.all[dice.below(3)] }
+  }
+
+  for _ in 0..3 {
+    piece = Piece(Kind.all[dice.below(Kind.all.size)], any_spot(edit dice))
+    scene.furniture.push(Piece { ..piece, turn: dice.below(24) })
+  }
+
+  for edit line in scene.script.lines {
+    (line.pace, line.pause, line.is_cut) =
+      (Pace.all[dice.below(4)], dice.below(4), dice.below(5) == 0)
+    for edit word in line.words {
+      for actor in scene.cast {
+        if dice.below(5) > 0 { continue }
+        word.moves[actor.name] = Move {
+          to: any_spot(edit dice),
+          gait: Gait.all[dice.below(3)],
+          posture: Posture.all[dice.below(3)],
+          note: "{actor.name} on {word.text}",
+        }
+      }
+    }
+  }
+
+  scene
+}
+
+fn any_spot(edit dice: random.Rng) -> Spot {
+  Spot { x: dice.below(921) - 460, y: dice.below(601) - 300 }
 }

@@ -206,6 +206,9 @@ fn steps_from(
   after: Wording,
   new_word: Size,
 ) -> List<(Account, Piece)> {
+  // A scene from a file may have a line with no words.
+  if before.words.is_empty() { return [] }
+
   var steps = List<(Account, Piece)>()
   for from in before.onward[old_word] {
     for to in after.onward[new_word] {

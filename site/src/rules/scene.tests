@@ -1,4 +1,9 @@
+import ./cue_sheet
+import ./fixtures
+import ./performance
+import ./report
 import ./script { Cue, Move }
+import ./survey
 
 fn duet() -> Scene {
   Scene("Duet", "ANN: Come here.\nBO: No.\nANN: Please.", [], House(:end_on, 1))
@@ -86,4 +91,37 @@ test "a cut keeps its moves in a saved scene whose names were missed" {
   expect scene.rewrite("ANN\nWho's there?\nBO  Ann. Come in.") == []
   expect said(scene) == ["Ann|Who's there?", "Bo|Ann. Come in."]
   expect cue_words(scene) == ["Ann.", "in."]
+}
+
+// A proof says nothing of a call that panics, and a file can hold any scene at all.
+test "any scene that opens can be surveyed, handed out and rewritten" (drawn: Scene, draft: Text) {
+  var scene = Scene { ..drawn, cast: [] }
+  for actor in drawn.cast {
+    if scene.actor_index(actor.name) is none { scene.cast.push(actor) }
+  }
+
+  for name in names_in(drawn.script) { scene.add_actor(name) }
+  scene = reopened(scene)
+
+  found = survey.Survey(scene)
+  expect report.lost_lines(scene, found).is_empty() == (found.words_lost.sum() == 0)
+  sheets = performance.Performance(scene).tracks.map(track => cue_sheet.entries(scene, track))
+  expect sheets.sum(sheet => sheet.size) == move_count(drawn)
+  lost = scene.rewrite(draft)
+  expect lost.size + move_count(scene) == move_count(drawn)
+}
+
+test "a file's line that has no words doesn't stop a rewrite" {
+  var saved = fixtures.pillar_scene()
+  saved.script.lines[1].words.clear()
+  var scene = reopened(saved)
+  expect scene.rewrite(saved.source) == [] and scene == fixtures.pillar_scene()
+}
+
+fn move_count(scene: Scene) -> Int {
+  scene.script.lines.sum(line => line.words.sum(word => word.moves.size))
+}
+
+test "a blocked scene reads back as it was saved" (seed: u32) {
+  expect reopened(fixtures.busy_scene(seed)) == fixtures.busy_scene(seed)
 }
