@@ -73,24 +73,24 @@ fn Survey.add_word(edit self, cue: Cue, blockers: [Text?]) {
 
   @words_spoken += 1
   for seat, blocker in blockers {
-    if blocker is not none { @words_lost[seat] += 1 }
-  }
+    invariant @words_lost.size == old @words_lost.size and @lines.size == old @lines.size
+    invariant every other, lost in old @words_lost {
+      @words_lost[other] == lost + Int(is_shaded(blockers[..seat], other))
+    }
 
-  @lines[cue.line].record(cue.word, blockers)
-}
-
-fn LineSurvey.record(edit self, word: Size, blockers: [Text?]) {
-  proved require word < @hidden_counts.size
-  claim @has_added(old self, word, blockers)
-
-  for seat, blocker in blockers {
-    invariant @has_added(old self, word, blockers[..seat])
+    invariant every line, was in old @lines { line == cue.line or @lines[line] == was }
+    invariant @lines[cue.line].has_added((old @lines)[cue.line], cue.word, blockers[..seat])
 
     name = blocker else continue
-    @hidden_counts[word] += 1
-    if not @seats.has(seat) { @seats.push(seat) }
-    if not @blockers.has(name) { @blockers.push(name) }
+    @words_lost[seat] += 1
+    @lines[cue.line].record(cue.word, seat, name)
   }
+}
+
+fn LineSurvey.record(edit self, word: Size, seat: Size, blocker: Text) {
+  @hidden_counts[word] += 1
+  if not @seats.has(seat) { @seats.push(seat) }
+  if not @blockers.has(blocker) { @blockers.push(blocker) }
 }
 
 // How much of the speaking the house sees. It's rounded down, so 100 means all of it.
