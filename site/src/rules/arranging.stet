@@ -20,6 +20,15 @@ pub fn spot_of(scene: Scene, thing: Thing) -> Spot? {
 pub fn place(edit scene: Scene, thing: Thing, x: Int, y: Int) {
   claim if (old scene).is_fully_cast() { scene.is_fully_cast() }
 
+  // Only a mark changes a move, and then just where that one move ends.
+  claim match thing {
+    :mark(name, cue) => script.differ_only_in(scene.script, old scene.script, cue, name)
+      and if (old scene.script).move_on(cue, name) is some(was) {
+        scene.script.move_on(cue, name) is some(now) and now == Move { ..was, to: now.to }
+      }
+    else => identical(scene.script, old scene.script)
+  }
+
   to = stage_and_wings.nearest(x, y)
   match thing {
     :actor(name) => scene.cast[scene.actor_index(name) else return].opening.at = to
@@ -36,6 +45,15 @@ pub fn place(edit scene: Scene, thing: Thing, x: Int, y: Int) {
 
 pub fn remove(edit scene: Scene, thing: Thing) {
   claim if (old scene).is_fully_cast() { scene.is_fully_cast() }
+
+  // No move goes, but the one that's removed or those of the actor who is.
+  claim every cue: Cue {
+    every name: Text {
+      thing == Thing.actor(name)
+        or thing == Thing.mark(name, cue)
+        or scene.script.move_on(cue, name) == (old scene.script).move_on(cue, name)
+    }
+  }
 
   if spot_of(scene, thing) is none { return }
   match thing {

@@ -78,6 +78,11 @@ pub fn Scene.rewrite(edit self, source: Str) -> List<LostMove> {
   claim revision.accounts_for(old @script, @script, result)
   claim if (old self).is_fully_cast() { @is_fully_cast() }
 
+  // Whoever still has a part keeps their height and their opening place.
+  claim every actor in old @cast {
+    if @script.has_part(actor.name) { @cast.has(actor) }
+  }
+
   revised = revision.revise(@script, @source, source)
   (had_parts, have_parts) = (names_in(@script), names_in(revised.script))
   @source = source
@@ -103,6 +108,7 @@ pub fn Scene.has_lines(self, name: Str) -> Bool { @script.lines.any(line => line
 
 pub fn Scene.add_actor(edit self, name: Str) {
   claim identical(@script, old @script)
+  claim every actor in old @cast { @cast.has(actor) }
   claim every other: Text {
     is_in(@cast, other) == (other == name or is_in(old @cast, other))
   }

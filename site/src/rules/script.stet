@@ -124,6 +124,31 @@ pub fn Script.untie(edit self, cue: Cue, actor: Str) {
   _ = @lines[cue.line].words[cue.word].moves.swap_remove(actor)
 }
 
+// Ties the actor's move to another word, if they have none there.
+pub fn Script.retie(edit self, from: Cue, to: Cue, actor: Str) {
+  require @has(to)
+
+  // The move goes whole, and no other is touched.
+  spec is_free = (old self).move_on(to, actor) is none
+  claim every cue: Cue {
+    every name: Text {
+      @move_on(cue, name)
+        == if is_free and name == actor and cue == to {
+          (old self).move_on(from, actor)
+        } else if is_free and name == actor and cue == from {
+          none
+        } else {
+          (old self).move_on(cue, name)
+        }
+    }
+  }
+
+  move = @move_on(from, actor) else return
+  if @move_on(to, actor) is not none { return }
+  @untie(from, actor)
+  @tie(to, actor, move)
+}
+
 pub fn Script.untie_all(edit self, actor: Str) {
   claim @lines.size == old @lines.size
   claim every at, line in @lines { line.is_without(actor, (old @lines)[at]) }
@@ -146,7 +171,7 @@ pub spec fn Line.is_without(self, actor: Str, was: Line) -> Bool {
   }
 }
 
-spec fn differ_only_in(a: Script, b: Script, cue: Cue, actor: Str) -> Bool {
+pub spec fn differ_only_in(a: Script, b: Script, cue: Cue, actor: Str) -> Bool {
   every other: Cue {
     every name: Text {
       (other == cue and name == actor) or a.move_on(other, name) == b.move_on(other, name)

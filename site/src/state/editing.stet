@@ -29,12 +29,7 @@ pub fn change_move(name: Str, cue: Cue, make_change: fn(edit Move)) {
 }
 
 pub fn retie(name: Str, from: Cue, to: Cue) {
-  move = document.saved.script.move_on(from, name) else return
-  document.change(scene => {
-    scene.script.untie(from, name)
-    scene.script.tie(to, name, move)
-  })
-
+  document.change(scene => scene.script.retie(from, to, name))
   selection.pick(:mark(name, to))
 }
 
