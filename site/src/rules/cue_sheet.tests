@@ -1,6 +1,7 @@
 import ./fixtures { pillar_scene }
 import ./performance { Performance }
 import ./sample
+import ./furniture
 
 fn sheet(scene: Scene, actor: Size) -> List<Entry> {
   entries(scene, Performance(scene).tracks[actor])
@@ -47,4 +48,13 @@ test "a cue is led into by words of its own kind" {
 
   expect sheet(scene, 1).map(it => "{it.speaker}: {it.lead_in}{it.word}")
     == ["Direction: [She stands.]", "Ann: …two three four five six"]
+}
+
+test "a walk is flagged for crossing even a low piece, but not for ending on it" {
+  var scene = pillar_scene()
+  scene.furniture = [
+    furniture.Piece(:chair, Spot { x: -220, y: 60 }),
+    furniture.Piece(:bench, Spot { x: -140, y: 120 }),
+  ]
+  expect sheet(scene, 1)[0].warnings == ["Goes through Chair."]
 }

@@ -61,4 +61,6 @@ expect Spot { x: -300, y: 200 }.area() == "downstage right"
 expect Spot { x: 134, y: 83 }.area() == "stage left"
 expect Spot { x: 133, y: -84 }.area() == "upstage center"
 expect Spot { x: 401, y: 0 }.area() == "off left"
+expect Spot { x: 0, y: -251 }.area() == "off upstage"
+expect Spot { x: 0, y: 251 }.area() == "off downstage"
 expect Spot { x: -30, y: 0 }.distance_to(Spot { x: 0, y: 40 }) == 50

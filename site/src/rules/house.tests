@@ -27,3 +27,9 @@ test "neighbors in a row are named as a run" {
   seats = House(:end_on, 2).seats
   expect describe_seats([21, 2, 0, 1, 6].map(index => seats[index])) == "A1–3, A7, B8"
 }
+
+test "a new layout keeps the rake and the stage's height" {
+  var hall = House { ..House(:end_on, 1), rake: 20, stage_height: 60 }
+  hall.lay_out(:thrust, 2)
+  expect hall.seats.size == 60 and hall.eye(hall.seats[59]).z == 75
+}

@@ -39,3 +39,10 @@ test "the scene lasts until the last word, pause and walk are over" {
   scene.script.tie(Cue { line: 2, word: 3 }, "Ann", script.Move { to: Spot { x: 300, y: 0 } })
   expect Performance(scene).length == 7200
 }
+
+test "an actor isn't shown as speaking through the pause between two of their lines" {
+  var scene = pillar_scene()
+  scene.script.retime(0, :pause(1))
+  scene.script.retime(1, :cut)
+  expect Performance(scene).speeches_of("Ann") == [(1000, 2200), (3200, 4800)]
+}

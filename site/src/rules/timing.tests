@@ -17,6 +17,8 @@ fn starts_after(change: Retiming) -> List<Int> {
 
 expect starts_after(:restore) == [1000, 1400, 1800]
 expect starts_after(:cut) == [1000]
+expect starts_after(:pace(:brisk)) == [1000, 1300, 1600]
+expect starts_after(:pace(:slow)) == [1000, 1550, 2100]
 expect starts_after(:pace(:very_slow)) == [1000, 1800, 2600]
 expect starts_after(:pause(2)) == [1000, 1400, 3800]
 

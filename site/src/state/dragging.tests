@@ -49,6 +49,15 @@ test "a mark keeps its word when it's dragged from another" {
     and is_near(tab, :mark("Bo", Cue { line: 2, word: 0 }), 100, -200)
 }
 
+test "a dragged mark previews its actor in the posture that they'll take" {
+  (posture, is_in_the_way) = each(("Stand", true), ("Crouch", false))
+  tab = open_pillar_scene()
+  tab.click("Bo’s move on Come")
+  tab.click(posture)
+  carry(tab, (-140, 120), (-110, 100))
+  expect shaded_seats(tab).has("A1") == is_in_the_way
+}
+
 test "opening places, furniture and seats are dragged, and furniture stays out of the house" {
   tab = open_pillar_scene()
   tab.click("Opening places")
