@@ -51,7 +51,6 @@ pub fn pairs_in(text: Str) -> List<Pair> {
   for at, byte in text.bytes {
     invariant is_stack_at(square, text.bytes, '[', ']', at)
     invariant is_stack_at(round, text.bytes, '(', ')', at)
-    invariant every pair in pairs { are_mates(text.bytes, pair) }
     invariant every pair: Pair {
       if pair.close < at and are_mates(text.bytes, pair) { pairs.has(pair) }
     }

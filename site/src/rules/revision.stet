@@ -61,8 +61,6 @@ fn carry_all_over(before: Script, draft: Script, pieces: [Piece], places: [Size?
 
   var revision = Revision { script: draft, lost: [] }
   for parts in pieces.chunks_by(piece => piece.to.line) {
-    invariant script.has_no_moves(revision.script.lines)
-
     time_by_parts(before, pieces, parts, edit revision.script.lines[parts[0].to.line])
   }
 
@@ -70,10 +68,6 @@ fn carry_all_over(before: Script, draft: Script, pieces: [Piece], places: [Size?
     invariant every given: ActorMove {
       revision.script.times_given(given) + times_lost(revision.lost, given)
         == before.lines[..number].sum(it => times_given(it.words, given))
-    }
-
-    invariant every it in revision.lost {
-      any from in before.lines { it.was_on(from.words) }
     }
 
     own_pieces = pieces.filter(piece => piece.from.line == number)
@@ -189,7 +183,6 @@ fn moves_lost_with(words: [Word]) -> List<LostMove> {
   var lost = List<LostMove>()
   for done, word in words {
     for actor, move in word.moves {
-      invariant every it in lost { it.was_on(words) }
       invariant every given: ActorMove {
         times_lost(lost, given)
           == times_given(words[..done], given)

@@ -66,9 +66,6 @@ pub proof fn low_things_hide_nobody(
   require height < eye.z and height < face.z
   claim not block(center, width, depth, height, turn).is_between(eye, face)
   claim not column(center, width, height).is_between(eye, face)
-
-  sight.clear_side_hides_nothing(block(center, width, depth, height, turn), 0, eye, face)
-  sight.clear_side_hides_nothing(column(center, width, height), 0, eye, face)
 }
 
 // Nobody is blamed for standing upstage of both the speaker and the seat.

@@ -73,14 +73,6 @@ fn Survey.add_word(edit self, cue: Cue, blockers: [Text?]) {
 
   @words_spoken += 1
   for seat, blocker in blockers {
-    invariant @words_lost.size == old @words_lost.size and @lines.size == old @lines.size
-    invariant every other, lost in old @words_lost {
-      @words_lost[other] == lost + Int(is_shaded(blockers[..seat], other))
-    }
-
-    invariant every line, was in old @lines { line == cue.line or @lines[line] == was }
-    invariant @lines[cue.line].has_added((old @lines)[cue.line], cue.word, blockers[..seat])
-
     name = blocker else continue
     @words_lost[seat] += 1
     @lines[cue.line].record(cue.word, seat, name)

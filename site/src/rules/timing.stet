@@ -44,7 +44,6 @@ pub fn beats_of(script: Script) -> List<Beat> {
         == opening_ms + script.lines[..number].sum(length_of) + word * line.pace.ms_a_word
       invariant are_on_time(beats, script) and are_in_order_until(beats, now)
       invariant every beat in beats { (beat.cue.line, beat.cue.word) < (number, word) }
-      invariant every beat in beats { beat.speaker == script.speaker_of(beat.cue) }
       invariant every cue: Cue {
         if script.is_played(cue) and (cue.line, cue.word) < (number, word) { has_beat(beats, cue) }
       }

@@ -1,3 +1,4 @@
+// Shows that a sightline ends before it gets to a box or a cylinder that's behind the face.
 part of behind
 
 // All of the sightline is at least as far short of a spot as the face is.
@@ -8,8 +9,6 @@ proof fn sightline_stops_at_the_face(spot: Spot, eye: Point, face: Point, along:
 
   prove -out.along(look)
     == lead(spot, eye, face) * along.whole + (along.whole - along.part) * look.along(look)
-  prove look.along(look) >= 0
-  products_keep_order(0, along.whole - along.part, look.along(look))
 }
 
 proof fn box_behind_is_clear(solid: Solid, piece: Piece, eye: Point, face: Point) {
@@ -62,9 +61,7 @@ proof fn is_out_of_box(
 
   prove across.along(across) * out.along(look)
     == out.along(across) * look.along(across) + out.along(deep) * look.along(deep)
-  prove across.along(across) >= 0
   products_keep_order(past * parts, -out.along(look), across.along(across))
-  products_keep_order(reach, across.along(across) * past, parts)
   product_is_within(out.along(across), 500 * width * parts, look.along(across))
   product_is_within(out.along(deep), 500 * depth * parts, look.along(deep))
 }
@@ -107,15 +104,12 @@ proof fn is_out_of_circle(out: Arrow, look: Arrow, width: Int, past: Int, parts:
   spec short = -out.along(look)
   spec aside = out.along(look.quarter_turned())
   prove short * short + aside * aside == out.along(out) * look.along(look)
-  prove look.along(look) >= 0
   shapes.squares_keep_order(past * parts, short)
-  shapes.squares_keep_order(aside, 0)
   products_keep_order(
     101 * 101 * width * width * look.along(look),
     200 * 200 * past * past,
     parts * parts,
   )
-  products_keep_order(200 * 200 * out.along(out), across * across, look.along(look))
 }
 
 proof fn products_keep_order(a: Int, b: Int, factor: Int) {

@@ -34,7 +34,6 @@ proof fn circle_is_within_walls(out: Arrow, across: Int) {
 
   prove every turn in 0..24 { out.along(heading(turn)) <= 500 * across } by {
     pythagoras(out, turn)
-    squares_keep_order(out.along(heading(turn)), 500 * across)
   }
 }
 
@@ -42,6 +41,7 @@ proof fn walls_are_within_circle(out: Arrow, across: Int) {
   require is_within_walls(out, across)
   claim 200 * 200 * out.along(out) <= 101 * 101 * across * across
 
+  // The arrow points at some wall, and no wall's corners are outside the circle.
   prove any turn in 0..24 { is_facing(out, across, turn) }
   prove every turn in 0..24 {
     if is_facing(out, across, turn) { 200 * 200 * out.along(out) <= 101 * 101 * across * across }
@@ -64,8 +64,6 @@ proof fn pythagoras(out: Arrow, turn: Int) {
   spec aside = out.along(heading(turn).quarter_turned())
   claim 999_600 * out.along(out) <= ahead * ahead + aside * aside <= 1_000_400 * out.along(out)
 
-  spec squared = heading(turn).along(heading(turn))
-  prove 999_600 <= squared <= 1_000_400
   squares_add_up(out, heading(turn), 999_600, 1_000_400)
 }
 
@@ -77,10 +75,8 @@ proof fn squares_add_up(out: Arrow, way: Arrow, least: Int, most: Int) {
   claim least * out.along(out) <= ahead * ahead + aside * aside <= most * out.along(out)
 
   prove ahead * ahead + aside * aside == way.along(way) * out.along(out)
-  prove out.along(out) >= 0
 }
 
 pub proof fn squares_keep_order(a: Int, b: Int) {
-  claim a * a >= 0
   claim (a.abs() <= b) == (b >= 0 and a * a <= b * b)
 }
