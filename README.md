@@ -51,16 +51,22 @@ A cut can run from the middle of one speech into another. When a save only delet
 - A speech that a cut joins is timed as any joined speech is. Its parts are the old lines that still have words in it.
 - **Repeated words can leave it open which ones went.** The page takes the reading with the fewest separate passages deleted, counting speakers' names as text, and among those, one that keeps the most moves. That may not be the cut that you made. A capital just after a cut, or punctuation just before one, doesn't settle it, since that may have been mended.
 - A word is whatever stands between spaces. If a cut takes part of "late—and", the page asks about that word's moves. If a dash at a cut makes one word of two, it has the moves of both, but where one actor has a move on each, the page asks about the second.
-- A save that also adds, rewords or reorders text gets a best match. Deleting some of a word's letters is rewording.
+- A save that also adds, rewords or reorders text gets a best match. Deleting some of a word's letters is rewording. If under half of a speech's words stay, or it's both reworded and moved past another, the page may ask about all of its moves.
 - Rarely, the new text could also come just from splitting one speech and joining others. It's taken as that if fewer moves are lost.
 
 ## The rules, and what's proved
 
-The proofs cover what the functions in site/src/rules return. That they never panic is only tested.
+The proofs cover what the functions in site/src/rules return. That they never panic is only tested, on drawn scenes of any shape that a file could hold. No proof says what the page passes to them, or draws from their answers. For that, tests read every screen back, and compare the screens with each other.
 
 **A move stays attached to its word when earlier lines are cut or slowed.** A move is kept inside its word, and its time is always worked out afresh.
-- Proved: cutting, restoring, pacing or pausing a line leaves every word with its moves, and shifts later words by just the time that the line lost or gained. Every move on a line that isn't cut becomes a walk, cued at the time of its word. (script, timing, performance)
-- Only tested: finding each word again when text is added, reworded or reordered. That's a best match, and the page asks before it drops a move whose word it can't find. (revision)
+- Proved: cutting, restoring, pacing or pausing a line makes just that change, leaves every word with its moves, and shifts later words by just the time that the line lost or gained. Each of an actor's moves on a line that isn't cut becomes one walk, cued at the time of its word. (script, timing, performance)
+- Proved: dragging a mark changes no more than where that move ends, and tying a move to another word takes it there whole. Neither touches another move. Removing something takes no moves but its own. (arranging, script)
+- Only tested: how long a word takes at each pace.
+
+**A rewrite either keeps or reports each move, just once.**
+- Proved, for any new text, even one that gets a best match: an actor's moves that are kept and those that are reported add up to just the ones that they had, with none altered or made up. A report names a word on which the actor had that move. Whoever still has a part keeps their height and opening place, and mending an old scene as it opens loses no move. (revision, scene)
+- That proof doesn't say which moves are kept, or on which words. For a best match, that's only tested, on drawn rewordings. The next two rules cover the other saves.
+- Only tested: that the page asks before it drops a move, and asks again if another tab has meanwhile changed which moves would go.
 
 **Splitting or joining speeches never drops a move, or puts it on another word.**
 - Only tested, on drawn edits of a text in which every word has a move. (regrouping, revision)
@@ -69,18 +75,35 @@ The proofs cover what the functions in site/src/rules return. That they never pa
 - Only tested, on drawn deletions. Where words repeat, the answer is compared with a model that tries every way to delete them. (tokens, cutting, revision)
 
 **A speaker counts as hidden from a seat only when something stands between them.**
-- Proved: a seat is given a blocker exactly when the straight line from its eye to the speaker's face touches a piece of furniture or another actor, leaving out a shape that the face is itself inside. The blocker that's named is such a thing. Nothing lower than both the eye and the face hides anyone, nor does a round shape that's wholly upstage of both, and nobody hides themselves. (sight, solids, masking)
-- Only tested: that the shapes, eyes and faces have the right sizes and places, and that the plan has a speaker for every spoken word.
+- Proved: at any moment, the plan gives a seat a blocker exactly when the straight line from its eye to the speaker's face touches a piece of furniture or another actor, leaving out a shape that the face is itself inside. The blocker that's named is such a thing. All through each spoken word, the speaker is the actor who says it. (sight, masking, performance)
+- Proved: a piece is a box of its own size, place and turn, or a cylinder to within 1% of its width. So are a body, 50 cm across, and a head of 24 cm on top of it. Sitting leaves 75% of an actor's height, and crouching 55%. A face is 12 cm below the top of the head, and an eye is over its seat, 115 cm above its row's floor. (shapes, solids, furniture, cast, house)
+- Proved: no block, round piece or actor hides the speaker from behind, whichever side the seat is on. "Behind" means that all of it is further along the line of sight than the face, with 1% to spare if it's round. Nothing lower than both the eye and the face hides anyone, nor does a round shape that's wholly upstage of both, and nobody hides themselves. (behind, solids, masking)
+- Only tested: that the rounded cosines by which a piece is turned are those of the true angles.
+
+**The report agrees with the plan as each word begins.**
+- Proved: a word's count is the number of seats that the plan then shades, and a seat's count is the number of words on which it's shaded. A line has just the seats that lose any of its words, once each, and just the blockers that the plan names. (survey)
+- Proved: each line with a loss has one row, with its number of seats and a word that the most seats lose. The share of speech seen is exact, rounded down. (report, survey)
+- Only tested: the words in a row, such as how its seats are named.
 
 **No seat is ever counted as losing a word that nobody speaks.**
 - Proved: only a word that has a speaker, on a line that isn't cut, is marked as lost. The total counts just those words, and no seat loses more than that total. Someone is the speaker only during one of their own words, and with no speaker no seat has a blocker. (timing, survey, performance)
-- Only tested: which words the brackets leave with no speaker, and each seat's exact count. (brackets, reading)
+- Proved: a word that's wholly within brackets and their mates has no speaker, and one that's wholly outside them has its line's. (brackets, script)
+- Only tested: a word that's partly in brackets, like "friend(s)", and which line and speaker each row of a text goes to. (brackets, reading)
 
 **No actor is ever given two walks at once.**
-- Proved: no two of an actor's walks overlap. Each starts on its word, or else just as the walk before it ends. Each begins where the last one stopped, and has enough time for its speed. (walks)
-- Only tested: where an actor is partway through a walk.
+- Proved: no two of an actor's walks overlap, and they come in the script's order. Each starts on its word, or else just as the walk before it ends. Each begins where the last one stopped, and takes just the time that its speed needs, in whole centimeters and milliseconds. The scene lasts until the last is over. (walks, performance)
+- Proved: an actor holds their opening place until their first walk, and after each one stays where it ended, in its posture. During a walk they're standing, within a centimeter each way of where an even pace in a straight line would put them. (walks, performance)
+- Only tested: how fast a creep, a walk and a hurry are.
 
-Reading a pasted scene, the report's totals, the cue sheets, the view from a seat, saving, and all that the page draws and handles are only tested.
+**A cue sheet has each of its actor's moves once, with the right word.**
+- Proved: it has those moves and no others, in the script's order, each with its word, that word's speaker and its walk. One that's late or isn't taken has a warning. (cue_sheet)
+- Only tested: the words that lead into a cue, how a move or a warning is worded, and finding a walk through furniture.
+
+**Whoever speaks or moves is in the cast, just once.** Without that, a speaker could be missing from the plan, or an actor be on it twice.
+- Proved: a scene that's started or opened is like that, and stays so when it's rewritten, when an actor is added, and when anything is dragged or removed. (scene, arranging)
+- Only tested: that the page's other controls keep it so. Every page test checks that after each event.
+
+The view from a seat, and saving, are only tested.
 
 ## Where the brief is silent
 
@@ -94,6 +117,6 @@ Reading a pasted scene, the report's totals, the cue sheets, the view from a sea
 
 ## The code
 
-site/src/rules has the types and plain functions, state has the vars, and views has the markup and its styles. Tests are beside what they test.
+site/src/rules has the types and plain functions, state has the vars, and views has the markup and its styles. Tests are beside what they test. In rules, shapes.stet defines the boxes and cylinders that the code is held to, and proofs/ has the longer steps of geometry.
 
 It uses Stet's look, icons, panes, zoomable, data_table, undo, uploads' file button, dialog, toasts, tabs, menus, tooltips and shortcuts. It doesn't use the library diff to match drafts, since the match has to allow for reworded lines and to favor words that have moves. Nothing here is a tree, code, a list to reorder or a choice to search for, so the parts for those have no place.
