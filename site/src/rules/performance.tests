@@ -1,4 +1,5 @@
 import ./fixtures { pillar_scene }
+import ./furniture { Kind, Piece }
 import ./ground { Spot }
 
 fn hidden_at(scene: Scene, time: Int) -> List<Text> {
@@ -45,4 +46,25 @@ test "an actor isn't shown as speaking through the pause between two of their li
   scene.script.retime(0, :pause(1))
   scene.script.retime(1, :cut)
   expect Performance(scene).speeches_of("Ann") == [(1000, 2200), (3200, 4800)]
+}
+
+test "a speaker who has backed into a tree is still hidden by it" {
+  // The tree is 110 cm across, so over a meter of it is in front of Ann's face.
+  var scene = pillar_scene()
+  scene.furniture = [Piece(:tree, Spot { x: 0, y: each(56, 55, 50) })]
+  expect hidden_at(scene, 1000) == scene.house.seats.map(seat => "{seat.label()} Tree")
+}
+
+test "a face on the surface of a wardrobe is hidden from just the far side" {
+  (y, hidden) = each((30, 14), (-30, 0))
+  var scene = pillar_scene()
+  scene.furniture = [Piece(:wardrobe, Spot { x: 0, y })]
+  expect hidden_at(scene, 1000).size == hidden
+}
+
+test "a speaker isn't hidden by a piece that they're on, however high its back is" {
+  var scene = pillar_scene()
+  kind = each(Kind.chair, Kind.bench, Kind.sofa, Kind.dining_table, Kind.plinth)
+  scene.furniture = [Piece { ..Piece(kind, Spot { x: 0, y: 0 }), height: 200 }]
+  expect hidden_at(scene, 1000) == []
 }
