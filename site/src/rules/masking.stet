@@ -2,7 +2,7 @@
 import ./cast { Figure }
 import ./furniture { Piece }
 import ./house { House }
-import ./sight { Point, Solid }
+import ./sight { Fraction, Point, Solid }
 
 // Something that could be in the way. `name` is an actor's or a piece of furniture's.
 data Obstacle { name: Text, solids: List<Solid> }
@@ -39,6 +39,18 @@ pub fn blockers(
     match result[i] {
       some(name) => is_in_the_way(name, eye, speaker, figures, furniture)
       none => every name: Text { not is_in_the_way(name, eye, speaker, figures, furniture) }
+    }
+  }
+
+  // No seat is told that it can see through a tall object, however close the speaker is to it.
+  claim every i, seat in house.seats {
+    every piece in furniture {
+      if piece.kind is :screen | :wardrobe | :pillar | :tree and any along: Fraction {
+        along.part < along.whole
+          and piece.solid().fills(sight.place_along(house.eye(seat), speaker.face(), along))
+      } {
+        result[i] is not none
+      }
     }
   }
 
