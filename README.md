@@ -75,7 +75,7 @@ The proofs cover what the functions in site/src/rules return. That they never pa
 - Only tested, on drawn deletions. Where words repeat, the answer is compared with a model that tries every way to delete them. (tokens, cutting, revision)
 
 **A speaker counts as hidden from a seat only when something stands between them.**
-- Proved: at any moment, the plan gives a seat a blocker exactly when the straight line from its eye to the speaker's face touches a piece of furniture or another actor, leaving out a shape that the face is itself inside. The blocker that's named is such a thing. All through each spoken word, the speaker is the actor who says it. (sight, masking, performance)
+- Proved: at any moment, the plan gives a seat a blocker exactly when the straight line from its eye to the speaker's face touches a piece of furniture or another actor on the way. That leaves out an actor, a chair, a bench, a table, a sofa or a plinth that the face is itself inside. A screen, a wardrobe, a pillar or a tree hides a face that's inside it too. The blocker that's named is such a thing. All through each spoken word, the speaker is the actor who says it. (sight, masking, performance)
 - Proved: a piece is a box of its own size, place and turn, or a cylinder to within 1% of its width. So are a body, 50 cm across, and a head of 24 cm on top of it. Sitting leaves 75% of an actor's height, and crouching 55%. A face is 12 cm below the top of the head, and an eye is over its seat, 115 cm above its row's floor. (shapes, solids, furniture, cast, house)
 - Proved: no block, round piece or actor hides the speaker from behind, whichever side the seat is on. "Behind" means that all of it is further along the line of sight than the face, with 1% to spare if it's round. Nothing lower than both the eye and the face hides anyone, nor does a round shape that's wholly upstage of both, and nobody hides themselves. (behind, solids, masking)
 - Only tested: that the rounded cosines by which a piece is turned are those of the true angles.

@@ -27,7 +27,7 @@ pub proof fn nothing_behind_hides_the_speaker(
   claim not masking.is_in_the_way(name, eye, speaker, figures, furniture)
 
   prove every piece in furniture {
-    piece.name != name or not piece.solid().is_between(eye, speaker.face())
+    piece.name != name or not piece.solid().is_met_before(eye, speaker.face())
   } by {
     box_behind_is_clear(piece.solid(), piece, eye, speaker.face())
     cylinder_behind_is_clear(

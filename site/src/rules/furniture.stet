@@ -2,7 +2,7 @@
 import json { Json }
 import ./ground { Spot }
 import ./shapes
-import ./sight { Solid }
+import ./sight { Point, Solid }
 import ./solids { Turn }
 
 pub const smallest = 5
@@ -21,6 +21,12 @@ pub table Kind | label: Str | is_round: Bool | width: Measure | depth: Measure |
   tree         | "Tree"     | true           | 110            | 110            | 230
 }
 
+// An actor whose face is within a piece that they could sit on is taken to be on it.
+pub table Kind.can_be_hidden_in(self) -> Bool {
+  :screen or :wardrobe or :pillar or :tree              => true
+  :chair or :bench or :dining_table or :sofa or :plinth => false
+}
+
 // A round piece is `width` across, and its depth and turn don't matter.
 pub data Piece {
   kind: Kind,
@@ -36,6 +42,14 @@ pub Piece is Json
 
 pub fn Piece.new(kind: Kind, at: Spot) -> Piece {
   Piece { kind, name: kind.label, at, width: kind.width, depth: kind.depth, height: kind.height }
+}
+
+pub fn Piece.hides(self, eye: Point, face: Point) -> Bool {
+  if @kind.can_be_hidden_in() {
+    @solid().is_met_before(eye, face)
+  } else {
+    @solid().is_between(eye, face)
+  }
 }
 
 pub fn Piece.solid(self) -> Solid {

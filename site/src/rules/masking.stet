@@ -5,7 +5,7 @@ import ./house { House }
 import ./sight { Fraction, Point, Solid }
 
 // Something that could be in the way. `name` is an actor's or a piece of furniture's.
-data Obstacle { name: Text, solids: List<Solid> }
+data Obstacle { name: Text, solids: List<Solid>, can_be_hidden_in: Bool = false }
 
 // Whether a piece of furniture or another actor, of this name, is between the eye and the speaker.
 pub spec fn is_in_the_way(
@@ -15,9 +15,7 @@ pub spec fn is_in_the_way(
   figures: [Figure],
   furniture: [Piece],
 ) -> Bool {
-  (any piece in furniture {
-    piece.name == name and piece.solid().is_between(eye, speaker.face())
-  })
+  (any piece in furniture { piece.name == name and piece.hides(eye, speaker.face()) })
     or any figure in figures {
       figure.name == name
         and name != speaker.name
@@ -59,7 +57,12 @@ pub fn blockers(
     every name in result { name is none }
   }
 
-  pieces = furniture.map(piece => Obstacle { name: piece.name, solids: [piece.solid()] })
+  pieces = furniture.map(piece => Obstacle {
+    name: piece.name,
+    solids: [piece.solid()],
+    can_be_hidden_in: piece.kind.can_be_hidden_in(),
+  })
+
   others = figures
     .filter(figure => figure.name != speaker.name)
     .map(figure => Obstacle { name: figure.name, solids: figure.solids() })
@@ -70,5 +73,9 @@ pub fn blockers(
 }
 
 fn first_between(obstacles: [Obstacle], eye: Point, face: Point) -> Text? {
-  obstacles.first_where(it => it.solids.any(solid => solid.is_between(eye, face)))?.name
+  obstacles.first_where(it => it.solids.any(solid => if it.can_be_hidden_in {
+    solid.is_met_before(eye, face)
+  } else {
+    solid.is_between(eye, face)
+  }))?.name
 }

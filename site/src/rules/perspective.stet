@@ -136,7 +136,7 @@ fn Camera.distance_among(self, piece: Piece, figures: [Figure]) -> F64 {
   for figure in figures {
     feet = Point { ..figure.face(), z: 0 }
     beyond = Point { x: 2 * feet.x - from.x, y: 2 * feet.y - from.y, z: 0 }
-    if solid.is_between(from, feet) {
+    if piece.hides(from, feet) {
       range = min(range, distance(@eye, figure.at) - 1.0)
     } else if solid.is_between(beyond, from) {
       range = max(range, distance(@eye, figure.at) + 1.0)

@@ -71,19 +71,38 @@ pub spec fn Solid.fills(self, place: Place) -> Bool {
   every side in @sides { side.has_behind(place) }
 }
 
-// A solid that holds the face is around the speaker and not in front of them. That happens when
-// two actors brush past each other, and it hides nobody.
+// Whether the sightline touches the solid anywhere short of the face.
+pub fn Solid.is_met_before(self, eye: Point, face: Point) -> Bool {
+  claim result == any along: Fraction {
+    along.part < along.whole and is_inside(@sides, eye, face, along)
+  }
+
+  claim result == any along: Fraction {
+    along.part < along.whole and @fills(place_along(eye, face, along))
+  }
+
+  @entry(eye, face) is some(first) and first.part < first.whole
+}
+
+// This leaves out a solid that holds the face, as when two actors brush past each other, or one
+// sits in a chair with a high back.
 pub fn Solid.is_between(self, eye: Point, face: Point) -> Bool {
   claim result == (not @holds(face) and any along: Fraction { is_inside(@sides, eye, face, along) })
   claim result
     == (not @holds(face) and any along: Fraction { @fills(place_along(eye, face, along)) })
 
-  @entry(eye, face) is not none and not @holds(face)
+  @is_met_before(eye, face) and not @holds(face)
 }
 
 // Where the sightline first meets the solid. Each side trims the stretch that could be inside.
 fn Solid.entry(self, eye: Point, face: Point) -> Fraction? {
   claim if result is some(along) { is_inside(@sides, eye, face, along) }
+  claim if result is some(first) {
+    every along: Fraction {
+      if is_inside(@sides, eye, face, along) { are_in_order(first, along) }
+    }
+  }
+
   claim if result is none {
     every along: Fraction { not is_inside(@sides, eye, face, along) }
   }
@@ -146,5 +165,5 @@ proof fn order_is_transitive(a: Fraction, b: Fraction, c: Fraction) {
 pub proof fn clear_side_hides_nothing(solid: Solid, index: Size, eye: Point, face: Point) {
   require index < solid.sides.size
   require solid.sides[index].clearance(eye) > 0 and solid.sides[index].clearance(face) > 0
-  claim not solid.is_between(eye, face)
+  claim not solid.is_met_before(eye, face) and not solid.is_between(eye, face)
 }

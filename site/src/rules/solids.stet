@@ -65,7 +65,9 @@ pub proof fn low_things_hide_nobody(
 ) {
   require height < eye.z and height < face.z
   claim not block(center, width, depth, height, turn).is_between(eye, face)
+  claim not block(center, width, depth, height, turn).is_met_before(eye, face)
   claim not column(center, width, height).is_between(eye, face)
+  claim not column(center, width, height).is_met_before(eye, face)
 }
 
 // Nobody is blamed for standing upstage of both the speaker and the seat.
@@ -78,6 +80,7 @@ pub proof fn columns_upstage_hide_nobody(
 ) {
   require 2 * center.y + width < 2 * min(eye.y, face.y)
   claim not column(center, width, height).is_between(eye, face)
+  claim not column(center, width, height).is_met_before(eye, face)
 
   sight.clear_side_hides_nothing(column(center, width, height), 3, eye, face)
 }

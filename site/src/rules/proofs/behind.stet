@@ -14,7 +14,7 @@ proof fn sightline_stops_at_the_face(spot: Spot, eye: Point, face: Point, along:
 proof fn box_behind_is_clear(solid: Solid, piece: Piece, eye: Point, face: Point) {
   claim if is_box_behind(piece, eye, face)
       and shapes.is_box(solid, piece.at, piece.width, piece.depth, piece.height, piece.turn) {
-    not solid.is_between(eye, face)
+    not solid.is_met_before(eye, face)
   }
 
   if not is_box_behind(piece, eye, face) { return }
@@ -76,7 +76,7 @@ proof fn cylinder_behind_is_clear(
 ) {
   claim if is_circle_behind(center, width, eye, face)
       and shapes.is_round(solid, center, width, height) {
-    not solid.is_between(eye, face)
+    not solid.is_met_before(eye, face)
   }
 
   if not is_circle_behind(center, width, eye, face) { return }
