@@ -22,6 +22,15 @@ test "a rewrite drops whoever was written out, but not a silent actor" {
   expect names(scene) == ["Ann", "Maid", "Cy"]
 }
 
+test "a silent actor stays on stage when a rewrite drops their last move" {
+  var scene = duet()
+  scene.add_actor("Maid")
+  scene.script.tie(Cue { line: 0, word: 1 }, "Maid", Move { to: Spot { x: 0, y: 0 } })
+  actors = copy scene.cast
+  expect scene.rewrite("ANN: Come.\nBO: No.\nANN: Please.").size == 1
+  expect scene.cast == actors
+}
+
 test "only a silent actor can be removed, and their moves go too" {
   var scene = duet()
   scene.add_actor("Maid")
