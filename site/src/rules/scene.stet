@@ -83,6 +83,11 @@ pub fn Scene.rewrite(edit self, source: Str) -> List<LostMove> {
     if @script.has_part(actor.name) { @cast.has(actor) }
   }
 
+  // A silent actor isn't in the text, so no change to it can write them out.
+  claim every actor in old @cast {
+    if not (old self).has_lines(actor.name) { @cast.has(actor) }
+  }
+
   revised = revision.revise(@script, @source, source)
   (had_parts, have_parts) = (names_in(@script), names_in(revised.script))
   @source = source
