@@ -64,7 +64,7 @@ The proofs cover what the functions in site/src/rules return. That they never pa
 - Only tested: how long a word takes at each pace.
 
 **A rewrite either keeps or reports each move, just once.**
-- Proved, for any new text, even one that gets a best match: an actor's moves that are kept and those that are reported add up to just the ones that they had, with none altered or made up. A report names a word on which the actor had that move. Whoever still has a part keeps their height and opening place, and mending an old scene as it opens loses no move. (revision, scene)
+- Proved, for any new text, even one that gets a best match: an actor's moves that are kept and those that are reported add up to just the ones that they had, with none altered or made up. A report names a word on which the actor had that move. Whoever still speaks or moves keeps their height and opening place, and so does every silent actor. Mending an old scene as it opens loses no move. (revision, scene)
 - That proof doesn't say which moves are kept, or on which words. For a best match, that's only tested, on drawn rewordings. The next two rules cover the other saves.
 - Only tested: that the page asks before it drops a move, and asks again if another tab has meanwhile changed which moves would go.
 

@@ -72,8 +72,8 @@ fn Scene.with_directions_mended(self) -> Scene {
   if mended.rewrite(@source).is_empty() { mended } else { self }
 }
 
-// Takes a new draft of the text. New speakers join the cast, and anyone who has just lost the last
-// of their lines and moves leaves it.
+// Takes a new draft of the text. New speakers join the cast, and a speaker who's left with no
+// lines and no moves leaves it.
 pub fn Scene.rewrite(edit self, source: Str) -> List<LostMove> {
   claim revision.accounts_for(old @script, @script, result)
   claim if (old self).is_fully_cast() { @is_fully_cast() }
@@ -89,10 +89,10 @@ pub fn Scene.rewrite(edit self, source: Str) -> List<LostMove> {
   }
 
   revised = revision.revise(@script, @source, source)
-  (had_parts, have_parts) = (names_in(@script), names_in(revised.script))
+  (had_lines, have_parts) = (speakers_in(@script), names_in(revised.script))
   @source = source
   @script = revised.script
-  @cast.retain(actor => have_parts.has(actor.name) or not had_parts.has(actor.name))
+  @cast.retain(actor => have_parts.has(actor.name) or not had_lines.has(actor.name))
   for name in have_parts { @add_actor(name) }
   revised.lost
 }
@@ -103,9 +103,11 @@ fn names_in(script: Script) -> List<Text> {
     if script.has_part(name) { result.has(name) }
   }
 
-  script.lines.filter_map(line => line.speaker)
+  speakers_in(script)
     + script.lines.flat_map(line => line.words.flat_map(word => word.moves.keys()))
 }
+
+fn speakers_in(script: Script) -> List<Text> { script.lines.filter_map(line => line.speaker) }
 
 pub fn Scene.actor_index(self, name: Str) -> Size? { @cast.find_where(actor => actor.name == name) }
 
