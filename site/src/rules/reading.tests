@@ -37,6 +37,20 @@ test "a manner is dropped from a name, but no spoken word is" {
     == ["Ann|One Well (he said) take this: two"]
 }
 
+test "the words between two directions aren't taken for a manner" {
+  row = each(
+    "HIGGINS [rising] Go away, you silly girl [he sits]",
+    "NORA (softly) I will not go (she sits). Never.",
+    "Well (he said) take this (slowly): two",
+  )
+  expect read("ANN: One\n{row}\nBO. Two") == ["Ann|One {row}", "Bo|Two"]
+}
+
+test "a dot or a colon within a manner doesn't end the name" {
+  expect read("ANN. One\nNORA (to Dr. Rank). Yes.") == ["Ann|One", "Nora|Yes."]
+  expect read("ANN: One\nNORA (aside to Bo: softly): Yes.") == ["Ann|One", "Nora|Yes."]
+}
+
 test "a bracket that's never closed swallows nothing" {
   expect read("[A street\nANN: Hi\n[She goes]") == ["-|[A street", "Ann|Hi", "-|[She goes]"]
   expect read("ANN: Come\n(with your friend(s)") == ["Ann|Come (with your friend(s)"]
