@@ -133,3 +133,28 @@ test "whatever the mix of forms, each actor gets their own words and no others" 
   expect read("BO  Stand.\n{rows.join("\n")}")
     == ["Bo|Stand."] + speeches.map(((role, _, saying)) => "{role.name}|{saying.text}")
 }
+
+// What may stand between a name and the mark that ends it.
+table Insert | text: Str             | is_spoken: Bool {
+  round      | "(aside)"             | false
+  square     | "[RISING]"            | false
+  nested     | "[she (slowly) sits]" | false
+  with_dot   | "(to Dr. Rank)"       | false
+  with_colon | "(to Bo: softly)"     | false
+  with_gap   | "[TO  BO]"            | false
+  word       | "Come"                | true
+  words      | "go away"             | true
+}
+
+test "directions after a name are its manner, and any other word there stays in the script" (
+  inserts: List<Insert>,
+  layout: Layout,
+) {
+  row = "NORA (softly) {inserts.map(it => "{it.text} ").join("")}[turning]{layout.after_name}Yes"
+  expect read("BO: Stand.\n{row}")
+    == if inserts.any(it => it.is_spoken) {
+      ["Bo|Stand. {unicode.words(row).join(" ")}"]
+    } else {
+      ["Bo|Stand.", "Nora|Yes"]
+    }
+}
