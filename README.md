@@ -26,7 +26,7 @@ A speech begins with a name in capitals, in one of four forms, which the editor 
 - `NAME`, then a tab or two or more spaces, and the speech.
 - `NAME` on a row of its own, with the speech below.
 
-No other layout is guessed at, so any other row of words goes to the speaker above it. Capitals on both sides of a gap, as in `SIR  TOBY.`, are one name, unless the text has other speeches in the third form.
+Directions in brackets can follow the name, as in `NORA (to Dr. Rank).`, and are left out of the script. No other layout is guessed at, so any other row of words goes to the speaker above it. Capitals on both sides of a gap, as in `SIR  TOBY.`, are one name, unless the text has other speeches in the third form.
 
 A row that's all in brackets, or that's an entrance, an exit or a heading, is a direction with a line of its own.
 

@@ -135,7 +135,7 @@ fn opening_of(row: Str, prefers_gap: Bool = false) -> Opening? {
   if other.name != gapped.name and is_in_capitals(other.name) and not prefers_gap { return other }
 
   // The gap wins if the other reading would take spoken words for the name or its manner.
-  if gapped.spoken_count() > other.spoken_count() { gapped } else { other }
+  if spoken_count(gapped.rest) > spoken_count(other.rest) { gapped } else { other }
 }
 
 fn surely_opens_with_gap(row: Str) -> Bool {
@@ -144,8 +144,8 @@ fn surely_opens_with_gap(row: Str) -> Bool {
     and not is_worded_as_direction(row)
 }
 
-fn Opening.spoken_count(self) -> Int {
-  brackets.enclosed(words_of(@rest).map(word => word.text)).count(is_direction => not is_direction)
+fn spoken_count(text: Str) -> Int {
+  brackets.enclosed(words_of(text).map(word => word.text)).count(is_direction => not is_direction)
 }
 
 // A gap is a tab, or two or more spaces.
@@ -154,8 +154,10 @@ fn opening_with_gap(row: Str) -> Opening? {
   while not unread.is_empty() {
     (word, after_word) = unicode.split_prefix_where(unread, letter => not letter.is_space())
     (spaces, rest) = unicode.split_prefix_where(after_word, letter => letter.is_space())
-    if (spaces == "\t" or spaces.char_count() >= 2) and not titles.has(word) {
-      name = without_manner(try row.strip_suffix(after_word))
+    before = row[..row.size - after_word.size]
+    is_gap = (spaces == "\t" or spaces.char_count() >= 2) and not titles.has(word)
+    if is_gap and not brackets.leaves_one_open(before) {
+      name = without_manner(before)
       if not (is_name(name) and is_in_capitals(name)) or rest.starts_with(":") { return none }
       return Opening { name, rest, form: :gap }
     }
@@ -168,7 +170,7 @@ fn opening_with_gap(row: Str) -> Opening? {
 
 fn opening_without_gap(row: Str) -> Opening? {
   dotted = opening_with_dot(row)
-  if row.cut(':') is (before, some(rest)) and is_name(without_manner(before)) {
+  if cut_at_colon(row) is some((before, rest)) and is_name(without_manner(before)) {
     // In "VIOLA. Nay: stay", the colon is part of the speech.
     if dotted is none {
       return Opening { name: without_manner(before), rest, form: :colon }
@@ -184,13 +186,28 @@ fn opening_without_gap(row: Str) -> Opening? {
   }
 }
 
+// What's on each side of the first colon that isn't within a manner.
+fn cut_at_colon(row: Str) -> (Str, Str)? {
+  for at, byte in row.bytes {
+    if byte == ':' and not brackets.leaves_one_open(row[..at]) { return (row[..at], row[at + 1..]) }
+  }
+
+  none
+}
+
 fn opening_with_dot(row: Str) -> Opening? {
   words = unicode.words(row)
-  last = try words.find_where(word => word.ends_with(".") and not titles.has(word))
-  with_dot = words[..last + 1].join(" ")
-  name = without_manner(try with_dot.strip_suffix("."))
-  if not (is_name(name) and is_in_capitals(name)) { return none }
-  Opening { name, rest: words[last + 1..].join(" "), form: :dot }
+  for last, word in words {
+    if not word.ends_with(".") or titles.has(word) { continue }
+    with_dot = words[..last + 1].join(" ")
+    if brackets.leaves_one_open(with_dot) { continue }
+
+    name = without_manner(with_dot[..with_dot.size - 1])
+    if not (is_name(name) and is_in_capitals(name)) { return none }
+    return Opening { name, rest: words[last + 1..].join(" "), form: :dot }
+  }
+
+  none
 }
 
 // Some rows only look like openings: a shouted "NO." under a name that has no words yet, or
@@ -203,14 +220,12 @@ fn Opening.can_follow(self, speech: Opening?, awaits_words: Bool) -> Bool {
   }
 }
 
-// Drops the "(aside)" from "VIOLA (aside)".
+// Drops the "(aside)" from "VIOLA (aside)", but never a word that's spoken.
 fn without_manner(text: Str) -> Str {
-  name = unicode.trim(text)
-  if name.ends_with(")") or name.ends_with("]") {
-    unicode.trim(name.cut('(').0.cut('[').0)
-  } else {
-    name
-  }
+  whole = unicode.trim(text)
+  if not (whole.ends_with(")") or whole.ends_with("]")) { return whole }
+  name = whole.cut('(').0.cut('[').0
+  if spoken_count(whole[name.size..]) == 0 { unicode.trim(name) } else { whole }
 }
 
 fn is_name(text: Str) -> Bool {
@@ -219,8 +234,7 @@ fn is_name(text: Str) -> Bool {
     and is_capitalized(words[0])
     and is_capitalized(words[words.size - 1])
     and text.chars.any(unicode.is_letter)
-    and not (text.starts_with("[") or text.starts_with("("))
-    and not text.chars.any(letter => letter is '!' | '?' | ',' | ';' | ':')
+    and not text.chars.any(letter => letter is '!' | '?' | ',' | ';' | ':' | '(' | '[')
 }
 
 // A script that has no capitals, such as Japanese, counts too.

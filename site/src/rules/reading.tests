@@ -42,6 +42,7 @@ test "the words between two directions aren't taken for a manner" {
     "HIGGINS [rising] Go away, you silly girl [he sits]",
     "NORA (softly) I will not go (she sits). Never.",
     "Well (he said) take this (slowly): two",
+    "HELP (loudly)!",
   )
   expect read("ANN: One\n{row}\nBO. Two") == ["Ann|One {row}", "Bo|Two"]
 }
