@@ -24,6 +24,11 @@ test "directions have no speaker, and a speech goes on after one" {
   expect read("ANN\n(softly)\nHush.") == ["-|(softly)", "Ann|Hush."]
 }
 
+test "the entrances and exits of a common edition aren't spoken" {
+  row = each("Enter a Messenger", "Exeunt all but HAMLET", "ENTER BO", "EXIT")
+  expect read("ANN\nWho?\n{row}\nBO\nMe.") == ["Ann|Who?", "-|{row}", "Bo|Me."]
+}
+
 test "speech that looks like a name or a direction stays speech" {
   expect read("ANN\nNO.\nMarry: I will.\nEnter not here.")
     == ["Ann|NO. Marry: I will. Enter not here."]
