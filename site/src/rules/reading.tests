@@ -164,3 +164,37 @@ test "directions after a name are its manner, and any other word there stays in 
       ["Bo|Stand.", "Nora|Yes"]
     }
 }
+
+table Going | text: Str {
+  enter     | "Enter"
+  re_enter  | "Re-enter"
+  exit      | "Exit"
+  exeunt    | "Exeunt"
+}
+
+table Party | text: Str {
+  nobody    | ""
+  stop      | "."
+  named     | " MARIA"
+  pair      | " Ross and Angus."
+  one       | " a Messenger"
+  described | " an Old Man"
+  known     | " the Ghost"
+  counted   | " three Witches, with a cauldron"
+  uncounted | " certain Players"
+}
+
+test "an entrance or an exit is nobody's speech and nobody's name, in any layout" {
+  (going, party, layout) = (each(Going.all), each(Party.all), each(Layout.all))
+  if going is :enter | :re_enter and party == :stop { return }
+  written = going.text + party.text
+  for row in [written, unicode.upper(written)] {
+    expect read("ANN{layout.after_name}Who?\n{row}\nBO{layout.after_name}Me.")
+      == ["Ann|Who?", "-|{row}", "Bo|Me."]
+  }
+}
+
+test "a line of verse that only begins like an entrance is spoken" {
+  row = each("Enter the house, Sir Toby", "Enter a plea", "Enter.", "Act the part I gave you")
+  expect read("ANN: One\n{row}") == ["Ann|One {row}"]
+}
