@@ -28,7 +28,7 @@ A speech begins with a name in capitals, in one of four forms, which the editor 
 
 Directions in brackets can follow the name, as in `NORA (to Dr. Rank).`, and are left out of the script. No other layout is guessed at, so any other row of words goes to the speaker above it. Capitals on both sides of a gap, as in `SIR  TOBY.`, are one name, unless the text has other speeches in the third form.
 
-A row that's all in brackets, or that's an entrance, an exit or a heading, is a direction with a line of its own.
+A row that's all in brackets, or that's an entrance, an exit or a heading, is a direction with a line of its own. Without brackets, that's a row that begins with Exeunt, ACT or SCENE, or with Enter, Re-enter, Exit, Act or Scene and then either nothing or a capital, as in "Enter MARIA" or "Enter a Messenger". It can be all in capitals. **Any other direction, such as "Thunder", needs brackets,** or it's counted as speech.
 
 Within a speech, whatever runs from a square or round bracket to its mate is a direction too, even if it wraps over rows. It stays in its line, is cut and paced with it, and can cue a move. But nobody speaks it, so no seat loses it, and neither the report nor a cue sheet quotes it as the actor's words.
 - **A spoken parenthesis can't be told from a direction,** and is read as one. To have it counted, put dashes in place of its brackets.

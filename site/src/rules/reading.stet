@@ -11,11 +11,13 @@ import ./script { Line, Script, Word }
 
 pub const most_words_in_a_name = 4
 const titles: List<Text> = ["MR.", "MRS.", "MS.", "DR.", "ST."]
-const headings: List<Text> = ["ACT", "SCENE"]
 
-const direction_words: List<Text> = [
-  "Enter", "Re-enter", "Exit", "Exit.", "Exeunt", "Exeunt.", "Act", "Scene",
-]
+// A row that begins with one of these is a direction, whatever follows.
+const sure_direction_words: List<Text> = ["ACT", "SCENE", "Exeunt", "Exeunt."]
+
+// These could also begin a row of a speech.
+const direction_words: List<Text> = ["Enter", "Re-enter", "Exit", "Exit.", "Act", "Scene"]
+const counting_words: List<Text> = ["a", "an", "the", "two", "three", "four", "certain", "several"]
 
 // What sets a name apart from its speech.
 type Form = colon | dot | gap | own_row
@@ -121,10 +123,17 @@ fn is_all_in_brackets(rows: [Text], speech: Opening?) -> Bool {
 }
 
 fn is_worded_as_direction(row: Str) -> Bool {
-  // "Enter MARIA" is a direction, but "Enter not here" may be a line of verse.
+  // "Enter MARIA" and "Enter a Messenger" are directions, but "Enter not here" may be verse.
   words = unicode.words(row)
-  names_something = words.size == 1 or is_capitalized(words[1])
-  headings.has(words[0]) or (direction_words.has(words[0]) and names_something)
+  named = if words.size > 2 and counting_words.has(words[1]) { 2 } else { 1 }
+  names_something = words.size == 1 or is_capitalized(words[named])
+  is_among(sure_direction_words, words[0])
+    or (is_among(direction_words, words[0]) and names_something)
+}
+
+// Some editions print their directions in capitals.
+fn is_among(words: [Text], word: Str) -> Bool {
+  words.any(it => word == it or word == unicode.upper(it))
 }
 
 // "SIR  TOBY." and "BO  NO." look alike. Such capitals are all one name, unless `prefers_gap`,

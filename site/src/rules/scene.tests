@@ -92,6 +92,14 @@ test "a saved scene's missed names are found when its text is next saved" {
   expect cue_words(scene) == ["there?", "Me."]
 }
 
+test "a saved scene's missed entrances are found when its text is next saved" {
+  saved =
+    saved_earlier("ANN: Who?\nEnter a Messenger\nBO: Me.", "ANN: Who? Enter a Messenger\nBO: Me.")
+  var scene = reopened(saved)
+  expect scene == saved and scene.rewrite(saved.source) == []
+  expect said(scene) == ["Ann|Who?", "-|", "Bo|Me."] and cue_words(scene) == ["Messenger", "Me."]
+}
+
 test "a cut keeps its moves in a saved scene whose names were missed" {
   var scene = saved_earlier(
     "ANN\nWho's there? Speak.\nBO  Only me, Ann.\nANN\nCome in.",
