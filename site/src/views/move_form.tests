@@ -19,6 +19,15 @@ test "a move's posture, speed and note can be changed, and are kept after a relo
   expect tab.texts(css(".instruction")) == ["Creep to downstage right and crouch. On tiptoe"]
 }
 
+test "a note that's still being typed outlasts Escape" {
+  tab = open_pillar_scene()
+  tab.click("Bo’s move on Come")
+  tab.type("Note", "On tiptoe")
+  tab.press("escape")
+  tab.click("Bo’s move on Come")
+  expect tab.value("Note") == "On tiptoe"
+}
+
 test "a move is rescued from a cut line, as the notice says" {
   tab = open_pillar_scene()
   tab.click("Cut line 3")
