@@ -1,0 +1,67 @@
+// However a field is left, what was typed in it is saved.
+import test_tabs { BrowserTab, css }
+import ./helpers { open_pillar_scene, pick, saved_scene }
+import ./rules/fixtures { pillar_scene }
+import ./rules/scene { Scene }
+
+with test_tabs
+
+type Field = note | name
+
+// Returns the scene as it should then be saved.
+fn Field.type_into(self, tab: BrowserTab) -> Scene {
+  var scene = pillar_scene()
+  match self {
+    :note => {
+      tab.click("Bo’s move on Come")
+      tab.type("Note", " On tiptoe ")
+      if edit scene.script.lines[2].words[0].moves.get("Bo") is some(move) {
+        move.note = "On tiptoe"
+      }
+    }
+    :name => {
+      pick(tab, "Pillar")
+      tab.type("Name", " Oak ")
+      scene.furniture[0].name = "Oak"
+    }
+  }
+
+  scene
+}
+
+type Way = enter | done | escape | touch_floor | touch_actor | narrow_window | other_screen
+
+fn Way.leave(self, tab: BrowserTab) {
+  match self {
+    :enter => tab.press("enter")
+    :done => tab.click("Done")
+    :escape => tab.press("escape")
+    :touch_floor => touch(tab, 300.0, -200.0)
+    :touch_actor => touch(tab, 0.0, 0.0)
+    :narrow_window => tab.resize(800, 900)
+    :other_screen => tab.click("Report")
+  }
+}
+
+fn touch(tab: BrowserTab, x: F64, y: F64) {
+  tab.finger_down(css("#plan"), x, y)
+  tab.finger_up()
+}
+
+test "what's typed is saved as one step, however its field is left" {
+  set_time_limit(120s)
+  (field, way) = (each(Field.all), each(Way.all))
+  tab = open_pillar_scene()
+  wanted = field.type_into(tab)
+  way.leave(tab)
+  expect saved_scene(tab) == wanted
+  tab.click("Undo")
+  expect saved_scene(tab) == pillar_scene() and tab.is_disabled("Undo")
+}
+
+test "what's being typed outlasts a reload" {
+  tab = open_pillar_scene()
+  wanted = each(Field.all).type_into(tab)
+  tab.reload()
+  expect saved_scene(tab) == wanted
+}
