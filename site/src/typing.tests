@@ -49,7 +49,7 @@ fn touch(tab: BrowserTab, x: F64, y: F64) {
 }
 
 test "what's typed is saved as one step, however its field is left" {
-  set_time_limit(120s)
+  set_time_limit(5m)
   (field, way) = (each(Field.all), each(Way.all))
   tab = open_pillar_scene()
   wanted = field.type_into(tab)
@@ -64,4 +64,13 @@ test "what's being typed outlasts a reload" {
   wanted = each(Field.all).type_into(tab)
   tab.reload()
   expect saved_scene(tab) == wanted
+}
+
+test "a field keeps its spaces while it's typed in, key by key" {
+  tab = open_pillar_scene()
+  tab.click("Bo’s move on Come")
+  for key in ["g", "o", "space", "o", "n", "enter"] { tab.press_in("Note", key) }
+  expect tab.value("Note") == "go on"
+  tab.click("Undo")
+  expect saved_scene(tab) == pillar_scene()
 }

@@ -11,6 +11,10 @@ var history = undo.History<Scene>.new(max_steps: 100)
 // What the scene would be if the drag or the slider in hand were let go now.
 var draft: Scene? = none
 
+// The scene with the name or note that's being typed. To save each letter would check the whole
+// scene each time, so whatever takes the field away has to call `keep_typing`.
+var typed: Scene? = none
+
 live store = storage.slot(
   "scene",
   sample.box_tree_scene(),
@@ -30,11 +34,31 @@ pub live can_redo = @history.can_redo()
 tested claim @saved.cast_matches_script()
 
 pub fn change(make_change: fn(edit Scene)) {
+  keep_typing()
   var changed = copy @saved
   make_change(edit changed)
+  save(changed)
+}
+
+fn save(changed: Scene) {
   if changed == @saved { return }
   @history.record(@saved)
   @store.set(changed)
+}
+
+pub fn type_in(make_change: fn(edit Scene)) {
+  var changed = @saved
+  make_change(edit changed)
+  @typed = changed
+}
+
+pub fn keep_typing() { save(@typed.take() else return) }
+
+task keep_typing_as_page_goes {
+  run while @typed is not none
+
+  await Window.wait_for(["pagehide", "visibilitychange"])
+  keep_typing()
 }
 
 pub fn try_out(make_change: fn(edit Scene)) {
@@ -50,18 +74,21 @@ pub fn keep_draft() {
 
 pub fn drop_draft() { @draft = none }
 
-// Another tab has changed the scene, and our draft or an undo would erase its work.
+// Another tab has changed the scene, and our draft, our typing or an undo would erase its work.
 fn forget_own_steps() {
   @history.clear()
+  @typed = none
   drop_draft()
 }
 
 pub fn take_back() {
+  keep_typing()
   var earlier = copy @saved
   if @history.undo(edit earlier) { @store.set(earlier) }
 }
 
 pub fn redo() {
+  keep_typing()
   var later = copy @saved
   if @history.redo(edit later) { @store.set(later) }
 }

@@ -28,6 +28,11 @@ pub fn change_move(name: Str, cue: Cue, make_change: fn(edit Move)) {
   document.change(scene => scene.script.tie(cue, name, move))
 }
 
+pub fn type_note(name: Str, cue: Cue, typed: Str) {
+  move = document.saved.script.move_on(cue, name) else return
+  document.type_in(scene => scene.script.tie(cue, name, Move { ..move, note: typed.trim() }))
+}
+
 pub fn retie(name: Str, from: Cue, to: Cue) {
   document.change(scene => scene.script.retie(from, to, name))
   selection.pick(:mark(name, to))
@@ -38,9 +43,9 @@ pub fn add_piece(kind: Kind) {
   selection.pick(:piece(document.saved.furniture.size - 1))
 }
 
-pub fn rename_piece(index: Size, typed: Str) {
+pub fn type_piece_name(index: Size, typed: Str) {
   name = unicode.trim(typed)
-  if not name.is_empty() { document.change(scene => scene.furniture[index].name = name) }
+  document.type_in(scene => if not name.is_empty() { scene.furniture[index].name = name })
 }
 
 pub fn add_seat() {

@@ -17,6 +17,7 @@ pub live watching: Size? = document.saved.house.seats.find_where(
 ) else document.surveyed.words_lost.find_min_by(lost => -lost)
 
 pub fn pick(thing: Thing) {
+  document.keep_typing()
   @wanted = thing
   if thing is :seat(index) { watch_from(index) }
 }
@@ -25,7 +26,10 @@ pub fn watch_from(index: Size) {
   @watched_label = document.saved.house.seats.get(index)?.label()
 }
 
-pub fn clear() { @wanted = none }
+pub fn clear() {
+  document.keep_typing()
+  @wanted = none
+}
 
 pub fn remove_picked() {
   thing = @picked else return

@@ -75,3 +75,27 @@ pub view Slider(
     <output>"{amount}{unit}"</output>
   </div>
 }
+
+// `on.type` should type in a change, which is kept as one step when the field is left.
+pub view TextSetting(label: Str, text: Text, on.type: Text, ...input) {
+  var typed: Text? = none
+
+  fn finish() {
+    on.type(@typed.take() else return)
+    document.keep_typing()
+  }
+
+  <label class="setting">
+    <span>{label}</span>
+    <input
+      value={@typed else text}
+      on.input={
+        @typed = value
+        on.type(value)
+      }
+      on.change={finish()}
+      on.blur={finish()}
+      ...
+    />
+  </label>
+}

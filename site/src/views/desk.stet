@@ -1,6 +1,7 @@
 // The director's desk, with the script beside the plan.
 import extra/panes { Pane, Panes }
 import extra/zoomable { Zoomable }
+import ../state/document
 import ./caption { Caption }
 import ./details { Details }
 import ./plan { Plan }
@@ -22,7 +23,9 @@ pub view Desk() {
   task follow_window {
     loop {
       await Window.wait_for(["resize"])
-      @width = Window.size().0
+      now = Window.size().0
+      if (now >= wide_from) != (@width >= wide_from) { document.keep_typing() }
+      @width = now
     }
   }
 

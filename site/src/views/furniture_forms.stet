@@ -4,7 +4,7 @@ import ../rules/solids { degrees_a_step }
 import ../state/document
 import ../state/editing
 import ../state/selection
-import ./controls { PickedForm, Slider }
+import ./controls { PickedForm, Slider, TextSetting }
 
 pub view FurnitureList() {
   <div class="roster">
@@ -28,10 +28,7 @@ pub view PieceForm(index: Size) {
   piece = document.scene.furniture.get(index) else return
 
   <PickedForm title={piece.name} removal="Remove this piece">
-    <label class="setting">
-      <span>"Name"</span>
-      <input value={piece.name} maxlength="30" on.change={editing.rename_piece(index, value)}/>
-    </label>
+    <TextSetting label="Name" text={piece.name} maxlength="30" on.type={editing.type_piece_name(index, value)}/>
     <Measure
       label="Height"
       amount={piece.height}

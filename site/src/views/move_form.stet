@@ -3,7 +3,7 @@ import ../rules/script { Cue, Gait }
 import ../state/document
 import ../state/editing
 import ../state/playhead
-import ./controls { Choice, PickedForm, PostureChoice }
+import ./controls { Choice, PickedForm, PostureChoice, TextSetting }
 import ./cue_sheets { Prompt }
 
 pub view MoveForm(name: Str, cue: Cue) {
@@ -25,14 +25,12 @@ pub view MoveForm(name: Str, cue: Cue) {
         chosen={entry.move.posture}
         on.choose={editing.change_move(name, cue, move => move.posture = value)}
       />
-      <label class="setting">
-        <span>"Note"</span>
-        <input
-          value={entry.move.note}
-          placeholder="For the actor’s cue sheet"
-          on.change={editing.change_move(name, cue, move => move.note = value.trim())}
-        />
-      </label>
+      <TextSetting
+        label="Note"
+        text={entry.move.note}
+        placeholder="For the actor’s cue sheet"
+        on.type={editing.type_note(name, cue, value)}
+      />
       <Retie name={name} cue={cue}/>
     </PickedForm>
   </div>
