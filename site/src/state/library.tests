@@ -148,6 +148,14 @@ test "Escape doesn't throw away typed text without asking" {
   expect tab.count("Text") == 0 and saved_scene(tab) == pillar_scene()
 }
 
+test "a reload doesn't throw away a pasted text without asking" {
+  tab = open_pillar_scene()
+  tab.click("Paste a scene")
+  tab.type("Text", "NORA: Hide the tree.")
+  tab.reload()
+  expect tab.browser_messages() == ["Leave site?"]
+}
+
 test "a saved file opens again, and any other is turned down" {
   tab = open_pillar_scene()
   choose(tab, "Save to a file")
