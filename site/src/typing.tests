@@ -1,4 +1,4 @@
-// However a field is left, what was typed in it is saved.
+// However a field is left, what was typed in it is saved, or else the page asks.
 import test_tabs { BrowserTab, css }
 import ./helpers { open_pillar_scene, pick, saved_scene }
 import ./rules/fixtures { pillar_scene }
@@ -73,4 +73,30 @@ test "a field keeps its spaces while it's typed in, key by key" {
   expect tab.value("Note") == "go on"
   tab.click("Undo")
   expect saved_scene(tab) == pillar_scene()
+}
+
+test "the editor asks before it's left, just when something in it has changed" {
+  opener = each("Paste a scene", "Edit text")
+  field = each("Title", "Text", "")
+  way = each("Cancel", "escape", "reload")
+  tab = open_pillar_scene()
+  tab.click(opener)
+  if not field.is_empty() { tab.type(field, "NORA: Hide the tree.") }
+  match way {
+    "Cancel" => tab.click(way)
+    "escape" => tab.press(way)
+    else => tab.reload()
+  }
+
+  questions = tab.count("Discard") + tab.browser_messages().size
+  expect questions == if field.is_empty() { 0 } else { 1 }
+}
+
+test "once the editor's text is saved or discarded, a reload asks nothing" {
+  tab = open_pillar_scene()
+  tab.click("Edit text")
+  tab.type("Title", "Act 2")
+  for label in each(["Save the text"][..], ["Cancel", "Discard"][..]) { tab.click(label) }
+  tab.reload()
+  expect tab.browser_messages() == []
 }
