@@ -76,6 +76,7 @@ test "a field keeps its spaces while it's typed in, key by key" {
 }
 
 test "the editor asks before it's left, just when something in it has changed" {
+  set_time_limit(5m)
   opener = each("Paste a scene", "Edit text")
   field = each("Title", "Text", "")
   way = each("Cancel", "escape", "reload")

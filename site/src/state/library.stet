@@ -18,6 +18,11 @@ pub type Writing = new_scene | rewrite
 // What the text editor is open for, if it is.
 pub var writing: Writing? = none
 
+// What the text editor edits.
+pub data Manuscript { title: Text = "", source: Text = "" }
+
+pub live manuscript = Manuscript { title: document.saved.title, source: document.saved.source }
+
 pub fn start_writing(purpose: Writing) {
   playhead.pause()
   @writing = purpose

@@ -1,9 +1,11 @@
 // The dialog in which a scene is pasted or rewritten.
+import router
 import widgets/dialog
 import ../rules/reading
 import ../rules/wording
-import ../state/document
-import ../state/library { Writing }
+import ../state/library { Manuscript, Writing }
+
+const discard_question = "Discard what you’ve typed?"
 
 const example = """
   VIOLA: What country, friends, is this?
@@ -13,18 +15,23 @@ const example = """
 
 pub view TextEditor(purpose: Writing) {
   live is_new = purpose == :new_scene
-  live first_source = if @is_new { "" } else { document.saved.source }
-  var title = if @is_new { "" } else { document.saved.title }
-  var source = @first_source
+  var first = if @is_new { Manuscript {} } else { library.manuscript }
+  var typed = @first
   var keeps_furniture = false
-  live speakers = reading.read_script(@source).lines.filter_map(line => line.speaker)
+  live speakers = reading.read_script(@typed.source).lines.filter_map(line => line.speaker)
+
+  task guard_typing {
+    run while @typed != @first
+
+    await router.ask_before_leaving(discard_question)
+  }
 
   action close() {
     skip if running
 
-    if @source == @first_source
+    if @typed == @first
         or await dialog.confirm(
-          "Discard what you’ve typed?",
+          discard_question,
           accept: "Discard",
           decline: "Keep editing",
         ) {
@@ -34,10 +41,10 @@ pub view TextEditor(purpose: Writing) {
 
   fn submit() {
     if @is_new {
-      return library.start_scene(@title, @source, @keeps_furniture)
+      return library.start_scene(@typed.title, @typed.source, @keeps_furniture)
     }
 
-    await library.rewrite(@title, @source)
+    await library.rewrite(@typed.title, @typed.source)
   }
 
   <dialog.AlertDialog class="editor" aria-labelledby="editor-heading" on.close={close()}>
@@ -45,9 +52,9 @@ pub view TextEditor(purpose: Writing) {
       <h2 id="editor-heading">
         if @is_new { "A new scene" } else { "The scene’s text" }
       </h2>
-      <label>"Title" <input value={edit @title} placeholder="Untitled scene"/></label>
+      <label>"Title" <input value={edit @typed.title} placeholder="Untitled scene"/></label>
       <label>
-        "Text" <textarea autofocus value={edit @source} placeholder={example}></textarea>
+        "Text" <textarea autofocus value={edit @typed.source} placeholder={example}></textarea>
       </label>
       <p id="speakers-found" class="muted">
         if @speakers.is_empty() {
