@@ -104,6 +104,15 @@ test "another tab's move on a word that stays is kept, with no second question" 
   expect cue_words(first) == ["Only"] and cue_words(second) == ["Only"]
 }
 
+test "an editor that was left open doesn't wipe out another tab's new speech" {
+  first = open_pillar_scene()
+  first.click("Edit text")
+  expect saves_text(open_tab("/"), fixtures.pillar_source + "\nCY: Wait for me.")
+  first.type("Text", fixtures.pillar_source.replace("Who", "Ho, who"))
+  first.click("Save the text")
+  expect saved_scene(first).source.contains("Wait for me.")
+}
+
 fn open_with_moves(source: Str, cues: [Cue]) -> BrowserTab {
   var scene = behind_pillar(source)
   for cue in cues {
