@@ -113,6 +113,45 @@ test "an editor that was left open doesn't wipe out another tab's new speech" {
   expect saved_scene(first).source.contains("Wait for me.")
 }
 
+type Elsewhere = new_speech | new_title | other_scene
+
+fn Elsewhere.make(self, tab: BrowserTab) {
+  match self {
+    :new_speech => expect saves_text(tab, fixtures.pillar_source + "\nCY: Wait for me.")
+    :new_title => {
+      tab.click("Edit text")
+      tab.type("Title", "Act 2")
+      tab.click("Save the text")
+    }
+    :other_scene => choose(tab, "Open the sample")
+  }
+}
+
+test "whatever another tab writes, and whenever, it's only replaced if the director says so" {
+  set_time_limit(120s)
+  (change, is_asking) = (each(Elsewhere.all), each(false, true))
+  draft = "ANN: Who is there?\nBO: Only me."
+  first = open_pillar_scene()
+  first.click("Edit text")
+  first.type("Text", draft)
+  if is_asking { first.click("Save the text") }
+
+  second = open_tab("/")
+  change.make(second)
+  theirs = saved_scene(second)
+  first.click(if is_asking { "Drop" } else { "Save the text" })
+  expect first.is_visible("Replace another tab’s changes?")
+  first.click("Keep editing")
+  expect saved_scene(first) == theirs and first.value("Text") == draft
+
+  first.click("Save the text")
+  first.click("Replace")
+  first.click("Drop")
+  expect saved_scene(first).source == draft and saved_scene(first).title == "The pillar"
+  first.click("Undo")
+  expect saved_scene(first) == theirs
+}
+
 fn open_with_moves(source: Str, cues: [Cue]) -> BrowserTab {
   var scene = behind_pillar(source)
   for cue in cues {
