@@ -16,7 +16,7 @@ A blocking editor for directors. It moves actors through a scene, and shades the
 5. **Cut, slow or rewrite lines.** The moves stay on their words. The scissors take whole lines, and Edit text makes any other cut.
 6. **Report** lists the lines that seats lose, and **Cue sheets** has each actor's moves to print.
 
-The scene is saved in the browser at each change, and can be saved to a file. The browser holds one scene, and Undo lasts until a reload. Help lists the keys.
+The scene is saved in the browser at each change, and can be saved to a file. The browser holds one scene, and Undo lasts until a reload. The page asks before a reload drops what's in the text editor. Help lists the keys.
 
 ## How a text is read
 
@@ -66,7 +66,7 @@ The proofs cover what the functions in site/src/rules return. That they never pa
 **A rewrite either keeps or reports each move, just once.**
 - Proved, for any new text, even one that gets a best match: an actor's moves that are kept and those that are reported add up to just the ones that they had, with none altered or made up. A report names a word on which the actor had that move. Whoever still speaks or moves keeps their height and opening place, and so does every silent actor. Mending an old scene as it opens loses no move. (revision, scene)
 - That proof doesn't say which moves are kept, or on which words. For a best match, that's only tested, on drawn rewordings. The next two rules cover the other saves.
-- Only tested: that the page asks before it drops a move, and asks again if another tab has meanwhile changed which moves would go.
+- Only tested: that the page asks before it drops a move, and asks again if another tab has meanwhile changed which moves would go. It also asks before it replaces a title or a text that another tab has saved.
 
 **Splitting or joining speeches never drops a move, or puts it on another word.**
 - Only tested, on drawn edits of a text in which every word has a move. (regrouping, revision)

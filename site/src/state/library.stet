@@ -36,12 +36,19 @@ pub fn start_scene(title: Str, source: Str, keeps_furniture: Bool) {
   open(Scene(tidy_title(title), source, furniture, document.saved.house))
 }
 
-pub fn rewrite(title: Str, source: Str) {
-  // Another tab can change the scene while we ask, so a yes only covers the moves that were named.
-  var agreed = List<LostMove>()
+// `first` is what the editor opened with.
+pub fn rewrite(first: Manuscript, typed: Manuscript) {
+  // Another tab can change the scene while we ask, so a yes only covers the text that was there and
+  // the moves that were named.
+  var replaceable = first, agreed = List<LostMove>()
   loop {
-    var revised = Scene { ..document.saved, title: tidy_title(title) }
-    lost = revised.rewrite(source)
+    if @manuscript != replaceable {
+      replaceable = @manuscript
+      if await agrees_to_replace() { continue } else { return }
+    }
+
+    var revised = Scene { ..document.saved, title: tidy_title(typed.title) }
+    lost = revised.rewrite(typed.source)
     if lost.is_empty() or lost == agreed {
       document.change(it => it = copy revised)
       return return_to_top()
@@ -50,6 +57,12 @@ pub fn rewrite(title: Str, source: Str) {
     if not await agrees_to_drop(lost) { return }
     agreed = lost
   }
+}
+
+fn agrees_to_replace() -> Bool {
+  question = "Replace another tab’s changes?"
+  detail = "It has saved a different title or text since you opened this editor."
+  await dialog.confirm(question, detail: detail, accept: "Replace", decline: "Keep editing")
 }
 
 fn agrees_to_drop(lost: [LostMove]) -> Bool {

@@ -44,7 +44,7 @@ pub view TextEditor(purpose: Writing) {
       return library.start_scene(@typed.title, @typed.source, @keeps_furniture)
     }
 
-    await library.rewrite(@typed.title, @typed.source)
+    await library.rewrite(@first, @typed)
   }
 
   <dialog.AlertDialog class="editor" aria-labelledby="editor-heading" on.close={close()}>
