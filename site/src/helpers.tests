@@ -31,6 +31,16 @@ pub fn verdict(tab: BrowserTab) -> Text { tab.texts(css("#verdict")).join("|") }
 
 pub fn pick(tab: BrowserTab, label: Str) { tab.press_in(on_plan(label), "enter") }
 
+// Whether the Tab key gets to the target, as it has to for someone with no mouse.
+pub fn tabs_to(tab: BrowserTab, target: Str) -> Bool {
+  for _ in 0..60 {
+    if tab.is_focused(target) { return true }
+    tab.press("tab")
+  }
+
+  false
+}
+
 pub fn saved_scene(tab: BrowserTab) -> Scene {
   Scene.read(tab.stored(:local, "scene") else "") else panic("no scene is saved")
 }

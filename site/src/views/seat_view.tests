@@ -1,5 +1,5 @@
 import test_tabs { css }
-import ../helpers { open_pillar_scene, pick }
+import ../helpers { is_drawn_at, on_plan, open_pillar_scene, pick, tabs_to }
 
 with test_tabs
 
@@ -22,4 +22,13 @@ test "the picture is taken from the seat that's picked" {
   pick(tab, "Seat A13")
   expect tab.attribute(css(".person.actor-1"), "transform") == "translate(83.1 155.4) scale(0.438)"
   expect tab.attribute(css(".ring"), "cy") == "-160"
+}
+
+test "a seat can be moved with the keyboard alone" {
+  tab = open_pillar_scene()
+  tab.type("The view from seat", "A4")
+  expect tabs_to(tab, on_plan("Seat A4"))
+  tab.press("enter")
+  tab.press("shift+down")
+  expect is_drawn_at(tab, "Seat A4", -210, 370)
 }
