@@ -1,5 +1,7 @@
 import test_tabs { css }
-import ../helpers { click_word, is_drawn_at, open_pillar_scene, shaded_seats, verdict }
+import ../helpers {
+  click_word, is_drawn_at, on_plan, open_pillar_scene, shaded_seats, tabs_to, verdict,
+}
 
 with test_tabs
 
@@ -29,4 +31,16 @@ test "each word shades the seats that lose its speaker" {
 
   tab.click("Opening places")
   expect shaded_seats(tab) == [] and is_drawn_at(tab, "Bo", -300, 0)
+}
+
+test "each kind of thing on the plan can be reached by Tab, and picked by Enter" {
+  set_time_limit(120s)
+  tab = open_pillar_scene()
+  click_word(tab, "Come")
+  tab.type("The view from seat", "A14")
+  for label in ["Pillar", "Seat A14", "Bo’s mark on Come", "Ann", "Bo"] {
+    expect tabs_to(tab, on_plan(label))
+    tab.press("enter")
+    expect tab.attribute(on_plan(label), "aria-pressed") == "true"
+  }
 }
