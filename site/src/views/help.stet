@@ -24,6 +24,7 @@ pub view Help() {
             "Play it. A seat turns red while someone or something hides the speaker’s face from it."
           </li>
         </ol>
+        <p>"Tab and Enter pick things on the plan. Tab stops at the seat whose view is shown."</p>
         <shortcuts.Sheet commands={commands.all}/>
       </div>
     </dialog.Dialog>

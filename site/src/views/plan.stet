@@ -57,11 +57,11 @@ fn is_shown(name: Str, walk: Walk) -> Bool {
 }
 
 view Placed(thing: Thing, at: Spot, label: Str, children: view()) {
-  // Seats are too many to tab through.
+  // Seats are too many to tab through, so Tab only stops at the one whose view is shown.
   <g
     class="placed"
     role="button"
-    tabindex={if thing is :seat(_) { -1 } else { 0 }}
+    tabindex={if thing is :seat(index) and selection.watching != index { -1 } else { 0 }}
     aria-label={label}
     aria-pressed={selection.picked == thing}
     transform="translate({at.x} {at.y})"
