@@ -73,9 +73,11 @@ pub fn blockers(
 }
 
 fn first_between(obstacles: [Obstacle], eye: Point, face: Point) -> Text? {
-  obstacles.first_where(it => it.solids.any(solid => if it.can_be_hidden_in {
-    solid.is_met_before(eye, face)
-  } else {
-    solid.is_between(eye, face)
-  }))?.name
+  obstacles.first_where(it => it.hides(eye, face))?.name
+}
+
+fn Obstacle.hides(self, eye: Point, face: Point) -> Bool {
+  @solids.any(
+    solid => solid.is_met_before(eye, face) and (@can_be_hidden_in or not solid.holds(face))
+  )
 }

@@ -28,7 +28,12 @@ pub view PieceForm(index: Size) {
   piece = document.scene.furniture.get(index) else return
 
   <PickedForm title={piece.name} removal="Remove this piece">
-    <TextSetting label="Name" text={piece.name} maxlength="30" on.type={editing.type_piece_name(index, value)}/>
+    <TextSetting
+      label="Name"
+      text={piece.name}
+      maxlength="30"
+      on.type={editing.type_piece_name(index, value)}
+    />
     <Measure
       label="Height"
       amount={piece.height}

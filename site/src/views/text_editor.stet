@@ -30,11 +30,7 @@ pub view TextEditor(purpose: Writing) {
     skip if running
 
     if @typed == @first
-        or await dialog.confirm(
-          discard_question,
-          accept: "Discard",
-          decline: "Keep editing",
-        ) {
+        or await dialog.confirm(discard_question, accept: "Discard", decline: "Keep editing") {
       library.stop_writing()
     }
   }
