@@ -7,6 +7,17 @@ A blocking editor for directors. It moves actors through a scene, and shades the
     stet prove
     stet release        # writes the site to site/dist
 
+## Questions for the owner
+
+Each of these can mislead a director or cost her work. The brief doesn't settle them, so they stand as built.
+
+1. **Should the report count a loss that comes and goes within a word?** It looks only as each word begins. If Bo hurries across Ann during a very slow "No!", the plan shades all 14 seats in turn, but the report says that no seat loses any line. In the sample it finds 141 of the 143 times that a seat loses a line. Looking more often would slow each change, and would count every flicker.
+2. **Should replacing a scene ask first?** Pasting, opening a file and "Open the sample" replace the only scene that the browser holds. After a reload, 100 more changes or a change in another tab, Undo can't bring it back. The page could ask, or keep the last scene.
+3. **Should "ALL:" or "ANN and BO:" be an actor?** Each gets a body of its own, which can't be removed, and hides others from seats where nothing really stands between them. It could have no body, or stand for the actors that it names.
+4. **What should correcting a name do?** Changing MALVOLO to MALVOLIO leaves the moves with Malvolo, and adds a Malvolio who has none. And a speaker who's left with no lines or moves goes from the stage unasked, with their height and opening place. The page could offer to rename or keep them.
+5. **Should a bare direction or a shout be guessed at?** "Exit, pursued by a bear" and "Flourish. Enter KING" count as speech. A title in capitals, or a "NO." on its own row within a speech, is read as a name, and is dropped or takes the next speech. The editor could show how each row is read.
+6. **Should a face that's inside another actor, or a piece to sit on, be hidden?** It isn't, so that a throne doesn't hide its king. But someone who crouches just inside the back of a high sofa is then seen from every seat, and so may be one who's within 25 cm of another actor's center.
+
 ## Using it
 
 1. **Paste a scene,** and drag the actors to their opening places.
@@ -33,7 +44,7 @@ A row that's all in brackets, or that's an entrance, an exit or a heading, is a 
 Within a speech, whatever runs from a square or round bracket to its mate is a direction too, even if it wraps over rows. It stays in its line, is cut and paced with it, and can cue a move. But nobody speaks it, so no seat loses it, and neither the report nor a cue sheet quotes it as the actor's words.
 - **A spoken parenthesis can't be told from a direction,** and is read as one. To have it counted, put dashes in place of its brackets.
 - A word with a letter or digit outside the brackets, like "friend(s)", is spoken. A bracket with no mate in its speech marks nothing.
-- A row that reads as a name ends the speech even if a bracket is open, unless the name holds the closing bracket, or is a "NAME." that finishes the sentence above it. A square bracket that begins a row runs to its mate, whatever is between.
+- A row that reads as a name ends the speech even if a bracket is open, unless the name holds the closing bracket, or is a "NAME." that finishes the sentence above it. A square bracket that begins a row runs to its mate, even past a name, unless another square bracket opens in those rows.
 - This goes for scenes that are already saved. If one has a line that leaves a bracket open, its text is read afresh as it opens, unless that would lose a move.
 
 ## Splitting and joining speeches
@@ -61,7 +72,7 @@ The proofs cover what the functions in site/src/rules return. That they never pa
 **A move stays attached to its word when earlier lines are cut or slowed.** A move is kept inside its word, and its time is always worked out afresh.
 - Proved: cutting, restoring, pacing or pausing a line makes just that change, leaves every word with its moves, and shifts later words by just the time that the line lost or gained. Each of an actor's moves on a line that isn't cut becomes one walk, cued at the time of its word. (script, timing, performance)
 - Proved: dragging a mark changes no more than where that move ends, and tying a move to another word takes it there whole. Neither touches another move. Removing something takes no moves but its own. (arranging, script)
-- Only tested: how long a word takes at each pace.
+- Only tested: how long a word takes at each pace, and that a drag or a removal takes effect.
 
 **A rewrite either keeps or reports each move, just once.**
 - Proved, for any new text, even one that gets a best match: an actor's moves that are kept and those that are reported add up to just the ones that they had, with none altered or made up. A report names a word on which the actor had that move. Whoever still speaks or moves keeps their height and opening place, and so does every silent actor. Mending an old scene as it opens loses no move. (revision, scene)
@@ -78,7 +89,7 @@ The proofs cover what the functions in site/src/rules return. That they never pa
 - Proved: at any moment, the plan gives a seat a blocker exactly when the straight line from its eye to the speaker's face touches a piece of furniture or another actor on the way. That leaves out an actor, a chair, a bench, a table, a sofa or a plinth that the face is itself inside. A screen, a wardrobe, a pillar or a tree hides a face that's inside it too. The blocker that's named is such a thing. All through each spoken word, the speaker is the actor who says it. (sight, masking, performance)
 - Proved: a piece is a box of its own size, place and turn, or a cylinder to within 1% of its width. So are a body, 50 cm across, and a head of 24 cm on top of it. Sitting leaves 75% of an actor's height, and crouching 55%. A face is 12 cm below the top of the head, and an eye is over its seat, 115 cm above its row's floor. (shapes, solids, furniture, cast, house)
 - Proved: no block, round piece or actor hides the speaker from behind, whichever side the seat is on. "Behind" means that all of it is further along the line of sight than the face, with 1% to spare if it's round. Nothing lower than both the eye and the face hides anyone, nor does a round shape that's wholly upstage of both, and nobody hides themselves. (behind, solids, masking)
-- Only tested: that the rounded cosines by which a piece is turned are those of the true angles.
+- Only tested: that the rounded cosines by which a piece is turned are those of the true angles, and that each piece to sit on is among those left out.
 
 **The report agrees with the plan as each word begins.**
 - Proved: a word's count is the number of seats that the plan then shades, and a seat's count is the number of words on which it's shaded. A line has just the seats that lose any of its words, once each, and just the blockers that the plan names. (survey)
