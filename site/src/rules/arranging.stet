@@ -1,6 +1,9 @@
 // Places and removes the things on the plan. A thing that's no longer in the scene, as after an
 // undo, is left alone.
+import ./cast { Actor, Stance }
+import ./furniture { Piece }
 import ./ground { Spot, stage_and_wings }
+import ./house { House, Seat }
 import ./scene { Scene }
 import ./script { Cue, Move }
 
@@ -19,6 +22,11 @@ pub fn spot_of(scene: Scene, thing: Thing) -> Spot? {
 // Placing a mark that isn't there yet gives the actor a new move.
 pub fn place(edit scene: Scene, thing: Thing, x: Int, y: Int) {
   claim if (old scene).is_fully_cast() { scene.is_fully_cast() }
+
+  // The thing goes where it's dragged, or as near as it may, and nothing else changes.
+  spec bounds = if thing is :seat(_) { (old scene).house.room() } else { stage_and_wings }
+  claim if can_be_placed(old scene, thing) { spot_of(scene, thing) == bounds.nearest(x, y) }
+  claim has_only_moved(scene, old scene, thing)
 
   // Only a mark changes a move, and then just where that one move ends.
   claim match thing {
@@ -41,6 +49,35 @@ pub fn place(edit scene: Scene, thing: Thing, x: Int, y: Int) {
       scene.house.seats[index].at = scene.house.room().nearest(x, y)
     }
   }
+}
+
+pub spec fn can_be_placed(scene: Scene, thing: Thing) -> Bool {
+  match thing {
+    :mark(name, cue) => scene.script.has(cue) and scene.actor_index(name) is not none
+    else => spot_of(scene, thing) is not none
+  }
+}
+
+// Whether the scene is as it was, apart from its moves and where this one thing is.
+pub spec fn has_only_moved(now: Scene, was: Scene, thing: Thing) -> Bool {
+  (now.title, now.source) == (was.title, was.source)
+    and now.script.reads_as(was.script)
+    and now.house == House { ..was.house, seats: now.house.seats }
+    and now.cast.size == was.cast.size
+    and now.furniture.size == was.furniture.size
+    and now.house.seats.size == was.house.seats.size
+    and (every i, actor in was.cast {
+      at = if thing == Thing.actor(actor.name) { now.cast[i].opening.at } else { actor.opening.at }
+      now.cast[i] == Actor { ..actor, opening: Stance { ..actor.opening, at } }
+    })
+    and (every i, piece in was.furniture {
+      at = if thing == Thing.piece(i) { now.furniture[i].at } else { piece.at }
+      now.furniture[i] == Piece { ..piece, at }
+    })
+    and every i, seat in was.house.seats {
+      at = if thing == Thing.seat(i) { now.house.seats[i].at } else { seat.at }
+      now.house.seats[i] == Seat { ..seat, at }
+    }
 }
 
 pub fn remove(edit scene: Scene, thing: Thing) {

@@ -179,6 +179,19 @@ pub spec fn differ_only_in(a: Script, b: Script, cue: Cue, actor: Str) -> Bool {
   }
 }
 
+// Whether the two have the same speakers, words and timing, whatever their moves are.
+pub spec fn Script.reads_as(self, other: Script) -> Bool {
+  @lines.size == other.lines.size and every at, line in @lines {
+    line.speaker == other.lines[at].speaker and line.is_said_as(other.lines[at])
+  }
+}
+
+pub spec fn Line.is_said_as(self, other: Line) -> Bool {
+  (@pace, @pause, @is_cut) == (other.pace, other.pause, other.is_cut)
+    and @words.size == other.words.size
+    and every at, word in @words { word.text == other.words[at].text }
+}
+
 pub spec fn Script.has_part(self, name: Str) -> Bool {
   any line in @lines {
     line.speaker == name or any word in line.words { word.moves.has(name) }

@@ -1,8 +1,10 @@
 import test_tabs { BrowserTab, css }
 import ../helpers {
-  click_word, is_drawn_at, open_pillar_scene, pick, saved_scene, shaded_seats, verdict,
+  click_word, is_drawn_at, open_pillar_scene, open_scene, pick, saved_scene, shaded_seats, verdict,
 }
+import ../rules/cast { Stance }
 import ../rules/fixtures { pillar_scene }
+import ../rules/sample
 import ../rules/script { Cue }
 
 with test_tabs
@@ -68,6 +70,34 @@ test "opening places, furniture and seats are dragged, and furniture stays out o
 
   expect is_near(tab, :actor("Bo"), -200, -100) and is_near(tab, :piece(0), 100, 300)
   expect is_near(tab, :seat(7), 450, 100)
+}
+
+// Drags a thing, and returns the place where it's then saved.
+fn drag_to(tab: BrowserTab, thing: Thing, from: Spot, x: Int, y: Int) -> Spot {
+  carry(tab, (from.x, from.y), (x, y))
+  tab.pointer_up()
+  expect is_near(tab, thing, x, y)
+  arranging.spot_of(saved_scene(tab), thing) else panic("it's gone")
+}
+
+test "a drag in the sample changes the place of the thing dragged, and nothing else" {
+  set_time_limit(120s)
+  var wanted = sample.box_tree_scene()
+  tab = open_scene(wanted)
+  tab.click("Opening places")
+  (sundial, bench, fabian) = (2, 1, 3)
+  wanted.furniture[sundial].at =
+    drag_to(tab, :piece(sundial), wanted.furniture[sundial].at, 0, -200)
+  expect saved_scene(tab) == wanted
+  wanted.furniture[bench].at = drag_to(tab, :piece(bench), wanted.furniture[bench].at, 250, 180)
+  expect saved_scene(tab) == wanted
+  expect tab.count(css(`#plan rect[width="150"][transform="rotate(30)"]`)) == 1
+
+  pick(tab, "Fabian")
+  tab.click("Crouch")
+  at = drag_to(tab, :actor("Fabian"), wanted.cast[fabian].opening.at, -150, 200)
+  wanted.cast[fabian].opening = Stance { at, posture: :crouch }
+  expect saved_scene(tab) == wanted
 }
 
 test "a click, and a drag that a key interrupts, change nothing" {
