@@ -72,7 +72,11 @@ The proofs cover what the functions in site/src/rules return. That they never pa
 **A move stays attached to its word when earlier lines are cut or slowed.** A move is kept inside its word, and its time is always worked out afresh.
 - Proved: cutting, restoring, pacing or pausing a line makes just that change, leaves every word with its moves, and shifts later words by just the time that the line lost or gained. Each of an actor's moves on a line that isn't cut becomes one walk, cued at the time of its word. (script, timing, performance)
 - Proved: dragging a mark changes no more than where that move ends, and tying a move to another word takes it there whole. Neither touches another move. Removing something takes no moves but its own. (arranging, script)
-- Only tested: how long a word takes at each pace, and that a drag or a removal takes effect.
+- Only tested: how long a word takes at each pace.
+
+**A drag moves just the thing dragged, and a removal takes just the thing picked.**
+- Proved: an opening place, a mark, a piece or a seat goes where it's dragged, or as near as it may, and nothing else in the scene changes. A removal takes that one thing, with its moves if it's an actor, and leaves all else as it was. An actor who has lines isn't removed. (arranging)
+- Only tested: which thing and which place the pointer picks.
 
 **A rewrite either keeps or reports each move, just once.**
 - Proved, for any new text, even one that gets a best match: an actor's moves that are kept and those that are reported add up to just the ones that they had, with none altered or made up. A report names a word on which the actor had that move. Whoever still speaks or moves keeps their height and opening place, and so does every silent actor. Mending an old scene as it opens loses no move. (revision, scene)

@@ -83,6 +83,18 @@ pub spec fn has_only_moved(now: Scene, was: Scene, thing: Thing) -> Bool {
 pub fn remove(edit scene: Scene, thing: Thing) {
   claim if (old scene).is_fully_cast() { scene.is_fully_cast() }
 
+  // The thing goes, unless it's an actor who has lines, and all else stays as it was.
+  spec was = old scene
+  claim (scene.title, scene.source) == (was.title, was.source) and scene.script.reads_as(was.script)
+  claim scene.house == House { ..was.house, seats: scene.house.seats }
+  claim scene.cast
+    == was.cast.filter(actor => thing != Thing.actor(actor.name) or was.has_lines(actor.name))
+  claim scene.furniture
+    == if thing is :piece(index) { without(was.furniture, index) } else { was.furniture }
+  claim scene.house.seats
+    == if thing is :seat(index) { without(was.house.seats, index) } else { was.house.seats }
+  claim if thing is :mark(name, cue) { scene.script.move_on(cue, name) is none }
+
   // No move goes, but the one that's removed or those of the actor who is.
   claim every cue: Cue {
     every name: Text {
@@ -99,4 +111,8 @@ pub fn remove(edit scene: Scene, thing: Thing) {
     :piece(index) => _ = scene.furniture.remove(index)
     :seat(index) => _ = scene.house.seats.remove(index)
   }
+}
+
+pub spec fn without<T>(items: [T], index: Size) -> [T] {
+  if index < items.size { items[..index] + items[index + 1..] } else { items }
 }

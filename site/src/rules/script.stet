@@ -164,7 +164,7 @@ fn Line.untie_all(edit self, actor: Str) {
 
 // Whether this is the line that it was, with everyone else's moves but none of this actor's.
 pub spec fn Line.is_without(self, actor: Str, was: Line) -> Bool {
-  @speaker == was.speaker and @words.size == was.words.size and every at, word in @words {
+  @speaker == was.speaker and @is_said_as(was) and every at, word in @words {
     every name: Text {
       word.moves.get(name) == if name == actor { none } else { was.words[at].moves.get(name) }
     }

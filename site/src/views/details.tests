@@ -1,6 +1,7 @@
 import test_tabs { css }
-import ../helpers { click_word, open_pillar_scene, pick, saved_scene, shaded_seats }
+import ../helpers { click_word, open_pillar_scene, open_scene, pick, saved_scene, shaded_seats }
 import ../rules/fixtures
+import ../rules/sample
 
 with test_tabs
 
@@ -37,6 +38,20 @@ test "a piece is added, turned, renamed and removed, and a blank name is turned 
   tab.press("delete")
   expect tab.texts(css(".piece")) == ["Arras"]
     and tab.texts(css(".roster small")) == ["190 cm high"]
+}
+
+test "a removal in the sample takes the thing picked, and nothing else" {
+  var wanted = sample.box_tree_scene()
+  tab = open_scene(wanted)
+  pick(tab, "Sundial")
+  tab.click("Remove this piece")
+  pick(tab, "Seat B5")
+  tab.press("delete")
+  wanted.furniture.retain(piece => piece.name != "Sundial")
+  wanted.house.seats.retain(seat => seat.label() != "B5")
+  expect saved_scene(tab) == wanted
+  expect tab.texts(css(".piece")) == ["Box-tree", "Bench", "Trellis"]
+  expect tab.count(css(".seat")) == 55
 }
 
 test "a shorter actor is seen over" {
