@@ -21,6 +21,11 @@ pub fn is_drawn_at(tab: BrowserTab, label: Str, x: Int, y: Int) -> Bool {
   tab.attribute(on_plan(label), "transform") == "translate({x} {y})"
 }
 
+pub fn choose(tab: BrowserTab, item: Str) {
+  tab.click("Scene")
+  tab.click(item)
+}
+
 pub fn click_word(tab: BrowserTab, word: Str) { tab.click(css(".word", text: word)) }
 
 pub fn current_word(tab: BrowserTab) -> Text { tab.texts(css("#current-word")).join("|") }

@@ -1,17 +1,12 @@
 import test_tabs { BrowserTab, css, open_tab }
 import ../helpers {
-  click_word, cue_words, current_word, open_pillar_scene, open_scene, pick, saved_scene, saves_text,
+  choose, click_word, cue_words, current_word, open_pillar_scene, open_scene, pick, saved_scene, saves_text,
 }
 import ../rules/fixtures { behind_pillar, pillar_scene }
 import ../rules/ground { Spot }
 import ../rules/script { Cue, Move }
 
 with test_tabs
-
-fn choose(tab: BrowserTab, item: Str) {
-  tab.click("Scene")
-  tab.click(item)
-}
 
 test "a pasted scene gets its cast on a bare stage, and Undo brings back the old one" {
   tab = open_pillar_scene()
