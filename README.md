@@ -12,11 +12,10 @@ A blocking editor for directors. It moves actors through a scene, and shades the
 Each of these can mislead a director or cost her work. The brief doesn't settle them, so they stand as built.
 
 1. **Should the report count a loss that comes and goes within a word?** It looks only as each word begins. If Bo hurries across Ann during a very slow "No!", the plan shades all 14 seats in turn, but the report says that no seat loses any line. In the sample it finds 141 of the 143 times that a seat loses a line. Looking more often would slow each change, and would count every flicker.
-2. **Should replacing a scene ask first?** Pasting, opening a file and "Open the sample" replace the only scene that the browser holds. After a reload, 100 more changes or a change in another tab, Undo can't bring it back. The page could ask, or keep the last scene.
-3. **Should "ALL:" or "ANN and BO:" be an actor?** Each gets a body of its own, which can't be removed, and hides others from seats where nothing really stands between them. It could have no body, or stand for the actors that it names.
+2. **Should "ALL:" or "ANN and BO:" be an actor?** Each gets a body of its own, which can't be removed, and hides others from seats where nothing really stands between them. It could have no body, or stand for the actors that it names.
 4. **What should correcting a name do?** Changing MALVOLO to MALVOLIO leaves the moves with Malvolo, and adds a Malvolio who has none. And a speaker who's left with no lines or moves goes from the stage unasked, with their height and opening place. The page could offer to rename or keep them.
-5. **Should a bare direction or a shout be guessed at?** "Exit, pursued by a bear" and "Flourish. Enter KING" count as speech. A title in capitals, or a "NO." on its own row within a speech, is read as a name, and is dropped or takes the next speech. The editor could show how each row is read.
-6. **Should a face that's inside another actor, or a piece to sit on, be hidden?** It isn't, so that a throne doesn't hide its king. But someone who crouches just inside the back of a high sofa is then seen from every seat, and so may be one who's within 25 cm of another actor's center.
+4. **Should a bare direction or a shout be guessed at?** "Exit, pursued by a bear" and "Flourish. Enter KING" count as speech. A title in capitals, or a "NO." on its own row within a speech, is read as a name, and is dropped or takes the next speech. The editor could show how each row is read.
+5. **Should a face that's inside another actor, or a piece to sit on, be hidden?** It isn't, so that a throne doesn't hide its king. But someone who crouches just inside the back of a high sofa is then seen from every seat, and so may be one who's within 25 cm of another actor's center.
 
 ## Using it
 
@@ -28,6 +27,8 @@ Each of these can mislead a director or cost her work. The brief doesn't settle 
 6. **Report** lists the lines that seats lose, and **Cue sheets** has each actor's moves to print.
 
 The scene is saved in the browser at each change, and can be saved to a file. The browser holds one scene, and Undo lasts until a reload. The page asks before a reload drops what's in the text editor. Help lists the keys.
+
+Pasting a scene, opening a file and opening the sample each ask first, naming the scene that would go. You can save it to a file and replace it, just replace it, or go back, which keeps what you've pasted. Nothing is asked if that scene is the unchanged sample, or is the same as the new one.
 
 ## How a text is read
 
@@ -118,6 +119,9 @@ The proofs cover what the functions in site/src/rules return. That they never pa
 - Proved: a scene that's started or opened is like that, and stays so when it's rewritten, when an actor is added, and when anything is dragged or removed. (scene, arranging)
 - Only tested: that the page's other controls keep it so. Every page test checks that after each event.
 
+**A scene that you've worked on is never replaced unless you agree.**
+- Only tested: each way of replacing it, with each answer, and after each of several kinds of work. If another tab changes the scene while the page is asking, it asks again. (library)
+
 The view from a seat, and saving, are only tested.
 
 ## Where the brief is silent
@@ -134,4 +138,4 @@ The view from a seat, and saving, are only tested.
 
 site/src/rules has the types and plain functions, state has the vars, and views has the markup and its styles. Tests are beside what they test. In rules, shapes.stet defines the boxes and cylinders that the code is held to, and proofs/ has the longer steps of geometry.
 
-It uses Stet's look, icons, panes, zoomable, data_table, undo, uploads' file button, dialog, toasts, tabs, menus, tooltips and shortcuts. It doesn't use the library diff to match drafts, since the match has to allow for reworded lines and to favor words that have moves. Nothing here is a tree, code, a list to reorder or a choice to search for, so the parts for those have no place.
+It uses Stet's look, icons, panes, zoomable, data_table, undo, uploads' file button, dialog, toasts, tabs, menus, tooltips and shortcuts. A question with three answers is drawn in dialog's AlertDialog, since its `confirm` has only two. It doesn't use the library diff to match drafts, since the match has to allow for reworded lines and to favor words that have moves. Nothing here is a tree, code, a list to reorder or a choice to search for, so the parts for those have no place.

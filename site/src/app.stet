@@ -6,9 +6,11 @@ import widgets/tooltips
 import ./state/commands
 import ./state/document
 import ./state/library
+import ./state/questions
 import ./state/screens
 import ./views/cue_sheets { CueSheets }
 import ./views/desk { Desk }
+import ./views/question_dialog { QuestionDialog }
 import ./views/report_screen { Report }
 import ./views/text_editor { TextEditor }
 import ./views/top_bar { TopBar }
@@ -38,6 +40,7 @@ view Page() {
       </tabs.Panel>
     </main>
     if library.writing is some(purpose) { <TextEditor purpose={purpose}/> }
+    if questions.showing is some(question) { <QuestionDialog key={questions.turn} question={question}/> }
     <dialog.ConfirmDialog/>
     <toasts.ToastList/>
     <tooltips.Tooltips/>

@@ -120,5 +120,68 @@ test "a yes doesn't cover what another tab does while the page is asking" {
   expect asks_about(first, "The pillar") and saved_scene(first) == theirs
   expect first.screen().contains("Another tab has just changed it.")
   first.click(save_first)
-  expect saved_scene(first) == next and downloaded(first) == [some(theirs)]
+  expect saved_scene(first) == next
+  expect downloaded(first)
+    == [some(pillar_scene())].filter(_ => answer == save_first) + [some(theirs)]
+}
+
+test "going back keeps what was pasted, and the file that's saved opens the old scene again" {
+  set_time_limit(120s)
+  tab = open_pillar_scene()
+  paste(tab)
+  tab.click(go_back)
+  expect tab.value("Text") == "CY: Hello." and saved_scene(tab) == pillar_scene()
+  tab.click("Start blocking")
+  tab.click(save_first)
+  expect tab.texts(css(".token")) == ["Cy"] and downloaded(tab) == [some(pillar_scene())]
+
+  choose(tab, "Open the sample")
+  expect asks_about(tab, "Untitled scene")
+  tab.click(go_back)
+  for answer in [go_back, just_replace] {
+    open_file(tab, tab.downloads()[0].body)
+    expect asks_about(tab, "Untitled scene")
+    tab.click(answer)
+  }
+
+  expect saved_scene(tab) == pillar_scene()
+}
+
+test "nothing is asked about the unchanged sample, or a scene that's the same as the new one" {
+  set_time_limit(120s)
+  (way, is_first_visit) = (each(Way.all), each(true, false))
+  tab = if is_first_visit { open_tab("/") } else { open_scene(box_tree_scene()) }
+  for _ in 0..2 {
+    _ = way.begin(tab)
+    expect tab.count(css("dialog")) == 0
+    expect tab.texts(css("h1"))
+      == [if way == :sample { box_tree_scene().title } else { "Untitled scene" }]
+  }
+}
+
+test "a file that isn't a scene is refused with no question" {
+  tab = open_pillar_scene()
+  open_file(tab, `{"title": 3}`.bytes)
+  expect tab.has_text(css(".toasts"), "isn’t a scene")
+  expect tab.count(css("dialog")) == 0 and saved_scene(tab) == pillar_scene()
+}
+
+test "a pasted scene gets the seats as they are when it opens" {
+  first = open_pillar_scene()
+  paste(first)
+  second = open_tab("/")
+  second.click("Seats")
+  second.click("2")
+  for _ in 0..2 { first.click(just_replace) }
+  expect saved_scene(first) == cy_scene(House(:end_on, 2))
+}
+
+test "the desk's keys do nothing behind a question" {
+  tab = open_pillar_scene()
+  tab.click("Cut line 1")
+  pick(tab, "Pillar")
+  before = saved_scene(tab)
+  choose(tab, "Open the sample")
+  for key in ["delete", "shift+left", "ctrl+z", "space"] { tab.press(key) }
+  expect saved_scene(tab) == before and tab.count(css("dialog")) == 0
 }

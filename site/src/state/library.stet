@@ -10,6 +10,7 @@ import ../rules/scene { Scene }
 import ../rules/wording
 import ./document
 import ./playhead
+import ./questions { Question }
 import ./screens
 import ./selection
 
@@ -32,8 +33,9 @@ pub fn stop_writing() { @writing = none }
 
 // A new scene is played in the same theater, so it keeps the seats.
 pub fn start_scene(title: Str, source: Str, keeps_furniture: Bool) {
-  furniture = document.saved.furniture.filter(_ => keeps_furniture)
-  open(Scene(tidy_title(title), source, furniture, document.saved.house))
+  await open(last => {
+    Scene(tidy_title(title), source, last.furniture.filter(_ => keeps_furniture), last.house)
+  })
 }
 
 // `first` is what the editor opened with.
@@ -76,29 +78,64 @@ fn tidy_title(typed: Str) -> Text {
   if unicode.trim(typed).is_empty() { "Untitled scene" } else { unicode.trim(typed) }
 }
 
-pub fn open_sample() { open(sample.box_tree_scene()) }
+pub action open_sample() {
+  skip if running
+
+  await open(_ => sample.box_tree_scene())
+}
 
 pub action open_file(file: File) {
   queue if running
 
   if await Files.read_text(file) is some(text) and Scene.read(text) is some(scene) {
-    open(scene)
+    await open(_ => scene)
   } else {
     toasts.show("That file isn’t a scene that was saved from Sightlines.", kind: :error)
   }
 }
 
-pub fn download() {
-  Files.download(File([json.encode(document.saved)], "{document.saved.title}.json"))
+pub fn download(scene: Scene) {
+  Files.download(File([json.encode(scene)], "{scene.title}.json"))
 }
 
-fn open(scene: Scene) {
+// Replaces the scene with the one that `follow` makes from it, unless the director goes back.
+fn open(follow: fn(Scene) -> Scene) {
+  document.keep_typing()
+
+  // Another tab can change the scene while we ask, so a yes only covers the one that was there.
+  var agreed: Scene? = none
+  while document.saved != agreed and would_lose_work(document.saved, follow(document.saved)) {
+    going = copy document.saved
+    match await questions.ask(replacing(going.title, has_changed: agreed is not none)) {
+      :first => download(going)
+      :second => {}
+      :back => return
+    }
+
+    agreed = going
+  }
+
+  scene = follow(document.saved)
   if scene != document.saved {
     toasts.show("This replaces “{document.saved.title}”. Undo brings that back.")
   }
 
   document.change(it => it = scene)
   return_to_top()
+}
+
+fn would_lose_work(going: Scene, coming: Scene) -> Bool {
+  going != coming and going != sample.box_tree_scene()
+}
+
+fn replacing(title: Str, has_changed: Bool) -> Question {
+  news = if has_changed { "Another tab has just changed it. " } else { "" }
+  Question {
+    title: "Replace “{title}”?",
+    detail: "{news}The browser keeps only one scene, so save the old one if you’ll want it again.",
+    first: "Save to a file and replace",
+    second: "Just replace it",
+  }
 }
 
 fn return_to_top() {

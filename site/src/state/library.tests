@@ -1,6 +1,7 @@
 import test_tabs { BrowserTab, css, open_tab }
 import ../helpers {
-  choose, click_word, cue_words, current_word, open_pillar_scene, open_scene, pick, saved_scene, saves_text,
+  choose, click_word, cue_words, current_word, open_pillar_scene, open_scene, pick, saved_scene,
+  saves_text,
 }
 import ../rules/fixtures { behind_pillar, pillar_scene }
 import ../rules/ground { Spot }
@@ -16,6 +17,7 @@ test "a pasted scene gets its cast on a bare stage, and Undo brings back the old
   tab.type("Text", "NORA\nHide the tree.\n[A door shuts.]\nHELMER\nIs that my lark?\nNORA\nYes!")
   expect tab.texts(css("#speakers-found")) == ["Found 3 lines for Nora and Helmer."]
   tab.click("Start blocking")
+  tab.click("Just replace it")
   expect tab.texts(css("h1")) == ["Untitled scene"] and current_word(tab) == "Opening places"
   expect tab.texts(css(".token")) == ["Nora", "Helmer"]
   expect tab.count(css(".piece")) == 0 and tab.count(css(".seat")) == 14
@@ -32,6 +34,7 @@ test "short speeches beside their names go to the right actors" {
     "BARNARDO{gap}Who's there?\nFRANCISCO\nNay, answer me.\nBARNARDO{gap}Long live the King!",
   )
   tab.click("Start blocking")
+  tab.click("Just replace it")
   expect tab.texts(css(".speech h3")) == ["Barnardo", "Francisco", "Barnardo"]
   expect tab.texts(css(".token")) == ["Barnardo", "Francisco"]
   expect tab.screen().contains(" of 9 words.")
@@ -118,7 +121,10 @@ fn Elsewhere.make(self, tab: BrowserTab) {
       tab.type("Title", "Act 2")
       tab.click("Save the text")
     }
-    :other_scene => choose(tab, "Open the sample")
+    :other_scene => {
+      choose(tab, "Open the sample")
+      tab.click("Just replace it")
+    }
   }
 }
 
@@ -205,6 +211,7 @@ test "a saved file opens again, and any other is turned down" {
   tab.add_file("good.json", "application/json", tab.downloads()[0].body)
   tab.add_file("bad.json", "application/json", `{"title": 3}`.bytes)
   choose(tab, "Open the sample")
+  tab.click("Just replace it")
   tab.type(css("input[type=file]"), "bad.json")
   expect tab.has_text(css(".toasts"), "isn’t a scene")
     and saved_scene(tab) == sample.box_tree_scene()
@@ -227,5 +234,6 @@ test "a new scene can keep the furniture" {
   tab.type("Text", "NORA: Someone is coming.")
   tab.click("Keep the furniture")
   tab.click("Start blocking")
+  tab.click("Just replace it")
   expect tab.texts(css("h1")) == ["Act 2"] and tab.texts(css(".piece")) == ["Pillar"]
 }

@@ -37,7 +37,7 @@ pub view TextEditor(purpose: Writing) {
 
   fn submit() {
     if @is_new {
-      return library.start_scene(@typed.title, @typed.source, @keeps_furniture)
+      return await library.start_scene(@typed.title, @typed.source, @keeps_furniture)
     }
 
     await library.rewrite(@first, @typed)

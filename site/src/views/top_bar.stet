@@ -64,7 +64,7 @@ view SceneButtons() {
   <menus.Menu class="ghost">
     view label() { "Scene" <Icon name={icons.chevron_down}/> }
     <menus.MenuItem on.click={library.start_writing(:rewrite)}>"Edit the text"</menus.MenuItem>
-    <menus.MenuItem on.click={library.download()}>"Save to a file"</menus.MenuItem>
+    <menus.MenuItem on.click={library.download(document.saved)}>"Save to a file"</menus.MenuItem>
     <menus.MenuItem on.click={library.open_sample()}>"Open the sample"</menus.MenuItem>
   </menus.Menu>
   <button on.click={library.start_writing(:new_scene)}>

@@ -1,0 +1,1 @@
+.question { width: min(32rem, 100vw - 24px); max-width: none; }
