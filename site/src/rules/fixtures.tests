@@ -7,6 +7,7 @@ import ./house { House, Layout }
 import ./scene { Scene }
 import ./script { Cue, Gait, Move, Pace, Posture }
 
+pub const duet_source = "ANN: Who is there?\nBO: Only me."
 pub const pillar_source = "ANN: Who is there?\nBO: Only me.\nANN: Come to the window."
 
 pub const door_source =
