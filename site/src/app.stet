@@ -40,7 +40,9 @@ view Page() {
       </tabs.Panel>
     </main>
     if library.writing is some(purpose) { <TextEditor purpose={purpose}/> }
-    if questions.showing is some(question) { <QuestionDialog key={questions.turn} question={question}/> }
+    if questions.showing is some(question) {
+      <QuestionDialog key={questions.turn} question={question}/>
+    }
     <dialog.ConfirmDialog/>
     <toasts.ToastList/>
     <tooltips.Tooltips/>

@@ -40,6 +40,7 @@ pub spec fn has_each_name_once(actors: [Actor]) -> Bool {
 
 pub fn Scene.new(title: Str, source: Str, furniture: [Piece], house: House) -> Scene {
   claim result.is_fully_cast()
+  claim every actor in result.cast { not script.is_shared(actor.name) }
 
   var scene = Scene { title, source, script: Script { lines: [] }, cast: [], furniture, house }
   _ = scene.rewrite(source)
@@ -86,6 +87,13 @@ pub fn Scene.rewrite(edit self, source: Str) -> List<LostMove> {
   // A silent actor isn't in the text, so no change to it can write them out.
   claim every actor in old @cast {
     if not (old self).has_lines(actor.name) { @cast.has(actor) }
+  }
+
+  // A shared speech never puts a body on the stage.
+  claim if (old self).is_fully_cast() {
+    every actor in @cast {
+      is_in(old @cast, actor.name) or not script.is_shared(actor.name)
+    }
   }
 
   revised = revision.revise(@script, @source, source)

@@ -1,6 +1,7 @@
 import ./cue_sheet
 import ./fixtures
 import ./performance
+import ./reading
 import ./report
 import ./script { Cue, Move }
 import ./survey
@@ -38,6 +39,40 @@ test "only a silent actor can be removed, and their moves go too" {
   scene.remove_silent_actor("Maid")
   scene.remove_silent_actor("Bo")
   expect scene == duet()
+}
+
+test "a name adds an actor, and its words count, unless it stands for several people" {
+  (name, joins) = each(
+    ("ALL", false),
+    ("OMNES", false),
+    ("BOTH MURDERERS", false),
+    ("ALL THREE", false),
+    ("ANN AND BO", false),
+    ("ANN & BO", false),
+    ("ALL (singing)", false),
+    ("ALLAN", true),
+    ("SIR ANDREW", true),
+    ("BOTHWELL", true),
+    ("ROLAND", true),
+    ("DO ALL", true),
+  )
+  for row in [
+    "{name}: Good night.",
+    "{name}. Good night.",
+    "{name}\tGood night.",
+    "{name}\nGood night.",
+  ] {
+    var scene = fixtures.behind_pillar(fixtures.duet_source)
+    expect scene.rewrite("{scene.source}\n{row}") == [] and scene.script.lines.size == 3
+    expect names(scene) == ["Ann", "Bo"] + [reading.tidy_name(name)].filter(_ => joins)
+    expect survey.Survey(scene).words_spoken == if joins { 7 } else { 5 }
+  }
+}
+
+test "a shared name needn't be in capitals" {
+  name = each("ANN and BO", "Ann and Bo", "Ann & Bo", "All", "Both Murderers")
+  scene = Scene("Duet", "{fixtures.duet_source}\n{name}: Good night.", [], House(:end_on, 1))
+  expect names(scene) == ["Ann", "Bo"] and survey.Survey(scene).words_spoken == 5
 }
 
 test "a scene reads back, unless its cast is short or has a name twice" {

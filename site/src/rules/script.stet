@@ -36,6 +36,13 @@ pub fn bare(word: Str) -> Text {
   unicode.lower(unicode.trim_where(word, unicode.is_punctuation_or_symbol))
 }
 
+// Whether a speech's name stands for several people, as "All" and "Ann & Bo" do.
+pub fn is_shared(name: Str) -> Bool {
+  words = unicode.words(name)
+  (words.first() is some(first) and bare(first) is "all" | "both" | "omnes")
+    or words.any(word => word == "&" or bare(word) == "and")
+}
+
 pub const longest_pause = 10
 pub type PauseSeconds = Int where 0 <= it <= longest_pause
 

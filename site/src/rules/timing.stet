@@ -1,5 +1,5 @@
 // Works out when each word is said. Times are in milliseconds from the top of the scene.
-import ./script { Cue, Line, Retiming, Script }
+import ./script { Cue, Line, Retiming, Script, is_shared }
 
 // The actors hold their opening places for this long before the first word.
 pub const opening_ms = 1000
@@ -28,6 +28,10 @@ pub spec fn end_of(script: Script, cue: Cue) -> Int {
 pub fn beats_of(script: Script) -> List<Beat> {
   claim are_on_time(result, script)
   claim every beat in result { beat.speaker == script.speaker_of(beat.cue) }
+  claim every beat in result {
+    if beat.speaker is some(name) { not is_shared(name) }
+  }
+
   claim every cue: Cue {
     if script.is_played(cue) { has_beat(result, cue) }
   }
