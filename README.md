@@ -12,10 +12,9 @@ A blocking editor for directors. It moves actors through a scene, and shades the
 Each of these can mislead a director or cost her work. The brief doesn't settle them, so they stand as built.
 
 1. **Should the report count a loss that comes and goes within a word?** It looks only as each word begins. If Bo hurries across Ann during a very slow "No!", the plan shades all 14 seats in turn, but the report says that no seat loses any line. In the sample it finds 141 of the 143 times that a seat loses a line. Looking more often would slow each change, and would count every flicker.
-2. **Should "ALL:" or "ANN and BO:" be an actor?** Each gets a body of its own, which can't be removed, and hides others from seats where nothing really stands between them. It could have no body, or stand for the actors that it names.
-4. **What should correcting a name do?** Changing MALVOLO to MALVOLIO leaves the moves with Malvolo, and adds a Malvolio who has none. And a speaker who's left with no lines or moves goes from the stage unasked, with their height and opening place. The page could offer to rename or keep them.
-4. **Should a bare direction or a shout be guessed at?** "Exit, pursued by a bear" and "Flourish. Enter KING" count as speech. A title in capitals, or a "NO." on its own row within a speech, is read as a name, and is dropped or takes the next speech. The editor could show how each row is read.
-5. **Should a face that's inside another actor, or a piece to sit on, be hidden?** It isn't, so that a throne doesn't hide its king. But someone who crouches just inside the back of a high sofa is then seen from every seat, and so may be one who's within 25 cm of another actor's center.
+2. **What should correcting a name do?** Changing MALVOLO to MALVOLIO leaves the moves with Malvolo, and adds a Malvolio who has none. And a speaker who's left with no lines or moves goes from the stage unasked, with their height and opening place. The page could offer to rename or keep them.
+3. **Should a bare direction or a shout be guessed at?** "Exit, pursued by a bear" and "Flourish. Enter KING" count as speech. A title in capitals, or a "NO." on its own row within a speech, is read as a name, and is dropped or takes the next speech. The editor could show how each row is read.
+4. **Should a face that's inside another actor, or a piece to sit on, be hidden?** It isn't, so that a throne doesn't hide its king. But someone who crouches just inside the back of a high sofa is then seen from every seat, and so may be one who's within 25 cm of another actor's center.
 
 ## Using it
 
@@ -47,6 +46,12 @@ Within a speech, whatever runs from a square or round bracket to its mate is a d
 - A word with a letter or digit outside the brackets, like "friend(s)", is spoken. A bracket with no mate in its speech marks nothing.
 - A row that reads as a name ends the speech even if a bracket is open, unless the name holds the closing bracket, or is a "NAME." that finishes the sentence above it. A square bracket that begins a row runs to its mate, even past a name, unless another square bracket opens in those rows.
 - This goes for scenes that are already saved. If one has a line that leaves a bracket open, its text is read afresh as it opens, unless that would lose a move.
+
+## Shared speeches
+
+A speech is shared if its name begins with the word ALL, BOTH or OMNES, or has the word AND or &, in capitals or not. That name adds nobody to the cast. The script and the cue sheets give the words as said by that name, and they take time and can cue a move. But they shade no seat and count in no report or total, and the plan's caption says that they aren't checked.
+- The row still has to read as a name, which has at most four words and no comma. Otherwise it goes to the speaker above, so write "BOTH:" for "SIR TOBY and SIR ANDREW:". A small "and" needs the colon, in a text whose other names have one, and "&" needs a space on each side.
+- In a scene that an earlier version saved, such a name's body stays with its moves, as a silent part that you can remove.
 
 ## Splitting and joining speeches
 
@@ -80,7 +85,7 @@ The proofs cover what the functions in site/src/rules return. That they never pa
 - Only tested: which thing and which place the pointer picks.
 
 **A rewrite either keeps or reports each move, just once.**
-- Proved, for any new text, even one that gets a best match: an actor's moves that are kept and those that are reported add up to just the ones that they had, with none altered or made up. A report names a word on which the actor had that move. Whoever still speaks or moves keeps their height and opening place, and so does every silent actor. Mending an old scene as it opens loses no move. (revision, scene)
+- Proved, for any new text, even one that gets a best match: an actor's moves that are kept and those that are reported add up to just the ones that they had, with none altered or made up. A report names a word on which the actor had that move. Whoever still moves or has a line of their own keeps their height and opening place, and so does every silent actor. Mending an old scene as it opens loses no move. (revision, scene)
 - That proof doesn't say which moves are kept, or on which words. For a best match, that's only tested, on drawn rewordings. The next two rules cover the other saves.
 - Only tested: that the page asks before it drops a move, and asks again if another tab has meanwhile changed which moves would go. It also asks before it replaces a title or a text that another tab has saved.
 
@@ -91,7 +96,7 @@ The proofs cover what the functions in site/src/rules return. That they never pa
 - Only tested, on drawn deletions. Where words repeat, the answer is compared with a model that tries every way to delete them. (tokens, cutting, revision)
 
 **A speaker counts as hidden from a seat only when something stands between them.**
-- Proved: at any moment, the plan gives a seat a blocker exactly when the straight line from its eye to the speaker's face touches a piece of furniture or another actor on the way. That leaves out an actor, a chair, a bench, a table, a sofa or a plinth that the face is itself inside. A screen, a wardrobe, a pillar or a tree hides a face that's inside it too. The blocker that's named is such a thing. All through each spoken word, the speaker is the actor who says it. (sight, masking, performance)
+- Proved: at any moment, the plan gives a seat a blocker exactly when the straight line from its eye to the speaker's face touches a piece of furniture or another actor on the way. That leaves out an actor, a chair, a bench, a table, a sofa or a plinth that the face is itself inside. A screen, a wardrobe, a pillar or a tree hides a face that's inside it too. The blocker that's named is such a thing. All through each word that one actor says, the speaker is that actor. (sight, masking, performance)
 - Proved: a piece is a box of its own size, place and turn, or a cylinder to within 1% of its width. So are a body, 50 cm across, and a head of 24 cm on top of it. Sitting leaves 75% of an actor's height, and crouching 55%. A face is 12 cm below the top of the head, and an eye is over its seat, 115 cm above its row's floor. (shapes, solids, furniture, cast, house)
 - Proved: no block, round piece or actor hides the speaker from behind, whichever side the seat is on. "Behind" means that all of it is further along the line of sight than the face, with 1% to spare if it's round. Nothing lower than both the eye and the face hides anyone, nor does a round shape that's wholly upstage of both, and nobody hides themselves. (behind, solids, masking)
 - Only tested: that the rounded cosines by which a piece is turned are those of the true angles, and that each piece to sit on is among those left out.
@@ -103,8 +108,12 @@ The proofs cover what the functions in site/src/rules return. That they never pa
 
 **No seat is ever counted as losing a word that nobody speaks.**
 - Proved: only a word that has a speaker, on a line that isn't cut, is marked as lost. The total counts just those words, and no seat loses more than that total. Someone is the speaker only during one of their own words, and with no speaker no seat has a blocker. (timing, survey, performance)
-- Proved: a word that's wholly within brackets and their mates has no speaker, and one that's wholly outside them has its line's. (brackets, script)
+- Proved: a word that's wholly within brackets and their mates has no speaker, and one that's wholly outside them is said under its line's name. (brackets, script)
 - Only tested: a word that's partly in brackets, like "friend(s)", and which line and speaker each row of a text goes to. (brackets, reading)
+
+**A shared speech never puts a body on the stage.**
+- Proved: no actor in a new scene has a shared name, and no rewrite brings one into the cast. No word of a shared speech has a speaker, even if an old scene has a body of that name, so by the rule above it shades no seat and isn't counted. (scene, timing)
+- Only tested: which names are shared, the caption, and that opening an old scene keeps such a body.
 
 **No actor is ever given two walks at once.**
 - Proved: no two of an actor's walks overlap, and they come in the script's order. Each starts on its word, or else just as the walk before it ends. Each begins where the last one stopped, and takes just the time that its speed needs, in whole centimeters and milliseconds. The scene lasts until the last is over. (walks, performance)
@@ -112,10 +121,10 @@ The proofs cover what the functions in site/src/rules return. That they never pa
 - Only tested: how fast a creep, a walk and a hurry are.
 
 **A cue sheet has each of its actor's moves once, with the right word.**
-- Proved: it has those moves and no others, in the script's order, each with its word, that word's speaker and its walk. One that's late or isn't taken has a warning. (cue_sheet)
+- Proved: it has those moves and no others, in the script's order, each with its word, the name that it's said under and its walk. One that's late or isn't taken has a warning. (cue_sheet)
 - Only tested: the words that lead into a cue, how a move or a warning is worded, and finding a walk through furniture.
 
-**Whoever speaks or moves is in the cast, just once.** Without that, a speaker could be missing from the plan, or an actor be on it twice.
+**Whoever moves or has a line of their own is in the cast, just once.** Without that, a speaker could be missing from the plan, or an actor be on it twice.
 - Proved: a scene that's started or opened is like that, and stays so when it's rewritten, when an actor is added, and when anything is dragged or removed. (scene, arranging)
 - Only tested: that the page's other controls keep it so. Every page test checks that after each event.
 

@@ -70,7 +70,8 @@ pub fn Performance.speeches_of(self, name: Str) -> List<(Int, Int)> {
     .map(words => (words[0].start, words[words.size - 1].end))
 }
 
-// The stage at one moment. Nobody is the speaker during a pause or a stage direction.
+// The stage at one moment. Nobody is the speaker during a pause, a stage direction or a shared
+// speech.
 pub data Tableau { figures: List<Figure>, speaker: Figure? }
 
 pub fn Performance.tableau_at(self, time: Int) -> Tableau {
@@ -100,17 +101,18 @@ pub fn Performance.tableau_at(self, time: Int) -> Tableau {
   }
 
   figures = @tracks.map(track => track.actor.figure(track.stance_at(time)))
-  name = @speaker_at(time)
+  name = @beat_at(time)?.speaker
   Tableau { figures, speaker: figures.first_where(figure => figure.name == name) }
 }
 
-fn Performance.speaker_at(self, time: Int) -> Text? {
+// The word that's being said, if any is.
+pub fn Performance.beat_at(self, time: Int) -> Beat? {
   claim every beat in @beats {
-    if beat.start <= time < beat.end { result == beat.speaker }
+    if beat.start <= time < beat.end { result == beat }
   }
 
   beat = @beats[try timing.latest_beat(@beats, time)]
-  if time < beat.end { beat.speaker } else { none }
+  if time < beat.end { beat } else { none }
 }
 
 // From the script to the plan: all through a spoken word, its speaker is the one who's looked for.

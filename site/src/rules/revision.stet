@@ -37,6 +37,23 @@ pub spec fn accounts_for(before: Script, after: Script, lost: [LostMove]) -> Boo
     }
 }
 
+pub proof fn makes_no_new_mover(before: Script, after: Script, lost: [LostMove], name: Text) {
+  require accounts_for(before, after, lost)
+  claim if after.has_moves_for(name) { before.has_moves_for(name) }
+
+  prove every line in after.lines {
+    every word in line.words {
+      if word.moves.get(name) is some(move) {
+        given = ActorMove { actor: name, move }
+        times_given(line.words, given) > 0
+          and after.times_given(given) > 0
+          and before.times_given(given) > 0
+          and before.has_moves_for(name)
+      }
+    }
+  }
+}
+
 pub spec fn times_lost(lost: [LostMove], given: ActorMove) -> Int {
   lost.count(it => it.actor == given.actor and it.move == given.move)
 }

@@ -21,7 +21,8 @@ pub data Scene {
 pub Scene is Json
 
 // Whoever speaks or moves is in the cast, just once. A speaker who was missing would never be
-// hidden, and an actor who was there twice could have two walks at once.
+// hidden, and an actor who was there twice could have two walks at once. A shared speech is
+// nobody's part, so the body that an earlier version gave it is a silent one.
 pub spec fn Scene.is_fully_cast(self) -> Bool {
   has_each_name_once(@cast) and every name: Text {
     if @script.has_part(name) { is_in(@cast, name) }
@@ -98,28 +99,48 @@ pub fn Scene.rewrite(edit self, source: Str) -> List<LostMove> {
 
   revised = revision.revise(@script, @source, source)
   (had_lines, have_parts) = (speakers_in(@script), names_in(revised.script))
+  prove every name in have_parts {
+    if script.is_shared(name) { @script.has_part(name) }
+  } by {
+    revision.makes_no_new_mover(@script, revised.script, revised.lost, name)
+  }
+
   @source = source
   @script = revised.script
   @cast.retain(actor => have_parts.has(actor.name) or not had_lines.has(actor.name))
-  for name in have_parts { @add_actor(name) }
+  @add_actors(have_parts)
   revised.lost
+}
+
+fn Scene.add_actors(edit self, names: [Text]) {
+  claim identical(@script, old @script)
+  claim every actor in old @cast { @cast.has(actor) }
+  claim every name: Text {
+    is_in(@cast, name) == (names.has(name) or is_in(old @cast, name))
+  }
+
+  claim if has_each_name_once(old @cast) { has_each_name_once(@cast) }
+
+  for name in names { @add_actor(name) }
 }
 
 // Everyone who speaks or moves, with repeats.
 fn names_in(script: Script) -> List<Text> {
-  claim every name: Text {
-    if script.has_part(name) { result.has(name) }
+  claim every name: Text { result.has(name) == script.has_part(name) }
+
+  var names = speakers_in(script)
+  for line in script.lines {
+    for word in line.words { names.append(word.moves.keys()) }
   }
 
-  speakers_in(script)
-    + script.lines.flat_map(line => line.words.flat_map(word => word.moves.keys()))
+  names
 }
 
-fn speakers_in(script: Script) -> List<Text> { script.lines.filter_map(line => line.speaker) }
+fn speakers_in(script: Script) -> List<Text> { script.lines.filter_map(line => line.actor()) }
 
 pub fn Scene.actor_index(self, name: Str) -> Size? { @cast.find_where(actor => actor.name == name) }
 
-pub fn Scene.has_lines(self, name: Str) -> Bool { @script.lines.any(line => line.speaker == name) }
+pub fn Scene.has_lines(self, name: Str) -> Bool { @script.lines.any(line => line.actor() == name) }
 
 pub fn Scene.add_actor(edit self, name: Str) {
   claim identical(@script, old @script)

@@ -57,6 +57,11 @@ pub data Line {
 
 pub fn Line.text(self) -> Text { @words.map(word => word.text).join(" ") }
 
+// The actor whose line it is. A direction has none, and nor has a shared speech.
+pub fn Line.actor(self) -> Text? {
+  if is_shared(try @speaker) { none } else { @speaker }
+}
+
 // Who says each word. Nobody says a direction, whether it's a whole line or in brackets within one.
 pub fn Line.speakers(self) -> List<Text?> {
   claim result.size == @words.size
@@ -101,8 +106,15 @@ pub fn Script.has(self, cue: Cue) -> Bool {
 
 pub fn Script.is_played(self, cue: Cue) -> Bool { @has(cue) and not @lines[cue.line].is_cut }
 
-pub fn Script.speaker_of(self, cue: Cue) -> Text? {
+// The name that a word is said under, which may be a shared one.
+pub fn Script.said_by(self, cue: Cue) -> Text? {
   if @is_played(cue) { @lines[cue.line].speakers()[cue.word] } else { none }
+}
+
+// The one actor who says a word, and whom the seats should see.
+pub fn Script.speaker_of(self, cue: Cue) -> Text? {
+  name = try @said_by(cue)
+  if is_shared(name) { none } else { name }
 }
 
 pub fn Script.word_at(self, cue: Cue) -> Text? { @lines.get(cue.line)?.words.get(cue.word)?.text }
@@ -201,7 +213,13 @@ pub spec fn Line.is_said_as(self, other: Line) -> Bool {
 
 pub spec fn Script.has_part(self, name: Str) -> Bool {
   any line in @lines {
-    line.speaker == name or any word in line.words { word.moves.has(name) }
+    line.actor() == name or any word in line.words { word.moves.has(name) }
+  }
+}
+
+pub spec fn Script.has_moves_for(self, name: Str) -> Bool {
+  any line in @lines {
+    any word in line.words { word.moves.has(name) }
   }
 }
 

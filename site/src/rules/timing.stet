@@ -4,7 +4,7 @@ import ./script { Cue, Line, Retiming, Script, is_shared }
 // The actors hold their opening places for this long before the first word.
 pub const opening_ms = 1000
 
-// One word of the performance. A direction's words have no speaker.
+// One word of the performance. A direction's words have no speaker, nor do a shared speech's.
 pub data Beat { cue: Cue, speaker: Text?, start: Int, end: Int }
 
 pub spec fn length_of(line: Line) -> Int {
@@ -42,7 +42,7 @@ pub fn beats_of(script: Script) -> List<Beat> {
   var beats = List<Beat>(), now = opening_ms
   for number, line in script.lines {
     if line.is_cut { continue }
-    speakers = line.speakers()
+    (speakers, has_actor) = (line.speakers(), line.actor() is not none)
     for word in 0..line.words.size {
       invariant now
         == opening_ms + script.lines[..number].sum(length_of) + word * line.pace.ms_a_word
@@ -54,7 +54,7 @@ pub fn beats_of(script: Script) -> List<Beat> {
 
       beats.push(Beat {
         cue: Cue { line: number, word },
-        speaker: speakers[word],
+        speaker: if has_actor { speakers[word] } else { none },
         start: now,
         end: now + line.pace.ms_a_word,
       })

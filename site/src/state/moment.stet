@@ -1,5 +1,6 @@
 // What the audience would see right now.
 import ../rules/cast { Figure, Stance }
+import ../rules/script
 import ./document
 import ./dragging
 import ./playhead
@@ -16,6 +17,12 @@ fn figure_on_held_mark() -> Figure? {
 pub live tableau = {
   actual = document.played.tableau_at(playhead.time)
   if @stand_in is some(figure) { actual.with_figure(figure) } else { actual }
+}
+
+// The name, such as "All", that the current word is said under, if it's a shared one.
+pub live shared_by: Text? = {
+  name = try document.scene.script.said_by(try document.played.beat_at(playhead.time)?.cue)
+  if script.is_shared(name) { name } else { none }
 }
 
 // For each seat, what hides the speaker from it.

@@ -19,6 +19,8 @@ pub view Caption() {
           <strong>"{moment.hidden_count} of {@seats}"</strong>
           " by {wording.list_of(moment.blockers.filter_map(name => name), most: 3)}"
         }
+      } else if moment.shared_by is some(name) {
+        "Said by {name}. Shared lines aren’t checked."
       } else if playhead.cue is none {
         "Opening places"
       } else {

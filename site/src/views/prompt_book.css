@@ -32,7 +32,7 @@
 }
 .speech p { margin: 0; font: 17.5px/1.55 var(--font-script); overflow-wrap: anywhere; }
 .loss { color: #b3261e; font-size: 12px; white-space: nowrap; }
-.direction h3 { color: #77695a; }
+.no-actor h3 { color: #77695a; }
 
 .word { display: inline; width: auto; min-height: 0; padding: 0; border-radius: 3px; font: inherit; }
 .word.unspoken { color: #6d5f4f; font-style: italic; }

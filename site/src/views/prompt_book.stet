@@ -63,7 +63,7 @@ view Speech(number: Size, line: Line, current_word: Size?) {
     class="speech actor-{document.color_of(line.speaker else "")}"
     class.current={current_word is not none}
     class.cut={line.is_cut}
-    class.direction={line.speaker is none}
+    class.no-actor={line.actor() is none}
   >
     <header>
       <h3>{line.speaker else "Direction"}</h3>
