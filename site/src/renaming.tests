@@ -1,10 +1,13 @@
 // Correcting a speaker's name in the editor.
 import test_tabs { BrowserTab, css }
+import unicode
 import ./helpers { click_word, open_scene, saved_scene, shaded_seats }
 import ./rules/fixtures { behind_pillar, pillar_source }
 import ./rules/ground { Spot }
+import ./rules/performance { Performance }
 import ./rules/scene { Scene }
 import ./rules/script { Cue, Move }
+import ./rules/survey { Survey }
 
 with test_tabs
 
@@ -42,4 +45,19 @@ test "a corrected name stays with its actor, and one Undo takes it back" {
   expect tab.texts(css(".flag.actor-1")) == ["Bob", "Bob, late"]
   tab.click("Undo")
   expect saved_scene(tab) == before() and tab.is_disabled("Undo")
+}
+
+test "whoever is renamed in a busy scene, the walks and each seat's view stay as they were" {
+  set_time_limit(120s)
+  (seed, was, now) = each((1, "Ann", "Zoe"), (2, "Bo", "Old Bo"), (3, "Cy", "Abe"))
+  scene = fixtures.busy_scene(u32(seed))
+  tab = open_scene(scene)
+  submit(tab, scene.source.replace("{unicode.upper(was)}:", "{unicode.upper(now)}:"))
+  if tab.is_visible("Is {now} the same actor as {was}?") { tab.click(same_actor) }
+  after = saved_scene(tab)
+  expect after.has_lines(now)
+  expect Performance(after).tracks.map(it => it.walks)
+    == Performance(scene).tracks.map(it => it.walks)
+  expect Survey(after).lines.map(it => (it.hidden_counts, it.seats))
+    == Survey(scene).lines.map(it => (it.hidden_counts, it.seats))
 }
