@@ -12,8 +12,15 @@ pub data Revision { script: Script, lost: List<LostMove> }
 // `before` was read from `old_source`. If the new one does more than delete, it gets a best match.
 pub fn revise(before: Script, old_source: Str, new_source: Str) -> Revision {
   claim accounts_for(before, result.script, result.lost)
+  claim if reading.read_script(new_source).speeches() == before.speeches() {
+    identical(result.script, before) and result.lost.is_empty()
+  }
 
+  // If a name has been shortened and every speech is as it was, the text could still pass for a
+  // cut.
   draft = reading.read_script(new_source)
+  if draft.speeches() == before.speeches() { return Revision { script: before, lost: [] } }
+
   cut = as_cut(before, old_source, draft, new_source)
   if cut is some(it) and it.lost.is_empty() { return it }
 

@@ -5,6 +5,7 @@ import ./cast { Actor, Stance }
 import ./furniture { Kind, Piece }
 import ./ground { Spot }
 import ./house { House }
+import ./reading
 import ./revision { LostMove }
 import ./script { Script }
 
@@ -90,6 +91,12 @@ pub fn Scene.rewrite(edit self, source: Str) -> List<LostMove> {
     if not (old self).has_lines(actor.name) { @cast.has(actor) }
   }
 
+  // A draft with the same speeches changes nothing but the text. That's how a renaming is saved.
+  claim if (old self).is_fully_cast()
+      and reading.read_script(source).speeches() == (old @script).speeches() {
+    self == Scene { ..old self, source } and result.is_empty()
+  }
+
   // A shared speech never puts a body on the stage.
   claim if (old self).is_fully_cast() {
     every actor in @cast {
@@ -120,6 +127,7 @@ fn Scene.add_actors(edit self, names: [Text]) {
   }
 
   claim if has_each_name_once(old @cast) { has_each_name_once(@cast) }
+  claim if every name in names { is_in(old @cast, name) } { identical(self, old self) }
 
   for name in names { @add_actor(name) }
 }

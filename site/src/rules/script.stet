@@ -100,6 +100,11 @@ pub spec fn Cue.is_before(self, other: Cue) -> Bool { (@line, @word) < (other.li
 pub data Script { lines: List<Line> }
 pub Script is Json
 
+// Each line's name and words, which is all that a text gives.
+pub fn Script.speeches(self) -> List<(Text?, List<Text>)> {
+  @lines.map(line => (line.speaker, line.words.map(word => word.text)))
+}
+
 pub fn Script.has(self, cue: Cue) -> Bool {
   cue.line < @lines.size and cue.word < @lines[cue.line].words.size
 }
