@@ -12,7 +12,7 @@ A blocking editor for directors. It moves actors through a scene, and shades the
 Each of these can mislead a director or cost her work. The brief doesn't settle them, so they stand as built.
 
 1. **Should the report count a loss that comes and goes within a word?** It looks only as each word begins. If Bo hurries across Ann during a very slow "No!", the plan shades all 14 seats in turn, but the report says that no seat loses any line. In the sample it finds 141 of the 143 times that a seat loses a line. Looking more often would slow each change, and would count every flicker.
-2. **What should correcting a name do?** Changing MALVOLO to MALVOLIO leaves the moves with Malvolo, and adds a Malvolio who has none. And a speaker who's left with no lines or moves goes from the stage unasked, with their height and opening place. The page could offer to rename or keep them.
+2. **Should a speaker who's left with no lines or moves stay?** They go from the stage unasked, with their height and opening place.
 3. **Should a bare direction or a shout be guessed at?** "Exit, pursued by a bear" and "Flourish. Enter KING" count as speech. A title in capitals, or a "NO." on its own row within a speech, is read as a name, and is dropped or takes the next speech. The editor could show how each row is read.
 4. **Should a face that's inside another actor, or a piece to sit on, be hidden?** It isn't, so that a throne doesn't hide its king. But someone who crouches just inside the back of a high sofa is then seen from every seat, and so may be one who's within 25 cm of another actor's center.
 
@@ -53,6 +53,13 @@ A speech is shared if its name begins with the word ALL, BOTH or OMNES, or has t
 - The row still has to read as a name, which has at most four words and no comma. Otherwise it goes to the speaker above, so write "BOTH:" for "SIR TOBY and SIR ANDREW:". A small "and" needs the colon, in a text whose other names have one, and "&" needs a space on each side.
 - In a scene that an earlier version saved, such a name's body stays with its moves, as a silent part that you can remove.
 
+## Correcting a name
+
+**Correct one name per save.** When a save leaves just one speaker with no lines, and brings just one new speaker into the cast, the page asks whether they're the same actor.
+- If so, the actor takes the new name, and keeps their height, opening place and posture, color and moves.
+- If not, the new speaker joins the cast, and the old one stays as a silent part if they have moves. That's also what happens, with no question, if two names change in one save.
+- You can go back to the editor from this question, or from the one about lost moves that may follow it. Nothing is saved until both are answered, and one Undo takes it all back.
+
 ## Splitting and joining speeches
 
 Putting in or deleting a direction's row, a name or another speech can split a speech or join two. If their words stay as they were, each move stays on its word, and nothing is asked.
@@ -86,8 +93,12 @@ The proofs cover what the functions in site/src/rules return. That they never pa
 
 **A rewrite either keeps or reports each move, just once.**
 - Proved, for any new text, even one that gets a best match: an actor's moves that are kept and those that are reported add up to just the ones that they had, with none altered or made up. A report names a word on which the actor had that move. Whoever still moves or has a line of their own keeps their height and opening place, and so does every silent actor. Mending an old scene as it opens loses no move. (revision, scene)
-- That proof doesn't say which moves are kept, or on which words. For a best match, that's only tested, on drawn rewordings. The next two rules cover the other saves.
+- That proof doesn't say which moves are kept, or on which words. For a best match, that's only tested, on drawn rewordings. The next three rules cover the other saves.
 - Only tested: that the page asks before it drops a move, and asks again if another tab has meanwhile changed which moves would go. It also asks before it replaces a title or a text that another tab has saved.
+
+**Renaming an actor changes no walk, and no seat's view.**
+- Proved: a renaming changes the actor's name in the cast and on their lines, and nothing else. Everyone keeps their moves on the same words. If the new text then reads as the same speeches, saving it changes nothing but the text. (renaming, scene)
+- Only tested: when the page asks about a name, and that the walks and views that are worked out afresh come out the same. If the save also rewords the text, it's a rewrite like any other.
 
 **Splitting or joining speeches never drops a move, or puts it on another word.**
 - Only tested, on drawn edits of a text in which every word has a move. (regrouping, revision)
@@ -125,7 +136,7 @@ The proofs cover what the functions in site/src/rules return. That they never pa
 - Only tested: the words that lead into a cue, how a move or a warning is worded, and finding a walk through furniture.
 
 **Whoever moves or has a line of their own is in the cast, just once.** Without that, a speaker could be missing from the plan, or an actor be on it twice.
-- Proved: a scene that's started or opened is like that, and stays so when it's rewritten, when an actor is added, and when anything is dragged or removed. (scene, arranging)
+- Proved: a scene that's started or opened is like that, and stays so when it's rewritten, when an actor is added or renamed, and when anything is dragged or removed. (scene, renaming, arranging)
 - Only tested: that the page's other controls keep it so. Every page test checks that after each event.
 
 **A scene that you've worked on is never replaced unless you agree.**

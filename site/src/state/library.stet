@@ -4,6 +4,7 @@ import json
 import unicode
 import widgets/dialog
 import widgets/toasts
+import ../rules/renaming { Renaming }
 import ../rules/revision { LostMove }
 import ../rules/sample
 import ../rules/scene { Scene }
@@ -40,9 +41,9 @@ pub fn start_scene(title: Str, source: Str, keeps_furniture: Bool) {
 
 // `first` is what the editor opened with.
 pub fn rewrite(first: Manuscript, typed: Manuscript) {
-  // Another tab can change the scene while we ask, so a yes only covers the text that was there and
-  // the moves that were named.
-  var replaceable = first, agreed = List<LostMove>()
+  // Another tab can change the scene while we ask, so a yes only covers the text that was there, and
+  // the actor and the moves that were named.
+  var replaceable = first, is_same_actor = Map<Renaming, Bool>(), agreed = List<LostMove>()
   loop {
     if @manuscript != replaceable {
       replaceable = @manuscript
@@ -50,6 +51,17 @@ pub fn rewrite(first: Manuscript, typed: Manuscript) {
     }
 
     var revised = Scene { ..document.saved, title: tidy_title(typed.title) }
+    if renaming.implied_by(revised, typed.source) is some(correction) {
+      if not is_same_actor.has(correction) {
+        answer = await questions.ask(correcting(correction))
+        if answer == :back { return }
+        is_same_actor[correction] = answer == :first
+        continue
+      }
+
+      if is_same_actor[correction] { correction.apply(edit revised) }
+    }
+
     lost = revised.rewrite(typed.source)
     if lost.is_empty() or lost == agreed {
       document.change(it => it = copy revised)
@@ -65,6 +77,15 @@ fn agrees_to_replace() -> Bool {
   question = "Replace another tab’s changes?"
   detail = "It has saved a different title or text since you opened this editor."
   await dialog.confirm(question, detail: detail, accept: "Replace", decline: "Keep editing")
+}
+
+fn correcting(name: Renaming) -> Question {
+  Question {
+    title: "Is {name.to} the same actor as {name.from}?",
+    detail: "If so, {name.from} takes the new name, and keeps their height, opening place, color and moves.",
+    first: "Yes, the same actor",
+    second: "No, a new actor",
+  }
 }
 
 fn agrees_to_drop(lost: [LostMove]) -> Bool {
