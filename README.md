@@ -7,14 +7,12 @@ A blocking editor for directors. It moves actors through a scene, and shades the
     stet prove
     stet release        # writes the site to site/dist
 
-## Questions for the owner
+## Limits
 
-Each of these can mislead a director or cost her work. The brief doesn't settle them, so they stand as built.
-
-1. **Should the report count a loss that comes and goes within a word?** It looks only as each word begins. If Bo hurries across Ann during a very slow "No!", the plan shades all 14 seats in turn, but the report says that no seat loses any line. In the sample it finds 141 of the 143 times that a seat loses a line. Looking more often would slow each change, and would count every flicker.
-2. **Should a speaker who's left with no lines or moves stay?** They go from the stage unasked, with their height and opening place.
-3. **Should a bare direction or a shout be guessed at?** "Exit, pursued by a bear" and "Flourish. Enter KING" count as speech. A title in capitals, or a "NO." on its own row within a speech, is read as a name, and is dropped or takes the next speech. The editor could show how each row is read.
-4. **Should a face that's inside another actor, or a piece to sit on, be hidden?** It isn't, so that a throne doesn't hide its king. But someone who crouches just inside the back of a high sofa is then seen from every seat, and so may be one who's within 25 cm of another actor's center.
+- **The report looks only as each word begins.** If Bo hurries across Ann during a very slow "No!", the plan shades the seats in turn, but the report says that none loses the line.
+- **A bare direction needs brackets, and a title or a shout that looks like a name is read as one.** "Exit, pursued by a bear" and "Flourish. Enter KING" count as speech. A title in capitals, or a "NO." on its own row within a speech, is dropped or takes the next speech.
+- **A face inside another actor, or a piece to sit on, isn't hidden by it.** So a throne doesn't hide its king. But nor does a high sofa hide someone who crouches just inside its back, or an actor hide someone who's within 25 cm of their center.
+- **A speaker who's left with no lines or moves leaves the stage,** and their height and opening place go too.
 
 ## Using it
 
