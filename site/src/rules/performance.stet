@@ -130,7 +130,6 @@ pub proof fn each_spoken_word_has_its_speaker(scene: Scene, cue: Cue, time: Int)
 
   if scene.script.speaker_of(cue) is some(name) {
     prove scene.script.has_part(name)
-    prove every at, actor in scene.cast { played.tracks[at].actor == actor }
     prove any track in played.tracks { track.actor.name == name }
   }
 }
