@@ -94,6 +94,7 @@ pub fn remove(edit scene: Scene, thing: Thing) {
   claim scene.house.seats
     == if thing is :seat(index) { without(was.house.seats, index) } else { was.house.seats }
   claim if thing is :mark(name, cue) { scene.script.move_on(cue, name) is none }
+  claim if thing is :actor(name) and was.has_lines(name) { identical(scene, was) }
 
   // No move goes, but the one that's removed or those of the actor who is.
   claim every cue: Cue {

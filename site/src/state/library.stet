@@ -41,8 +41,8 @@ pub fn start_scene(title: Str, source: Str, keeps_furniture: Bool) {
 
 // `first` is what the editor opened with.
 pub fn rewrite(first: Manuscript, typed: Manuscript) {
-  // Another tab can change the scene while we ask, so a yes only covers the text that was there, and
-  // the actor and the moves that were named.
+  // Another tab can change the scene while we ask, so a yes only covers the text that was there,
+  // and the actor and the moves that were named.
   var replaceable = first, is_same_actor = Map<Renaming, Bool>(), agreed = List<LostMove>()
   loop {
     if @manuscript != replaceable {
