@@ -27,6 +27,27 @@ The scene is saved in the browser at each change, and can be saved to a file. Th
 
 Pasting a scene, opening a file and opening the sample each ask first, naming the scene that would go. You can save it to a file and replace it, just replace it, or go back, which keeps what you've pasted. Nothing is asked if that scene is the unchanged sample, or is the same as the new one.
 
+## The stage and the seats
+
+The stage is from 4 to 16 m wide and from 3 to 12 m deep, in steps of 50 cm, and starts at 8 m by 5 m. It changes about its center, and the wings stay as wide. The nine areas are its thirds, and new actors and pieces arrive on it.
+
+Resizing scales nothing. It treats each opening place, mark and piece's center alike, across and in depth, even a mark on a line that's cut:
+- What's within the old edges stays put, or comes in to the new edge if it must. If any must, the page asks first, and says how many places.
+- What's beyond an edge keeps its distance from that edge.
+
+There are up to 15 rows, A to O, with 4 to 30 seats along the front of each, and as many at the back. A side has one for each full 60 cm of the stage's depth. Changing the layout, these numbers or the stage lays the seats out afresh, and asks first if you've arranged them by hand. One question covers both the places and the seats, and one Undo takes it all back.
+
+A pasted scene keeps the stage and the seats. A file and the sample bring their own, and a scene that an earlier version saved has a stage of 8 m by 5 m.
+
+## Platforms
+
+A platform is a piece of furniture that rises from the floor, and never stands on another. An actor or any other piece whose center is over a platform, edge included, stands on the highest one there. That's worked out afresh at each moment, so climbing takes no time, and moving or removing a platform carries nobody along.
+- A platform hides like any block, even someone who stands well back on it. Where a raised actor or piece overhangs, the space beneath is empty.
+- A walk never "goes through" a platform. One that rises or drops more than 45 cm at once is still taken, but is flagged. Walks through other furniture are flagged at any level.
+- **A walk gets one such flag, for its biggest step,** or the first of several that are as big. It names the platform on the higher side of that step.
+- **Any gap between two platforms is floor,** however narrow. To make stairs, let them touch or overlap.
+- A cue sheet names the platform on which an actor begins, or a move ends. Of two that are as high, it's the one that was added first.
+
 ## How a text is read
 
 A speech begins with a name in capitals, in one of four forms, which the editor keeps in view:
@@ -146,9 +167,9 @@ The view from a seat, and saving, are only tested.
 
 - If a walk is cued while its actor is still walking, it waits, and is flagged as late.
 - If a move's own line is cut, the move isn't taken. It's flagged on the cue sheet, comes back with the line, and can be tied to another word.
-- "Hidden" is judged at the middle of the face, whichever way the actor is turned. People are a body and a head, and furniture is solid from the floor up. The audience's own heads aren't counted. The wings have no walls, so an actor who waits there can be seen, and can be in the way.
+- "Hidden" is judged at the middle of the face, whichever way the actor is turned. People are a body and a head, and furniture is solid from its base up. The audience's own heads aren't counted. The wings have no walls, so an actor who waits there can be seen, and can be in the way.
 - The plan's shading is for the playhead's exact moment. The script's underlines, the timeline and the report look only as each word begins, so they can miss someone who crosses within a word.
-- The stage is 8 m by 5 m. At a natural pace each word takes 0.4 s. A stage direction takes time in the same way, so that it can cue a move, but has no speaker.
+- At a natural pace each word takes 0.4 s. A stage direction takes time in the same way, so that it can cue a move, but has no speaker.
 - Walks are straight. One that goes through furniture is flagged, and two moves will take it round.
 - The whole scene is checked again after each change. For 2,800 words, 280 moves and 264 seats, that took about 0.6 s. Matching a new draft of that size takes 0.1 to 0.2 s, but for a whole play of 20,000 words that's changed throughout, about 8 s. Finding a cut usually takes under 0.1 s at 2,800 words. Several long cuts in a text of just a few words, repeated over and over, can take a second or two.
 
