@@ -2,7 +2,7 @@
 // undo, is left alone.
 import ./cast { Actor, Stance }
 import ./furniture { Piece }
-import ./ground { Spot, stage_and_wings }
+import ./ground { Spot }
 import ./house { House, Seat }
 import ./scene { Scene }
 import ./script { Cue, Move }
@@ -24,7 +24,8 @@ pub fn place(edit scene: Scene, thing: Thing, x: Int, y: Int) {
   claim if (old scene).is_fully_cast() { scene.is_fully_cast() }
 
   // The thing goes where it's dragged, or as near as it may, and nothing else changes.
-  spec bounds = if thing is :seat(_) { (old scene).house.room() } else { stage_and_wings }
+  spec hall = (old scene).house
+  spec bounds = if thing is :seat(_) { hall.room() } else { hall.stage.with_wings() }
   claim if can_be_placed(old scene, thing) { spot_of(scene, thing) == bounds.nearest(x, y) }
   claim has_only_moved(scene, old scene, thing)
 
@@ -37,7 +38,7 @@ pub fn place(edit scene: Scene, thing: Thing, x: Int, y: Int) {
     else => identical(scene.script, old scene.script)
   }
 
-  to = stage_and_wings.nearest(x, y)
+  to = scene.house.stage.with_wings().nearest(x, y)
   match thing {
     :actor(name) => scene.cast[scene.actor_index(name) else return].opening.at = to
     :mark(name, cue) => if scene.script.has(cue) and scene.actor_index(name) is not none {

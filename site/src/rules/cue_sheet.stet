@@ -1,6 +1,6 @@
 // An actor's moves in words, each with the words that prompt it.
 import unicode
-import ./ground { Spot, stage }
+import ./ground { Spot }
 import ./scene { Scene }
 import ./script { Cue, Line, Move, Script }
 import ./sight { Point }
@@ -90,7 +90,7 @@ pub fn entry_on(scene: Scene, track: Track, cue: Cue) -> Entry? {
     speaker: speakers[cue.word] else "Direction",
     lead_in: lead_in(line, speakers, cue.word),
     word: line.words[cue.word].text,
-    instruction: instruction(move, walk?.from),
+    instruction: instruction(scene, move, walk?.from),
     warnings: walk.map(it => warnings(scene, it)) else ["Not taken, since its line is cut."],
   }
 }
@@ -110,14 +110,15 @@ fn lead_in(line: Line, speakers: [Text?], word: Size) -> Text {
   (if first > 0 { "…" } else { "" }) + earlier[first..].join("")
 }
 
-fn instruction(move: Move, from: Spot?) -> Text {
-  verb = move.gait.label
-  crossing = if not stage.has(move.to) {
-    "{verb} {move.to.area()}"
-  } else if from is some(start) and not stage.has(start) {
-    "Enter, {unicode.lower(verb)} to {move.to.area()}"
+fn instruction(scene: Scene, move: Move, from: Spot?) -> Text {
+  (verb, edges) = (move.gait.label, scene.house.stage.edges())
+  place = move.to.area(scene.house.stage)
+  crossing = if not edges.has(move.to) {
+    "{verb} {place}"
+  } else if from is some(start) and not edges.has(start) {
+    "Enter, {unicode.lower(verb)} to {place}"
   } else {
-    "{verb} to {move.to.area()}"
+    "{verb} to {place}"
   }
 
   if move.posture == :stand {

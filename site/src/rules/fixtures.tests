@@ -2,7 +2,7 @@
 import random
 import ./cast { Actor, Stance }
 import ./furniture { Kind, Piece }
-import ./ground { Spot }
+import ./ground { Spot, Stage }
 import ./house { House, Layout }
 import ./scene { Scene }
 import ./script { Cue, Gait, Move, Pace, Posture }
@@ -34,6 +34,11 @@ pub fn pillar_scene() -> Scene {
   })
 
   scene
+}
+
+// A stage of 12 m by 8 m, with 10 rows of 20.
+pub fn large_house(layout: Layout) -> House {
+  House { ..House(layout, 10), stage: Stage { width: 1200, depth: 800 }, seats_across: 20 }.laid_out()
 }
 
 // No two words are alike.

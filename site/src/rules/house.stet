@@ -1,6 +1,6 @@
 // The seats, and where the eyes of the people in them are.
 import json { Json }
-import ./ground { Bounds, Spot, stage, stage_and_wings }
+import ./ground { Bounds, Spot, Stage }
 import ./sight { Point }
 
 const seated_eye_height = 115
@@ -8,13 +8,16 @@ const seat_spacing = 60
 const row_spacing = 80
 const front_gap = 110
 
-pub const most_rows = 6
+pub const most_rows = 15
+pub const fewest_across = 4
+pub const most_across = 30
 pub const steepest_rake = 50
 pub const highest_stage = 100
 
 // The front row is 0.
 pub type Row = Int where 0 <= it < most_rows
 pub type RowCount = Int where 1 <= it <= most_rows
+pub type SeatsAcross = Int where fewest_across <= it <= most_across
 pub type Rake = Int where 0 <= it <= steepest_rake
 pub type StageHeight = Int where 0 <= it <= highest_stage
 
@@ -27,44 +30,51 @@ pub table Layout | label: Str     | has_sides: Bool | has_back: Bool {
 
 pub data Seat { row: Row, number: Size, at: Spot }
 
-pub fn row_letter(row: Row) -> Text { "ABCDEF"[row..row + 1] }
+pub fn row_letter(row: Row) -> Text { "ABCDEFGHIJKLMNO"[row..row + 1] }
 pub fn Seat.label(self) -> Text { "{row_letter(@row)}{@number}" }
 
-// `rake` is how much higher each row is than the one in front of it.
+// `rake` is how much higher each row is than the one in front of it. `seats_across` is how many
+// each row is laid out with along the front.
 pub data House {
   layout: Layout,
   rows: RowCount,
   seats: List<Seat>,
   rake: Rake = 15,
   stage_height: StageHeight = 0,
+  stage: Stage = Stage {},
+  seats_across: SeatsAcross = 14,
 }
 
 pub House is Json
 
 pub fn House.new(layout: Layout, rows: RowCount) -> House {
+  House { layout, rows, seats: [] }.laid_out()
+}
+
+// The same house, with its seats in rows round its stage.
+pub fn House.laid_out(self) -> House {
+  claim result == House { ..self, seats: result.seats }
+
   var seats = List<Seat>()
-  for row in 0..rows {
-    for index, at in places_in_row(layout, row) { seats.push(Seat { row, number: index + 1, at }) }
+  for row in 0..@rows {
+    for index, at in @places_in_row(row) { seats.push(Seat { row, number: index + 1, at }) }
   }
 
-  House { layout, rows, seats }
+  House { ..self, seats }
 }
 
 // The numbers run along the front, and then on round the stage.
-fn places_in_row(layout: Layout, row: Row) -> List<Spot> {
-  gap = front_gap + row * row_spacing
-  var places = spread(14).map(x => Spot { x, y: stage.bottom + gap })
-  if layout.has_sides {
-    places += spread(8).map(y => Spot { x: stage.right + gap, y: -y })
+fn House.places_in_row(self, row: Row) -> List<Spot> {
+  (edges, gap) = (@stage.edges(), front_gap + row * row_spacing)
+  (front, side) = (spread(@seats_across), spread(@stage.depth / seat_spacing))
+  var places = front.map(x => Spot { x, y: edges.bottom + gap })
+  if @layout.has_sides {
+    places += side.map(y => Spot { x: edges.right + gap, y: -y })
   }
 
-  if layout.has_back {
-    places += spread(14).map(x => Spot { x: -x, y: stage.top - gap })
-  }
+  if @layout.has_back { places += front.map(x => Spot { x: -x, y: edges.top - gap }) }
 
-  if layout.has_sides {
-    places += spread(8).map(y => Spot { x: stage.left - gap, y })
-  }
+  if @layout.has_sides { places += side.map(y => Spot { x: edges.left - gap, y }) }
 
   places
 }
@@ -73,23 +83,23 @@ fn spread(count: Size) -> List<Int> {
   List.filled_by(count, index => (2 * index - count + 1) * seat_spacing / 2)
 }
 
-pub fn House.lay_out(edit self, layout: Layout, rows: RowCount) {
-  self = House { ..House(layout, rows), rake: @rake, stage_height: @stage_height }
-}
-
-pub fn House.is_arranged_by_hand(self) -> Bool { @seats != House(@layout, @rows).seats }
+pub fn House.is_arranged_by_hand(self) -> Bool { @seats != @laid_out().seats }
 
 // The walls of the room. They don't follow the seats, so the plan holds still while one is dragged.
 pub fn House.room(self) -> Bounds {
+  (edges, wings) = (@stage.edges(), @stage.with_wings())
   (seating, margin) = (front_gap + @rows * row_spacing - 25, 40)
-  across = if @layout.has_sides { stage.right + seating } else { stage_and_wings.right + margin }
-  top = if @layout.has_back { stage.top - seating } else { stage_and_wings.top - margin }
-  Bounds { left: -across, top, right: across, bottom: stage.bottom + seating }
+  beside = if @layout.has_sides { edges.right + seating } else { wings.right + margin }
+
+  // The front rows can be wider than the stage and all that's beside it.
+  across = max(beside, @seats_across * seat_spacing / 2 + margin)
+  top = if @layout.has_back { edges.top - seating } else { wings.top - margin }
+  Bounds { left: -across, top, right: across, bottom: edges.bottom + seating }
 }
 
 // Adds a seat to the front row, and leaves it at the edge of the stage to be dragged into place.
 pub fn House.add_seat(edit self) {
-  places = spread(14).map(x => Spot { x, y: stage.bottom + front_gap / 2 })
+  places = spread(@seats_across).map(x => Spot { x, y: @stage.edges().bottom + front_gap / 2 })
   at = places.first_where(place => @seats.all(seat => seat.at != place)) else places[0]
   @seats.push(Seat { row: 0, number: @next_number(0), at })
 }

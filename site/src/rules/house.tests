@@ -1,7 +1,13 @@
 test "every layout's seats are in the room, off the stage, apart and differently named" {
-  hall = House(each(Layout.all), each(1, 6))
+  stage = each(Stage { width: 400, depth: 300 }, Stage {}, Stage { width: 1600, depth: 1200 })
+  hall = House {
+    ..House(each(Layout.all), each(1, 6, 15)),
+    stage,
+    seats_across: each(4, 14, 30),
+  }.laid_out()
+
   for index, seat in hall.seats {
-    expect hall.room().has(seat.at) and not stage_and_wings.has(seat.at)
+    expect hall.room().has(seat.at) and not stage.with_wings().has(seat.at)
     expect hall.seats[..index].all(
       other => other.label() != seat.label() and other.at.distance_to(seat.at) >= 60
     )
@@ -29,7 +35,44 @@ test "neighbors in a row are named as a run" {
 }
 
 test "a new layout keeps the rake and the stage's height" {
-  var hall = House { ..House(:end_on, 1), rake: 20, stage_height: 60 }
-  hall.lay_out(:thrust, 2)
+  hall =
+    House { ..House(:end_on, 1), rake: 20, stage_height: 60, layout: :thrust, rows: 2 }.laid_out()
   expect hall.seats.size == 60 and hall.eye(hall.seats[59]).z == 75
+}
+
+test "the seats are laid out from the stage's edges" {
+  hall = House {
+    ..House(:end_on, 10),
+    stage: Stage { width: 1200, depth: 800 },
+    seats_across: 20,
+  }.laid_out()
+
+  expect hall.seats.size == 200 and not hall.is_arranged_by_hand()
+  expect [0, 199].map(index => (hall.seats[index].label(), hall.seats[index].at))
+    == [("A1", Spot { x: -570, y: 510 }), ("J20", Spot { x: 570, y: 1230 })]
+
+  thrust = House { ..hall, layout: :thrust }.laid_out()
+  expect thrust.seats.size == 460 and thrust.seats[20].at == Spot { x: 710, y: 360 }
+}
+
+test "a side has a seat for each full 60 cm of depth" {
+  (depth, beside) = each((300, 5), (350, 5), (550, 9), (600, 10), (1200, 20))
+  hall = House { ..House(:thrust, 1), stage: Stage { depth } }.laid_out()
+  expect hall.seats.size == 14 + 2 * beside
+}
+
+test "the first stage's room is as it was" {
+  expect House(:end_on, 4).room() == Bounds { left: -500, top: -340, right: 500, bottom: 655 }
+  expect House(:thrust, 1).room() == Bounds { left: -565, top: -340, right: 565, bottom: 415 }
+}
+
+test "a seat that's added to a small house is in the room, and off the stage" {
+  var hall = House {
+    ..House(:end_on, 1),
+    stage: Stage { width: 400, depth: 300 },
+    seats_across: 4,
+  }.laid_out()
+
+  hall.add_seat()
+  expect hall.seats[4].at == Spot { x: -90, y: 205 }
 }

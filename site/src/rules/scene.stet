@@ -172,14 +172,19 @@ pub fn Scene.remove_silent_actor(edit self, name: Str) {
   @script.untie_all(name)
 }
 
-pub fn Scene.add_piece(edit self, kind: Kind) { @furniture.push(Piece(kind, @free_spot())) }
+pub fn Scene.add_piece(edit self, kind: Kind) {
+  claim @furniture.last() is some(piece) and @house.stage.edges().has(piece.at)
+
+  @furniture.push(Piece(kind, @free_spot()))
+}
 
 // The place nearest the center that has elbow room, or failing that, the one with the most.
 fn Scene.free_spot(self) -> Spot {
+  claim @house.stage.edges().has(result)
+
   elbow_room = 160
   taken = @cast.map(actor => actor.opening.at) + @furniture.map(piece => piece.at)
-  grid = List.filled_by(45, index => Spot { x: index % 9 * 80 - 320, y: index / 9 * 90 - 180 })
-  best = grid.min_by(spot => {
+  best = @house.stage.arrival_spots().min_by(spot => {
     room = taken.map(other => spot.distance_to(other)).min() else elbow_room
     (-min(room, elbow_room), spot.x.abs() + spot.y.abs())
   })

@@ -177,3 +177,14 @@ fn move_count(scene: Scene) -> Int {
 test "a blocked scene reads back as it was saved" (seed: u32) {
   expect reopened(fixtures.busy_scene(seed)) == fixtures.busy_scene(seed)
 }
+
+test "new actors and pieces arrive on the smallest stage, each in a place of their own" {
+  hall = House { ..House(:end_on, 1), stage: ground.Stage { width: 400, depth: 300 } }.laid_out()
+  source =
+    ["ANN", "BO", "CY", "DI", "ED", "FLO", "GUS", "HAL"].map(name => "{name}: Here.").join("\n")
+  var scene = Scene("Crowd", source, [], hall)
+  scene.add_piece(:bench)
+  scene.add_piece(:chair)
+  spots = scene.cast.map(actor => actor.opening.at) + scene.furniture.map(piece => piece.at)
+  expect Set.of(spots).size == 10 and spots.all(spot => spot.x.abs() <= 200 and spot.y.abs() <= 150)
+}

@@ -1,7 +1,8 @@
 // Decides whether a solid stands between an eye and a face. It works in whole centimeters and exact
 // fractions, so no answer depends on rounding.
 
-pub type Cm = Int where -3000 <= it <= 3000
+// A sightline can be carried on for as far again, from one wall of the house through the other.
+pub type Cm = Int where -6300 <= it <= 6300
 
 // `z` is the height above the stage's floor.
 pub data Point { x: Cm, y: Cm, z: Cm }

@@ -3,7 +3,7 @@ import unicode
 import widgets/dialog
 import widgets/toasts
 import ../rules/furniture { Kind }
-import ../rules/house { Layout, RowCount }
+import ../rules/house { House, Layout, RowCount }
 import ../rules/script { Cue, Move, Retiming }
 import ./document
 import ./selection
@@ -70,5 +70,5 @@ pub fn lay_out_seats(layout: Layout, rows: RowCount) {
     }
   }
 
-  document.change(scene => scene.house.lay_out(layout, rows))
+  document.change(scene => scene.house = House { ..scene.house, layout, rows }.laid_out())
 }

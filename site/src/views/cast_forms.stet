@@ -65,7 +65,7 @@ pub view ActorForm(name: Str) {
         on.choose={document.change(it => it.cast[index].opening.posture = value)}
       />
       <small>
-        "Begins {actor.opening.at.area()}. To change that, pick Opening places at the top of the script, and drag."
+        "Begins {actor.opening.at.area(document.scene.house.stage)}. To change that, pick Opening places at the top of the script, and drag."
       </small>
     </PickedForm>
   </div>

@@ -1,7 +1,6 @@
 // A sheet for each actor, to print and hand out.
 import icons { Icon }
 import ../rules/cue_sheet { Entry }
-import ../rules/ground { stage }
 import ../rules/walks { Track }
 import ../state/document
 import ./symbols { Footprint, WalkArrow }
@@ -29,7 +28,9 @@ view Sheet(track: Track) {
     <h3>{track.actor.name}</h3>
     <small>{document.saved.title}</small>
     <Route track={track}/>
-    <p class="opening">"Begin {@opening.at.area()}, {@opening.posture.state}."</p>
+    <p class="opening">
+      "Begin {@opening.at.area(document.saved.house.stage)}, {@opening.posture.state}."
+    </p>
     if @entries.is_empty() { <p>"You have no moves in this scene."</p> }
     <ol>
       for entry in @entries key (entry.cue.line, entry.cue.word) {
@@ -54,14 +55,23 @@ pub view Prompt(entry: Entry) {
 }
 
 view Route(track: Track) {
+  live stage = document.saved.house.stage.edges()
+  live wings = document.saved.house.stage.with_wings()
+
   <svg
     class="route"
-    viewBox="-500 -335 1000 670"
+    viewBox="{@wings.left - 40} {@wings.top - 35} {@wings.width() + 80} {@wings.depth() + 70}"
     role="img"
     aria-label="{track.actor.name}’s route, with upstage at the top"
   >
-    <rect class="boards" x={stage.left} y={stage.top} width={stage.width()} height={stage.depth()}/>
-    <text class="edge" y={stage.top - 30}>"UPSTAGE"</text>
+    <rect
+      class="boards"
+      x={@stage.left}
+      y={@stage.top}
+      width={@stage.width()}
+      height={@stage.depth()}
+    />
+    <text class="edge" y={@stage.top - 30}>"UPSTAGE"</text>
     for index, piece in document.saved.furniture key index {
       <g opacity="0.25" transform="translate({piece.at.x} {piece.at.y})">
         <Footprint piece={piece}/>

@@ -1,7 +1,7 @@
 // The ground plan. One unit of the drawing is a centimeter.
 import ../rules/arranging { Thing }
 import ../rules/cast { Figure }
-import ../rules/ground { Spot, stage }
+import ../rules/ground { Bounds, Spot }
 import ../rules/walks { Track, Walk }
 import ../state/commands
 import ../state/document
@@ -24,7 +24,7 @@ pub view Plan() {
     on.pointerup={dragging.release(event)}
     on.pointercancel={dragging.cancel()}
   >
-    <Boards/>
+    <Boards stage={document.scene.house.stage.edges()}/>
     if moment.tableau.speaker is some(speaker) { <Light speaker={speaker}/> }
     for index, piece in document.scene.furniture key index {
       <Placed thing={:piece(index)} at={piece.at} label={piece.name}>
@@ -112,13 +112,13 @@ view Watcher(at: Spot) {
   </g>
 }
 
-view Boards() {
+view Boards(stage: Bounds) {
   <g class="boards" aria-hidden="true">
     <rect x={stage.left} y={stage.top} width={stage.width()} height={stage.depth()} rx="6"/>
-    for meter in 1..stage.width() / 100 {
+    for meter in 1..stage.width().ceil_div(100) {
       <path d="M {stage.left + meter * 100} {stage.top} V {stage.bottom}"/>
     }
-    for meter in 1..stage.depth() / 100 {
+    for meter in 1..stage.depth().ceil_div(100) {
       <path d="M {stage.left} {stage.top + meter * 100} H {stage.right}"/>
     }
     <text x="0" y={stage.top - 18}>"UPSTAGE"</text>

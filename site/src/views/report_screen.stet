@@ -1,6 +1,5 @@
 // The sightlines of the whole scene, by seat and by line.
 import extra/data_table
-import ../rules/ground { stage }
 import ../rules/report { LostLine }
 import ../rules/script { Cue }
 import ../state/document
@@ -73,6 +72,7 @@ fn show_worst_moment(row: LostLine) {
 
 view SeatMap() {
   live room = document.saved.house.room()
+  live stage = document.saved.house.stage.edges()
   live most_lost = max(document.surveyed.words_lost.max() else 0, 1)
 
   <figure>
@@ -83,10 +83,10 @@ view SeatMap() {
     >
       <rect
         class="boards"
-        x={stage.left}
-        y={stage.top}
-        width={stage.width()}
-        height={stage.depth()}
+        x={@stage.left}
+        y={@stage.top}
+        width={@stage.width()}
+        height={@stage.depth()}
         rx="6"
       />
       for index, piece in document.saved.furniture key index {

@@ -1,19 +1,12 @@
 // The stage as it's seen from one seat.
 import ../rules/cast { Figure }
 import ../rules/furniture { Piece }
-import ../rules/ground { Spot, stage }
+import ../rules/ground { Bounds, Spot }
 import ../rules/house { Seat }
 import ../rules/perspective { Camera, Corner, Projected, picture_height, picture_width }
 import ../state/document
 import ../state/moment
 import ../state/selection
-
-const stage_floor: List<Corner> = [
-  (stage.left, stage.top),
-  (stage.right, stage.top),
-  (stage.right, stage.bottom),
-  (stage.left, stage.bottom),
-].map(((x, y)) => Corner { x: F64(x), y: F64(y), z: 0.0 })
 
 pub view SeatView() {
   live seats = document.scene.house.seats
@@ -60,7 +53,7 @@ view Picture(seat: Seat) {
     role="img"
     aria-label="The stage from seat {seat.label()}"
   >
-    <polygon class="boards" points={@camera.polygon(stage_floor)}/>
+    <polygon class="boards" points={@camera.polygon(corners_of(document.scene.house.stage.edges()))}/>
     for index, subject in @subjects key index {
       match subject {
         :piece(piece) => <Furnishing piece={piece} camera={@camera}/>
@@ -75,6 +68,15 @@ view Picture(seat: Seat) {
       <circle class="ring" transform={standing_on(feet)} cy={-speaker.face().z} r="22"/>
     }
   </svg>
+}
+
+fn corners_of(stage: Bounds) -> List<Corner> {
+  [
+    (stage.left, stage.top),
+    (stage.right, stage.top),
+    (stage.right, stage.bottom),
+    (stage.left, stage.bottom),
+  ].map(((x, y)) => Corner { x: F64(x), y: F64(y), z: 0.0 })
 }
 
 fn standing_on(feet: Projected) -> Text { "translate({feet.x} {feet.y}) scale({feet.scale})" }
