@@ -171,7 +171,7 @@ test "a pasted scene gets the seats as they are when it opens" {
   paste(first)
   second = open_tab("/")
   second.click("Seats")
-  second.click("2")
+  second.type("Rows", "2")
   for _ in 0..2 { first.click(just_replace) }
   expect saved_scene(first) == cy_scene(House(:end_on, 2))
 }

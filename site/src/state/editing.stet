@@ -3,7 +3,9 @@ import unicode
 import widgets/dialog
 import widgets/toasts
 import ../rules/furniture { Kind }
-import ../rules/house { House, Layout, RowCount }
+import ../rules/house { House }
+import ../rules/resizing
+import ../rules/scene { Scene }
 import ../rules/script { Cue, Move, Retiming }
 import ./document
 import ./selection
@@ -58,17 +60,38 @@ pub fn set_seat_row(index: Size, row: house.Row) {
   selection.watch_from(index)
 }
 
-pub fn lay_out_seats(layout: Layout, rows: RowCount) {
-  if document.saved.house.is_arranged_by_hand() {
-    detail = "The seats that you moved, added or removed will go back into rows."
-    if not await dialog.confirm(
-      "Lay the seats out afresh?",
-      detail: detail,
-      accept: "Lay them out",
-    ) {
-      return
+// Changes the stage or the number of seats, and lays the seats out afresh.
+pub fn refit(adjust: fn(edit House)) {
+  // Another tab can change the scene while we ask, so a yes only covers the one that was there.
+  var agreed: Scene? = none
+  loop {
+    asked_about = copy document.saved
+    var hall = copy asked_about.house
+    adjust(edit hall)
+    if asked_about == agreed {
+      return document.change(scene => resizing.refit(edit scene, hall))
     }
+
+    if not await agrees_to_refit(asked_about, hall) { return }
+    agreed = asked_about
+  }
+}
+
+// Asks only if something would be lost.
+fn agrees_to_refit(scene: Scene, hall: House) -> Bool {
+  squeezed = resizing.count_squeezed(scene, hall.stage)
+  is_arranged = scene.house.is_arranged_by_hand()
+  about_seats = "The seats that you moved, added or removed will go back into rows."
+  if squeezed == 0 {
+    return not is_arranged
+      or await dialog.confirm("Lay the seats out afresh?", detail: about_seats, accept: "Lay them out")
   }
 
-  document.change(scene => scene.house = House { ..scene.house, layout, rows }.laid_out())
+  about_places = "Any opening place, mark or piece that’s past the new edge will come in to it."
+  await dialog.confirm(
+    "Bring {squeezed.with_noun("place")} in to the new edge?",
+    detail: if is_arranged { "{about_places} {about_seats}" } else { about_places },
+    accept: "Resize the stage",
+    decline: "Go back",
+  )
 }

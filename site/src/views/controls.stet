@@ -39,6 +39,16 @@ pub view Choice(label: Str, options: [Text], chosen: Int, on.choose: Size) {
   </div>
 }
 
+// A choice from too many options for a button each.
+pub view Dropdown(label: Str, options: [Text], chosen: Size, on.choose: Size) {
+  <label class="setting">
+    <span>{label}</span>
+    <select value={chosen} on.change={await on.choose(value)}>
+      for index, option in options key index { <option value="{index}">{option}</option> }
+    </select>
+  </label>
+}
+
 pub view PostureChoice(label: Str, chosen: Posture, on.choose: Posture) {
   <Choice
     label={label}

@@ -6,11 +6,13 @@ import ./furniture_forms { FurnitureList, PieceForm }
 import ./move_form { MoveForm }
 import ./seat_forms { HouseForm, SeatForm }
 import ./seat_view { SeatView }
+import ./stage_form { StageForm }
 
 table Topic | label: Str {
   cast      | "Cast"
   furniture | "Furniture"
   seats     | "Seats"
+  stage     | "Stage"
 }
 
 var topic = Topic.cast
@@ -44,6 +46,7 @@ view Topics() {
         :cast => <CastList/>
         :furniture => <FurnitureList/>
         :seats => <HouseForm/>
+        :stage => <StageForm/>
       }
     </tabs.Panel>
   </div>

@@ -79,9 +79,9 @@ test "a silent part is added once, and can be removed" {
 test "a new layout asks before it undoes seats that were arranged by hand" {
   tab = open_pillar_scene()
   tab.click("Seats")
-  tab.click("2")
+  tab.type("Rows", "2")
   tab.click("Add a seat")
-  tab.click("C")
+  tab.type("Row", "C")
   expect tab.has_text(css(".picked"), "145 cm above") and tab.texts(css(".seat"))[28..] == ["C1"]
   tab.click("Done")
   tab.type("Layout", "Thrust")
@@ -108,7 +108,7 @@ test "steeper rows let the second see over a piece that still hides the first" {
   tab.type("Height", "155")
   tab.click("Done")
   tab.click("Seats")
-  tab.click("2")
+  tab.type("Rows", "2")
   expect shaded_seats(tab) == ["A7", "A8", "B7", "B8"]
   tab.type("Row rise", "50")
   expect shaded_seats(tab) == ["A7", "A8"]

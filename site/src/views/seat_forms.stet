@@ -2,22 +2,28 @@ import icons { Icon }
 import ../rules/house { Layout }
 import ../state/document
 import ../state/editing
-import ./controls { Choice, PickedForm, Slider }
+import ./controls { Dropdown, PickedForm, Slider }
 
 pub view HouseForm() {
   live hall = document.scene.house
 
   <label class="setting">
     <span>"Layout"</span>
-    <select value={@hall.layout} on.change={await editing.lay_out_seats(value, @hall.rows)}>
+    <select value={@hall.layout} on.change={await editing.refit(it => it.layout = value)}>
       for layout in Layout.all { <option value={layout.name}>{layout.label}</option> }
     </select>
   </label>
-  <Choice
+  <Dropdown
     label="Rows"
-    options={List.filled_by(house.most_rows, index => "{index + 1}")}
+    options={numerals(1, house.most_rows)}
     chosen={@hall.rows - 1}
-    on.choose={await editing.lay_out_seats(@hall.layout, value + 1)}
+    on.choose={await editing.refit(it => it.rows = value + 1)}
+  />
+  <Dropdown
+    label="Seats across"
+    options={numerals(house.fewest_across, house.most_across)}
+    chosen={@hall.seats_across - house.fewest_across}
+    on.choose={await editing.refit(it => it.seats_across = value + house.fewest_across)}
   />
   <Slider
     label="Row rise"
@@ -38,11 +44,15 @@ pub view HouseForm() {
   <button class="small" on.click={editing.add_seat()}><Icon name={icons.plus}/>"Add a seat"</button>
 }
 
+fn numerals(least: Size, most: Size) -> List<Text> {
+  List.filled_by(most - least + 1, index => "{least + index}")
+}
+
 pub view SeatForm(index: Size) {
   seat = document.scene.house.seats.get(index) else return
 
   <PickedForm title="Seat {seat.label()}" removal="Remove this seat">
-    <Choice
+    <Dropdown
       label="Row"
       options={List.filled_by(house.most_rows, row => house.row_letter(row))}
       chosen={seat.row}
