@@ -27,12 +27,14 @@ pub proof fn nothing_behind_hides_the_speaker(
   claim not masking.is_in_the_way(name, eye, speaker, figures, furniture)
 
   prove every piece in furniture {
-    piece.name != name or not piece.solid().is_met_before(eye, speaker.face())
+    piece.name != name or not piece.solid(piece.level_among(furniture)).is_met_before(eye, speaker.face())
   } by {
-    box_behind_is_clear(piece.solid(), piece, eye, speaker.face())
+    level = piece.level_among(furniture)
+    box_behind_is_clear(piece.solid(level), piece, level, eye, speaker.face())
     cylinder_behind_is_clear(
-      piece.solid(),
+      piece.solid(level),
       piece.at,
+      level,
       piece.width,
       piece.height,
       eye,
@@ -47,12 +49,13 @@ pub proof fn nothing_behind_hides_the_speaker(
     cylinder_behind_is_clear(
       figure.solids()[0],
       figure.at,
+      figure.level,
       50,
       figure.top - 24,
       eye,
       speaker.face(),
     )
-    cylinder_behind_is_clear(figure.solids()[1], figure.at, 24, figure.top, eye, speaker.face())
+    cylinder_behind_is_clear(figure.solids()[1], figure.at, figure.level, 24, figure.top, eye, speaker.face())
   }
 }
 

@@ -1,5 +1,6 @@
 // The actors, and the room that their bodies take up.
 import json { Json }
+import ./furniture { Level, Piece, is_footing, level_at }
 import ./ground { Spot }
 import ./script { Posture }
 import ./shapes
@@ -18,10 +19,11 @@ pub data Stance { at: Spot, posture: Posture = :stand }
 pub data Actor { name: Text, height: Height = 172, opening: Stance }
 pub Actor is Json
 
-// An actor at one moment. `top` is the height of the top of their head.
-pub data Figure { name: Text, at: Spot, posture: Posture, top: Top }
+// An actor at one moment. Their feet are at `level`, and the top of their head is `top` above that.
+pub data Figure { name: Text, at: Spot, level: Level, posture: Posture, top: Top }
 
-pub fn Actor.figure(self, stance: Stance) -> Figure {
+pub fn Actor.figure(self, stance: Stance, furniture: [Piece]) -> Figure {
+  claim is_footing(result.level, stance.at, furniture)
   claim result.name == @name and result.at == stance.at and result.posture == stance.posture
   claim result.top == match stance.posture {
     :stand => @height
@@ -32,21 +34,23 @@ pub fn Actor.figure(self, stance: Stance) -> Figure {
   Figure {
     name: @name,
     at: stance.at,
+    level: level_at(stance.at, furniture),
     posture: stance.posture,
     top: @height * stance.posture.percent / 100,
   }
 }
 
 pub fn Figure.face(self) -> Point {
-  claim result.x == @at.x and result.y == @at.y and result.z == @top - 12
+  claim result.x == @at.x and result.y == @at.y and result.z == @level + @top - 12
 
-  Point { x: @at.x, y: @at.y, z: @top - head_size / 2 }
+  Point { x: @at.x, y: @at.y, z: @level + @top - head_size / 2 }
 }
 
 // The body up to the shoulders, and the head.
 pub fn Figure.solids(self) -> List<Solid> {
   claim result.size == 2
-  claim shapes.is_round(result[0], @at, 50, @top - 24) and shapes.is_round(result[1], @at, 24, @top)
+  claim shapes.is_round(result[0], @at, @level, 50, @top - 24)
+  claim shapes.is_round(result[1], @at, @level, 24, @top)
 
-  [solids.column(@at, shoulder_width, @top - head_size), solids.column(@at, head_size, @top)]
+  [solids.column(@at, @level, shoulder_width, @top - head_size), solids.column(@at, @level, head_size, @top)]
 }

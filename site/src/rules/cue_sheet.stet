@@ -134,13 +134,16 @@ fn warnings(scene: Scene, walk: Walk) -> List<Text> {
     found.push("Starts {wording.seconds(walk.delay())} late, once the walk before it ends.")
   }
 
-  // It's fine to start or end on a piece, as when someone sits.
+  // It's fine to start or end on a piece, as when someone sits. This goes by the plan alone, so
+  // each piece is taken as it would be on the floor.
   (from, to) = (
     Point { x: walk.from.x, y: walk.from.y, z: 0 },
     Point { x: walk.move.to.x, y: walk.move.to.y, z: 0 },
   )
   crossed = scene.furniture.filter(
-    piece => piece.solid().is_between(from, to) and not piece.solid().holds(from)
+    piece => piece.kind != :platform
+      and piece.solid(0).is_between(from, to)
+      and not piece.solid(0).holds(from)
   )
   if not crossed.is_empty() {
     found.push("Goes through {wording.list_of(crossed.map(piece => piece.name))}.")

@@ -1,8 +1,8 @@
 // Scenes that are small enough to work out by hand, and others that are drawn from a seed.
 import random
 import ./cast { Actor, Stance }
-import ./furniture { Kind, Piece }
-import ./ground { Spot, Stage }
+import ./furniture { Kind, Measure, Piece }
+import ./ground { Coordinate, Spot, Stage }
 import ./house { House, Layout }
 import ./scene { Scene }
 import ./script { Cue, Gait, Move, Pace, Posture }
@@ -33,6 +33,28 @@ pub fn pillar_scene() -> Scene {
     gait: :hurry,
   })
 
+  scene
+}
+
+// Ann is at the center. Bo is 120 cm downstage of her, where he hides her from A7 and A8.
+pub fn upstaged(furniture: List<Piece>) -> Scene {
+  var scene = Scene { ..behind_pillar(duet_source), furniture }
+  scene.cast[1].opening.at = Spot { x: 0, y: 120 }
+  scene
+}
+
+// The same, with Bo out of the way.
+pub fn alone_with(furniture: List<Piece>) -> Scene { Scene { ..behind_pillar(duet_source), furniture } }
+
+pub fn platform(height: Measure, x: Coordinate = 0, y: Coordinate = 0, width: Measure = 200, depth: Measure = 100) -> Piece {
+  Piece { ..Piece(:platform, Spot { x, y }), width, depth, height }
+}
+
+// On "Who", Ann walks a meter downstage, to the center of a platform that's 60 cm high.
+pub fn dais_scene() -> Scene {
+  var scene = upstaged([Piece { ..platform(60), name: "Dais" }])
+  scene.cast[0].opening.at.y = -100
+  scene.script.tie(Cue { line: 0, word: 0 }, "Ann", Move { to: Spot { x: 0, y: 0 } })
   scene
 }
 

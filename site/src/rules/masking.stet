@@ -15,7 +15,7 @@ pub spec fn is_in_the_way(
   figures: [Figure],
   furniture: [Piece],
 ) -> Bool {
-  (any piece in furniture { piece.name == name and piece.hides(eye, speaker.face()) })
+  (any piece in furniture { piece.name == name and piece.hides(piece.level_among(furniture), eye, speaker.face()) })
     or any figure in figures {
       figure.name == name
         and name != speaker.name
@@ -43,9 +43,9 @@ pub fn blockers(
   // No seat is told that it can see through a tall object, however close the speaker is to it.
   claim every i, seat in house.seats {
     every piece in furniture {
-      if piece.kind is :screen | :wardrobe | :pillar | :tree and any along: Fraction {
+      if piece.kind is :screen | :wardrobe | :pillar | :tree | :platform and any along: Fraction {
         along.part < along.whole
-          and piece.solid().fills(sight.place_along(house.eye(seat), speaker.face(), along))
+          and piece.solid(piece.level_among(furniture)).fills(sight.place_along(house.eye(seat), speaker.face(), along))
       } {
         result[i] is not none
       }
@@ -59,7 +59,7 @@ pub fn blockers(
 
   pieces = furniture.map(piece => Obstacle {
     name: piece.name,
-    solids: [piece.solid()],
+    solids: [piece.solid(piece.level_among(furniture))],
     can_be_hidden_in: piece.kind.can_be_hidden_in(),
   })
 

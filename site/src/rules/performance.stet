@@ -1,5 +1,6 @@
 // A scene as it would be played: when each word comes, and where everyone is at any moment.
 import ./cast { Figure }
+import ./furniture { Piece, is_footing }
 import ./house { Seat }
 import ./masking
 import ./scene { Scene }
@@ -11,6 +12,7 @@ import ./walks { Track }
 pub type Performance {
   pub readonly beats: List<Beat>,
   pub readonly tracks: List<Track>,
+  pub readonly furniture: List<Piece>,
   pub readonly length: Int,
 }
   claim timing.are_in_order(@beats)
@@ -22,6 +24,7 @@ pub type Performance {
 
 pub fn Performance.new(scene: Scene) -> Performance {
   claim result.tracks.map(track => track.actor) == scene.cast
+  claim result.furniture == scene.furniture
   claim result.beats == timing.beats_of(scene.script)
   claim every beat in result.beats { beat.speaker == scene.script.speaker_of(beat.cue) }
 
@@ -48,7 +51,7 @@ pub fn Performance.new(scene: Scene) -> Performance {
 
   beats = timing.beats_of(scene.script)
   tracks = scene.cast.map(actor => Track(actor, scene.script, beats))
-  Performance { beats, tracks, length: length_of(scene, beats, tracks) }
+  Performance { beats, tracks, furniture: scene.furniture, length: length_of(scene, beats, tracks) }
 }
 
 // The scene runs until its last pause and its last walk are both over.
@@ -84,9 +87,11 @@ pub fn Performance.tableau_at(self, time: Int) -> Tableau {
   // Everyone is on the plan, where their walks have put them.
   claim result.figures.size == @tracks.size
   claim every i, track in @tracks {
-    result.figures[i] == track.actor.figure(track.stance_at(time))
+    result.figures[i] == track.actor.figure(track.stance_at(time), @furniture)
   }
 
+  // Nobody is ever sunk in a platform, or in the air, even partway through a walk.
+  claim every figure in result.figures { is_footing(figure.level, figure.at, @furniture) }
   claim if result.speaker is some(figure) { result.figures.has(figure) }
 
   claim every beat in @beats {
@@ -100,7 +105,7 @@ pub fn Performance.tableau_at(self, time: Int) -> Tableau {
     }
   }
 
-  figures = @tracks.map(track => track.actor.figure(track.stance_at(time)))
+  figures = @tracks.map(track => track.actor.figure(track.stance_at(time), @furniture))
   name = @beat_at(time)?.speaker
   Tableau { figures, speaker: figures.first_where(figure => figure.name == name) }
 }

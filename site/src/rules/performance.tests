@@ -1,4 +1,4 @@
-import ./fixtures { pillar_scene }
+import ./fixtures { alone_with, dais_scene, pillar_scene, platform, upstaged }
 import ./furniture { Kind, Piece }
 import ./ground { Spot }
 
@@ -67,4 +67,80 @@ test "a speaker isn't hidden by a piece that they're on, however high its back i
   kind = each(Kind.chair, Kind.bench, Kind.sofa, Kind.dining_table, Kind.plinth)
   scene.furniture = [Piece { ..Piece(kind, Spot { x: 0, y: 0 }), height: 200 }]
   expect hidden_at(scene, 1000) == []
+}
+
+const behind_bo: List<Text> = ["A7 Bo", "A8 Bo"]
+
+fn levels_at(scene: Scene, time: Int) -> List<Int> {
+  Performance(scene).tableau_at(time).figures.map(figure => figure.level)
+}
+
+test "a speaker stands on the highest platform, and platforms don't stack" {
+  cases: List<(List<Int>, Int)> = [
+    ([], 0),
+    ([20], 20),
+    ([60], 60),
+    ([20, 60], 60),
+    ([60, 20], 60),
+    ([30, 30], 30),
+  ]
+  (heights, level) = each(cases)
+  scene = upstaged(heights.map(height => platform(height)))
+  expect levels_at(scene, 1000) == [level, 0]
+  expect hidden_at(scene, 1000) == behind_bo.filter(_ => level < 60)
+}
+
+test "a platform raises someone who sits by just its height" {
+  var scene = upstaged([platform(60)])
+  scene.cast[0].opening.posture = :sit
+  expect Performance(scene).tableau_at(1000).speaker?.face().z == 60 + 129 - 12
+  expect hidden_at(scene, 1000) == behind_bo
+}
+
+test "someone in the way is raised too, even by a platform's edge" {
+  expect hidden_at(upstaged([platform(60, depth: 240)]), 1000) == behind_bo
+  expect hidden_at(upstaged([platform(60, depth: 230)]), 1000) == []
+}
+
+test "a platform raises whoever is over it as it's turned" {
+  turned = Piece { ..platform(60, x: 60, y: 60, depth: 20), turn: each(3, 9) }
+  expect levels_at(upstaged([turned]), 0) == if turned.turn == 3 { [60, 0] } else { [0, 60] }
+}
+
+test "only a platform raises anyone" {
+  piece = Piece(each(Kind.all), Spot { x: 0, y: 0 })
+  expect levels_at(upstaged([piece]), 0)[0] == if piece.kind == :platform { 40 } else { 0 }
+}
+
+test "a walker is raised from the moment that they reach a platform" {
+  expect hidden_at(dais_scene(), 1450) == behind_bo and hidden_at(dais_scene(), 1550) == []
+  expect [1499, 1500].map(time => levels_at(dais_scene(), time)[0]) == [0, 60]
+}
+
+test "a piece that stands on a platform hides more" {
+  (plinth, riser) = (Piece(:plinth, Spot { x: 0, y: 150 }), platform(80, y: 150))
+  expect hidden_at(alone_with([plinth]), 1000) == [] and hidden_at(alone_with([riser]), 1000) == []
+  expect hidden_at(alone_with([plinth, riser]), 1000) == ["A7 Plinth", "A8 Plinth"]
+}
+
+test "a platform hides someone who stands well back on it" {
+  var scene =
+    alone_with([Piece { ..platform(300, y: -100, width: 400, depth: 300), name: "Balcony" }])
+  expect hidden_at(scene, 1000) == []
+  scene.cast[0].opening.at.y = -240
+  expect hidden_at(scene, 1000) == scene.house.seats.map(seat => "{seat.label()} Balcony")
+}
+
+test "the seats see under a piece that overhangs its platform" {
+  tower = platform(200, x: 150, y: 150, width: 60, depth: 60)
+  bench = Piece { ..Piece(:bench, tower.at), width: 400 }
+  lost: List<Text> = ["A12 Platform", "A13 Platform", "A14 Platform"]
+  expect hidden_at(alone_with([tower]), 1000) == lost
+  expect hidden_at(alone_with([tower, bench]), 1000) == lost
+}
+
+test "the seats see under an actor who overhangs a platform" {
+  // The sightlines from A7 and A8 pass 10 cm to each side of Bo's center.
+  expect hidden_at(upstaged([platform(200, y: 120, width: 5, depth: 5)]), 1000) == []
+  expect hidden_at(upstaged([platform(100, y: 120, width: 5, depth: 5)]), 1000) == behind_bo
 }

@@ -131,12 +131,12 @@ pub fn Camera.back_to_front(self, figures: [Figure], pieces: [Piece]) -> List<Su
 // The middle of a long piece may be nearer than someone who's in front of its end, or farther than
 // someone who's behind it. So its distance is bent to fit the people that it lines up with.
 fn Camera.distance_among(self, piece: Piece, figures: [Figure]) -> F64 {
-  (solid, from) = (piece.solid(), Point { ..@eye, z: 0 })
+  (solid, from) = (piece.solid(0), Point { ..@eye, z: 0 })
   var range = distance(@eye, piece.at)
   for figure in figures {
     feet = Point { ..figure.face(), z: 0 }
     beyond = Point { x: 2 * feet.x - from.x, y: 2 * feet.y - from.y, z: 0 }
-    if piece.hides(from, feet) {
+    if piece.hides(0, from, feet) {
       range = min(range, distance(@eye, figure.at) - 1.0)
     } else if solid.is_between(beyond, from) {
       range = max(range, distance(@eye, figure.at) + 1.0)

@@ -18,7 +18,7 @@ test "a tall block that's seen square on shows only its front" {
 
 test "someone behind the end of a long screen is drawn first, though its middle is farther" {
   screen = Piece { ..Piece(:screen, Spot { x: 240, y: 30 }), width: 500 }
-  figure = Actor { name: "Ann", opening: Stance { at: center } }.figure(Stance { at: center })
+  figure = Actor { name: "Ann", opening: Stance { at: center } }.figure(Stance { at: center }, [])
   expect camera().back_to_front([figure], [screen])
     == [Subject.figure(figure), Subject.piece(screen)]
 }
@@ -26,6 +26,6 @@ test "someone behind the end of a long screen is drawn first, though its middle 
 test "a tree is drawn over someone who's inside it, and a sofa under them" {
   (kind, is_over) = each((furniture.Kind.tree, true), (furniture.Kind.sofa, false))
   piece = Piece(kind, Spot { x: 0, y: -20 })
-  figure = Actor { name: "Ann", opening: Stance { at: center } }.figure(Stance { at: center })
+  figure = Actor { name: "Ann", opening: Stance { at: center } }.figure(Stance { at: center }, [])
   expect (camera().back_to_front([figure], [piece])[1] == Subject.piece(piece)) == is_over
 }

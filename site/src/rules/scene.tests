@@ -183,7 +183,7 @@ test "new actors and pieces arrive on the smallest stage, each in a place of the
   source =
     ["ANN", "BO", "CY", "DI", "ED", "FLO", "GUS", "HAL"].map(name => "{name}: Here.").join("\n")
   var scene = Scene("Crowd", source, [], hall)
-  scene.add_piece(:bench)
+  scene.add_piece(:platform)
   scene.add_piece(:chair)
   spots = scene.cast.map(actor => actor.opening.at) + scene.furniture.map(piece => piece.at)
   expect Set.of(spots).size == 10 and spots.all(spot => spot.x.abs() <= 200 and spot.y.abs() <= 150)

@@ -37,16 +37,22 @@ pub spec fn heading(steps: Int) -> Arrow {
   }
 }
 
+// Whether a place is no lower than `base`, and at most `height` above that.
+pub spec fn is_level_with(place: Place, base: Int, height: Int) -> Bool {
+  base * place.parts <= place.z <= (base + height) * place.parts
+}
+
 pub spec fn is_in_box(
   place: Place,
   center: Spot,
+  base: Int,
   width: Int,
   depth: Int,
   height: Int,
   turn: Int,
 ) -> Bool {
   out = arrow_to(place, center)
-  place.z <= height * place.parts
+  is_level_with(place, base, height)
     and 2 * out.along(heading(turn)).abs() <= 1000 * width * place.parts
     and 2 * out.along(heading(turn).quarter_turned()).abs() <= 1000 * depth * place.parts
 }
@@ -54,13 +60,14 @@ pub spec fn is_in_box(
 pub spec fn is_box(
   solid: Solid,
   center: Spot,
+  base: Int,
   width: Int,
   depth: Int,
   height: Int,
   turn: Int,
 ) -> Bool {
   every place: Place {
-    solid.fills(place) == is_in_box(place, center, width, depth, height, turn)
+    solid.fills(place) == is_in_box(place, center, base, width, depth, height, turn)
   }
 }
 
@@ -68,20 +75,21 @@ pub spec fn is_box(
 pub spec fn is_in_cylinder(
   place: Place,
   center: Spot,
+  base: Int,
   width: Int,
   height: Int,
   percent: Int,
 ) -> Bool {
   (out, across) = (arrow_to(place, center), percent * width * place.parts)
-  place.z <= height * place.parts and 200 * 200 * out.along(out) <= across * across
+  is_level_with(place, base, height) and 200 * 200 * out.along(out) <= across * across
 }
 
 // Whether the solid is this cylinder, to within 1% of its width.
-pub spec fn is_round(solid: Solid, center: Spot, width: Int, height: Int) -> Bool {
+pub spec fn is_round(solid: Solid, center: Spot, base: Int, width: Int, height: Int) -> Bool {
   (every place: Place {
-    if is_in_cylinder(place, center, width, height, 99) { solid.fills(place) }
+    if is_in_cylinder(place, center, base, width, height, 99) { solid.fills(place) }
   })
     and every place: Place {
-      if solid.fills(place) { is_in_cylinder(place, center, width, height, 101) }
+      if solid.fills(place) { is_in_cylinder(place, center, base, width, height, 101) }
     }
 }

@@ -11,7 +11,8 @@ pub live stand_in = figure_on_held_mark()
 fn figure_on_held_mark() -> Figure? {
   :mark(name, cue) = try dragging.held else return none
   move = try document.scene.script.move_on(cue, name)
-  document.played.track_of(name)?.actor.figure(Stance { at: move.to, posture: move.posture })
+  stance = Stance { at: move.to, posture: move.posture }
+  document.played.track_of(name)?.actor.figure(stance, document.scene.furniture)
 }
 
 pub live tableau = {

@@ -11,9 +11,9 @@ proof fn sightline_stops_at_the_face(spot: Spot, eye: Point, face: Point, along:
     == lead(spot, eye, face) * along.whole + (along.whole - along.part) * look.along(look)
 }
 
-proof fn box_behind_is_clear(solid: Solid, piece: Piece, eye: Point, face: Point) {
+proof fn box_behind_is_clear(solid: Solid, piece: Piece, base: Int, eye: Point, face: Point) {
   claim if is_box_behind(piece, eye, face)
-      and shapes.is_box(solid, piece.at, piece.width, piece.depth, piece.height, piece.turn) {
+      and shapes.is_box(solid, piece.at, base, piece.width, piece.depth, piece.height, piece.turn) {
     not solid.is_met_before(eye, face)
   }
 
@@ -22,6 +22,7 @@ proof fn box_behind_is_clear(solid: Solid, piece: Piece, eye: Point, face: Point
     not shapes.is_in_box(
       place_along(eye, face, along),
       piece.at,
+      base,
       piece.width,
       piece.depth,
       piece.height,
@@ -69,19 +70,20 @@ proof fn is_out_of_box(
 proof fn cylinder_behind_is_clear(
   solid: Solid,
   center: Spot,
+  base: Int,
   width: Int,
   height: Int,
   eye: Point,
   face: Point,
 ) {
   claim if is_circle_behind(center, width, eye, face)
-      and shapes.is_round(solid, center, width, height) {
+      and shapes.is_round(solid, center, base, width, height) {
     not solid.is_met_before(eye, face)
   }
 
   if not is_circle_behind(center, width, eye, face) { return }
   prove every along: Fraction {
-    not shapes.is_in_cylinder(place_along(eye, face, along), center, width, height, 101)
+    not shapes.is_in_cylinder(place_along(eye, face, along), center, base, width, height, 101)
   } by {
     sightline_stops_at_the_face(center, eye, face, along)
     is_out_of_circle(

@@ -5,24 +5,24 @@ pub spec fn is_within_walls(out: Arrow, across: Int) -> Bool {
   every turn in 0..24 { out.along(heading(turn)) <= 500 * across }
 }
 
-pub proof fn many_walls_are_round(solid: Solid, center: Spot, width: Int, height: Int) {
+pub proof fn many_walls_are_round(solid: Solid, center: Spot, base: Int, width: Int, height: Int) {
   require width >= 0
   require every place: Place {
     solid.fills(place)
-      == (place.z <= height * place.parts
+      == (is_level_with(place, base, height)
         and is_within_walls(arrow_to(place, center), width * place.parts))
   }
 
-  claim is_round(solid, center, width, height)
+  claim is_round(solid, center, base, width, height)
 
   prove every place: Place {
-    if is_in_cylinder(place, center, width, height, 99) { solid.fills(place) }
+    if is_in_cylinder(place, center, base, width, height, 99) { solid.fills(place) }
   } by {
     circle_is_within_walls(arrow_to(place, center), width * place.parts)
   }
 
   prove every place: Place {
-    if solid.fills(place) { is_in_cylinder(place, center, width, height, 101) }
+    if solid.fills(place) { is_in_cylinder(place, center, base, width, height, 101) }
   } by {
     walls_are_within_circle(arrow_to(place, center), width * place.parts)
   }
