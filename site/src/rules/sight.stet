@@ -19,9 +19,9 @@ pub data Solid { sides: List<Side> }
 // How far along a sightline a point is, from 0 at the eye to 1 at the face.
 pub data Fraction { part: Int, whole: Int } where 0 <= part <= whole and whole > 0
 
-spec fn are_in_order(a: Fraction, b: Fraction) -> Bool { a.part * b.whole <= b.part * a.whole }
+pub spec fn are_in_order(a: Fraction, b: Fraction) -> Bool { a.part * b.whole <= b.part * a.whole }
 
-fn is_at_most(a: Fraction, b: Fraction) -> Bool {
+pub fn is_at_most(a: Fraction, b: Fraction) -> Bool {
   claim result == are_in_order(a, b)
 
   a.part * b.whole <= b.part * a.whole
@@ -82,7 +82,7 @@ pub fn Solid.is_met_before(self, eye: Point, face: Point) -> Bool {
     along.part < along.whole and @fills(place_along(eye, face, along))
   }
 
-  @entry(eye, face) is some(first) and first.part < first.whole
+  @stretch_inside(eye, face) is some(inside) and inside.from.part < inside.from.whole
 }
 
 // This leaves out a solid that holds the face, as when two actors brush past each other, or one
@@ -95,13 +95,11 @@ pub fn Solid.is_between(self, eye: Point, face: Point) -> Bool {
   @is_met_before(eye, face) and not @holds(face)
 }
 
-// Where the sightline first meets the solid. Each side trims the stretch that could be inside.
-fn Solid.entry(self, eye: Point, face: Point) -> Fraction? {
-  claim if result is some(along) { is_inside(@sides, eye, face, along) }
-  claim if result is some(first) {
-    every along: Fraction {
-      if is_inside(@sides, eye, face, along) { are_in_order(first, along) }
-    }
+// The part of the sightline that's in the solid. Each side trims the stretch that could be inside.
+pub fn Solid.stretch_inside(self, eye: Point, face: Point) -> Stretch? {
+  claim if result is some(inside) { is_inside(@sides, eye, face, inside.from) }
+  claim if result is some(inside) {
+    every along: Fraction { inside.has(along) == is_inside(@sides, eye, face, along) }
   }
 
   claim if result is none {
@@ -122,12 +120,13 @@ fn Solid.entry(self, eye: Point, face: Point) -> Fraction? {
     stretch = try stretch.trimmed(at_eye, at_face)
   }
 
-  stretch.from
+  stretch
 }
 
-data Stretch { from: Fraction, to: Fraction }
+// Part of a straight line, with both of its ends.
+pub data Stretch { from: Fraction, to: Fraction }
 
-spec fn Stretch.has(self, along: Fraction) -> Bool {
+pub spec fn Stretch.has(self, along: Fraction) -> Bool {
   are_in_order(@from, along) and are_in_order(along, @to)
 }
 
