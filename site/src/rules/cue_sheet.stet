@@ -1,9 +1,11 @@
 // An actor's moves in words, each with the words that prompt it.
 import unicode
+import ./furniture
 import ./ground { Spot }
 import ./scene { Scene }
 import ./script { Cue, Line, Move, Script }
 import ./sight { Point }
+import ./steps
 import ./walks { Track, Walk }
 import ./wording
 
@@ -110,9 +112,16 @@ fn lead_in(line: Line, speakers: [Text?], word: Size) -> Text {
   (if first > 0 { "…" } else { "" }) + earlier[first..].join("")
 }
 
+// A place's area, and the platform that someone there would stand on.
+pub fn place_name(scene: Scene, spot: Spot) -> Text {
+  area = spot.area(scene.house.stage)
+  platform = furniture.platform_under(spot, scene.furniture) else return area
+  "{area} on {platform.name}"
+}
+
 fn instruction(scene: Scene, move: Move, from: Spot?) -> Text {
   (verb, edges) = (move.gait.label, scene.house.stage.edges())
-  place = move.to.area(scene.house.stage)
+  place = place_name(scene, move.to)
   crossing = if not edges.has(move.to) {
     "{verb} {place}"
   } else if from is some(start) and not edges.has(start) {
@@ -132,6 +141,11 @@ fn warnings(scene: Scene, walk: Walk) -> List<Text> {
   var found = List<Text>()
   if walk.delay() > 0 {
     found.push("Starts {wording.seconds(walk.delay())} late, once the walk before it ends.")
+  }
+
+  if steps.worst_step(walk.from, walk.move.to, scene.furniture) is some(step) {
+    way = if step.is_up { "up onto" } else { "down from" }
+    found.push("Takes a step of {step.height} cm {way} {step.platform}.")
   }
 
   // It's fine to start or end on a piece, as when someone sits. This goes by the plan alone, so

@@ -1,7 +1,6 @@
-import ./fixtures { pillar_scene }
+import ./fixtures { alone_with, dais_scene, pillar_scene, platform }
 import ./performance { Performance }
 import ./sample
-import ./furniture
 
 fn sheet(scene: Scene, actor: Size) -> List<Entry> {
   entries(scene, Performance(scene).tracks[actor])
@@ -57,4 +56,41 @@ test "a walk is flagged for crossing even a low piece, but not for ending on it"
     furniture.Piece(:bench, Spot { x: -140, y: 120 }),
   ]
   expect sheet(scene, 1)[0].warnings == ["Goes through Chair."]
+}
+
+test "a high step is flagged, until there's a stair or the platform is lower" {
+  var scene = dais_scene()
+  expect sheet(scene, 0)[0].instruction == "Walk to center stage on Dais"
+  expect sheet(scene, 0)[0].walk.map(walk => (walk.start, walk.end)) == (1000, 2000)
+  expect sheet(scene, 0)[0].warnings == ["Takes a step of 60 cm up onto Dais."]
+
+  if each(true, false) {
+    scene.furniture.insert(0, platform(30, y: -60, depth: 40))
+  } else {
+    scene.furniture[0].height = 45
+  }
+
+  expect sheet(scene, 0)[0].instruction == "Walk to center stage on Dais"
+  expect sheet(scene, 0)[0].warnings == []
+}
+
+test "a walk goes through a raised piece, but never through a platform" {
+  var scene = alone_with([furniture.Piece(:plinth, Spot { x: 0, y: 150 }), platform(80, y: 150)])
+  scene.script.tie(Cue { line: 0, word: 0 }, "Ann", Move { to: Spot { x: 0, y: 220 } })
+  expect sheet(scene, 0)[0].instruction == "Walk to downstage center"
+  expect sheet(scene, 0)[0].warnings
+    == ["Takes a step of 80 cm up onto Platform.", "Goes through Plinth."]
+}
+
+test "a drop is flagged, and the platform that's named is the highest one underfoot" {
+  var scene =
+    alone_with([platform(20, depth: 300), furniture.Piece { ..platform(90), name: "Dais" }])
+  scene.script.tie(Cue { line: 0, word: 0 }, "Ann", Move {
+    to: Spot { x: 0, y: 150 },
+    posture: :sit,
+  })
+
+  expect place_name(scene, scene.cast[0].opening.at) == "center stage on Dais"
+  expect sheet(scene, 0)[0].instruction == "Walk to downstage center on Platform and sit"
+  expect sheet(scene, 0)[0].warnings == ["Takes a step of 70 cm down from Dais."]
 }

@@ -1,4 +1,5 @@
 import ../rules/cast
+import ../rules/cue_sheet
 import ../rules/reading
 import ../state/document
 import ../state/selection
@@ -65,7 +66,7 @@ pub view ActorForm(name: Str) {
         on.choose={document.change(it => it.cast[index].opening.posture = value)}
       />
       <small>
-        "Begins {actor.opening.at.area(document.scene.house.stage)}. To change that, pick Opening places at the top of the script, and drag."
+        "Begins {cue_sheet.place_name(document.scene, actor.opening.at)}. To change that, pick Opening places at the top of the script, and drag."
       </small>
     </PickedForm>
   </div>

@@ -29,7 +29,7 @@ view Sheet(track: Track) {
     <small>{document.saved.title}</small>
     <Route track={track}/>
     <p class="opening">
-      "Begin {@opening.at.area(document.saved.house.stage)}, {@opening.posture.state}."
+      "Begin {cue_sheet.place_name(document.saved, @opening.at)}, {@opening.posture.state}."
     </p>
     if @entries.is_empty() { <p>"You have no moves in this scene."</p> }
     <ol>
