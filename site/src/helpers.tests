@@ -36,6 +36,13 @@ pub fn verdict(tab: BrowserTab) -> Text { tab.texts(css("#verdict")).join("|") }
 
 pub fn pick(tab: BrowserTab, label: Str) { tab.press_in(on_plan(label), "enter") }
 
+// Presses on the plan and moves the pointer, without letting go.
+pub fn carry(tab: BrowserTab, from: (Int, Int), to: (Int, Int)) {
+  tab.point_at(css("#plan"), F64(from.0), F64(from.1))
+  tab.pointer_down()
+  tab.point_at(css("#plan"), F64(to.0), F64(to.1))
+}
+
 // Whether the Tab key gets to the target, as it has to for someone with no mouse.
 pub fn tabs_to(tab: BrowserTab, target: Str) -> Bool {
   for _ in 0..60 {

@@ -99,6 +99,16 @@ fn Piece.is_platform_under(self, spot: Spot) -> Bool {
   @kind == :platform and @solid(0).holds(Point { x: spot.x, y: spot.y, z: 0 })
 }
 
+// The platforms with their places in the list, in the order that they're drawn from above.
+pub fn platforms_lowest_first(furniture: [Piece]) -> List<(Size, Piece)> {
+  var platforms = List<(Size, Piece)>()
+  for index, piece in furniture {
+    if piece.kind == :platform { platforms.push((index, piece)) }
+  }
+
+  platforms.sorted_by(((_, piece)) => piece.height)
+}
+
 // Whether the piece is a platform, and the spot is within its rectangle or on its edge.
 pub spec fn is_over(spot: Spot, piece: Piece) -> Bool {
   place = Place { x: spot.x, y: spot.y, z: 0, parts: 1 }

@@ -1,6 +1,7 @@
 import test_tabs { BrowserTab, css }
 import ../helpers {
-  click_word, is_drawn_at, open_pillar_scene, open_scene, pick, saved_scene, shaded_seats, verdict,
+  carry, click_word, is_drawn_at, open_pillar_scene, open_scene, pick, saved_scene, shaded_seats,
+  verdict,
 }
 import ../rules/cast { Stance }
 import ../rules/fixtures { pillar_scene }
@@ -8,12 +9,6 @@ import ../rules/sample
 import ../rules/script { Cue }
 
 with test_tabs
-
-fn carry(tab: BrowserTab, from: (Int, Int), to: (Int, Int)) {
-  tab.point_at(css("#plan"), F64(from.0), F64(from.1))
-  tab.pointer_down()
-  tab.point_at(css("#plan"), F64(to.0), F64(to.1))
-}
 
 // A pixel is nearly 2 cm.
 fn is_near(tab: BrowserTab, thing: Thing, x: Int, y: Int) -> Bool {

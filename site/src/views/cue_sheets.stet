@@ -73,7 +73,7 @@ view Route(track: Track) {
     />
     <text class="edge" y={@stage.top - 30}>"UPSTAGE"</text>
     for index, piece in document.saved.furniture key index {
-      <g opacity="0.25" transform="translate({piece.at.x} {piece.at.y})">
+      <g opacity={if piece.kind == :platform { 0.1 } else { 0.25 }} transform="translate({piece.at.x} {piece.at.y})">
         <Footprint piece={piece}/>
       </g>
     }

@@ -1,6 +1,7 @@
 // The ground plan. One unit of the drawing is a centimeter.
 import ../rules/arranging { Thing }
 import ../rules/cast { Figure }
+import ../rules/furniture { Piece }
 import ../rules/ground { Bounds, Spot }
 import ../rules/walks { Track, Walk }
 import ../state/commands
@@ -9,7 +10,7 @@ import ../state/dragging
 import ../state/moment
 import ../state/playhead
 import ../state/selection
-import ./symbols { ActorSymbol, MarkSymbol, PieceSymbol, SeatSymbol, WalkArrow }
+import ./symbols { ActorSymbol, MarkSymbol, PieceSymbol, PlatformNames, SeatSymbol, WalkArrow }
 
 pub view Plan() {
   live room = document.scene.house.room()
@@ -25,11 +26,13 @@ pub view Plan() {
     on.pointercancel={dragging.cancel()}
   >
     <Boards stage={document.scene.house.stage.edges()}/>
+    for (index, piece) in furniture.platforms_lowest_first(document.scene.furniture) key index {
+      <PlacedPiece index={index} piece={piece}/>
+    }
+    <PlatformNames furniture={document.scene.furniture}/>
     if moment.tableau.speaker is some(speaker) { <Light speaker={speaker}/> }
     for index, piece in document.scene.furniture key index {
-      <Placed thing={:piece(index)} at={piece.at} label={piece.name}>
-        <PieceSymbol piece={piece}/>
-      </Placed>
+      if piece.kind != :platform { <PlacedPiece index={index} piece={piece}/> }
     }
     for index, seat in document.scene.house.seats key index {
       <Placed thing={:seat(index)} at={seat.at} label="Seat {seat.label()}">
@@ -71,6 +74,12 @@ view Placed(thing: Thing, at: Spot, label: Str, children: view()) {
   >
     children()
   </g>
+}
+
+view PlacedPiece(index: Size, piece: Piece) {
+  <Placed thing={:piece(index)} at={piece.at} label={piece.name}>
+    <PieceSymbol piece={piece}/>
+  </Placed>
 }
 
 view Marks(track: Track) {

@@ -1,11 +1,12 @@
 // The sightlines of the whole scene, by seat and by line.
 import extra/data_table
+import ../rules/furniture { Piece }
 import ../rules/report { LostLine }
 import ../rules/script { Cue }
 import ../state/document
 import ../state/playhead
 import ../state/screens
-import ./symbols { PieceSymbol }
+import ./symbols { PieceSymbol, PlatformNames }
 
 pub view Report() {
   live rows = report.lost_lines(document.saved, document.surveyed)
@@ -89,8 +90,12 @@ view SeatMap() {
         height={@stage.depth()}
         rx="6"
       />
+      for (index, piece) in furniture.platforms_lowest_first(document.saved.furniture) key index {
+        <MappedPiece piece={piece}/>
+      }
+      <PlatformNames furniture={document.saved.furniture}/>
       for index, piece in document.saved.furniture key index {
-        <g transform="translate({piece.at.x} {piece.at.y})"><PieceSymbol piece={piece}/></g>
+        if piece.kind != :platform { <MappedPiece piece={piece}/> }
       }
       for index, seat in document.saved.house.seats key index {
         lost = document.surveyed.words_lost.get(index) else 0
@@ -112,4 +117,8 @@ view SeatMap() {
       "The words that each seat loses, out of {document.surveyed.words_spoken}"
     </figcaption>
   </figure>
+}
+
+view MappedPiece(piece: Piece) {
+  <g transform="translate({piece.at.x} {piece.at.y})"><PieceSymbol piece={piece}/></g>
 }

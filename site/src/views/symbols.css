@@ -3,7 +3,9 @@ text { text-anchor: middle; dominant-baseline: central; pointer-events: none; }
 .piece .footprint { fill: #5d4b3b; stroke: #a68b6c; stroke-width: 2; }
 .piece.tall .footprint { fill: #8d7659; stroke: #e3cfae; stroke-width: 4; }
 .piece.tree .footprint { fill: #35593b; stroke: #86b384; }
+.piece.platform .footprint { fill: #3b4148; stroke: #8d99a6; }
 .piece text { fill: #e8dcc8; font-size: 20px; }
+.platform-name { fill: #cfd9e3; font-size: 20px; }
 
 .seat rect { fill: #2c282b; stroke: #4a4347; stroke-width: 2; transition: fill 120ms; }
 .seat text { fill: #a79da1; font-size: 18px; }

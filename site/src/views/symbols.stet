@@ -12,7 +12,7 @@ const tall_from = 115
 pub view PieceSymbol(piece: Piece) {
   <g class="piece {piece.kind.name}" class.tall={piece.height >= tall_from}>
     <Footprint piece={piece}/>
-    <text y={label_drop(piece)}>{piece.name}</text>
+    if piece.kind != :platform { <text y={label_drop(piece)}>{piece.name}</text> }
   </g>
 }
 
@@ -20,6 +20,24 @@ pub view PieceSymbol(piece: Piece) {
 fn label_drop(piece: Piece) -> Int {
   depth = if piece.kind.is_round { piece.width } else { piece.depth }
   if piece.width >= 100 and depth >= 40 { 0 } else { 20 + depth / 2 }
+}
+
+// These go over all the platforms, so that a step's name isn't lost under the one that it leads to.
+pub view PlatformNames(furniture: [Piece]) {
+  for index, piece in furniture key index {
+    if piece.kind != :platform { continue }
+
+    // A name runs along its platform, and is never upside down. It keeps clear of the center if
+    // there's room, since that's where people stand.
+    degrees = ((piece.turn + 6) % 12 - 6) * solids.degrees_a_step
+    <text
+      class="platform-name"
+      transform="translate({piece.at.x} {piece.at.y}) rotate({degrees})"
+      y={if piece.depth < 100 { 0 } else { 14 - piece.depth / 2 }}
+    >
+      "{piece.name}, {piece.height} cm"
+    </text>
+  }
 }
 
 pub view Footprint(piece: Piece) {
