@@ -91,3 +91,25 @@ test "the plan, the script, the timeline and the report follow a walk onto a pla
   expect tab.texts(css(".tally text")).join(" ") == "0 0 0 0 0 0 2 2 0 0 0 0 0 0"
   expect tab.texts(css("figcaption")) == ["The words that each seat loses, out of 5"]
 }
+
+test "the view from a seat has everyone and everything at its level" {
+  // From A7, Ann's feet are 115 cm below the picture's middle, and Bo's are 60 cm lower and nearer.
+  tab = open_scene(upstaged([platform(60), Piece(:chair, Spot { x: 70, y: 0 })]))
+  pick(tab, "Seat A7")
+  expect tab.attribute(css(".person.actor-0"), "transform") == "translate(180 176.3) scale(0.62)"
+  expect tab.attribute(css(".ring"), "transform") == "translate(180 176.3) scale(0.62)"
+  expect tab.attribute(css(".ring"), "cy") == "-160"
+  expect tab.attribute(css(".person.actor-0 circle"), "cy") == "-160"
+  expect tab.attribute(css(".person.actor-1"), "transform") == "translate(189.2 248.8) scale(0.927)"
+  expect tab.attribute(css("#picture .subject:has(+ .person.actor-0) polygon:last-child"), "points")
+    == "206.3,148.0 231.7,147.9 240.8,148.7 212.2,148.7"
+}
+
+test "the view from a seat cuts off someone who's well back on a high platform" {
+  var scene = alone_with([platform(300, y: -100, width: 400, depth: 300)])
+  scene.cast[0].opening.at.y = -240
+  tab = open_scene(scene)
+  pick(tab, "Seat A1")
+  expect tab.count(css("mask:has(polygon) + [mask] .person.actor-0")) == 1
+  expect tab.count(css("[mask] .person.actor-1")) == 0 and tab.count(css(".person.actor-1")) == 1
+}

@@ -3,7 +3,9 @@ import ../rules/cast { Figure }
 import ../rules/furniture { Piece }
 import ../rules/ground { Bounds, Spot }
 import ../rules/house { Seat }
-import ../rules/perspective { Camera, Corner, Projected, picture_height, picture_width }
+import ../rules/perspective {
+  Camera, Corner, Facet, Projected, Subject, picture_height, picture_width,
+}
 import ../state/document
 import ../state/moment
 import ../state/selection
@@ -43,9 +45,13 @@ view Finding(index: Size) {
 }
 
 view Picture(seat: Seat) {
-  live camera =
-    Camera(document.scene.house.eye(seat), moment.tableau.speaker?.at else Spot { x: 0, y: 0 })
-  live subjects = @camera.back_to_front(moment.tableau.figures, document.scene.furniture)
+  live furniture = document.scene.furniture
+  live camera = Camera(
+    document.scene.house.eye(seat),
+    moment.tableau.speaker?.at else Spot { x: 0, y: 0 },
+    level: moment.tableau.speaker?.level else 0,
+  )
+  live subjects = @camera.back_to_front(moment.tableau.figures, @furniture)
 
   <svg
     id="picture"
@@ -53,19 +59,32 @@ view Picture(seat: Seat) {
     role="img"
     aria-label="The stage from seat {seat.label()}"
   >
-    <polygon class="boards" points={@camera.polygon(corners_of(document.scene.house.stage.edges()))}/>
+    <polygon
+      class="boards"
+      points={@camera.polygon(corners_of(document.scene.house.stage.edges()))}
+    />
+    for index, (platform, facets) in @camera.platform_facets(@furniture) key index {
+      <Furnishing piece={platform} facets={facets}/>
+    }
     for index, subject in @subjects key index {
-      match subject {
-        :piece(piece) => <Furnishing piece={piece} camera={@camera}/>
-        :figure(figure) => if @camera.footing(figure.at) is some(feet) {
-          <Person figure={figure} feet={feet}/>
-        }
+      nearer = @camera.platforms_before(subject, @furniture)
+      if nearer.is_empty() {
+        <Standing subject={subject} camera={@camera}/>
+      } else {
+        <Cover number={index} facets={nearer.flat_map(platform => @camera.facets(platform))}/>
+        <g mask="url(#cover-{index})"><Standing subject={subject} camera={@camera}/></g>
       }
     }
 
     // A ring shows where the speaker's face is, even through whatever hides it.
-    if moment.tableau.speaker is some(speaker) and @camera.footing(speaker.at) is some(feet) {
-      <circle class="ring" transform={standing_on(feet)} cy={-speaker.face().z} r="22"/>
+    if moment.tableau.speaker is some(speaker)
+        and @camera.footing(speaker.at, level: speaker.level) is some(feet) {
+      <circle
+        class="ring"
+        transform={standing_on(feet)}
+        cy={speaker.level - speaker.face().z}
+        r="22"
+      />
     }
   </svg>
 }
@@ -81,12 +100,45 @@ fn corners_of(stage: Bounds) -> List<Corner> {
 
 fn standing_on(feet: Projected) -> Text { "translate({feet.x} {feet.y}) scale({feet.scale})" }
 
-view Furnishing(piece: Piece, camera: Camera) {
-  live hue = if piece.kind == :tree { 128 } else { 32 }
+view Standing(subject: Subject, camera: Camera) {
+  match subject {
+    :piece(piece) => <Furnishing
+      piece={piece}
+      facets={camera.facets(piece, level: piece.level_among(document.scene.furniture))}
+    />
+    :figure(figure) => if camera.footing(figure.at, level: figure.level) is some(feet) {
+      <Person figure={figure} feet={feet}/>
+    }
+  }
+}
+
+// A mask that leaves out whatever is behind these faces.
+view Cover(number: Size, facets: [Facet]) {
+  <mask
+    id="cover-{number}"
+    maskUnits="userSpaceOnUse"
+    x="0"
+    y="0"
+    width={picture_width}
+    height={picture_height}
+  >
+    <rect width={picture_width} height={picture_height} fill="white"/>
+    for index, facet in facets key index {
+      <polygon points={facet.points} fill="black" stroke="black" stroke-width="0.5"/>
+    }
+  </mask>
+}
+
+view Furnishing(piece: Piece, facets: [Facet]) {
+  live hue = match piece.kind {
+    :tree => 128
+    :platform => 212
+    else => 32
+  }
 
   <g class="subject">
     <title>{piece.name}</title>
-    for index, facet in camera.facets(piece) key index {
+    for index, facet in facets key index {
       lightness = (18.0 + facet.light * 30.0).round()
       <polygon
         points={facet.points}
@@ -105,6 +157,6 @@ view Person(figure: Figure, feet: Projected) {
     <title>{figure.name}</title>
     <ellipse rx="30" ry="6"/>
     <path d="M -16 0 L -25 {16 - @shoulders} q 0 -16 18 -16 h 14 q 18 0 18 16 L 16 0 z"/>
-    <circle cy={-figure.face().z} r={cast.head_size / 2}/>
+    <circle cy={figure.level - figure.face().z} r={cast.head_size / 2}/>
   </g>
 }
