@@ -41,7 +41,7 @@ test "a platform is added, sized, turned, named, saved and removed like any piec
   tab.press("enter")
   tab.reload()
   expect tab.texts(css(".platform-name")) == ["Dais, 60 cm"] and shaded_seats(tab) == []
-  expect tab.attribute(css(".platform-name"), "transform") == "translate(-160 0) rotate(0)"
+  expect tab.attribute(css(".platform-name"), "transform") == "translate(-160 0) rotate(0) scale(1)"
   pick(tab, "Dais")
   tab.click("Remove this piece")
   expect saved_scene(tab) == upstaged([]) and shaded_seats(tab) == ["A7", "A8"]

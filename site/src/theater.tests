@@ -1,9 +1,10 @@
 // Setting up the stage and the seats, from the page.
 import json
 import test_tabs { BrowserTab, css, open_tab }
-import ./helpers { is_drawn_at, open_pillar_scene, open_scene, pick, saved_scene }
+import ./helpers { carry, is_drawn_at, open_pillar_scene, open_scene, pick, saved_scene }
 import ./rules/fixtures { large_house, pillar_scene }
 import ./rules/ground { Spot, Stage }
+import ./rules/house
 import ./rules/sample
 import ./rules/scene { Scene }
 import ./rules/script { Cue, Move }
@@ -164,4 +165,40 @@ test "if another tab changes the scene while the page asks, it asks again" {
   expect saved_scene(tab) == other
   tab.click("Resize the stage")
   expect is_drawn_at(tab, "Pillar", 200, 180) and tab.count(css(".seat")) == 14
+}
+
+fn pixels_high(tab: BrowserTab, target: Str) -> F64 { tab.bounding_box(target).height }
+
+test "in a large house, names and actors are nearly as large on the screen as in the sample" {
+  set_time_limit(120s)
+  (ann, pillar) = (css(".token.actor-0 text"), css("#plan .piece text"))
+  small = open_scene(Scene { ..pillar_scene(), house: sample.box_tree_scene().house })
+  sizes = [ann, pillar, css(".actor-0 .shoulders")].map(target => pixels_high(small, target))
+  small.close()
+
+  tab = open_scene(Scene { ..pillar_scene(), house: large_house(each(house.Layout.all)) })
+  for index, target in [ann, pillar, css(".handle.actor-0")] {
+    expect pixels_high(tab, target) >= 0.85 * sizes[index]
+  }
+}
+
+test "in a large house, an actor can be dragged from beside them, but not from a neighbor" {
+  set_time_limit(120s)
+  var scene = Scene { ..pillar_scene(), house: large_house(:thrust) }
+  scene.cast[1].opening.at = Spot { x: 55, y: 0 }
+  tab = open_scene(scene)
+  tab.click("Opening places")
+  (x, wanted) = each((-50, "Ann"), (10, "Ann"), (105, "Bo"))
+  carry(tab, (x, 0), (x, -200))
+  tab.pointer_up()
+  moved = saved_scene(tab).cast.filter(actor => actor.opening.at.y != 0)
+  expect moved.map(actor => actor.name) == [wanted] and (moved[0].opening.at.y + 200).abs() <= 5
+}
+
+test "zooming in on a large house gives everything its true size" {
+  tab = open_scene(Scene { ..pillar_scene(), house: large_house(:end_on) })
+  expect tab.count(css(".handle")) == 2
+  tab.click("Zoom in")
+  test_tabs.wait(1s)
+  expect tab.count(css(".handle")) == 0
 }

@@ -57,6 +57,7 @@ pub view Prompt(entry: Entry) {
 view Route(track: Track) {
   live stage = document.saved.house.stage.edges()
   live wings = document.saved.house.stage.with_wings()
+  live scale = symbols.scale_for(@wings)
 
   <svg
     class="route"
@@ -73,18 +74,26 @@ view Route(track: Track) {
     />
     <text class="edge" y={@stage.top - 30}>"UPSTAGE"</text>
     for index, piece in document.saved.furniture key index {
-      <g opacity={if piece.kind == :platform { 0.1 } else { 0.25 }} transform="translate({piece.at.x} {piece.at.y})">
+      <g
+        opacity={if piece.kind == :platform { 0.1 } else { 0.25 }}
+        transform="translate({piece.at.x} {piece.at.y})"
+      >
         <Footprint piece={piece}/>
       </g>
     }
     for index, walk in track.walks key index {
-      <WalkArrow name={track.actor.name} from={walk.from} to={walk.move.to}/>
+      <WalkArrow name={track.actor.name} from={walk.from} to={walk.move.to} scale={@scale}/>
     }
-    <circle class="start" cx={track.actor.opening.at.x} cy={track.actor.opening.at.y} r="16"/>
+    <circle
+      class="start"
+      cx={track.actor.opening.at.x}
+      cy={track.actor.opening.at.y}
+      r={16.0 * @scale}
+    />
     for index, walk in track.walks key index {
       <g class="stop" transform="translate({walk.move.to.x} {walk.move.to.y})">
-        <circle r="26"/>
-        <text>"{index + 1}"</text>
+        <circle r={26.0 * @scale}/>
+        <text transform="scale({@scale})">"{index + 1}"</text>
       </g>
     }
   </svg>

@@ -1,11 +1,12 @@
 // The director's desk, with the script beside the plan.
 import extra/panes { Pane, Panes }
-import extra/zoomable { Zoomable }
+import extra/zoomable { Zoom, Zoomable }
 import ../state/document
 import ./caption { Caption }
 import ./details { Details }
 import ./plan { Plan }
 import ./prompt_book { PromptBook }
+import ./symbols
 import ./timeline { Timeline }
 
 const layout = [
@@ -52,8 +53,11 @@ view SideBySide() {
 }
 
 view Theater() {
+  var zoom = Zoom.new()
+  live closest = 4.0 * symbols.scale_for(document.saved.house.room())
+
   <section class="theater" aria-label="Theater">
     <Caption/>
-    <div class="floor"><Zoomable label="Plan" fills={true} most={4.0}><Plan/></Zoomable></div>
+    <div class="floor"><Zoomable label="Plan" fills={true} zoom={edit @zoom} most={@closest}><Plan zoom={@zoom.scale}/></Zoomable></div>
   </section>
 }

@@ -13,5 +13,9 @@ text { text-anchor: middle; dominant-baseline: central; pointer-events: none; }
 .placed:hover { filter: brightness(1.2); }
 .placed:is([aria-pressed="true"], :focus-visible) { filter: drop-shadow(0 0 7px #ffffffcc); }
 
+.handle { fill: var(--actor); fill-opacity: 0.22; cursor: grab; }
+.handle:hover { fill-opacity: 0.35; }
+.handle:active { cursor: grabbing; }
+
 .watcher { fill: none; stroke: var(--limelight); stroke-width: 3; pointer-events: none; }
 .watcher path { stroke-width: 2; stroke-opacity: 0.6; }

@@ -12,8 +12,10 @@ import ../state/playhead
 import ../state/selection
 import ./symbols { ActorSymbol, MarkSymbol, PieceSymbol, PlatformNames, SeatSymbol, WalkArrow }
 
-pub view Plan() {
+// A large room is drawn small, so its names and handles are enlarged, until the plan is zoomed in.
+pub view Plan(zoom: F64) {
   live room = document.scene.house.room()
+  live scale = max(symbols.scale_for(@room) / zoom, 1.0).round_to(2)
 
   <svg
     id="plan"
@@ -25,27 +27,40 @@ pub view Plan() {
     on.pointerup={dragging.release(event)}
     on.pointercancel={dragging.cancel()}
   >
-    <Boards stage={document.scene.house.stage.edges()}/>
+    <Boards stage={document.scene.house.stage.edges()} scale={@scale}/>
     for (index, piece) in furniture.platforms_lowest_first(document.scene.furniture) key index {
-      <PlacedPiece index={index} piece={piece}/>
+      <PlacedPiece index={index} piece={piece} scale={@scale}/>
     }
-    <PlatformNames furniture={document.scene.furniture}/>
     if moment.tableau.speaker is some(speaker) { <Light speaker={speaker}/> }
     for index, piece in document.scene.furniture key index {
-      if piece.kind != :platform { <PlacedPiece index={index} piece={piece}/> }
+      if piece.kind != :platform {
+        <PlacedPiece index={index} piece={piece} scale={@scale}/>
+      }
     }
+    <PlatformNames furniture={document.scene.furniture} scale={@scale}/>
     for index, seat in document.scene.house.seats key index {
       <Placed thing={:seat(index)} at={seat.at} label="Seat {seat.label()}">
-        <SeatSymbol seat={seat} is_shaded={moment.blockers.get(index) is some(some(_))}/>
+        <SeatSymbol
+          seat={seat}
+          is_shaded={moment.blockers.get(index) is some(some(_))}
+          scale={@scale}
+        />
       </Placed>
     }
     if selection.watching is some(index) and document.scene.house.seats.get(index) is some(seat) {
       <Watcher at={seat.at}/>
     }
-    for track in document.played.tracks key track.actor.name { <Marks track={track}/> }
+    for track in document.played.tracks key track.actor.name {
+      <Marks track={track} scale={@scale}/>
+    }
+    if @scale > 1.0 {
+      for figure in moment.tableau.figures key figure.name {
+        <Handle figure={figure} scale={@scale}/>
+      }
+    }
     for figure in moment.tableau.figures key figure.name {
       <Placed thing={:actor(figure.name)} at={figure.at} label={figure.name}>
-        <ActorSymbol figure={figure} is_speaking={moment.tableau.speaker == figure}/>
+        <ActorSymbol figure={figure} is_speaking={moment.tableau.speaker == figure} scale={@scale}/>
       </Placed>
     }
   </svg>
@@ -76,21 +91,35 @@ view Placed(thing: Thing, at: Spot, label: Str, children: view()) {
   </g>
 }
 
-view PlacedPiece(index: Size, piece: Piece) {
+// A wider target to drag an actor by. These go under all the actors, so that none covers a
+// neighbor.
+view Handle(figure: Figure, scale: F64) {
+  <circle
+    class="handle actor-{document.color_of(figure.name)}"
+    aria-hidden="true"
+    cx={figure.at.x}
+    cy={figure.at.y}
+    r={F64(cast.shoulder_width / 2) * scale}
+    on.pointerdown={dragging.grab(:actor(figure.name), figure.at, event)}
+    on.pointermove={}
+  />
+}
+
+view PlacedPiece(index: Size, piece: Piece, scale: F64) {
   <Placed thing={:piece(index)} at={piece.at} label={piece.name}>
-    <PieceSymbol piece={piece}/>
+    <PieceSymbol piece={piece} scale={scale}/>
   </Placed>
 }
 
-view Marks(track: Track) {
+view Marks(track: Track, scale: F64) {
   live name = track.actor.name
   live shown = track.walks.filter(walk => is_shown(@name, walk))
 
   for walk in @shown key (walk.cue.line, walk.cue.word) {
     word = document.scene.script.word_at(walk.cue) else continue
-    <WalkArrow name={@name} from={walk.from} to={walk.move.to}/>
+    <WalkArrow name={@name} from={walk.from} to={walk.move.to} scale={scale}/>
     <Placed thing={:mark(@name, walk.cue)} at={walk.move.to} label="{@name}’s mark on {word}">
-      <MarkSymbol name={@name} caption="“{word}”"/>
+      <MarkSymbol name={@name} caption="“{word}”" scale={scale}/>
     </Placed>
   }
 }
@@ -121,7 +150,10 @@ view Watcher(at: Spot) {
   </g>
 }
 
-view Boards(stage: Bounds) {
+view Boards(stage: Bounds, scale: F64) {
+  // The three names need 400 cm between them.
+  live fitted = min(scale, F64(stage.width()) / 400.0)
+
   <g class="boards" aria-hidden="true">
     <rect x={stage.left} y={stage.top} width={stage.width()} height={stage.depth()} rx="6"/>
     for meter in 1..stage.width().ceil_div(100) {
@@ -130,8 +162,13 @@ view Boards(stage: Bounds) {
     for meter in 1..stage.depth().ceil_div(100) {
       <path d="M {stage.left} {stage.top + meter * 100} H {stage.right}"/>
     }
-    <text x="0" y={stage.top - 18}>"UPSTAGE"</text>
-    <text x={stage.left + 75} y={stage.top - 18}>"STAGE RIGHT"</text>
-    <text x={stage.right - 70} y={stage.top - 18}>"STAGE LEFT"</text>
+    for (name, x, inset) in [
+      ("UPSTAGE", 0, 0),
+      ("STAGE RIGHT", stage.left, 75),
+      ("STAGE LEFT", stage.right, -70),
+    ]
+        key name {
+      <text transform="translate({x} {stage.top}) scale({@fitted})" x={inset} y="-18">{name}</text>
+    }
   </g>
 }

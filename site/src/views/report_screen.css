@@ -14,3 +14,6 @@ svg { display: block; width: 100%; }
   .findings { grid-template-columns: minmax(0, 1fr); }
   figure { max-width: 520px; }
 }
+
+.findings.wide { grid-template-columns: minmax(0, 1fr); }
+.wide figure { max-width: none; }

@@ -8,6 +8,9 @@ import ../state/playhead
 import ../state/screens
 import ./symbols { PieceSymbol, PlatformNames }
 
+// The map of a wide room goes under the table, where it's large enough for its numbers to be read.
+live is_wide = document.saved.house.room().width() > 2000
+
 pub view Report() {
   live rows = report.lost_lines(document.saved, document.surveyed)
   live clear_seats = document.surveyed.words_lost.count(lost => lost == 0)
@@ -19,7 +22,7 @@ pub view Report() {
         <p>"Every seat is checked as each word begins. Pick a line to see its worst moment."</p>
       </hgroup>
     </header>
-    <div class="findings">
+    <div class="findings" class.wide={@is_wide}>
       <div>
         <dl class="stats">
           <div>
@@ -74,6 +77,7 @@ fn show_worst_moment(row: LostLine) {
 view SeatMap() {
   live room = document.saved.house.room()
   live stage = document.saved.house.stage.edges()
+  live scale = max(symbols.scale_for(@room) / (if @is_wide { 2.0 } else { 1.0 }), 1.0)
   live most_lost = max(document.surveyed.words_lost.max() else 0, 1)
 
   <figure>
@@ -91,12 +95,12 @@ view SeatMap() {
         rx="6"
       />
       for (index, piece) in furniture.platforms_lowest_first(document.saved.furniture) key index {
-        <MappedPiece piece={piece}/>
+        <MappedPiece piece={piece} scale={@scale}/>
       }
-      <PlatformNames furniture={document.saved.furniture}/>
       for index, piece in document.saved.furniture key index {
-        if piece.kind != :platform { <MappedPiece piece={piece}/> }
+        if piece.kind != :platform { <MappedPiece piece={piece} scale={@scale}/> }
       }
+      <PlatformNames furniture={document.saved.furniture} scale={@scale}/>
       for index, seat in document.saved.house.seats key index {
         lost = document.surveyed.words_lost.get(index) else 0
         <g class="tally" transform="translate({seat.at.x} {seat.at.y})">
@@ -119,6 +123,6 @@ view SeatMap() {
   </figure>
 }
 
-view MappedPiece(piece: Piece) {
-  <g transform="translate({piece.at.x} {piece.at.y})"><PieceSymbol piece={piece}/></g>
+view MappedPiece(piece: Piece, scale: F64) {
+  <g transform="translate({piece.at.x} {piece.at.y})"><PieceSymbol piece={piece} scale={scale}/></g>
 }

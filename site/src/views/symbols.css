@@ -5,7 +5,7 @@ text { text-anchor: middle; dominant-baseline: central; pointer-events: none; }
 .piece.tree .footprint { fill: #35593b; stroke: #86b384; }
 .piece.platform .footprint { fill: #3b4148; stroke: #8d99a6; }
 .piece text { fill: #e8dcc8; font-size: 20px; }
-.platform-name { fill: #cfd9e3; font-size: 20px; }
+.platform-name { fill: #cfd9e3; font-size: 20px; paint-order: stroke; stroke: #3b4148; stroke-width: 4; stroke-linejoin: round; }
 
 .seat rect { fill: #2c282b; stroke: #4a4347; stroke-width: 2; transition: fill 120ms; }
 .seat text { fill: #a79da1; font-size: 18px; }
