@@ -27,7 +27,8 @@ pub proof fn nothing_behind_hides_the_speaker(
   claim not masking.is_in_the_way(name, eye, speaker, figures, furniture)
 
   prove every piece in furniture {
-    piece.name != name or not piece.solid(piece.level_among(furniture)).is_met_before(eye, speaker.face())
+    piece.name != name
+      or not piece.solid(piece.level_among(furniture)).is_met_before(eye, speaker.face())
   } by {
     level = piece.level_among(furniture)
     box_behind_is_clear(piece.solid(level), piece, level, eye, speaker.face())
@@ -55,7 +56,15 @@ pub proof fn nothing_behind_hides_the_speaker(
       eye,
       speaker.face(),
     )
-    cylinder_behind_is_clear(figure.solids()[1], figure.at, figure.level, 24, figure.top, eye, speaker.face())
+    cylinder_behind_is_clear(
+      figure.solids()[1],
+      figure.at,
+      figure.level,
+      24,
+      figure.top,
+      eye,
+      speaker.face(),
+    )
   }
 }
 

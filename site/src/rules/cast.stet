@@ -52,5 +52,8 @@ pub fn Figure.solids(self) -> List<Solid> {
   claim shapes.is_round(result[0], @at, @level, 50, @top - 24)
   claim shapes.is_round(result[1], @at, @level, 24, @top)
 
-  [solids.column(@at, @level, shoulder_width, @top - head_size), solids.column(@at, @level, head_size, @top)]
+  [
+    solids.column(@at, @level, shoulder_width, @top - head_size),
+    solids.column(@at, @level, head_size, @top),
+  ]
 }

@@ -44,9 +44,17 @@ pub fn upstaged(furniture: List<Piece>) -> Scene {
 }
 
 // The same, with Bo out of the way.
-pub fn alone_with(furniture: List<Piece>) -> Scene { Scene { ..behind_pillar(duet_source), furniture } }
+pub fn alone_with(furniture: List<Piece>) -> Scene {
+  Scene { ..behind_pillar(duet_source), furniture }
+}
 
-pub fn platform(height: Measure, x: Coordinate = 0, y: Coordinate = 0, width: Measure = 200, depth: Measure = 100) -> Piece {
+pub fn platform(
+  height: Measure,
+  x: Coordinate = 0,
+  y: Coordinate = 0,
+  width: Measure = 200,
+  depth: Measure = 100,
+) -> Piece {
   Piece { ..Piece(:platform, Spot { x, y }), width, depth, height }
 }
 
@@ -60,7 +68,11 @@ pub fn dais_scene() -> Scene {
 
 // A stage of 12 m by 8 m, with 10 rows of 20.
 pub fn large_house(layout: Layout) -> House {
-  House { ..House(layout, 10), stage: Stage { width: 1200, depth: 800 }, seats_across: 20 }.laid_out()
+  House {
+    ..House(layout, 10),
+    stage: Stage { width: 1200, depth: 800 },
+    seats_across: 20,
+  }.laid_out()
 }
 
 // No two words are alike.

@@ -22,12 +22,12 @@ pub table Kind | label: Str | is_round: Bool | width: Measure | depth: Measure |
   plinth       | "Plinth"   | true           | 50             | 50             | 100
   pillar       | "Pillar"   | true           | 45             | 45             | 320
   tree         | "Tree"     | true           | 110            | 110            | 230
-  platform | "Platform" | false | 200 | 100 | 40
+  platform     | "Platform" | false          | 200            | 100            | 40
 }
 
 // An actor whose face is within a piece that they could sit on is taken to be on it.
 pub table Kind.can_be_hidden_in(self) -> Bool {
-  :screen or :wardrobe or :pillar or :tree or :platform          => true
+  :screen or :wardrobe or :pillar or :tree or :platform => true
   :chair or :bench or :dining_table or :sofa or :plinth => false
 }
 

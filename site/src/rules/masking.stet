@@ -15,7 +15,9 @@ pub spec fn is_in_the_way(
   figures: [Figure],
   furniture: [Piece],
 ) -> Bool {
-  (any piece in furniture { piece.name == name and piece.hides(piece.level_among(furniture), eye, speaker.face()) })
+  (any piece in furniture {
+    piece.name == name and piece.hides(piece.level_among(furniture), eye, speaker.face())
+  })
     or any figure in figures {
       figure.name == name
         and name != speaker.name
@@ -45,7 +47,8 @@ pub fn blockers(
     every piece in furniture {
       if piece.kind is :screen | :wardrobe | :pillar | :tree | :platform and any along: Fraction {
         along.part < along.whole
-          and piece.solid(piece.level_among(furniture)).fills(sight.place_along(house.eye(seat), speaker.face(), along))
+          and piece.solid(piece.level_among(furniture))
+            .fills(sight.place_along(house.eye(seat), speaker.face(), along))
       } {
         result[i] is not none
       }

@@ -4,7 +4,7 @@ import ./furniture { Piece }
 import ./ground { Coordinate, Spot, Stage, farthest }
 import ./house { House }
 import ./scene { Scene }
-import ./script { Cue, Move }
+import ./script { Cue, Line, Move, Script, Word }
 
 // Plays the scene in this house, with the seats laid out afresh.
 pub fn refit(edit scene: Scene, hall: House) {
@@ -39,13 +39,38 @@ pub fn refit(edit scene: Scene, hall: House) {
   (from, to) = (scene.house.stage, hall.stage)
   for edit actor in scene.cast { actor.opening.at = carried(actor.opening.at, from, to) }
   for edit piece in scene.furniture { piece.at = carried(piece.at, from, to) }
-  for edit line in scene.script.lines {
-    for edit word in line.words {
-      for _, edit move in word.moves { move.to = carried(move.to, from, to) }
+  carry_marks(edit scene.script, from, to)
+  scene.house = hall.laid_out()
+}
+
+fn carry_marks(edit script: Script, from: Stage, to: Stage) {
+  claim script.reads_as(old script)
+  claim every number, line in script.lines {
+    every at, word in line.words {
+      has_marks_carried(word, (old script.lines)[number].words[at], from, to)
     }
   }
 
-  scene.house = hall.laid_out()
+  for edit line in script.lines { carry_line(edit line, from, to) }
+}
+
+fn carry_line(edit line: Line, from: Stage, to: Stage) {
+  claim line.speaker == old line.speaker and line.is_said_as(old line)
+  claim every at, word in line.words { has_marks_carried(word, (old line.words)[at], from, to) }
+
+  for edit word in line.words { carry_word(edit word, from, to) }
+}
+
+fn carry_word(edit word: Word, from: Stage, to: Stage) {
+  claim word.text == old word.text and has_marks_carried(word, old word, from, to)
+
+  for _, edit move in word.moves { move.to = carried(move.to, from, to) }
+}
+
+spec fn has_marks_carried(now: Word, was: Word, from: Stage, to: Stage) -> Bool {
+  every name: Text {
+    is_carried(now.moves.get(name), was.moves.get(name), from, to)
+  }
 }
 
 pub spec fn is_carried(now: Move?, was: Move?, from: Stage, to: Stage) -> Bool {
@@ -97,16 +122,23 @@ pub fn must_come_in(spot: Spot, from: Stage, to: Stage) -> Bool {
 
 // How many opening places, marks and pieces would have to come in to the edge of this stage.
 pub fn count_squeezed(scene: Scene, to: Stage) -> Size {
-  places_in(scene).count(spot => must_come_in(spot, scene.house.stage, to))
-}
+  // There's a question to ask just when one of them has to.
+  spec from = scene.house.stage
+  claim (result > 0)
+    == ((any actor in scene.cast { must_come_in(actor.opening.at, from, to) })
+      or (any piece in scene.furniture { must_come_in(piece.at, from, to) })
+      or any line in scene.script.lines {
+        any word in line.words {
+          any _, move in word.moves { must_come_in(move.to, from, to) }
+        }
+      })
 
-fn places_in(scene: Scene) -> List<Spot> {
-  var places = scene.cast.map(actor => actor.opening.at) + scene.furniture.map(piece => piece.at)
-  for line in scene.script.lines {
-    for word in line.words {
-      for _, move in word.moves { places.push(move.to) }
-    }
-  }
-
-  places
+  stage = scene.house.stage
+  scene.cast.count(actor => must_come_in(actor.opening.at, stage, to))
+    + scene.furniture.count(piece => must_come_in(piece.at, stage, to))
+    + scene.script.lines.sum(
+      line => line.words.sum(
+        word => word.moves.count((_, move) => must_come_in(move.to, stage, to))
+      )
+    )
 }

@@ -38,6 +38,13 @@ test "a place is counted once, even if it comes in both ways" {
   expect count_squeezed(scene, Stage { width: 400, depth: 300 }) == 2
 }
 
+fn places_in(scene: Scene) -> List<Spot> {
+  words = scene.script.lines.flat_map(line => line.words)
+  scene.cast.map(actor => actor.opening.at)
+    + scene.furniture.map(piece => piece.at)
+    + words.flat_map(word => word.moves.values().map(move => move.to))
+}
+
 test "the count is of the places that the new stage has no room for" (seed: u32, stage: Stage) {
   was = busy_scene(seed)
   (before, after) = (places_in(was), places_in(resized(was, stage)))

@@ -159,6 +159,11 @@ pub fn Scene.add_actor(edit self, name: Str) {
 
   claim if has_each_name_once(old @cast) { has_each_name_once(@cast) }
 
+  // A newcomer arrives on the stage.
+  claim every actor in @cast {
+    (old @cast).has(actor) or @house.stage.edges().has(actor.opening.at)
+  }
+
   if @actor_index(name) is none {
     @cast.push(Actor { name, opening: Stance { at: @free_spot() } })
   }

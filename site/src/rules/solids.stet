@@ -78,6 +78,9 @@ pub proof fn low_and_high_things_hide_nobody(
   claim not block(center, base, width, depth, height, turn).is_met_before(eye, face)
   claim not column(center, base, width, height).is_between(eye, face)
   claim not column(center, base, width, height).is_met_before(eye, face)
+
+  top_or_bottom = if base > max(eye.z, face.z) { 5 } else { 0 }
+  sight.clear_side_hides_nothing(column(center, base, width, height), top_or_bottom, eye, face)
 }
 
 // Nobody is blamed for standing upstage of both the speaker and the seat.

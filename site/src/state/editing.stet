@@ -84,7 +84,11 @@ fn agrees_to_refit(scene: Scene, hall: House) -> Bool {
   about_seats = "The seats that you moved, added or removed will go back into rows."
   if squeezed == 0 {
     return not is_arranged
-      or await dialog.confirm("Lay the seats out afresh?", detail: about_seats, accept: "Lay them out")
+      or await dialog.confirm(
+        "Lay the seats out afresh?",
+        detail: about_seats,
+        accept: "Lay them out",
+      )
   }
 
   about_places = "Any opening place, mark or piece that’s past the new edge will come in to it."

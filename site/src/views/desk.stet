@@ -58,6 +58,10 @@ view Theater() {
 
   <section class="theater" aria-label="Theater">
     <Caption/>
-    <div class="floor"><Zoomable label="Plan" fills={true} zoom={edit @zoom} most={@closest}><Plan zoom={@zoom.scale}/></Zoomable></div>
+    <div class="floor">
+      <Zoomable label="Plan" fills={true} zoom={edit @zoom} most={@closest}>
+        <Plan zoom={@zoom.scale}/>
+      </Zoomable>
+    </div>
   </section>
 }

@@ -26,10 +26,15 @@ pub view StageForm() {
 view Length(label: Str, cm: Int, least: Int, most: Int, on.choose: Int) {
   <Dropdown
     label={label}
-    options={List.filled_by((most - least) / stage_step + 1, step => meters(least + step * stage_step))}
+    options={List.filled_by(
+      (most - least) / stage_step + 1,
+      step => meters(least + step * stage_step),
+    )}
     chosen={(cm - least) / stage_step}
     on.choose={await on.choose(least + value * stage_step)}
   />
 }
 
-fn meters(cm: Int) -> Text { if cm % 100 == 0 { "{cm / 100} m" } else { "{cm / 100}.{cm % 100 / 10} m" } }
+fn meters(cm: Int) -> Text {
+  if cm % 100 == 0 { "{cm / 100} m" } else { "{cm / 100}.{cm % 100 / 10} m" }
+}

@@ -18,14 +18,20 @@ pub fn scale_for(ground: Bounds) -> F64 {
 pub view PieceSymbol(piece: Piece, scale: F64) {
   <g class="piece {piece.kind.name}" class.tall={piece.height >= tall_from}>
     <Footprint piece={piece}/>
-    if piece.kind != :platform { <text transform="translate(0 {label_drop(piece, scale)}) scale({scale})">{piece.name}</text> }
+    if piece.kind != :platform {
+      <text transform="translate(0 {label_drop(piece, scale)}) scale({scale})">{piece.name}</text>
+    }
   </g>
 }
 
 // A name goes on a piece that has room for it, and under any other.
 fn label_drop(piece: Piece, scale: F64) -> F64 {
   depth = F64(if piece.kind.is_round { piece.width } else { piece.depth })
-  if F64(piece.width) >= 100.0 * scale and depth >= 40.0 * scale { 0.0 } else { (20.0 * scale + depth / 2.0).floor() }
+  if F64(piece.width) >= 100.0 * scale and depth >= 40.0 * scale {
+    0.0
+  } else {
+    (20.0 * scale + depth / 2.0).floor()
+  }
 }
 
 // These go over all the furniture, so that a step's name isn't lost under the one that it leads to.
