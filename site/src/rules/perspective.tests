@@ -69,3 +69,13 @@ test "a high platform is drawn rising out of a low one that's round it" {
   expect drawn.map(((piece, facets)) => (piece.height, facets[0].light == 1.0))
     == [(60, false), (30, false), (30, true), (60, false), (60, true)]
 }
+
+test "any furniture can be drawn from any seat" (furniture: List<Piece>, seat: Spot, at: Spot) {
+  figure = Actor { name: "Ann", opening: Stance { at } }.figure(Stance { at }, furniture)
+  viewer = Camera(Point { x: seat.x, y: seat.y, z: 115 }, at, level: figure.level)
+  subjects = viewer.back_to_front([figure], furniture)
+  platforms = furniture.filter(piece => piece.kind == :platform)
+  expect subjects.size == 1 + furniture.size - platforms.size
+  expect subjects.all(it => viewer.platforms_before(it, furniture).all(near => platforms.has(near)))
+  expect platforms.all(it => viewer.platform_facets(furniture).any(drawn => drawn.0 == it))
+}

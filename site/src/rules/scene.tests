@@ -3,6 +3,7 @@ import ./fixtures
 import ./performance
 import ./reading
 import ./report
+import ./resizing
 import ./script { Cue, Move }
 import ./survey
 
@@ -146,7 +147,11 @@ test "a cut keeps its moves in a saved scene whose names were missed" {
 }
 
 // A proof says nothing of a call that panics, and a file can hold any scene at all.
-test "any scene that opens can be surveyed, handed out and rewritten" (drawn: Scene, draft: Text) {
+test "any scene that opens can be surveyed, handed out, resized and rewritten" (
+  drawn: Scene,
+  stage: ground.Stage,
+  draft: Text,
+) {
   var scene = Scene { ..drawn, cast: [] }
   for actor in drawn.cast {
     if scene.actor_index(actor.name) is none { scene.cast.push(actor) }
@@ -159,6 +164,7 @@ test "any scene that opens can be surveyed, handed out and rewritten" (drawn: Sc
   expect report.lost_lines(scene, found).is_empty() == (found.words_lost.sum() == 0)
   sheets = performance.Performance(scene).tracks.map(track => cue_sheet.entries(scene, track))
   expect sheets.sum(sheet => sheet.size) == move_count(drawn)
+  resizing.refit(edit scene, House { ..scene.house, stage })
   lost = scene.rewrite(draft)
   expect lost.size + move_count(scene) == move_count(drawn)
 }
