@@ -17,7 +17,7 @@ A blocking editor for directors. It moves actors through a scene, and shades the
 ## Using it
 
 1. **Paste a scene,** and drag the actors to their opening places.
-2. **Arrange the furniture and the seats.** Start from end on, thrust, traverse or in the round, and drag any seat.
+2. **Size the stage, and arrange the furniture, the platforms and the seats.** Start from end on, thrust, traverse or in the round, and drag any seat.
 3. **Pick a word, then drag an actor.** That ties a walk to the word. While you drag, the seats show how it would be with the actor there. A move's flag in the script opens its speed, posture, note and cue.
 4. **Play or scrub.** A seat is red while the speaker is hidden from it. Pick a seat to see the stage from there.
 5. **Cut, slow or rewrite lines.** The moves stay on their words. The scissors take whole lines, and Edit text makes any other cut.
@@ -39,6 +39,20 @@ There are up to 15 rows, A to O, with 4 to 30 seats along the front of each, and
 
 A pasted scene keeps the stage and the seats. A file and the sample bring their own, and a scene that an earlier version saved has a stage of 8 m by 5 m.
 
+In a large house the plan enlarges the names, the marks and a ring to drag each actor by, so that they stay about as large on the screen as in the sample. Bodies and furniture keep their true size. Zoom in to read the seats' numbers in a very large house, to part names that overlap, or to reach a small piece that's under an actor's ring.
+
+## How long a change takes
+
+The whole scene is checked again after each change, and the page waits for that. The time grows with the seats, and with the words on which someone is moving. These were measured in Chromium with no GPU, from a click to the next frame. The long scene has 2,800 words, 8 actors, 280 moves, 6 pieces and 3 platforms, with someone walking nearly all through it.
+
+| House | Seats | The sample | The long scene | Each step of a drag |
+|-|-:|-:|-:|-:|
+| 12 m by 8 m, 10 rows of 20, end on | 200 | 0.05 s | 1.5 s | 0.05 to 0.1 s |
+| The same, as a thrust | 460 | 0.1 s | 2.6 s | 0.06 to 0.1 s |
+| The largest: 16 m by 12 m, 15 rows of 30, in the round | 1,500 | 0.2 s | 9 to 10 s | 0.1 to 0.2 s |
+
+A drag checks only the playhead's moment until it's let go.
+
 ## Platforms
 
 A platform is a piece of furniture that rises from the floor, and never stands on another. An actor or any other piece whose center is over a platform, edge included, stands on the highest one there. That's worked out afresh at each moment, so climbing takes no time, and moving or removing a platform carries nobody along.
@@ -47,6 +61,7 @@ A platform is a piece of furniture that rises from the floor, and never stands o
 - **A walk gets one such flag, for its biggest step,** or the first of several that are as big. It names the platform on the higher side of that step.
 - **Any gap between two platforms is floor,** however narrow. To make stairs, let them touch or overlap.
 - A cue sheet names the platform on which an actor begins, or a move ends. Of two that are as high, it's the one that was added first.
+- A platform doesn't raise a seat that's dragged onto it.
 
 ## How a text is read
 
@@ -110,6 +125,18 @@ The proofs cover what the functions in site/src/rules return. That they never pa
 - Proved: an opening place, a mark, a piece or a seat goes where it's dragged, or as near as it may, and nothing else in the scene changes. A removal takes that one thing, with its moves if it's an actor, and leaves all else as it was. An actor who has lines isn't removed. (arranging)
 - Only tested: which thing and which place the pointer picks.
 
+**Resizing never takes anything on or off the stage, and leaves every move on its word.**
+- Proved: each opening place, mark and piece goes just where the rule for resizing says, and is on the stage afterward exactly if it was before. Every move is on its word with its speed, posture and note, and only places and the house change. A change to the seats alone moves nothing. A place in a hand-written file goes no further than 21 m from the center. (resizing)
+- Proved: the number of places to ask about is zero exactly when none has to come in, and nothing else that's on the stage moves. An actor or a piece that's added has its center on the stage. (resizing, scene)
+- Only tested: the number itself, that the page asks, and asks again if another tab has meanwhile changed the scene, and that one Undo takes it back. So are the names of the areas, and where the seats are laid out.
+
+**Everyone stands on the highest platform under their center, or else on the floor.**
+- Proved: at every moment, no platform under an actor's center is higher than their feet, which are on the floor or on top of one of those. The same goes for every piece but a platform, which is on the floor. The sightlines below take them all at those levels. (furniture, cast, performance, masking)
+- Only tested: the shading during a drag, and how the plan and the view from a seat draw the levels. A walk's biggest step is compared with a model that looks at each moment of the walk, on drawn platforms that are square to the stage. (steps)
+
+**A scene that's already saved opens with just the answers that it had.**
+- Only tested, on the sample as the last version saved it.
+
 **A rewrite either keeps or reports each move, just once.**
 - Proved, for any new text, even one that gets a best match: an actor's moves that are kept and those that are reported add up to just the ones that they had, with none altered or made up. A report names a word on which the actor had that move. Whoever still moves or has a line of their own keeps their height and opening place, and so does every silent actor. Mending an old scene as it opens loses no move. (revision, scene)
 - That proof doesn't say which moves are kept, or on which words. For a best match, that's only tested, on drawn rewordings. The next three rules cover the other saves.
@@ -126,9 +153,9 @@ The proofs cover what the functions in site/src/rules return. That they never pa
 - Only tested, on drawn deletions. Where words repeat, the answer is compared with a model that tries every way to delete them. (tokens, cutting, revision)
 
 **A speaker counts as hidden from a seat only when something stands between them.**
-- Proved: at any moment, the plan gives a seat a blocker exactly when the straight line from its eye to the speaker's face touches a piece of furniture or another actor on the way. That leaves out an actor, a chair, a bench, a table, a sofa or a plinth that the face is itself inside. A screen, a wardrobe, a pillar or a tree hides a face that's inside it too. The blocker that's named is such a thing. All through each word that one actor says, the speaker is that actor. (sight, masking, performance)
-- Proved: a piece is a box of its own size, place and turn, or a cylinder to within 1% of its width. So are a body, 50 cm across, and a head of 24 cm on top of it. Sitting leaves 75% of an actor's height, and crouching 55%. A face is 12 cm below the top of the head, and an eye is over its seat, 115 cm above its row's floor. (shapes, solids, furniture, cast, house)
-- Proved: no block, round piece or actor hides the speaker from behind, whichever side the seat is on. "Behind" means that all of it is further along the line of sight than the face, with 1% to spare if it's round. Nothing lower than both the eye and the face hides anyone, nor does a round shape that's wholly upstage of both, and nobody hides themselves. (behind, solids, masking)
+- Proved: at any moment, the plan gives a seat a blocker exactly when the straight line from its eye to the speaker's face touches a piece of furniture or another actor on the way. That leaves out an actor, a chair, a bench, a table, a sofa or a plinth that the face is itself inside. A screen, a wardrobe, a pillar, a tree or a platform hides a face that's inside it too. The blocker that's named is such a thing. All through each word that one actor says, the speaker is that actor. (sight, masking, performance)
+- Proved: a piece is a box of its own size, place, level and turn, or a cylinder to within 1% of its width. So are a body, 50 cm across, and a head of 24 cm on top of it. None reaches below its level. Sitting leaves 75% of an actor's height, and crouching 55%. A face is 12 cm below the top of the head, and an eye is over its seat, 115 cm above its row's floor. (shapes, solids, furniture, cast, house)
+- Proved: no block, round piece or actor hides the speaker from behind, whichever side the seat is on. "Behind" means that all of it is further along the line of sight than the face, with 1% to spare if it's round. Nothing that's wholly lower or wholly higher than both the eye and the face hides anyone, nor does a round shape that's wholly upstage of both, and nobody hides themselves. (behind, solids, masking)
 - Only tested: that the rounded cosines by which a piece is turned are those of the true angles, and that each piece to sit on is among those left out.
 
 **The report agrees with the plan as each word begins.**
@@ -152,7 +179,7 @@ The proofs cover what the functions in site/src/rules return. That they never pa
 
 **A cue sheet has each of its actor's moves once, with the right word.**
 - Proved: it has those moves and no others, in the script's order, each with its word, the name that it's said under and its walk. One that's late or isn't taken has a warning. (cue_sheet)
-- Only tested: the words that lead into a cue, how a move or a warning is worded, and finding a walk through furniture.
+- Only tested: the words that lead into a cue, how a move or a warning is worded, the platform that it names, and finding a walk through furniture.
 
 **Whoever moves or has a line of their own is in the cast, just once.** Without that, a speaker could be missing from the plan, or an actor be on it twice.
 - Proved: a scene that's started or opened is like that, and stays so when it's rewritten, when an actor is added or renamed, and when anything is dragged or removed. (scene, renaming, arranging)
@@ -171,7 +198,7 @@ The view from a seat, and saving, are only tested.
 - The plan's shading is for the playhead's exact moment. The script's underlines, the timeline and the report look only as each word begins, so they can miss someone who crosses within a word.
 - At a natural pace each word takes 0.4 s. A stage direction takes time in the same way, so that it can cue a move, but has no speaker.
 - Walks are straight. One that goes through furniture is flagged, and two moves will take it round.
-- The whole scene is checked again after each change. For 2,800 words, 280 moves and 264 seats, that took about 0.6 s. Matching a new draft of that size takes 0.1 to 0.2 s, but for a whole play of 20,000 words that's changed throughout, about 8 s. Finding a cut usually takes under 0.1 s at 2,800 words. Several long cuts in a text of just a few words, repeated over and over, can take a second or two.
+- Matching a new draft of 2,800 words takes 0.1 to 0.2 s, but for a whole play of 20,000 words that's changed throughout, about 8 s. Finding a cut usually takes under 0.1 s at 2,800 words. Several long cuts in a text of just a few words, repeated over and over, can take a second or two.
 
 ## The code
 
