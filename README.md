@@ -18,7 +18,7 @@ A blocking editor for directors. It moves actors through a scene, and shades the
 
 1. **Paste a scene,** and drag the actors to their opening places.
 2. **Size the stage, and arrange the furniture, the platforms and the seats.** Start from end on, thrust, traverse or in the round, and drag any seat.
-3. **Pick a word, then drag an actor.** That ties a walk to the word. While you drag, the seats show how it would be with the actor there. A move's flag in the script opens its speed, posture, note and cue.
+3. **Pick a word, then drag an actor.** That ties a walk to the word. While you drag, the seats show how it would be with the actor there. A move's flag in the script opens its speed, posture, note and cue, and whether it sets off or arrives on that word.
 4. **Play or scrub.** A seat is red while the speaker is hidden from it. Pick a seat to see the stage from there.
 5. **Cut, slow or rewrite lines.** The moves stay on their words. The scissors take whole lines, and Edit text makes any other cut.
 6. **Report** lists the lines that seats lose, and **Cue sheets** has each actor's moves to print.
@@ -26,6 +26,21 @@ A blocking editor for directors. It moves actors through a scene, and shades the
 The scene is saved in the browser at each change, and can be saved to a file. The browser holds one scene, and Undo lasts until a reload. The page asks before a reload drops what's in the text editor. Help lists the keys.
 
 Pasting a scene, opening a file and opening the sample each ask first, naming the scene that would go. You can save it to a file and replace it, just replace it, or go back, which keeps what you've pasted. Nothing is asked if that scene is the unchanged sample, or is the same as the new one.
+
+## Arriving on a word
+
+A move either **sets off** on its word or **arrives** on it. New moves set off, and so do those that an earlier version saved. The choice stays with the move wherever its speed and note do.
+
+A walk that's set to arrive starts earlier by just the time that it takes, so that it ends as its word begins. It may start in an earlier line, or in a pause. That's worked out afresh after every change. Its flag in the script says "arrives".
+- **It never ends before its word begins. If it ends later, it's flagged with how late,** rounded up to a tenth of a second.
+- The scene never starts earlier for it, so a walk that would begin before 0:00 begins then. Its actor is then already on their feet at Opening places.
+- **An actor's walks still come one at a time, in the script's order.** So it waits for the walk before it, even one whose word hasn't come yet, and arrives late. The earlier walk is never brought forward or cut short.
+
+For such a move, the cue sheet gives the word to set off on as well as the word to arrive on, each with its speaker and lead-in. **It has the actor set off just when the plan does,** even if the walk has had to wait.
+- That's on the word being said as the walk starts, or just between two words, on the later.
+- In a pause, it's "in the pause after" the last word. So it is too for a walk that's so late that the scene's last word is over.
+- Before the first word, it's "at the top of the scene".
+- The sheet doesn't say how far into the word or the pause. A move whose line is cut isn't taken, and has no word to set off on.
 
 ## The stage and the seats
 
