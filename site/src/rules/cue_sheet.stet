@@ -70,11 +70,19 @@ pub spec fn Entry.is_true_to(self, script: Script, track: Track) -> Bool {
     and script.lines[@cue.line].words[@cue.word].text == @word
     and @speaker == (script.lines[@cue.line].speakers()[@cue.word] else "Direction")
     and match @walk {
-      some(walk) => track.walks.has(walk)
-        and walk.cue == @cue
-        and (walk.start == walk.cued_at or not @warnings.is_empty())
+      some(walk) =>
+        track.walks.has(walk) and walk.cue == @cue and is_flagged_if_late(walk, @warnings)
       none => not @warnings.is_empty() and every walk in track.walks { walk.cue != @cue }
     }
+}
+
+pub spec fn is_flagged_if_late(walk: Walk, flags: [Text]) -> Bool {
+  match walk.move.on_word {
+    :set_off => walk.start == walk.cued_at or not flags.is_empty()
+    :arrive => walk.end == walk.cued_at
+      or (flags.first() is some(flag)
+        and flag.starts_with("Arrives {wording.seconds(walk.end - walk.cued_at)} late"))
+  }
 }
 
 pub fn entry_on(scene: Scene, track: Track, cue: Cue) -> Entry? {
@@ -140,7 +148,12 @@ fn instruction(scene: Scene, move: Move, from: Spot?) -> Text {
 fn warnings(scene: Scene, walk: Walk) -> List<Text> {
   var found = List<Text>()
   if walk.delay() > 0 {
-    found.push("Starts {wording.seconds(walk.delay())} late, once the walk before it ends.")
+    late = "{wording.seconds(walk.delay())} late"
+    found.push(match walk.move.on_word {
+      :set_off => "Starts {late}, once the walk before it ends."
+      :arrive if walk.start == 0 => "Arrives {late}, even from the top of the scene."
+      :arrive => "Arrives {late}, since it waits for the walk before it."
+    })
   }
 
   if steps.worst_step(walk.from, walk.move.to, scene.furniture) is some(step) {

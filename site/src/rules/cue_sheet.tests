@@ -1,4 +1,4 @@
-import ./fixtures { alone_with, dais_scene, pillar_scene, platform }
+import ./fixtures { alone_with, dais_scene, pillar_scene, platform, slam_scene }
 import ./performance { Performance }
 import ./sample
 
@@ -93,4 +93,16 @@ test "a drop is flagged, and the platform that's named is the highest one underf
   expect place_name(scene, scene.cast[0].opening.at) == "center stage on Dais"
   expect sheet(scene, 0)[0].instruction == "Walk to downstage center on Platform and sit"
   expect sheet(scene, 0)[0].warnings == ["Takes a step of 70 cm down from Dais."]
+}
+
+test "an arrival is flagged just if it's late, with how late and why" {
+  var scene = slam_scene(gait: :creep)
+  expect sheet(scene, 0)[0].warnings == []
+  scene.script.retime(1, :cut)
+  expect sheet(scene, 0)[0].warnings == ["Arrives 1.0 s late, even from the top of the scene."]
+
+  // Ann stays where she is on "is", at 1.4 s, and can't leave before then.
+  scene.script.tie(Cue { line: 0, word: 1 }, "Ann", Move { to: Spot { x: 0, y: 0 } })
+  expect sheet(scene, 0).map(it => it.warnings.join(" "))
+    == ["", "Arrives 2.4 s late, since it waits for the walk before it."]
 }

@@ -5,7 +5,7 @@ import ./furniture { Kind, Measure, Piece }
 import ./ground { Coordinate, Spot, Stage }
 import ./house { House, Layout }
 import ./scene { Scene }
-import ./script { Cue, Gait, Move, Pace, Posture }
+import ./script { Cue, Gait, Move, OnWord, Pace, Posture }
 
 pub const duet_source = "ANN: Who is there?\nBO: Only me."
 pub const pillar_source = "ANN: Who is there?\nBO: Only me.\nANN: Come to the window."
@@ -66,6 +66,20 @@ pub fn dais_scene() -> Scene {
   scene
 }
 
+pub const slam_source = "BO: Who is that out there?\n[A door slams.]\nANN: Only me, Bo."
+pub const only = Cue { line: 2, word: 0 }
+
+// Bo hides Ann from A7 and A8, until she walks 2 m to arrive on "Only", which begins at 4.2 s.
+pub fn slam_scene(gait: Gait = :walk) -> Scene {
+  var scene = Scene("The door", slam_source, [], House(:end_on, 1))
+  scene.cast = [
+    Actor { name: "Ann", opening: Stance { at: Spot { x: 0, y: 0 } } },
+    Actor { name: "Bo", opening: Stance { at: Spot { x: 0, y: 120 } } },
+  ]
+  scene.script.tie(only, "Ann", Move { to: Spot { x: 160, y: 120 }, gait, on_word: :arrive })
+  scene
+}
+
 // A stage of 12 m by 8 m, with 10 rows of 20.
 pub fn large_house(layout: Layout) -> House {
   House {
@@ -113,6 +127,12 @@ pub fn busy_scene(seed: u32) -> Scene {
           note: "{actor.name} on {word.text}",
         }
       }
+    }
+  }
+
+  for edit line in scene.script.lines {
+    for edit word in line.words {
+      for _, edit move in word.moves { move.on_word = OnWord.all[dice.below(2)] }
     }
   }
 

@@ -4,10 +4,16 @@ import ./ground { Spot }
 import ./script { Cue, Move, Script }
 import ./timing { Beat }
 
+// `cued_at` is when its word begins.
 pub data Walk { cue: Cue, move: Move, from: Spot, cued_at: Int, start: Int, end: Int }
 
-// How long the walk had to wait for the one before it.
-pub fn Walk.delay(self) -> Int { @start - @cued_at }
+// How long after its word begins the walk sets off, or arrives if it's set to.
+pub fn Walk.delay(self) -> Int {
+  match @move.on_word {
+    :set_off => @start - @cued_at
+    :arrive => @end - @cued_at
+  }
+}
 
 // All the walks of one actor. Only this file can make one.
 pub type Track { pub readonly actor: Actor, pub readonly walks: List<Walk> }
@@ -15,10 +21,14 @@ pub type Track { pub readonly actor: Actor, pub readonly walks: List<Walk> }
   claim every later in 0..@walks.size {
     every earlier in 0..later { @walks[earlier].end <= @walks[later].start }
   }
-  // A walk starts on its word, unless the one before it ends later, and then it starts at that end.
-  claim every i in 0..@walks.size {
-    @walks[i].start
-      == if i == 0 { @walks[i].cued_at } else { max(@walks[i].cued_at, @walks[i - 1].end) }
+  // A walk sets off or arrives on its word, unless that would start it before the scene begins, or
+  // before the last walk ends. Then it starts just at that moment.
+  claim every i, walk in @walks {
+    earliest = if i == 0 { 0 } else { @walks[i - 1].end }
+    match walk.move.on_word {
+      :set_off => walk.start == max(walk.cued_at, earliest)
+      :arrive => walk.start >= earliest and (walk.end == walk.cued_at or walk.start == earliest)
+    }
   }
   // Nobody has to jump, or to go faster than their gait.
   claim every i in 0..@walks.size {
@@ -33,7 +43,9 @@ pub type Track { pub readonly actor: Actor, pub readonly walks: List<Walk> }
     (walk.end - walk.start - 1) * walk.move.gait.cm_a_second
       < walk.from.distance_to(walk.move.to) * 1000
   }
-  claim every walk in @walks { walk.cued_at <= walk.start <= walk.end }
+  // No walk ends before its word begins, and only one that's set to arrive starts before then.
+  claim every walk in @walks { walk.cued_at <= walk.end and 0 <= walk.start <= walk.end }
+  claim every walk in @walks { walk.move.on_word == :arrive or walk.cued_at <= walk.start }
 
 pub fn Track.new(actor: Actor, script: Script, beats: [Beat]) -> Track {
   claim result.actor == actor
@@ -73,12 +85,18 @@ pub spec fn Track.follows_the_script(self) -> Bool {
 }
 
 fn Track.add(edit self, beat: Beat, move: Move) {
-  (from, start) = match @walks.last() {
-    some(last) => (last.move.to, max(beat.start, last.end))
-    none => (@actor.opening.at, beat.start)
+  (from, free_at) = match @walks.last() {
+    some(last) => (last.move.to, last.end)
+    none => (@actor.opening.at, 0)
   }
 
   duration = (from.distance_to(move.to) * 1000).ceil_div(move.gait.cm_a_second)
+  due = match move.on_word {
+    :set_off => beat.start
+    :arrive => beat.start - duration
+  }
+
+  start = max(due, free_at)
   @walks.push(Walk { cue: beat.cue, move, from, cued_at: beat.start, start, end: start + duration })
 }
 
