@@ -2,28 +2,34 @@
 import unicode
 import ./furniture
 import ./ground { Spot }
+import ./performance { Performance }
 import ./scene { Scene }
 import ./script { Cue, Line, Move, Script }
 import ./sight { Point }
 import ./steps
+import ./timing { end_of, time_of }
 import ./walks { Track, Walk }
 import ./wording
 
 const lead_in_words = 4
 
-// `lead_in` is what comes just before `word`. A move whose line is cut has no walk.
+// A word of the script, as an actor would listen for it. `lead_in` is what comes just before it.
+pub data Quote { cue: Cue, speaker: Text, lead_in: Text, word: Text }
+
+pub type Departure = top_of_scene | on(Quote) | pause_after(Quote)
+
+// A move whose line is cut has no walk. Only a walk that's set to arrive has a `departure`.
 pub data Entry {
   cue: Cue,
   move: Move,
   walk: Walk?,
-  speaker: Text,
-  lead_in: Text,
-  word: Text,
+  quote: Quote,
+  departure: Departure?,
   instruction: Text,
   warnings: List<Text>,
 }
 
-pub fn entries(scene: Scene, track: Track) -> List<Entry> {
+pub fn entries(scene: Scene, played: Performance, track: Track) -> List<Entry> {
   // The sheet has each of its actor's moves just once, in the script's order, and nothing else.
   claim every cue: Cue {
     if scene.script.move_on(cue, track.actor.name) is not none { lists(result, cue) }
@@ -31,12 +37,19 @@ pub fn entries(scene: Scene, track: Track) -> List<Entry> {
 
   claim are_in_order(result)
   claim every entry in result { entry.is_true_to(scene.script, track) }
+  claim if played.beats == timing.beats_of(scene.script) {
+    every entry in result { entry.sets_off_in_time(scene.script) }
+  }
 
   var found = List<Entry>()
   for number, line in scene.script.lines {
     for word in 0..line.words.size {
       invariant are_in_order(found)
       invariant every entry in found { entry.is_true_to(scene.script, track) }
+      invariant if played.beats == timing.beats_of(scene.script) {
+        every entry in found { entry.sets_off_in_time(scene.script) }
+      }
+
       invariant every entry in found { (entry.cue.line, entry.cue.word) < (number, word) }
       invariant every cue: Cue {
         if scene.script.move_on(cue, track.actor.name) is not none
@@ -45,7 +58,9 @@ pub fn entries(scene: Scene, track: Track) -> List<Entry> {
         }
       }
 
-      if entry_on(scene, track, Cue { line: number, word }) is some(entry) { found.push(entry) }
+      if entry_on(scene, played, track, Cue { line: number, word }) is some(entry) {
+        found.push(entry)
+      }
     }
   }
 
@@ -65,15 +80,47 @@ pub spec fn are_in_order(sheet: [Entry]) -> Bool {
 // Whether it gives the actor's move on its cue, with that word, whoever says it, and the walk that
 // the plan shows. One that's late or isn't taken has a warning.
 pub spec fn Entry.is_true_to(self, script: Script, track: Track) -> Bool {
-  script.has(@cue)
+  @quote.cue == @cue
+    and @quote.is_from(script)
     and script.move_on(@cue, track.actor.name) == @move
-    and script.lines[@cue.line].words[@cue.word].text == @word
-    and @speaker == (script.lines[@cue.line].speakers()[@cue.word] else "Direction")
     and match @walk {
       some(walk) =>
         track.walks.has(walk) and walk.cue == @cue and is_flagged_if_late(walk, @warnings)
       none => not @warnings.is_empty() and every walk in track.walks { walk.cue != @cue }
     }
+}
+
+pub spec fn Quote.is_from(self, script: Script) -> Bool {
+  script.has(@cue)
+    and script.lines[@cue.line].words[@cue.word].text == @word
+    and @speaker == (script.lines[@cue.line].speakers()[@cue.word] else "Direction")
+}
+
+// Whether a walk that's set to arrive, and no other, has a departure, which is where it starts.
+pub spec fn Entry.sets_off_in_time(self, script: Script) -> Bool {
+  match @walk {
+    some(walk) if @move.on_word == :arrive =>
+      @departure is some(it) and it.is_at(walk.start, script)
+    else => @departure is none
+  }
+}
+
+// Whether the script has got just that far by this time.
+pub spec fn Departure.is_at(self, time: Int, script: Script) -> Bool {
+  match self {
+    :top_of_scene => every cue: Cue {
+      if script.is_played(cue) { time < time_of(script, cue) }
+    }
+    :on(said) => said.is_from(script)
+      and script.is_played(said.cue)
+      and time_of(script, said.cue) <= time < end_of(script, said.cue)
+    :pause_after(said) => said.is_from(script)
+      and script.is_played(said.cue)
+      and end_of(script, said.cue) <= time
+      and every cue: Cue {
+        if script.is_played(cue) and said.cue.is_before(cue) { time < time_of(script, cue) }
+      }
+  }
 }
 
 pub spec fn is_flagged_if_late(walk: Walk, flags: [Text]) -> Bool {
@@ -85,23 +132,46 @@ pub spec fn is_flagged_if_late(walk: Walk, flags: [Text]) -> Bool {
   }
 }
 
-pub fn entry_on(scene: Scene, track: Track, cue: Cue) -> Entry? {
+pub fn entry_on(scene: Scene, played: Performance, track: Track, cue: Cue) -> Entry? {
   claim (result is none) == (scene.script.move_on(cue, track.actor.name) is none)
   claim if result is some(entry) { entry.cue == cue and entry.is_true_to(scene.script, track) }
+  claim if result is some(entry) and played.beats == timing.beats_of(scene.script) {
+    entry.sets_off_in_time(scene.script)
+  }
 
   move = try scene.script.move_on(cue, track.actor.name)
-  line = scene.script.lines[cue.line]
   walk = track.walks.first_where(it => it.cue == cue)
-  speakers = line.speakers()
   Entry {
     cue,
     move,
     walk,
+    quote: quote(scene.script, cue),
+    departure: if walk is some(it) and move.on_word == :arrive {
+      departure_at(it.start, scene.script, played)
+    } else {
+      none
+    },
+    instruction: instruction(scene, move, walk?.from),
+    warnings: walk.map(it => warnings(scene, it)) else ["Not taken, since its line is cut."],
+  }
+}
+
+fn departure_at(time: Int, script: Script, played: Performance) -> Departure {
+  claim if played.beats == timing.beats_of(script) { result.is_at(time, script) }
+
+  beat = played.beats[timing.latest_beat(played.beats, time) else return :top_of_scene]
+  said = quote(script, beat.cue)
+  if time < beat.end { :on(said) } else { :pause_after(said) }
+}
+
+fn quote(script: Script, cue: Cue) -> Quote {
+  line = script.lines[cue.line]
+  speakers = line.speakers()
+  Quote {
+    cue,
     speaker: speakers[cue.word] else "Direction",
     lead_in: lead_in(line, speakers, cue.word),
     word: line.words[cue.word].text,
-    instruction: instruction(scene, move, walk?.from),
-    warnings: walk.map(it => warnings(scene, it)) else ["Not taken, since its line is cut."],
   }
 }
 

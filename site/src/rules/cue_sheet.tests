@@ -3,12 +3,13 @@ import ./performance { Performance }
 import ./sample
 
 fn sheet(scene: Scene, actor: Size) -> List<Entry> {
-  entries(scene, Performance(scene).tracks[actor])
+  played = Performance(scene)
+  entries(scene, played, played.tracks[actor])
 }
 
 test "an actor's moves are listed in order, with the words that prompt them" {
   said = sheet(sample.box_tree_scene(), 1)
-    .map(it => "{it.speaker}: {it.lead_in}[{it.word}] {it.instruction}")
+    .map(it => "{it.quote.speaker}: {it.quote.lead_in}[{it.quote.word}] {it.instruction}")
   expect said == [
     "Sir Toby: Here [comes] Enter, hurry to downstage center",
     "Maria: …coming down this walk. [Lie] Walk to downstage center",
@@ -45,7 +46,7 @@ test "a cue is led into by words of its own kind" {
     scene.script.tie(Cue { line: 0, word }, "Bo", Move { to: Spot { x: 0, y: 0 } })
   }
 
-  expect sheet(scene, 1).map(it => "{it.speaker}: {it.lead_in}{it.word}")
+  expect sheet(scene, 1).map(it => "{it.quote.speaker}: {it.quote.lead_in}{it.quote.word}")
     == ["Direction: [She stands.]", "Ann: …two three four five six"]
 }
 
@@ -105,4 +106,54 @@ test "an arrival is flagged just if it's late, with how late and why" {
   scene.script.tie(Cue { line: 0, word: 1 }, "Ann", Move { to: Spot { x: 0, y: 0 } })
   expect sheet(scene, 0).map(it => it.warnings.join(" "))
     == ["", "Arrives 2.4 s late, since it waits for the walk before it."]
+}
+
+fn departures(scene: Scene, actor: Size) -> List<Text> {
+  sheet(scene, actor).map(entry => match entry.departure {
+    none => "none"
+    some(:top_of_scene) => "top"
+    some(:on(it)) => "{it.speaker}: {it.lead_in}{it.word}"
+    some(:pause_after(it)) => "after {it.speaker}: {it.lead_in}{it.word}"
+  })
+}
+
+test "an arrival sets off on the word being said, or just between two words, on the later" {
+  // With a pause of a second after line 1, from 3 s to 4 s, "Only" begins at 5.2 s.
+  (x, wanted) = each(
+    (421, "top"),
+    (420, "Bo: Who"),
+    (381, "Bo: Who"),
+    (380, "Bo: Who is"),
+    (221, "Bo: Who is that out there?"),
+    (220, "after Bo: Who is that out there?"),
+    (121, "after Bo: Who is that out there?"),
+    (120, "Direction: [A"),
+    (1, "Direction: [A door slams.]"),
+    (0, "Ann: Only"),
+  )
+  var scene = slam_scene()
+  scene.script.retime(0, :pause(1))
+  scene.script.tie(fixtures.only, "Ann", Move { to: Spot { x, y: 0 }, on_word: :arrive })
+  expect departures(scene, 0) == [wanted]
+}
+
+test "an arrival that has to wait sets off when it really does, even after the last word" {
+  // Ann's first walk starts at 1 s, and the last word is over at 5.4 s.
+  (x, wanted) = each(
+    (-10, "Bo: Who is that"),
+    (-200, "Direction: [A"),
+    (-400, "Ann: Only me, Bo."),
+    (-450, "after Ann: Only me, Bo."),
+  )
+  var scene = slam_scene()
+  scene.script.tie(Cue { line: 0, word: 0 }, "Ann", Move { to: Spot { x, y: 0 } })
+  expect departures(scene, 0) == ["none", wanted]
+}
+
+test "nobody sets off on a word that's cut, or for a move that isn't taken" {
+  var scene = slam_scene(gait: :hurry)
+  scene.script.retime(1, :cut)
+  expect departures(scene, 0) == ["Bo: Who is that"]
+  scene.script.retime(2, :cut)
+  expect departures(scene, 0) == ["none"]
 }

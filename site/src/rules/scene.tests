@@ -162,7 +162,8 @@ test "any scene that opens can be surveyed, handed out, resized and rewritten" (
 
   found = survey.Survey(scene)
   expect report.lost_lines(scene, found).is_empty() == (found.words_lost.sum() == 0)
-  sheets = performance.Performance(scene).tracks.map(track => cue_sheet.entries(scene, track))
+  played = performance.Performance(scene)
+  sheets = played.tracks.map(track => cue_sheet.entries(scene, played, track))
   expect sheets.sum(sheet => sheet.size) == move_count(drawn)
   resizing.refit(edit scene, House { ..scene.house, stage })
   lost = scene.rewrite(draft)

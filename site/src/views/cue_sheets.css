@@ -18,9 +18,10 @@ li { display: flex; gap: 12px; margin: 0; padding: 9px 0; border-top: 1px solid 
 .cut .cue, .cut .instruction { text-decoration: line-through; }
 
 .prompt { min-width: 0; overflow-wrap: anywhere; }
-.cue { font: 16.5px/1.35 var(--font-script); }
-.cue span { color: var(--muted-foreground); }
-.cue b { color: var(--actor); }
+.cue, .departure { font: 16.5px/1.35 var(--font-script); }
+.prompt em { font: 600 13px var(--font-sans); }
+.prompt span { color: var(--muted-foreground); }
+.prompt b { color: var(--actor); }
 .instruction i { color: var(--muted-foreground); }
 .caution { display: flex; align-items: center; gap: 6px; margin-top: 3px; color: light-dark(#a33b00, #ffb86b); font-size: 13px; }
 

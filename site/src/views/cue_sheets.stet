@@ -1,6 +1,6 @@
 // A sheet for each actor, to print and hand out.
 import icons { Icon }
-import ../rules/cue_sheet { Entry }
+import ../rules/cue_sheet { Departure, Entry, Quote }
 import ../rules/walks { Track }
 import ../state/document
 import ./symbols { Footprint, WalkArrow }
@@ -10,7 +10,9 @@ pub view CueSheets() {
     <header>
       <hgroup>
         <h2>"Cue sheets"</h2>
-        <p>"Each actor moves on the word in bold. Each sheet prints on a page of its own."</p>
+        <p>
+          "Each actor sets off or arrives on the word in bold. Each sheet prints on a page of its own."
+        </p>
       </hgroup>
       <button class="primary" on.click={Window.print()}><Icon name={icons.printer}/>"Print"</button>
     </header>
@@ -21,7 +23,7 @@ pub view CueSheets() {
 }
 
 view Sheet(track: Track) {
-  live entries = cue_sheet.entries(document.saved, track)
+  live entries = cue_sheet.entries(document.scene, document.played, track)
   live opening = track.actor.opening
 
   <article class="cue-sheet light actor-{document.color_of(track.actor.name)}">
@@ -46,12 +48,38 @@ view Sheet(track: Track) {
 
 pub view Prompt(entry: Entry) {
   <div class="prompt">
-    <p class="cue"><span>"{entry.speaker}: "</span>{entry.lead_in}<b>{entry.word}</b></p>
+    if entry.departure is some(departure) { <SetOff departure={departure}/> }
+    <p class="cue">
+      if entry.move.on_word == :arrive { <em>"Arrive on "</em> }
+      <Quoted quote={entry.quote}/>
+    </p>
     <p class="instruction">"{entry.instruction}. " <i>{entry.move.note}</i></p>
     for warning in entry.warnings {
       <p class="caution"><Icon name={icons.triangle_alert}/>{warning}</p>
     }
   </div>
+}
+
+view SetOff(departure: Departure) {
+  <p class="departure">
+    match departure {
+      :top_of_scene => <em>"Set off at the top of the scene"</em>
+      :on(quote) => {
+        <em>"Set off on "</em>
+        <Quoted quote={quote}/>
+      }
+      :pause_after(quote) => {
+        <em>"Set off in the pause after "</em>
+        <Quoted quote={quote}/>
+      }
+    }
+  </p>
+}
+
+view Quoted(quote: Quote) {
+  <span>"{quote.speaker}: "</span>
+  {quote.lead_in}
+  <b>{quote.word}</b>
 }
 
 view Route(track: Track) {

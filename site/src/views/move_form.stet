@@ -7,7 +7,8 @@ import ./controls { Choice, PickedForm, PostureChoice, TextSetting }
 import ./cue_sheets { Prompt }
 
 pub view MoveForm(name: Str, cue: Cue) {
-  live found: Entry? = cue_sheet.entry_on(document.scene, try document.played.track_of(name), cue)
+  live found: Entry? =
+    cue_sheet.entry_on(document.scene, document.played, try document.played.track_of(name), cue)
 
   entry = @found else return
 
