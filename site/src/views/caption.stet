@@ -41,7 +41,9 @@ fn hint() -> Text {
   word = document.saved.script.word_at(cue) else ""
   if playhead.is_playing { return "Pick any seat to watch from it." }
   if selection.picked is some(:mark(name, tied_to)) and tied_to == cue {
-    return "Play on to see {name} take the walk that’s tied to “{word}”"
+    arrives = document.saved.script.move_on(cue, name)?.on_word is some(:arrive)
+    play = if arrives { "Play from earlier" } else { "Play on" }
+    return "{play} to see {name} take the walk that’s tied to “{word}”"
   }
 
   "Drag an actor to give them a walk on “{word}”"

@@ -1,5 +1,5 @@
 import ../rules/cue_sheet { Entry }
-import ../rules/script { Cue, Gait }
+import ../rules/script { Cue, Gait, OnWord }
 import ../state/document
 import ../state/editing
 import ../state/playhead
@@ -15,6 +15,12 @@ pub view MoveForm(name: Str, cue: Cue) {
   <div class="actor-{document.color_of(name)}">
     <PickedForm title="{name}’s move" removal="Remove this move">
       <Prompt entry={entry}/>
+      <Choice
+        label="On its word"
+        options={OnWord.all.map(it => Text(it.label))}
+        chosen={Int(entry.move.on_word)}
+        on.choose={editing.change_move(name, cue, move => move.on_word = OnWord.all[value])}
+      />
       <Choice
         label="Speed"
         options={Gait.all.map(it => Text(it.label))}

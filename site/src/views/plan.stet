@@ -70,7 +70,7 @@ pub view Plan(zoom: F64) {
 // picked.
 fn is_shown(name: Str, walk: Walk) -> Bool {
   walk.cue.line == playhead.cue?.line
-    or walk.cued_at <= playhead.time < walk.end
+    or min(walk.cued_at, walk.start) <= playhead.time < walk.end
     or selection.picked == Thing.mark(name, walk.cue)
 }
 

@@ -1,6 +1,7 @@
 // The script, with each move marked on its word.
 import icons { Icon }
 import ../rules/script { Cue, Line, Pace, Word }
+import ../rules/wording
 import ../state/document
 import ../state/editing
 import ../state/library
@@ -104,25 +105,30 @@ view ScriptWord(cue: Cue, word: Word, is_current: Bool, is_spoken: Bool, is_mask
     >
       {word.text}
     </button>
-    for name, _ in word.moves key name {
-      <Flag name={name} cue={cue} word={word.text}/>
+    for name, move in word.moves key name {
+      <Flag name={name} cue={cue} word={word.text} arrives={move.on_word == :arrive}/>
     }
   </span>
 }
 
-view Flag(name: Str, cue: Cue, word: Str) {
-  live walk = document.played.track_of(name)?.walks.first_where(it => it.cue == cue)
+view Flag(name: Str, cue: Cue, word: Str, arrives: Bool) {
+  live delay =
+    document.played.track_of(name)?.walks.first_where(it => it.cue == cue)?.delay() else 0
 
   <button
     class="plain flag actor-{document.color_of(name)}"
     aria-label="{name}’s move on {word}"
+    aria-description={if arrives { "Set to arrive" } else { none }}
     on.click={
       playhead.go_to(cue)
       selection.pick(:mark(name, cue))
     }
   >
     {name}
-    if (@walk?.delay() else 0) > 0 { ", late" }
+    if arrives { " arrives" }
+    if @delay > 0 {
+      if arrives { " {wording.seconds(@delay)} late" } else { ", late" }
+    }
   </button>
 }
 
