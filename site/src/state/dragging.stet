@@ -54,6 +54,10 @@ pub fn follow(event: PointerEvent) {
   x = current.from.x + (across * cm_a_pixel).round().to_int_clamped(-5000, 5000)
   y = current.from.y + (down * cm_a_pixel).round().to_int_clamped(-5000, 5000)
   @drag = Drag { ..current, goal: (x, y) }
+
+  // A walk can start before the first word, so only at 0:00 is an actor sure to be on their opening
+  // place.
+  if current.thing is :actor(_) { playhead.go_to(none) }
   document.try_out(scene => arranging.place(edit scene, current.thing, x, y))
 }
 

@@ -149,3 +149,13 @@ test "the arrows still step through the script after a press on the plan" {
 
   expect helpers.current_word(tab) == "there?"
 }
+
+test "an actor who's walking before the first word begins just where they're dropped" {
+  tab = open_scene(fixtures.slam_scene(gait: :creep))
+  tab.type("Playhead", "950")
+  expect is_drawn_at(tab, "Ann", 30, 22)
+  carry(tab, (30, 22), (-200, -100))
+  tab.pointer_up()
+  at = saved_scene(tab).cast[0].opening.at
+  expect is_near(tab, :actor("Ann"), -200, -100) and is_drawn_at(tab, "Ann", at.x, at.y)
+}
