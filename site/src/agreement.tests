@@ -1,6 +1,6 @@
 // No claim says what a view draws. So these read each screen back, on a few busy scenes.
 import test_tabs { css }
-import ./helpers { click_word, is_drawn_at, open_scene, shaded_seats }
+import ./helpers { click_word, current_word, is_drawn_at, open_scene, shaded_seats }
 import ./rules/fixtures { busy_scene }
 import ./rules/house
 import ./rules/performance { Performance }
@@ -66,4 +66,22 @@ test "each printed sheet has its own actor's moves, on their words" {
     expect tab.texts(css("{sheet} li:not(.cut) .step"))
       == List.filled_by(words.size - cut_words.size, at => "{at + 1}")
   }
+}
+
+test "each arrival's sheet has it set off on the word that the playhead shows as it starts" {
+  set_time_limit(120s)
+  scene = busy_scene(each(1, 2, 3, 4))
+  tab = open_scene(scene)
+  var shown = List<Text>()
+  for track in Performance(scene).tracks {
+    for walk in track.walks.filter(it => it.move.on_word == :arrive) {
+      // The slider moves in steps of 50 ms, and every word begins on one.
+      tab.type("Playhead", "{walk.start / 50 * 50}")
+      shown.push(current_word(tab).replace("Opening places", "scene"))
+    }
+  }
+
+  tab.click("Cue sheets")
+  last_words = tab.texts(css(".departure")).map(text => Text(text.cut_last(' ').1 else ""))
+  expect not shown.is_empty() and last_words == shown
 }
