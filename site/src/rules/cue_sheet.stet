@@ -127,8 +127,9 @@ pub spec fn is_flagged_if_late(walk: Walk, flags: [Text]) -> Bool {
   match walk.move.on_word {
     :set_off => walk.start == walk.cued_at or not flags.is_empty()
     :arrive => walk.end == walk.cued_at
-      or (flags.first() is some(flag)
-        and flag.starts_with("Arrives {wording.seconds(walk.end - walk.cued_at)} late"))
+      or (walk.delay() == walk.end - walk.cued_at
+        and flags.first() is some(flag)
+        and flag.starts_with("Arrives {wording.seconds(walk.delay())} late"))
   }
 }
 

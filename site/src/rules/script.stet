@@ -27,12 +27,18 @@ pub table Posture | label: Str | state: Str  | percent: Int {
 
 // What the actor does as their move's word begins.
 pub table OnWord | label: Str {
-  set_off | "Set off"
-  arrive | "Arrive"
+  set_off        | "Set off"
+  arrive         | "Arrive"
 }
 
 // `posture` is what the actor takes on arriving.
-pub data Move { to: Spot, gait: Gait = :walk, posture: Posture = :stand, note: Text = "", on_word: OnWord = :set_off }
+pub data Move {
+  to: Spot,
+  gait: Gait = :walk,
+  posture: Posture = :stand,
+  note: Text = "",
+  on_word: OnWord = :set_off,
+}
 
 // `moves` is keyed by the actor's name, so a word gives each actor one move at most.
 pub data Word { text: Text, moves: Map<Text, Move> = Map() }

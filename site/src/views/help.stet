@@ -20,7 +20,9 @@ pub view Help() {
           <li>"Paste a scene, and drag the actors to their opening places."</li>
           <li>"Set the stage’s size, add furniture and platforms, and arrange the seats."</li>
           <li>"Pick a word in the script, then drag an actor. They’ll walk on that word."</li>
-          <li>"To have them there by that word instead, pick the move’s flag and choose Arrive."</li>
+          <li>
+            "To have them there by that word instead, pick the move’s flag and choose Arrive."
+          </li>
           <li>
             "Play it. A seat turns red while someone or something hides the speaker’s face from it."
           </li>
