@@ -33,7 +33,7 @@ A move either **sets off** on its word or **arrives** on it. New moves set off, 
 
 A walk that's set to arrive starts earlier by just the time that it takes, so that it ends as its word begins. It may start in an earlier line, or in a pause. That's worked out afresh after every change. Its flag in the script says "arrives".
 - **It never ends before its word begins. If it ends later, it's flagged with how late,** rounded up to a tenth of a second.
-- The scene never starts earlier for it, so a walk that would begin before 0:00 begins then. Its actor is then already on their feet at Opening places.
+- The scene never starts earlier for it, so a walk that would begin before 0:00 begins then. Its actor is then already on their feet at Opening places. Dragging an opening place takes the playhead back to 0:00.
 - **An actor's walks still come one at a time, in the script's order.** So it waits for the walk before it, even one whose word hasn't come yet, and arrives late. The earlier walk is never brought forward or cut short.
 
 For such a move, the cue sheet gives the word to set off on as well as the word to arrive on, each with its speaker and lead-in. **It has the actor set off just when the plan does,** even if the walk has had to wait.
@@ -66,7 +66,7 @@ The whole scene is checked again after each change, and the page waits for that.
 | The same, as a thrust | 460 | 0.1 s | 2.6 s | 0.06 to 0.1 s |
 | The largest: 16 m by 12 m, 15 rows of 30, in the round | 1,500 | 0.2 s | 9 to 10 s | 0.1 to 0.2 s |
 
-A drag checks only the playhead's moment until it's let go.
+A drag checks only the playhead's moment until it's let go. The long scene takes about as long with every move set to arrive.
 
 ## Platforms
 
@@ -141,7 +141,7 @@ The proofs cover what the functions in site/src/rules return. That they never pa
 - Only tested: which thing and which place the pointer picks.
 
 **Resizing never takes anything on or off the stage, and leaves every move on its word.**
-- Proved: each opening place, mark and piece goes just where the rule for resizing says, and is on the stage afterward exactly if it was before. Every move is on its word with its speed, posture and note, and only places and the house change. A change to the seats alone moves nothing. A place in a hand-written file goes no further than 21 m from the center. (resizing)
+- Proved: each opening place, mark and piece goes just where the rule for resizing says, and is on the stage afterward exactly if it was before. Every move is on its word with its speed, posture, note and choice to set off or arrive, and only places and the house change. A change to the seats alone moves nothing. A place in a hand-written file goes no further than 21 m from the center. (resizing)
 - Proved: the number of places to ask about is zero exactly when none has to come in, and nothing else that's on the stage moves. An actor or a piece that's added has its center on the stage. (resizing, scene)
 - Only tested: the number itself, that the page asks, and asks again if another tab has meanwhile changed the scene, and that one Undo takes it back. So are the names of the areas, and where the seats are laid out.
 
@@ -150,7 +150,7 @@ The proofs cover what the functions in site/src/rules return. That they never pa
 - Only tested: the shading during a drag, and how the plan and the view from a seat draw the levels. A walk's biggest step is compared with a model that looks at each moment of the walk, on drawn platforms that are square to the stage. (steps)
 
 **A scene that's already saved opens with just the answers that it had.**
-- Only tested, on the sample as the last version saved it.
+- Only tested, on the sample as each of the last two versions saved it.
 
 **A rewrite either keeps or reports each move, just once.**
 - Proved, for any new text, even one that gets a best match: an actor's moves that are kept and those that are reported add up to just the ones that they had, with none altered or made up. A report names a word on which the actor had that move. Whoever still moves or has a line of their own keeps their height and opening place, and so does every silent actor. Mending an old scene as it opens loses no move. (revision, scene)
@@ -188,9 +188,19 @@ The proofs cover what the functions in site/src/rules return. That they never pa
 - Only tested: which names are shared, the caption, and that opening an old scene keeps such a body.
 
 **No actor is ever given two walks at once.**
-- Proved: no two of an actor's walks overlap, and they come in the script's order. Each starts on its word, or else just as the walk before it ends. Each begins where the last one stopped, and takes just the time that its speed needs, in whole centimeters and milliseconds. The scene lasts until the last is over. (walks, performance)
+- Proved: no two of an actor's walks overlap, and they come in the script's order. Each sets off or arrives on its word, as it's set to, or else starts just as the walk before it ends, or at 0:00. Each begins where the last one stopped, and takes just the time that its speed needs, in whole centimeters and milliseconds. The scene lasts until the last is over. (walks, performance)
 - Proved: an actor holds their opening place until their first walk, and after each one stays where it ended, in its posture. During a walk they're standing, within a centimeter each way of where an even pace in a straight line would put them. (walks, performance)
 - Only tested: how fast a creep, a walk and a hurry are.
+
+**A walk that's set to arrive never ends before its word begins. If it ends later, it's flagged with how late.**
+- Proved: it ends just as its word begins, unless it starts as early as it can, at 0:00 or as the walk before it ends, and then it ends no sooner. No walk starts before 0:00, and a word's time doesn't depend on any move. (walks, performance, timing)
+- Proved: if it ends later, its first warning on the cue sheet says that it arrives late by that time. (cue_sheet)
+- Only tested: how that time is rounded and written, the reason that follows it, that an arrival that's on time has no such warning, and the flag in the script.
+
+**The cue sheet has an actor set off just when the plan does.**
+- Proved: each walk that's set to arrive, and no other, is given a place to set off. If that's a word, it's being said as the walk starts, and is given with its speaker. If it's the pause after a word, that word is over and no later one has begun. If it's the top of the scene, no word has begun. A word that's cut is never named. (cue_sheet, performance)
+- Proved: any other walk starts on its word, or has a warning. (cue_sheet)
+- Only tested: the lead-in, and how the page words all this.
 
 **A cue sheet has each of its actor's moves once, with the right word.**
 - Proved: it has those moves and no others, in the script's order, each with its word, the name that it's said under and its walk. One that's late or isn't taken has a warning. (cue_sheet)
@@ -207,7 +217,7 @@ The view from a seat, and saving, are only tested.
 
 ## Where the brief is silent
 
-- If a walk is cued while its actor is still walking, it waits, and is flagged as late.
+- If a walk is due to start while its actor is still walking, it waits, and is flagged as late.
 - If a move's own line is cut, the move isn't taken. It's flagged on the cue sheet, comes back with the line, and can be tied to another word.
 - "Hidden" is judged at the middle of the face, whichever way the actor is turned. People are a body and a head, and furniture is solid from its base up. The audience's own heads aren't counted. The wings have no walls, so an actor who waits there can be seen, and can be in the way.
 - The plan's shading is for the playhead's exact moment. The script's underlines, the timeline and the report look only as each word begins, so they can miss someone who crosses within a word.
