@@ -129,16 +129,19 @@ A cut can run from the middle of one speech into another. When a save only delet
 
 ## The rules, and what's proved
 
-The proofs cover what the functions in site/src/rules return. That they never panic is only tested, on drawn scenes of any shape that a file could hold. No proof says what the page passes to them, or draws from their answers. For that, tests read every screen back, and compare the screens with each other.
+The proofs cover what the functions in site/src/rules return. The name in brackets after a point is the file to look in. A "drawn" scene or edit is one that a test makes at random. These things are only tested, for every rule:
+- **Reading the text:** who the speakers are, and which words are whose. The proofs start from the script as it was read, so if a name is misread, they hold for the wrong speaker. REVIEWS.md has texts that are misread.
+- **The page:** what it passes to those functions, and what it shows of their answers. Tests read every screen back, and compare the screens with each other.
+- **That nothing crashes,** which is tried on drawn scenes of any shape that a file could hold.
 
 **A move stays attached to its word when earlier lines are cut or slowed.** A move is kept inside its word, and its time is always worked out afresh.
-- Proved: cutting, restoring, pacing or pausing a line makes just that change, leaves every word with its moves, and shifts later words by just the time that the line lost or gained. Each of an actor's moves on a line that isn't cut becomes one walk, cued at the time of its word. (script, timing, performance)
+- Proved: cutting a line with the scissors, restoring it, or setting its pace or pause makes just that change. Every word keeps its moves, and later words shift by just the time that the line lost or gained. Each of an actor's moves on a line that isn't cut becomes one walk, cued at the time of its word. (script, timing, performance)
 - Proved: dragging a mark changes no more than where that move ends, and tying a move to another word takes it there whole. Neither touches another move. Removing something takes no moves but its own. (arranging, script)
 - Only tested: how long a word takes at each pace.
 
 **A drag moves just the thing dragged, and a removal takes just the thing picked.**
-- Proved: an opening place, a mark, a piece or a seat goes where it's dragged, or as near as it may, and nothing else in the scene changes. A removal takes that one thing, with its moves if it's an actor, and leaves all else as it was. An actor who has lines isn't removed. (arranging)
-- Only tested: which thing and which place the pointer picks.
+- Proved: dragging an opening place, a mark, a piece or a seat keeps it within bounds, and changes nothing else in the scene. A removal takes that one thing, with its moves if it's an actor, and leaves all else as it was. An actor who has lines isn't removed. (arranging)
+- Only tested: which thing the pointer picks, and that it lands where it's dropped, or as near as it may.
 
 **Resizing never takes anything on or off the stage, and leaves every move on its word.**
 - Proved: each opening place, mark and piece goes just where the rule for resizing says, and is on the stage afterward exactly if it was before. Every move is on its word with its speed, posture, note and choice to set off or arrive, and only places and the house change. A change to the seats alone moves nothing. A place in a hand-written file goes no further than 21 m from the center. (resizing)
@@ -152,9 +155,9 @@ The proofs cover what the functions in site/src/rules return. That they never pa
 **A scene that's already saved opens with just the answers that it had.**
 - Only tested, on the sample as each of the last two versions saved it.
 
-**A rewrite either keeps or reports each move, just once.**
-- Proved, for any new text, even one that gets a best match: an actor's moves that are kept and those that are reported add up to just the ones that they had, with none altered or made up. A report names a word on which the actor had that move. Whoever still moves or has a line of their own keeps their height and opening place, and so does every silent actor. Mending an old scene as it opens loses no move. (revision, scene)
-- That proof doesn't say which moves are kept, or on which words. For a best match, that's only tested, on drawn rewordings. The next three rules cover the other saves.
+**Editing the text never drops a move without saying so.**
+- Proved, for any new text, even one that gets a best match: each move is either kept, or listed as lost with the word that it was on. None is altered, doubled or made up. Whoever still moves or has a line of their own keeps their height and opening place, and so does every silent actor. Mending an old scene as it opens loses no move. (revision, scene)
+- That proof doesn't say which moves are kept, or on which words, or that a line keeps its pace and pause and stays cut. For a best match, those are only tested. The next three rules cover the other saves.
 - Only tested: that the page asks before it drops a move, and asks again if another tab has meanwhile changed which moves would go. It also asks before it replaces a title or a text that another tab has saved.
 
 **Renaming an actor changes no walk, and no seat's view.**
@@ -168,7 +171,7 @@ The proofs cover what the functions in site/src/rules return. That they never pa
 - Only tested, on drawn deletions. Where words repeat, the answer is compared with a model that tries every way to delete them. (tokens, cutting, revision)
 
 **A speaker counts as hidden from a seat only when something stands between them.**
-- Proved: at any moment, the plan gives a seat a blocker exactly when the straight line from its eye to the speaker's face touches a piece of furniture or another actor on the way. That leaves out an actor, a chair, a bench, a table, a sofa or a plinth that the face is itself inside. A screen, a wardrobe, a pillar, a tree or a platform hides a face that's inside it too. The blocker that's named is such a thing. All through each word that one actor says, the speaker is that actor. (sight, masking, performance)
+- Proved: at any moment, a seat is shaded exactly when the straight line from its eye to the speaker's face touches a piece of furniture or another actor on the way. One such thing is named as the seat's blocker, though there may be others. A face isn't hidden by an actor, a chair, a bench, a table, a sofa or a plinth that it's inside. It is hidden inside a screen, a wardrobe, a pillar, a tree or a platform. All through each word that one actor says, the speaker is that actor. (sight, masking, performance)
 - Proved: a piece is a box of its own size, place, level and turn, or a cylinder to within 1% of its width. So are a body, 50 cm across, and a head of 24 cm on top of it. None reaches below its level. Sitting leaves 75% of an actor's height, and crouching 55%. A face is 12 cm below the top of the head, and an eye is over its seat, 115 cm above its row's floor. (shapes, solids, furniture, cast, house)
 - Proved: no block, round piece or actor hides the speaker from behind, whichever side the seat is on. "Behind" means that all of it is further along the line of sight than the face, with 1% to spare if it's round. Nothing that's wholly lower or wholly higher than both the eye and the face hides anyone, nor does a round shape that's wholly upstage of both, and nobody hides themselves. (behind, solids, masking)
 - Only tested: that the rounded cosines by which a piece is turned are those of the true angles, and that each piece to sit on is among those left out.
@@ -181,7 +184,7 @@ The proofs cover what the functions in site/src/rules return. That they never pa
 **No seat is ever counted as losing a word that nobody speaks.**
 - Proved: only a word that has a speaker, on a line that isn't cut, is marked as lost. The total counts just those words, and no seat loses more than that total. Someone is the speaker only during one of their own words, and with no speaker no seat has a blocker. (timing, survey, performance)
 - Proved: a word that's wholly within brackets and their mates has no speaker, and one that's wholly outside them is said under its line's name. (brackets, script)
-- Only tested: a word that's partly in brackets, like "friend(s)", and which line and speaker each row of a text goes to. (brackets, reading)
+- Only tested: a word that's partly in brackets, like "friend(s)". (brackets)
 
 **A shared speech never puts a body on the stage.**
 - Proved: no actor in a new scene has a shared name, and no rewrite brings one into the cast. No word of a shared speech has a speaker, even if an old scene has a body of that name, so by the rule above it shades no seat and isn't counted. (scene, timing)
@@ -193,22 +196,22 @@ The proofs cover what the functions in site/src/rules return. That they never pa
 - Only tested: how fast a creep, a walk and a hurry are.
 
 **A walk that's set to arrive never ends before its word begins. If it ends later, it's flagged with how late.**
-- Proved: it ends just as its word begins, unless it starts as early as it can, at 0:00 or as the walk before it ends, and then it ends no sooner. No walk starts before 0:00, and a word's time doesn't depend on any move. (walks, performance, timing)
+- Proved: it never ends before its word begins. It ends later only if it starts as early as it can, at 0:00 or as the walk before it ends. No walk starts before 0:00, and a word's time doesn't depend on any move. (walks, performance, timing)
 - Proved: if it ends later, its first warning on the cue sheet says that it arrives late by that time. (cue_sheet)
 - Only tested: how that time is rounded and written, the reason that follows it, that an arrival that's on time has no such warning, and the flag in the script.
 
-**The cue sheet has an actor set off just when the plan does.**
-- Proved: each walk that's set to arrive, and no other, is given a place to set off. If that's a word, it's being said as the walk starts, and is given with its speaker. If it's the pause after a word, that word is over and no later one has begun. If it's the top of the scene, no word has begun. A word that's cut is never named. (cue_sheet, performance)
-- Proved: any other walk starts on its word, or has a warning. (cue_sheet)
-- Only tested: the lead-in, and how the page words all this.
+**The cue sheet has an actor set off just when the plan does.** That's to the word or the pause, and a pause can last 10 s.
+- Proved: each walk that's set to arrive, and no other, is given a cue to set off on. If that's a word, it's being said as the walk starts, and is given with its speaker. If it's the pause after a word, that word is over and no later one has begun. If it's the top of the scene, no word has begun. A word that's cut is never named. (cue_sheet, performance)
+- Proved: any other walk starts on its word, or has a warning of some kind. (cue_sheet)
+- Only tested: that such a warning says that the walk starts late, and by how much. So are the lead-in, and how the page words all this.
 
 **A cue sheet has each of its actor's moves once, with the right word.**
-- Proved: it has those moves and no others, in the script's order, each with its word, the name that it's said under and its walk. One that's late or isn't taken has a warning. (cue_sheet)
-- Only tested: the words that lead into a cue, how a move or a warning is worded, the platform that it names, and finding a walk through furniture.
+- Proved: it has those moves and no others, in the script's order, each with its word and who says it. One that isn't taken has a warning. (cue_sheet)
+- Only tested: what the sheet tells the actor to do, which is where to go, onto which platform, how fast and in what posture. So are the words that lead into a cue, what a warning says, and finding a walk through furniture.
 
 **Whoever moves or has a line of their own is in the cast, just once.** Without that, a speaker could be missing from the plan, or an actor be on it twice.
-- Proved: a scene that's started or opened is like that, and stays so when it's rewritten, when an actor is added or renamed, and when anything is dragged or removed. (scene, renaming, arranging)
-- Only tested: that the page's other controls keep it so. Every page test checks that after each event.
+- Proved: a scene that's pasted, or opened after being saved, is like that, and stays so when it's rewritten, when an actor is added or renamed, and when anything is dragged or removed. (scene, renaming, arranging)
+- Only tested: that the sample is like that, and that the page's other controls keep it so. Every page test checks that after each event.
 
 **A scene that you've worked on is never replaced unless you agree.**
 - Only tested: each way of replacing it, with each answer, and after each of several kinds of work. If another tab changes the scene while the page is asking, it asks again. (library)
