@@ -124,8 +124,19 @@ A cut can run from the middle of one speech into another. When a save only delet
 - A speech that a cut joins is timed as any joined speech is. Its parts are the old lines that still have words in it.
 - **Repeated words can leave it open which ones went.** The page takes the reading with the fewest separate passages deleted, counting speakers' names as text, and among those, one that keeps the most moves. That may not be the cut that you made. A capital just after a cut, or punctuation just before one, doesn't settle it, since that may have been mended.
 - A word is whatever stands between spaces. If a cut takes part of "late—and", the page asks about that word's moves. If a dash at a cut makes one word of two, it has the moves of both, but where one actor has a move on each, the page asks about the second.
-- A save that also adds, rewords or reorders text gets a best match. Deleting some of a word's letters is rewording. If under half of a speech's words stay, or it's both reworded and moved past another, the page may ask about all of its moves.
+- A save that also adds text, or one that rewords or reorders it, gets a best match. Deleting some of a word's letters is rewording. If under half of a speech's words stay, or it's both reworded and moved past another, the page may ask about all of its moves.
 - Rarely, the new text could also come just from splitting one speech and joining others. It's taken as that if fewer moves are lost.
+
+## Adding text
+
+When a save only adds text, in one place or several, every old word keeps its own moves, whoever now says it, and nothing is asked.
+- Capitals and punctuation can be mended beside an addition, as beside a cut. Brackets can be put round old words.
+- A speech keeps its pace, pause and cut, or if it's split, is timed as any split speech is. Words that go into a speech that's cut are cut with it.
+- **Repeated words can leave it open which ones are new.** The page takes the reading with the fewest separate passages added, counting speakers' names as text, and then the fewest that land inside an old sentence. A sentence ends with its line, or at a dot that isn't a title's, a "!", a "?" or a "…".
+- **That can still leave it open,** as when "No." becomes "No. No.". The page then prefers to leave words with their speaker, to mend the least, and to have an addition follow punctuation or be whole speeches. That may not be the addition that you made, and nothing is asked, so check that move.
+- Adding letters to a word, as in "Ann" to "Ann's", is rewording. If text goes into "late—and" at its dash, the moves stay with "late".
+- The page still asks about a move whose word is no longer in the script: one that the new text reads as a name, or a lone dash that's mended away. A dash that makes one word of two is treated as at a cut.
+- Rarely, the new text could also come just from splitting and joining speeches, with their words as they were. It's taken as that.
 
 ## The rules, and what's proved
 
@@ -157,7 +168,7 @@ The proofs cover what the functions in site/src/rules return. The name in bracke
 
 **Editing the text never drops a move without saying so.**
 - Proved, for any new text, even one that gets a best match: each move is either kept, or listed as lost with the word that it was on. None is altered, doubled or made up. Whoever still moves or has a line of their own keeps their height and opening place, and so does every silent actor. Mending an old scene as it opens loses no move. (revision, scene)
-- That proof doesn't say which moves are kept, or on which words, or that a line keeps its pace and pause and stays cut. For a best match, those are only tested. The next three rules cover the other saves.
+- That proof doesn't say which moves are kept, or on which words, or that a line keeps its pace and pause and stays cut. For a best match, those are only tested. The next four rules cover the other saves.
 - Only tested: that the page asks before it drops a move, and asks again if another tab has meanwhile changed which moves would go. It also asks before it replaces a title or a text that another tab has saved.
 
 **Renaming an actor changes no walk, and no seat's view.**
@@ -169,6 +180,9 @@ The proofs cover what the functions in site/src/rules return. The name in bracke
 
 **Deleting text never takes a move from a word that's left, and never puts a move on another word.**
 - Only tested, on drawn deletions. Where words repeat, the answer is compared with a model that tries every way to delete them. (tokens, cutting, revision)
+
+**Adding text never takes a move from a word, and never puts it on another word.**
+- Only tested, on drawn additions. Where words repeat, the answer is compared with a model that tries every choice of new words. (tokens, cutting, revision)
 
 **A speaker counts as hidden from a seat only when something stands between them.**
 - Proved: at any moment, a seat is shaded exactly when the straight line from its eye to the speaker's face touches a piece of furniture or another actor on the way. One such thing is named as the seat's blocker, though there may be others. A face isn't hidden by an actor, a chair, a bench, a table, a sofa or a plinth that it's inside. It is hidden inside a screen, a wardrobe, a pillar, a tree or a platform. All through each word that one actor says, the speaker is that actor. (sight, masking, performance)

@@ -161,8 +161,8 @@ fn expect_a_best_reading(items: [Item]) {
 
   // A text that could come from only splitting and joining speeches is taken as that.
   sources = notes.map(line => Set.of(line.map(note => old_line_of.get(try note))))
-  is_regrouped =
-    sources.any(it => it.size > 1) and sources.all(it => it.size == 1 or not it.has(none))
+  is_split = old_line_of.values().any(old_line => sources.count(it => it.has(old_line)) > 1)
+  is_regrouped = is_split and sources.all(it => it.size == 1 or not it.has(none))
   expect best_outcomes(items).has(words_in(scene).map(word => word.moves.size > 0)) or is_regrouped
 }
 

@@ -1,8 +1,11 @@
-// Finds the words that are left in a draft that only deletes text.
+// Finds the old words in a draft that only deletes text, or only adds it.
 //
-// Each token of such a draft is an old one, in the same order, perhaps with its capitals or
+// Each token of a draft that deletes is an old one, in the same order, perhaps with its capitals or
 // punctuation mended at a cut. The search takes the new tokens in turn, and keeps the best reading
 // for each old token that the latest one could be.
+//
+// An addition is found as the cut that would undo it. So there the search's `before` is the draft,
+// and its `after` is the old text.
 import unicode
 import ./brackets
 import ./regrouping { Piece }
@@ -10,17 +13,10 @@ import ./tokens { Token }
 
 // What's left of the old lines, in order, or none if the draft does more than delete.
 pub fn find_pieces(before: [Token], after: [Token]) -> List<Piece>? {
-  // Both texts are given an end, so that a cut that reaches it is like any other.
-  end = Token { text: "", key: "", role: :speech, starts_line: true }
-  (old_tokens, new_tokens) = (before + [end], after + [end])
-
-  // Most saves delete one passage, and that's quick to find however often the words repeat.
-  places = try (search(old_tokens, new_tokens, :one_passage)
-    else search(old_tokens, new_tokens, :any_number))
-
+  places = try find_places(before, after, :deletion)
   var pieces = List<Piece>(), at = 0
   for parts in before.chunks_by(token => token.cue) {
-    cues = places[at..at + parts.size].filter_map(place => new_tokens[try place].cue)
+    cues = places[at..at + parts.size].filter_map(place => after.get(try place)?.cue)
     at += parts.size
     (some(from), some(to)) = (parts[0].cue, cues.first()) else continue
 
@@ -30,6 +26,33 @@ pub fn find_pieces(before: [Token], after: [Token]) -> List<Piece>? {
   }
 
   pieces
+}
+
+// Where the old lines are, in order, or none if the draft does more than add.
+pub fn find_pieces_among_additions(before: [Token], after: [Token]) -> List<Piece>? {
+  places = try find_places(after, before, :addition)
+  var pieces = List<Piece>()
+  for at, token in after {
+    was = before[places[at] else continue]
+    (some(from), some(to)) = (was.cue, token.cue) else continue
+
+    // If text has gone into a word, at its dash, the first part takes the word's moves.
+    add_piece(edit pieces, Piece { from, to, size: if was.starts_word { 1 } else { 0 } })
+  }
+
+  pieces
+}
+
+// What the director did.
+type Change = deletion | addition
+
+fn find_places(before: [Token], after: [Token], change: Change) -> List<Size?>? {
+  // Both texts are given an end, so that a cut that reaches it is like any other.
+  end = Token { text: "", key: "", role: :speech, starts_line: true }
+  (longer, shorter) = (before + [end], after + [end])
+
+  // Most saves change one passage, and that's quick to find however often the words repeat.
+  search(longer, shorter, change, :one_passage) else search(longer, shorter, change, :any_number)
 }
 
 fn add_piece(edit pieces: List<Piece>, piece: Piece) {
@@ -45,11 +68,19 @@ fn add_piece(edit pieces: List<Piece>, piece: Piece) {
 // The best reading deletes the fewest passages, and then keeps the most moves. Ties go to the one
 // that mends the least, and then to the one whose cuts least often begin or end within a line.
 // A far mend is at the end of a word that's away from the cut, and is only a last resort.
+//
+// An addition needn't cost any move, so it first puts the fewest at risk: those on a word that it
+// would drop, tear apart, run into the last or turn into a name. After the passages, it has the
+// fewest of them in an old sentence, and then leaves the most words with their speaker.
 data Cost {
+  moves_at_risk: Int = 0,
   far_mends: Int = 0,
   passages: Int = 0,
   minus_moves: Int = 0,
+  in_sentences: Int = 0,
+  new_speakers: Int = 0,
   mends: Int = 0,
+  in_clauses: Int = 0,
   ragged_ends: Int = 0,
 }
 
@@ -61,21 +92,29 @@ type Seam = plain | cut | awaits_cut
 
 // A reading of the draft so far, which uses up the old tokens before `next`. `last` is where its
 // last pair of tokens is in the links.
-data Reading { next: Size = 0, seam: Seam = :plain, cost: Cost = Cost {}, last: Size? = none }
+data Reading {
+  change: Change,
+  next: Size = 0,
+  seam: Seam = :plain,
+  cost: Cost = Cost {},
+  last: Size? = none,
+}
+
 data Link { from: Size, to: Size, previous: Size? }
 
 type Scope = one_passage | any_number
 
 fn Scope.allows(self, cost: Cost, passages_to_come: Int = 0) -> Bool {
-  self == :any_number or (cost.far_mends == 0 and cost.passages + passages_to_come <= 1)
+  self == :any_number
+    or (cost.moves_at_risk == 0 and cost.far_mends == 0 and cost.passages + passages_to_come <= 1)
 }
 
 // Where each old token is in the draft.
-fn search(before: [Token], after: [Token], scope: Scope) -> List<Size?>? {
+fn search(before: [Token], after: [Token], change: Change, scope: Scope) -> List<Size?>? {
   latest = try latest_places(before, after)
   places_of = List.filled_by(before.size, at => Size(at)).group_by(at => before[at].key)
 
-  var readings: List<Reading> = [Reading {}], links = List<Link>()
+  var readings: List<Reading> = [Reading { change }], links = List<Link>()
   for to, token in after {
     // `leap` is the best of the `passed` readings to begin a cut from.
     var onward = List<Reading>(), leap: Reading? = none, passed = 0
@@ -91,10 +130,12 @@ fn search(before: [Token], after: [Token], scope: Scope) -> List<Size?>? {
       needs_a_later_cut = before.size - from > after.size - to
       if leap is some(begun)
           and scope.allows(begun.cost, passages_to_come: Int(needs_a_later_cut)) {
-        starts.push(begun.cutting_to(before[from]))
+        starts.push(begun.cutting_to(before[from], token))
       }
 
-      for start in starts {
+      for edit start in starts {
+        is_in_last_word = start.next > 0 and before[start.next - 1].cue == before[from].cue
+        if token.starts_word and is_in_last_word { start.cost.moves_at_risk += token.moves }
         for reading in start.pairing(before[from], token) {
           links.push(Link { from, to, previous: reading.last })
           offer(edit onward, Reading { ..reading, next: from + 1, last: links.size - 1 })
@@ -104,7 +145,7 @@ fn search(before: [Token], after: [Token], scope: Scope) -> List<Size?>? {
 
     // A mend may put in a mark that stands alone.
     if token.is_mark {
-      for reading in readings.filter_map(it => it.adding_a_mark()) { offer(edit onward, reading) }
+      for reading in readings.filter_map(it => it.adding(token)) { offer(edit onward, reading) }
     }
 
     onward.retain(reading => scope.allows(reading.cost))
@@ -157,15 +198,23 @@ fn Reading.cutting_from(take self, first_gone: Token) -> Reading {
   self
 }
 
-fn Reading.cutting_to(take self, first_left: Token) -> Reading {
+fn Reading.cutting_to(take self, first_left: Token, after: Token) -> Reading {
   @seam = :cut
   if not first_left.starts_line { @cost.ragged_ends += 1 }
+  if @change == :addition {
+    if not after.starts_word { @cost.moves_at_risk += after.moves }
+    if after.follows != :sentence { @cost.in_sentences += 1 }
+    if after.follows == :space { @cost.in_clauses += 1 }
+  }
+
   self
 }
 
 // The ways to go on by taking two tokens with the same key for one.
 fn Reading.pairing(take self, before: Token, after: Token) -> List<Reading> {
   if before.starts_word and after.role != :name { @cost.minus_moves -= before.moves }
+  if before.role == :name { @cost.moves_at_risk += after.moves }
+  if @change == :addition and before.speaker != after.speaker { @cost.new_speakers += 1 }
   is_spoken = before.role == :speech and after.role == :speech and not after.is_mark
   var ways = List<Reading>()
   if before.text == after.text {
@@ -181,6 +230,10 @@ fn Reading.pairing(take self, before: Token, after: Token) -> List<Reading> {
   // if it changes the word's role, as a bracket does.
   var trimmed = copy self
   trimmed.cost.passages += Int(front_changed) + Int(back_changed)
+  if @change == :addition {
+    trimmed.cost.in_sentences += Int(front_changed) + Int(back_changed)
+  }
+
   if is_shortened(before.text, after.text) { ways.push(Reading { ..trimmed, seam: :cut }) }
   if not could_be_mended(before, after) { return ways }
 
@@ -206,8 +259,9 @@ fn Reading.passing_by_a_cut(self, is_spoken: Bool) -> Reading? {
   if @seam == :cut { passed } else { Reading { ..passed, seam: :awaits_cut } }
 }
 
-fn Reading.adding_a_mark(self) -> Reading? {
+fn Reading.adding(self, mark: Token) -> Reading? {
   var mended = try @passing_by_a_cut(false)
+  mended.cost.moves_at_risk += mark.moves
   mended.cost.mends += 1
   mended
 }

@@ -10,7 +10,7 @@ import ./brackets { Pair }
 import ./script { Line, Script, Word }
 
 pub const most_words_in_a_name = 4
-const titles: List<Text> = ["MR.", "MRS.", "MS.", "DR.", "ST."]
+pub const titles: List<Text> = ["MR.", "MRS.", "MS.", "DR.", "ST."]
 
 // A row that begins with one of these is a direction, whatever follows.
 const sure_direction_words: List<Text> = ["ACT", "SCENE", "Exeunt", "Exeunt."]

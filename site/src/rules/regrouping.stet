@@ -39,6 +39,12 @@ pub fn only_splits_and_joins(before: [Line], after: [Line], pieces: [Piece]) -> 
       == texts_outside(after, of_old_lines, it => it.to.line)
 }
 
+// Whether no new line has words besides its pieces', such as one that was taken for a name.
+pub fn fill_their_lines(pieces: [Piece], after: [Line]) -> Bool {
+  of_new_lines = pieces.chunks_by(it => it.to.line)
+  of_new_lines.all(parts => parts.sum(it => it.size) == after[parts[0].to.line].words.size)
+}
+
 // The lines that aren't anywhere from a group's first piece to its last. Their speakers are left
 // out, since a name that's put in or deleted also decides who goes on after a direction.
 fn texts_outside(lines: [Line], groups: [[Piece]], line_of: fn(Piece) -> Size) -> List<Text> {

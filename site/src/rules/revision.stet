@@ -9,7 +9,8 @@ import ./tokens { tokens_of }
 pub data LostMove { actor: Text, word: Text, move: Move }
 pub data Revision { script: Script, lost: List<LostMove> }
 
-// `before` was read from `old_source`. If the new one does more than delete, it gets a best match.
+// `before` was read from `old_source`. Unless the new one only deletes or only adds, it gets a best
+// match.
 pub fn revise(before: Script, old_source: Str, new_source: Str) -> Revision {
   claim accounts_for(before, result.script, result.lost)
   claim if reading.read_script(new_source).speeches() == before.speeches() {
@@ -21,16 +22,23 @@ pub fn revise(before: Script, old_source: Str, new_source: Str) -> Revision {
   draft = reading.read_script(new_source)
   if draft.speeches() == before.speeches() { return Revision { script: before, lost: [] } }
 
-  cut = as_cut(before, old_source, draft, new_source)
+  (was, now) = (tokens_of(old_source, before), tokens_of(new_source, draft))
+  cut = carry_found(before, draft, () => cutting.find_pieces(try was, try now))
   if cut is some(it) and it.lost.is_empty() { return it }
 
+  // With repeated words, a split and a join can look like an addition or a cut, and they must never
+  // drop a move or put it on another word.
   pieces = regrouping.find_pieces(before.lines, draft.lines)
-  if cut is some(it) and not regrouping.only_splits_and_joins(before.lines, draft.lines, pieces) {
+  is_regrouped = regrouping.only_splits_and_joins(before.lines, draft.lines, pieces)
+  added = carry_found(before, draft, () => cutting.find_pieces_among_additions(try was, try now))
+  if added is some(it) and not (is_regrouped and regrouping.fill_their_lines(pieces, draft.lines)) {
     return it
   }
 
-  // With repeated words, a split and a join can look like a cut, and they must never drop a move.
+  if cut is some(it) and not is_regrouped { return it }
+
   matched = carry_all_over(before, draft, pieces, find_lines(before.lines, draft.lines, pieces))
+  if added is some(it) and it.lost.size < matched.lost.size { return it }
   if cut is some(it) and it.lost.size <= matched.lost.size { it } else { matched }
 }
 
@@ -69,13 +77,12 @@ pub spec fn LostMove.was_on(self, words: [Word]) -> Bool {
   any word in words { word.text == @word and word.moves.get(@actor) == @move }
 }
 
-fn as_cut(before: Script, old_source: Str, draft: Script, new_source: Str) -> Revision? {
+// `find` gives all that's left of the old script, unless the draft isn't of its kind.
+fn carry_found(before: Script, draft: Script, find: fn() -> List<Piece>?) -> Revision? {
   proved require script.has_no_moves(draft.lines)
   claim if result is some(it) { accounts_for(before, it.script, it.lost) }
 
-  left =
-    try cutting.find_pieces(try tokens_of(old_source, before), try tokens_of(new_source, draft))
-  carry_all_over(before, draft, left, List.filled(before.lines.size, none))
+  carry_all_over(before, draft, try find(), List.filled(before.lines.size, none))
 }
 
 // An old line goes where its pieces do, or if it has none, to its place in the draft.
@@ -141,10 +148,10 @@ spec fn is_left_of(words: [Word], was: [Word]) -> Bool {
 // A line that was split off or joined up has its first part's pace, and is cut if every part was.
 // A pause stays after the last piece of its old line, so long as a line still ends there.
 fn time_by_parts(before: Script, pieces: [Piece], parts: [Piece], edit after: Line) {
-  last = parts[parts.size - 1].from
-  goes_on = pieces.any(piece => piece.from.line == last.line and piece.from.word > last.word)
+  last = parts[parts.size - 1]
+  goes_on = pieces.any(piece => piece.from.line == last.from.line and piece.to.line > last.to.line)
   after.pace = before.lines[parts[0].from.line].pace
-  after.pause = if goes_on { 0 } else { before.lines[last.line].pause }
+  after.pause = if goes_on { 0 } else { before.lines[last.from.line].pause }
   after.is_cut = parts.all(part => before.lines[part.from.line].is_cut)
 }
 

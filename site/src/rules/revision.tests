@@ -182,6 +182,46 @@ test "a cut isn't taken for a split just because a later speech has the words th
     == ("A: Come.\nB: Shut it.", ["it."])
 }
 
+test "an addition's ends can be mended in many ways" {
+  draft = each(
+    "A: Come* in;* it is cold, so shut* the door.*",
+    "A: Come* in* — quick — shut* the door.*",
+    "A: Come* in,* man.\nB: Why?\nA: I said “shut* the door.”*",
+    "A: Oh—come* in—do.* Shut* the door.*\nB: Come in. Shut it.",
+    "A: Come* in.*\n[Shut* the door.]*",
+  )
+  expect keeps("A: Come* in.* Shut* the door.*", draft)
+}
+
+test "where an addition could be in several places, the likeliest is taken" {
+  (marked, draft) = each(
+    ("A: Stop. I* will go.", "A: Stop. I will not argue. I* will go."),
+    ("A: I will go.*", "A: I will go.* You may go."),
+    ("A: [Aside] I* will go.", "A: [Aside] I will not. I* will go."),
+    ("A: Ask* Mr. Brown.", "A: Ask Mr. Green. Ask* Mr. Brown."),
+    ("A: Stop; I* will go.", "A: Stop; I will not argue; I* will go."),
+    ("A: I will go,* now.", "A: I will go,* and you go, now."),
+    ("A: Go.*", "A: Go,* now.\nB: Go."),
+    ("A: Yes.* Go.", "A: Yes. Wait.\nB: Why?\nA: Yes.* Go."),
+  )
+  expect keeps(marked, draft)
+}
+
+test "an addition isn't read in a way that would cost a move, even to save a passage" {
+  (marked, draft) = each(
+    ("A: Come —* now", "A: Come in —* right now"),
+    ("A: Come to-day* then", "A: Come to me to-day* or any day then"),
+    ("A: Go—* go* on", "A: Go—go on. Go—* go* right on"),
+  )
+  expect keeps(marked, draft)
+}
+
+expect keeps("A: Too late—and* cold*", "A: Too late—far* too late for that—and cold*")
+
+test "a split and a join keep their moves, though adding could give the same text" {
+  expect keeps("A: Go. No.*\nA: Stay.", "A: Go.\nB: No.\nA: No.* Stay.")
+}
+
 type Divider = direction | same_name | other_name | interruption
 
 fn Divider.text(self, number: Int) -> Text {

@@ -1,23 +1,29 @@
 // A scene's whole text as one run of tokens, with the speakers' names left in, as a director sees
-// it when she deletes from it.
+// it when she deletes from it or adds to it.
 import unicode
+import ./reading
 import ./script { Cue, Script }
 
 // A name's tokens include its manner, if it has one.
 pub type Role = name | speech | direction
 
+// What a token comes after. Names, and the first word of each line, count as beginning a sentence.
+pub type Break = sentence | clause | space
+
 // A word, or a part of one such as "late—and", since a cut can end at the dash. `key` is what stays
 // the same if its capitals or punctuation are mended. A mark is punctuation that stands alone, such
-// as a dash between spaces. `cue` and `moves` are the whole word's.
+// as a dash between spaces. `speaker`, `cue` and `moves` are the whole word's.
 pub data Token {
   text: Text,
   key: Text,
   is_mark: Bool = false,
   role: Role = :name,
+  speaker: Text? = none,
   cue: Cue? = none,
   moves: Size = 0,
   starts_word: Bool = true,
   starts_line: Bool = false,
+  follows: Break = :sentence,
 }
 
 // The lines are looked for in the source, which isn't read again, since an earlier version may have
@@ -33,13 +39,20 @@ pub fn tokens_of(source: Str, as_read: Script) -> List<Token>? {
     start = try find_line(text, flat, wanted, done)
     tokens.append(name_tokens(flat[done..start]))
     done = start + wanted.size
+
+    // A direction within a speech neither begins nor ends a spoken sentence.
+    var in_speech = Break.sentence, in_direction = Break.sentence
     for index, word in line.words {
+      edit latest = if speakers[index] is none { in_direction } else { in_speech }
       for token in take parts_of(word.text) {
+        follows = replace(edit latest, break_after(token.text))
         tokens.push(Token {
           ..token,
           role: if speakers[index] is none { :direction } else { :speech },
+          speaker: speakers[index],
           cue: Cue { line: number, word: index },
           moves: word.moves.size,
+          follows,
         })
       }
     }
@@ -65,6 +78,12 @@ fn find_line(text: Str, flat: Str, wanted: Str, from: Int) -> Int? {
   }
 
   none
+}
+
+fn break_after(part: Str) -> Break {
+  marks = unicode.split_suffix_where(part, unicode.is_punctuation_or_symbol).1
+  if marks.is_empty() or reading.titles.has(unicode.upper(part)) { return :space }
+  if marks.chars.any(mark => mark is '.' | '!' | '?' | '…') { :sentence } else { :clause }
 }
 
 fn name_tokens(text: Str) -> List<Token> { unicode.words(text).flat_map(parts_of) }
