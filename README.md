@@ -94,7 +94,9 @@ Within a speech, whatever runs from a square or round bracket to its mate is a d
 - **A spoken parenthesis can't be told from a direction,** and is read as one. To have it counted, put dashes in place of its brackets.
 - A word with a letter or digit outside the brackets, like "friend(s)", is spoken. A bracket with no mate in its speech marks nothing.
 - A row that reads as a name ends the speech even if a bracket is open, unless the name holds the closing bracket, or is a "NAME." that finishes the sentence above it. A square bracket that begins a row runs to its mate, even past a name, unless another square bracket opens in those rows.
-- This goes for scenes that are already saved. If one has a line that leaves a bracket open, its text is read afresh as it opens, unless that would lose a move.
+- This goes for scenes that are already saved. If one has a line that ends partway through a direction, that's joined up as it opens, unless it would lose a move, or another line would now be read differently.
+
+Otherwise **a saved scene keeps its reading until its text is edited,** even if that text would now be read in another way. Changing only the title isn't enough. Any edit reads the whole text afresh.
 
 ## Shared speeches
 

@@ -65,14 +65,26 @@ pub fn Scene.cast_matches_script(self) -> Bool {
 }
 
 // A scene from an earlier version may have a line that ends partway through a direction. Reading
-// its text again joins that up. Nobody is there to ask, so it's left alone if a move would be lost.
+// its text again joins that up. Nobody is there to ask, so it's left alone if a move would be lost,
+// or if any other line would now be read differently.
 fn Scene.with_directions_mended(self) -> Scene {
   claim revision.accounts_for(@script, result.script, [])
   claim if @is_fully_cast() { result.is_fully_cast() }
 
   if not @script.lines.any(line => brackets.leaves_one_open(line.text())) { return self }
   var mended = self
-  if mended.rewrite(@source).is_empty() { mended } else { self }
+  lost = mended.rewrite(@source)
+  if lost.is_empty() and only_mends_directions(@script, mended.script) { mended } else { self }
+}
+
+// Whether some lines are new, and each of them closes a bracket that an old line left open.
+fn only_mends_directions(before: Script, after: Script) -> Bool {
+  had = Set.of(before.lines.map(line => line.text()))
+  broken = before.lines.map(line => line.text()).filter(text => brackets.leaves_one_open(text))
+  changed = after.lines.map(line => line.text()).filter(text => not had.has(text))
+  not changed.is_empty() and changed.all(text => {
+    not brackets.leaves_one_open(text) and broken.any(part => text.contains(part))
+  })
 }
 
 // Takes a new draft of the text. New speakers join the cast, and a speaker who's left with no

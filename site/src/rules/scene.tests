@@ -120,6 +120,19 @@ test "opening a scene never costs it a move" {
   expect reopened(scene) == scene
 }
 
+test "a bracket with no mate doesn't make a saved scene open with another reading" {
+  (rows, as_read) = each(
+    ("BO  Me.", "ANN: BO Me."),
+    ("REV. HALE: Me.", "REV: HALE: Me."),
+    ("BO (turning\naway). Me.", "ANN: BO (turning away). Me."),
+    ("BO (nods).\nANN. Well?", "BO: ANN. Well?"),
+    ("PROF. Me.", "PROF: Me."),
+  )
+  scene =
+    saved_earlier("ANN. Who (is it?\n[A knock]\n{rows}", "ANN. Who (is it?\n[A knock]\n{as_read}")
+  expect reopened(scene) == scene
+}
+
 test "a saved scene's missed names are found when its text is next saved" {
   saved = saved_earlier("BO  Who's there?\nANN\nNay.\nBO  Me.", "BO Who's there?\nANN: Nay. BO Me.")
   var scene = reopened(saved)

@@ -50,8 +50,10 @@ pub fn rewrite(first: Manuscript, typed: Manuscript) {
       if await agrees_to_replace() { continue } else { return }
     }
 
+    // An earlier version may have read the text differently, and that stays until it's edited.
     var revised = Scene { ..document.saved, title: tidy_title(typed.title) }
-    if renaming.implied_by(revised, typed.source) is some(correction) {
+    is_edited = typed.source != revised.source
+    if is_edited and renaming.implied_by(revised, typed.source) is some(correction) {
       if not is_same_actor.has(correction) {
         answer = await questions.ask(correcting(correction))
         if answer == :back { return }
@@ -62,7 +64,7 @@ pub fn rewrite(first: Manuscript, typed: Manuscript) {
       if is_same_actor[correction] { correction.apply(edit revised) }
     }
 
-    lost = revised.rewrite(typed.source)
+    lost = if is_edited { revised.rewrite(typed.source) } else { [] }
     if lost.is_empty() or lost == agreed {
       document.change(it => it = copy revised)
       return return_to_top()

@@ -1,0 +1,28 @@
+// Who is taken to say what, from the page.
+import test_tabs { BrowserTab, open_tab }
+import ./helpers { cue_words, saved_scene }
+import ./rules/scene { Scene }
+
+with test_tabs
+
+// As it was saved by the last version that read both of its names as "Rev".
+const one_rev: [u8] = embed "golden/one_rev.json"
+
+fn open_one_rev() -> BrowserTab {
+  tab = open_tab("/")
+  tab.store(:local, "scene", one_rev.utf8_lossy())
+  tab.reload()
+  tab
+}
+
+fn cast_of(tab: BrowserTab) -> List<Text> { saved_scene(tab).cast.map(actor => actor.name) }
+
+test "a saved scene keeps its reading when it's opened, and when only its title is changed" {
+  tab = open_one_rev()
+  expect cast_of(tab) == ["Rev"] and cue_words(tab) == ["sight!"]
+  opened = saved_scene(tab)
+  tab.click("Edit text")
+  tab.type("Title", "Act Two")
+  tab.click("Save the text")
+  expect saved_scene(tab) == Scene { ..opened, title: "Act Two" }
+}
