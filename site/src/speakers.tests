@@ -1,6 +1,6 @@
 // Who is taken to say what, from the page.
 import test_tabs { BrowserTab, open_tab }
-import ./helpers { cue_words, saved_scene }
+import ./helpers { cue_words, saved_scene, saves_text }
 import ./rules/scene { Scene }
 
 with test_tabs
@@ -25,4 +25,13 @@ test "a saved scene keeps its reading when it's opened, and when only its title 
   tab.type("Title", "Act Two")
   tab.click("Save the text")
   expect saved_scene(tab) == Scene { ..opened, title: "Act Two" }
+}
+
+test "an edit finds the two actors who were saved as one, and that one keeps his move" {
+  tab = open_one_rev()
+  expect saves_text(tab, "{saved_scene(tab).source}\nREV. HALE: Sit.")
+  expect cast_of(tab) == ["Rev", "Rev. Parris", "Rev. Hale"] and cue_words(tab) == ["sight!"]
+  expect saved_scene(tab).script.lines[0].words[3].moves.keys() == ["Rev"]
+  expect not saved_scene(tab).has_lines("Rev")
+  expect tab.screen().contains(" of 8 words.")
 }

@@ -198,3 +198,16 @@ test "a line of verse that only begins like an entrance is spoken" {
   row = each("Enter the house, Sir Toby", "Enter a plea", "Enter.", "Act the part I gave you")
   expect read("ANN: One\n{row}") == ["Ann|One {row}"]
 }
+
+test "two characters whose names begin alike stay two" {
+  after_name = each(": ", "\t", ". ", "\n")
+  expect read("REV. PARRIS{after_name}Out of my sight!\nREV. HALE{after_name}Pray you, sir.")
+    == ["Rev. Parris|Out of my sight!", "Rev. Hale|Pray you, sir."]
+  expect read("JUROR NO. 8: Not guilty.\nJUROR NO. 3: Guilty.")
+    == ["Juror No. 8|Not guilty.", "Juror No. 3|Guilty."]
+}
+
+test "among speeches that begin with a dot, capitals before a colon are spoken" {
+  expect read("ANN. Ready?\nBO. OK: go.\nANN. NO. I will not.")
+    == ["Ann|Ready?", "Bo|OK: go.", "Ann|NO. I will not."]
+}
