@@ -1,3 +1,5 @@
+import sim
+
 fn read(text: Str) -> List<Text> {
   read_script(text).lines.map(line => "{line.speaker else "-"}|{line.text()}")
 }
@@ -210,4 +212,76 @@ test "two characters whose names begin alike stay two" {
 test "among speeches that begin with a dot, capitals before a colon are spoken" {
   expect read("ANN. Ready?\nBO. OK: go.\nANN. NO. I will not.")
     == ["Ann|Ready?", "Bo|OK: go.", "Ann|NO. I will not."]
+}
+
+table NamePart | typed: Str | tidy: Str {
+  word         | "JUROR"    | "Juror"
+  shortened    | "NO."      | "No."
+  rank         | "SEN."     | "Sen."
+  title        | "MR."      | "Mr."
+  initial      | "A."       | "A."
+  number       | "8"        | "8"
+}
+
+type NameStart = List<NamePart> where it.size <= 3
+
+test "whatever dots a name has, before a colon or a tab it's read whole" (
+  speeches: List<(NameStart, Saying)>,
+) {
+  after_name = each(": ", ":", "  :\t", "\t", " (to Dr. Rank): ", " [RISING]\t")
+  rows = speeches.map(((parts, saying)) => {
+    "{parts.map(part => "{part.typed} ").join("")}HALE{after_name}{saying.text}"
+  })
+
+  expect read("BO\tStand.\n{rows.join("\n")}")
+    == ["Bo|Stand."] + speeches.map(((parts, saying)) => {
+      "{parts.map(part => "{part.tidy} ").join("")}Hale|{saying.text}"
+    })
+}
+
+test "a title is part of its name in every form" {
+  title = each(
+    "Mr",
+    "Mrs",
+    "Ms",
+    "Dr",
+    "St",
+    "Rev",
+    "Sgt",
+    "Capt",
+    "Col",
+    "Lt",
+    "Gen",
+    "Prof",
+    "Mme",
+    "Mlle",
+  )
+  (typed, layout) = (unicode.upper(title), each(Layout.all))
+  expect read("{typed}. HALE{layout.after_name}Sit.\n{typed}.  PARRIS{layout.after_name}Go.")
+    == ["{title}. Hale|Sit.", "{title}. Parris|Go."]
+}
+
+test "a dot just before a tab ends a name, even a title" {
+  expect read("ANN.\tWell?\nPROF.\tSit down.\nJUROR NO. 8 (rising).\tWhy?")
+    == ["Ann|Well?", "Prof|Sit down.", "Juror No. 8|Why?"]
+}
+
+test "in a text of NAME. speeches, no spoken word is taken into a name" (
+  speeches: List<(Role, Saying)>,
+) {
+  rows = speeches.map(((role, saying)) => "{role.typed}. {saying.text}")
+  lines = speeches.map(((role, saying)) => "{role.name}|{saying.text}")
+  at = Sim.below(rows.size + 1)
+  after_name = each(". ", ".  ", ".\t")
+  expect read(
+    (rows[..at] + ["BO{after_name}OK: go."] + rows[at..] + ["CY{after_name}Now."]).join("\n")
+  ) == lines[..at] + ["Bo|OK: go."] + lines[at..] + ["Cy|Now."]
+}
+
+test "a title, a heading or a shout that ends in a dot doesn't cut off the other names" {
+  jurors = "JUROR NO. 8: Well?\nJUROR NO. 3: Guilty.\nJUROR NO. 8: Why?"
+  lines: List<Text> = ["Juror No. 8|Well?", "Juror No. 3|Guilty.", "Juror No. 8|Why?"]
+  expect read("TWELVE ANGRY MEN.\n{jurors}") == lines
+  expect read("SCENE I. A room.\nSCENE II. The same.\n{jurors}")[2..] == lines
+  expect read("{jurors}\nOK. Tell me.")[..3] == lines
 }
