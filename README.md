@@ -86,6 +86,10 @@ A speech begins with a name in capitals, in one of four forms, which the editor 
 - `NAME`, then a tab or two or more spaces, and the speech.
 - `NAME` on a row of its own, with the speech below.
 
+**A name in capitals before a colon or a tab is read whole,** dots and all, within its four words, as in `JUROR NO. 8:`. But if at least half of the text's other speeches begin `NAME.`, a row like `BO. OK: go.` is Bo's.
+
+In the other forms a name ends at its first dot, unless that's the dot of one of these titles: MR., MRS., MS., DR., ST., REV., SGT., CAPT., COL., LT., GEN., PROF., MME. and MLLE. For any other, leave out its dot, as in `SEN SMITH.`, or put a colon or a tab after every name. A part that's called by just a title needs a colon or a tab too, since `PROF. Sit down.` isn't read as a name.
+
 Directions in brackets can follow the name, as in `NORA (to Dr. Rank).`, and are left out of the script. No other layout is guessed at, so any other row of words goes to the speaker above it. Capitals on both sides of a gap, as in `SIR  TOBY.`, are one name, unless the text has other speeches in the third form.
 
 A row that's all in brackets, or that's an entrance, an exit or a heading, is a direction with a line of its own. Without brackets, that's a row that begins with Exeunt, ACT or SCENE, or with Enter, Re-enter, Exit, Act or Scene and then either nothing or a capital, as in "Enter MARIA" or "Enter a Messenger". It can be all in capitals. **Any other direction, such as "Thunder", needs brackets,** or it's counted as speech.

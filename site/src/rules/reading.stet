@@ -10,7 +10,11 @@ import ./brackets { Pair }
 import ./script { Line, Script, Word }
 
 pub const most_words_in_a_name = 4
-pub const titles: List<Text> = ["MR.", "MRS.", "MS.", "DR.", "ST."]
+
+pub const titles: List<Text> = [
+  "MR.", "MRS.", "MS.", "DR.", "ST.", "REV.", "SGT.", "CAPT.", "COL.", "LT.", "GEN.", "PROF.",
+  "MME.", "MLLE.",
+]
 
 // A row that begins with one of these is a direction, whatever follows.
 const sure_direction_words: List<Text> = ["ACT", "SCENE", "Exeunt", "Exeunt."]
@@ -33,7 +37,7 @@ pub fn read_script(text: Str) -> Script {
   // The rows before this one carry on a direction that's already begun.
   var direction_end = 0
   rows = rows_of(text)
-  has_gaps = rows.any(surely_opens_with_gap)
+  openings = openings_of(rows)
   for at, row in rows {
     invariant script.has_no_moves(lines)
 
@@ -43,8 +47,7 @@ pub fn read_script(text: Str) -> Script {
     } else if is_all_in_brackets(rows[at..], speech) or is_worded_as_direction(row) {
       lines.push(Line { speaker: none, words: words_of(row) })
       is_line_open = false
-    } else if opening_of(row, prefers_gap: has_gaps) is some(opening)
-        and opening.can_follow(speech, awaits_words) {
+    } else if openings[at] is some(opening) and opening.can_follow(speech, awaits_words) {
       lines.push(Line { speaker: tidy_name(opening.name), words: words_of(opening.rest) })
       (speech, is_line_open) = (opening, true)
     } else if is_line_open {
@@ -104,7 +107,7 @@ fn rows_to_mate(rows: [Text], speech: Opening?) -> Int {
 // Whether a row begins another speech, though a bracket is open. Wrapping can bring a name from a
 // direction to the start of a row: "[She turns to" may be followed by "BO.]" or by "BO. He bows.]".
 fn ends_speech(row_above: Str, row: Str, speech: Opening?) -> Bool {
-  opening = opening_of(row) else return false
+  opening = opening_of(row, prefers_dot: speech?.form == :dot) else return false
   closes_bracket = opening.name.has(']') or opening.name.has(')')
   is_mid_sentence = not unicode.split_suffix_where(row_above, unicode.is_letter).1.is_empty()
   if is_worded_as_direction(row) or closes_bracket or (opening.form == :dot and is_mid_sentence) {
@@ -136,9 +139,62 @@ fn is_among(words: [Text], word: Str) -> Bool {
   words.any(it => word == it or word == unicode.upper(it))
 }
 
+// How each row would begin a speech. One that could be read in two ways goes by the rest of the
+// text.
+fn openings_of(rows: [Text]) -> List<Opening?> {
+  prefers_gap = rows.any(surely_opens_with_gap)
+  var openings = rows.map(row => opening_of(row, prefers_gap))
+  if has_dotted_speeches(rows, openings) {
+    for at, edit opening in openings {
+      if opening?.form == :colon {
+        opening = opening_of(rows[at], prefers_gap, prefers_dot: true)
+      }
+    }
+  }
+
+  openings
+}
+
+// Whether at least half of the speeches begin "NAME.", not counting one that's in doubt.
+fn has_dotted_speeches(rows: [Text], openings: [Opening?]) -> Bool {
+  var forms = List<Form>()
+  for at, found in openings {
+    opening = found else continue
+    has_words = not opening.rest.is_empty() or openings.get(at + 1) is some(none)
+    if has_words and is_in_capitals(opening.name) and not is_worded_as_direction(rows[at]) {
+      forms.push(opening.form)
+    }
+  }
+
+  forms.has(:dot) and 2 * forms.count(form => form == :dot) >= forms.size - 1
+}
+
+// "JUROR NO. 8: Guilty." and "BO. OK: go." look alike. The name runs to the colon, unless
+// `prefers_dot`.
+fn opening_of(row: Str, prefers_gap: Bool = false, prefers_dot: Bool = false) -> Opening? {
+  first = first_opening_of(row, prefers_gap) else return opening_with_whole_name(row)
+  if first.form != :dot { return first }
+  whole = opening_with_whole_name(row) else return first
+  is_longer = unicode.words(whole.name).size > unicode.words(first.name).size
+  if is_longer and not (prefers_dot and whole.form == :colon) { whole } else { first }
+}
+
+// A name in capitals, dots and all, before a colon or a tab.
+fn opening_with_whole_name(row: Str) -> Opening? {
+  opening = if cut_at(row, ':') is some((before, rest)) and not without_manner(before).has('\t') {
+    Opening { name: without_manner(before), rest, form: :colon }
+  } else {
+    (before_tab, after_tab) = try cut_at(row, '\t')
+    name = without_manner(unicode.trim(before_tab).strip_suffix(".") else before_tab)
+    Opening { name, rest: after_tab, form: :gap }
+  }
+
+  if is_name(opening.name) and is_in_capitals(opening.name) { opening } else { none }
+}
+
 // "SIR  TOBY." and "BO  NO." look alike. Such capitals are all one name, unless `prefers_gap`,
 // which is for a text whose other rows show that it puts speeches beside their names.
-fn opening_of(row: Str, prefers_gap: Bool = false) -> Opening? {
+fn first_opening_of(row: Str, prefers_gap: Bool) -> Opening? {
   gapped = opening_with_gap(row) else return opening_without_gap(row)
   other = opening_without_gap(row) else return gapped
   if other.name != gapped.name and is_in_capitals(other.name) and not prefers_gap { return other }
@@ -179,7 +235,7 @@ fn opening_with_gap(row: Str) -> Opening? {
 
 fn opening_without_gap(row: Str) -> Opening? {
   dotted = opening_with_dot(row)
-  if cut_at_colon(row) is some((before, rest)) and is_name(without_manner(before)) {
+  if cut_at(row, ':') is some((before, rest)) and is_name(without_manner(before)) {
     // In "VIOLA. Nay: stay", the colon is part of the speech.
     if dotted is none {
       return Opening { name: without_manner(before), rest, form: :colon }
@@ -195,10 +251,12 @@ fn opening_without_gap(row: Str) -> Opening? {
   }
 }
 
-// What's on each side of the first colon that isn't within a manner.
-fn cut_at_colon(row: Str) -> (Str, Str)? {
+// What's on each side of the first such mark that isn't within a manner.
+fn cut_at(row: Str, mark: u8) -> (Str, Str)? {
   for at, byte in row.bytes {
-    if byte == ':' and not brackets.leaves_one_open(row[..at]) { return (row[..at], row[at + 1..]) }
+    if byte == mark and not brackets.leaves_one_open(row[..at]) {
+      return (row[..at], row[at + 1..])
+    }
   }
 
   none
