@@ -1,6 +1,8 @@
 // Who is taken to say what, from the page.
 import test_tabs { BrowserTab, open_tab }
-import ./helpers { cue_words, saved_scene, saves_text }
+import ./helpers {
+  cue_words, current_word, open_pillar_scene, saved_scene, saves_text, shaded_seats,
+}
 import ./rules/scene { Scene }
 
 with test_tabs
@@ -34,4 +36,17 @@ test "an edit finds the two actors who were saved as one, and that one keeps his
   expect saved_scene(tab).script.lines[0].words[3].moves.keys() == ["Rev"]
   expect not saved_scene(tab).has_lines("Rev")
   expect tab.screen().contains(" of 8 words.")
+}
+
+test "a speech whose direction wraps is checked against its own speaker's face" {
+  tab = open_pillar_scene()
+  tab.click("Edit text")
+  tab.type("Text", "BO. Yes?\nANN (looking at him\nsadly). No, never.")
+  expect tab.is_visible("Found 2 lines for Bo and Ann.")
+  tab.click("Save the text")
+  tab.click("Drop")
+  tab.type("Playhead", "1350")
+  expect current_word(tab) == "Yes?" and shaded_seats(tab) == ["A12", "A13", "A14"]
+  tab.type("Playhead", "1400")
+  expect current_word(tab) == "No," and shaded_seats(tab) == ["A7", "A8"]
 }

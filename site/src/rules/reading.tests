@@ -285,3 +285,18 @@ test "a title, a heading or a shout that ends in a dot doesn't cut off the other
   expect read("SCENE I. A room.\nSCENE II. The same.\n{jurors}")[2..] == lines
   expect read("{jurors}\nOK. Tell me.")[..3] == lines
 }
+
+test "a name whose direction wraps still begins its speech" {
+  text = each(
+    "HELMER. Yes?\nNORA (looking at him\nsadly). No, never.",
+    "HELMER: Yes?\nNORA (looking at him\nsadly): No, never.",
+    "HELMER. Yes?\nNORA [looking\nat him\nsadly]. No, never.",
+    "HELMER\nYes?\nNORA (looking at him\nsadly)\nNo, never.",
+  )
+  expect read(text) == ["Helmer|Yes?", "Nora|No, never."]
+}
+
+test "a name whose bracket has no mate goes to the speaker above" {
+  expect read("HELMER. Yes?\nNORA (looking at him\nHELMER. Well?\nNORA. No.")
+    == ["Helmer|Yes? NORA (looking at him", "Helmer|Well?", "Nora|No."]
+}
