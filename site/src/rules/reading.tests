@@ -300,3 +300,51 @@ test "a name whose bracket has no mate goes to the speaker above" {
   expect read("HELMER. Yes?\nNORA (looking at him\nHELMER. Well?\nNORA. No.")
     == ["Helmer|Yes? NORA (looking at him", "Helmer|Well?", "Nora|No."]
 }
+
+// Each tilde is a place where a row could end.
+table Manner | text: Str {
+  round      | "(looking~at him~sadly)"
+  square     | "[RISING~AND TURNING]"
+  tight      | "(~aside~)"
+  nested     | "[she~(very~slowly)~sits]"
+  two        | "(softly,~turning) [to~the door]"
+  to_a_name  | "(turning to~BO)"
+  past_name  | "(turning to~BO. He nods)"
+  inner_name | "[turning to~BO (who is~asleep)]"
+  entrance   | "(as they~Exit~Left)"
+}
+
+// What's above the name may leave a bracket open, which the speech's own words seem to close.
+table Preface | text: Str {
+  nothing     | ""
+  speech      | "BO: Stand.\n"
+  direction   | "BO. Stand.\n[A pause]\n"
+  left_open   | "BO: Stand (there.\n"
+}
+
+table Caller | typed: Str {
+  plain      | "NORA"
+  titled     | "REV. HALE"
+  dotted     | "JUROR NO. 8"
+  small      | "Nora"
+}
+
+test "wherever the directions after a name wrap, the text is read the same" (
+  preface: Preface,
+  caller: Caller,
+  manner: Manner,
+  layout: Layout,
+  saying: Saying,
+) {
+  // Without a colon, this isn't a name however it's wrapped.
+  if caller == :small and not layout.after_name.has(':') { return }
+  unwrapped = manner.text.replace("~", " ")
+  var wrapped = ""
+  for letter in manner.text.chars {
+    wrapped.push_char(if letter == '~' { sim.one_of([' ', '\n']) } else { letter })
+  }
+
+  speech = "{layout.after_name}{saying.text}\nThat's 1) all.\nCY: Go."
+  expect read("{preface.text}{caller.typed} {wrapped}{speech}")
+    == read("{preface.text}{caller.typed} {unwrapped}{speech}")
+}
