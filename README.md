@@ -90,14 +90,14 @@ A speech begins with a name in capitals, in one of four forms, which the editor 
 
 In the other forms a name ends at its first dot, unless that's the dot of one of these titles: MR., MRS., MS., DR., ST., REV., SGT., CAPT., COL., LT., GEN., PROF., MME. and MLLE. For any other, leave out its dot, as in `SEN SMITH.`, or put a colon or a tab after every name. A part that's called by just a title needs a colon or a tab too, since `PROF. Sit down.` isn't read as a name.
 
-Directions in brackets can follow the name, as in `NORA (to Dr. Rank).`, and are left out of the script. No other layout is guessed at, so any other row of words goes to the speaker above it. Capitals on both sides of a gap, as in `SIR  TOBY.`, are one name, unless the text has other speeches in the third form.
+Directions in brackets can follow the name, as in `NORA (to Dr. Rank).`, and are left out of the script. They're read the same if they wrap, over any number of rows. Their mates are found as for a direction within a speech, below, and with no mate the name's row goes to the speaker above. So don't wrap one just before something that reads as a name. No other layout is guessed at, so any other row of words goes to the speaker above it. Capitals on both sides of a gap, as in `SIR  TOBY.`, are one name, unless the text has other speeches in the third form.
 
 A row that's all in brackets, or that's an entrance, an exit or a heading, is a direction with a line of its own. Without brackets, that's a row that begins with Exeunt, ACT or SCENE, or with Enter, Re-enter, Exit, Act or Scene and then either nothing or a capital, as in "Enter MARIA" or "Enter a Messenger". It can be all in capitals. **Any other direction, such as "Thunder", needs brackets,** or it's counted as speech.
 
 Within a speech, whatever runs from a square or round bracket to its mate is a direction too, even if it wraps over rows. It stays in its line, is cut and paced with it, and can cue a move. But nobody speaks it, so no seat loses it, and neither the report nor a cue sheet quotes it as the actor's words.
 - **A spoken parenthesis can't be told from a direction,** and is read as one. To have it counted, put dashes in place of its brackets.
 - A word with a letter or digit outside the brackets, like "friend(s)", is spoken. A bracket with no mate in its speech marks nothing.
-- A row that reads as a name ends the speech even if a bracket is open, unless the name holds the closing bracket, or is a "NAME." that finishes the sentence above it. A square bracket that begins a row runs to its mate, even past a name, unless another square bracket opens in those rows.
+- A row that reads as a name ends the speech even if a bracket is open, unless the name or its direction holds the closing bracket, or is a "NAME." that finishes the sentence above it. A square bracket that begins a row runs to its mate, even past a name, unless another square bracket opens in those rows.
 - This goes for scenes that are already saved. If one has a line that ends partway through a direction, that's joined up as it opens, unless it would lose a move, or another line would now be read differently.
 
 Otherwise **a saved scene keeps its reading until its text is edited,** even if that text would now be read in another way. Changing only the title isn't enough. Any edit reads the whole text afresh.

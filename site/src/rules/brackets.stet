@@ -71,6 +71,10 @@ pub fn leaves_one_open(text: Str) -> Bool {
   text.bytes.count(byte => byte is '[' | '(') > pairs_in(text).size
 }
 
+pub fn count_stray_closers(text: Str) -> Int {
+  text.bytes.count(byte => byte is ']' | ')') - pairs_in(text).size
+}
+
 pub spec fn is_bracketed(text: [u8], at: Int) -> Bool {
   any pair: Pair { are_mates(text, pair) and pair.open <= at <= pair.close }
 }

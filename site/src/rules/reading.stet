@@ -36,7 +36,7 @@ pub fn read_script(text: Str) -> Script {
 
   // The rows before this one carry on a direction that's already begun.
   var direction_end = 0
-  rows = rows_of(text)
+  rows = with_manners_unwrapped(rows_of(text))
   openings = openings_of(rows)
   for at, row in rows {
     invariant script.has_no_moves(lines)
@@ -44,10 +44,10 @@ pub fn read_script(text: Str) -> Script {
     awaits_words = is_line_open and lines[lines.size - 1].words.is_empty()
     if at < direction_end {
       lines[lines.size - 1].words.append(words_of(row))
-    } else if is_all_in_brackets(rows[at..], speech) or is_worded_as_direction(row) {
+    } else if is_all_in_brackets(rows[at..], speech?.form) or is_worded_as_direction(row) {
       lines.push(Line { speaker: none, words: words_of(row) })
       is_line_open = false
-    } else if openings[at] is some(opening) and opening.can_follow(speech, awaits_words) {
+    } else if openings[at] is some(opening) and opening.can_follow(speech?.form, awaits_words) {
       lines.push(Line { speaker: tidy_name(opening.name), words: words_of(opening.rest) })
       (speech, is_line_open) = (opening, true)
     } else if is_line_open {
@@ -57,7 +57,7 @@ pub fn read_script(text: Str) -> Script {
       is_line_open = true
     }
 
-    direction_end = max(direction_end, at + rows_to_mate(rows[at..], speech))
+    direction_end = max(direction_end, at + rows_to_mate(rows[at..], speech?.form))
   }
 
   Script { lines: lines.filter(line => not line.words.is_empty()) }
@@ -93,22 +93,50 @@ fn rows_in_brackets(rows: [Text]) -> Int? {
   if rows[next].has('[') { none } else { next + 1 }
 }
 
-// How many rows it takes to reach the mates that the first row's brackets have in this speech.
-fn rows_to_mate(rows: [Text], speech: Opening?) -> Int {
+// Makes one row of a name and the directions after it. This works upward, since a name further down
+// is what ends the search for a mate.
+fn with_manners_unwrapped(take rows: List<Text>) -> List<Text> {
+  for at in reverse 0..rows.size {
+    count = rows_in_opening(rows[at..]) else continue
+    rows[at] = rows[at..at + count].join(" ")
+    rows.remove_range(at + 1, at + count)
+  }
+
+  rows
+}
+
+// How many rows there are to an opening whose manner runs on from the first.
+fn rows_in_opening(rows: [Text]) -> Int? {
+  if not brackets.leaves_one_open(rows[0]) { return none }
+  if not is_name(before_brackets(rows[0])) or is_worded_as_direction(rows[0]) { return none }
+
+  // Which names end a speech depends on its form, which only shows after the mate. The fewest end
+  // one that begins "NAME.".
+  form = try opening_of(rows[..rows_to_mate(rows, :dot)].join(" "))?.form
+  count = rows_to_mate(rows, form)
+  opening_of(rows[..count].join(" ")).map(_ => count)
+}
+
+// How many rows it takes for one to end with no mate still to come, in a speech of this form.
+fn rows_to_mate(rows: [Text], speech: Form?) -> Int {
   if speech is none or not brackets.leaves_one_open(rows[0]) { return 1 }
   var end = 1
   while end < rows.size and not ends_speech(rows[end - 1], rows[end], speech) { end += 1 }
-  text = rows[..end].join("\n")
-  mates = brackets.pairs_in(text).filter(pair => pair.open < rows[0].size).map(pair => pair.close)
-  last = mates.max() else return 1
-  1 + text.bytes[..last].count(byte => byte == '\n')
+  pairs = brackets.pairs_in(rows[..end].join("\n"))
+  var count = 1, row_end = rows[0].size
+  while pairs.any(pair => pair.open < row_end < pair.close) {
+    row_end += 1 + rows[count].size
+    count += 1
+  }
+
+  count
 }
 
 // Whether a row begins another speech, though a bracket is open. Wrapping can bring a name from a
 // direction to the start of a row: "[She turns to" may be followed by "BO.]" or by "BO. He bows.]".
-fn ends_speech(row_above: Str, row: Str, speech: Opening?) -> Bool {
-  opening = opening_of(row, prefers_dot: speech?.form == :dot) else return false
-  closes_bracket = opening.name.has(']') or opening.name.has(')')
+fn ends_speech(row_above: Str, row: Str, speech: Form?) -> Bool {
+  opening = opening_of(row, prefers_dot: speech == :dot) else return false
+  closes_bracket = brackets.count_stray_closers(row) > brackets.count_stray_closers(opening.rest)
   is_mid_sentence = not unicode.split_suffix_where(row_above, unicode.is_letter).1.is_empty()
   if is_worded_as_direction(row) or closes_bracket or (opening.form == :dot and is_mid_sentence) {
     return false
@@ -120,7 +148,7 @@ fn ends_speech(row_above: Str, row: Str, speech: Opening?) -> Bool {
 fn words_of(text: Str) -> List<Word> { unicode.words(text).map(word => Word { text: word }) }
 
 // Whether the first row is one direction, which doesn't run on into the next.
-fn is_all_in_brackets(rows: [Text], speech: Opening?) -> Bool {
+fn is_all_in_brackets(rows: [Text], speech: Form?) -> Bool {
   brackets.pairs_in(rows[0]).has(Pair { open: 0, close: rows[0].size - 1 })
     and rows_to_mate(rows, speech) == 1
 }
@@ -279,11 +307,11 @@ fn opening_with_dot(row: Str) -> Opening? {
 
 // Some rows only look like openings: a shouted "NO." under a name that has no words yet, or
 // "Marry: I will" in a script whose names take no colon.
-fn Opening.can_follow(self, speech: Opening?, awaits_words: Bool) -> Bool {
+fn Opening.can_follow(self, speech: Form?, awaits_words: Bool) -> Bool {
   match @form {
     :gap => true
     :dot | :own_row => not awaits_words
-    :colon => is_in_capitals(@name) or speech is none or speech?.form == :colon
+    :colon => is_in_capitals(@name) or speech is none or speech == :colon
   }
 }
 
@@ -291,9 +319,11 @@ fn Opening.can_follow(self, speech: Opening?, awaits_words: Bool) -> Bool {
 fn without_manner(text: Str) -> Str {
   whole = unicode.trim(text)
   if not (whole.ends_with(")") or whole.ends_with("]")) { return whole }
-  name = whole.cut('(').0.cut('[').0
+  name = before_brackets(whole)
   if spoken_count(whole[name.size..]) == 0 { unicode.trim(name) } else { whole }
 }
+
+fn before_brackets(text: Str) -> Str { text.cut('(').0.cut('[').0 }
 
 fn is_name(text: Str) -> Bool {
   words = unicode.words(text)
