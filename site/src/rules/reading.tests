@@ -348,3 +348,26 @@ test "wherever the directions after a name wrap, the text is read the same" (
   expect read("{preface.text}{caller.typed} {wrapped}{speech}")
     == read("{preface.text}{caller.typed} {unwrapped}{speech}")
 }
+
+test "a silent answer doesn't take the next speech" {
+  (silent, after_name) = (each("NORA (shakes her head)", "ALL (laughing)"), each(". ", "\n"))
+  rows = [
+    "HELMER{after_name}Are you ill?",
+    "{silent}{after_name}",
+    "HELMER{after_name}Then what is it?",
+    "NORA{after_name}Nothing.",
+  ]
+  expect read(rows.join("\n"))
+    == ["Helmer|Are you ill?", "Helmer|Then what is it?", "Nora|Nothing."]
+}
+
+test "a title in capitals doesn't take the first speech" {
+  expect read("THE DOOR\nANN. Who is there?\nBO. Only me.\nANN. Come in.")
+    == ["Ann|Who is there?", "Bo|Only me.", "Ann|Come in."]
+}
+
+test "a shout under a name is spoken, however often it comes" {
+  count = each(1, 2, 3)
+  expect read("ANN\nWell?{"\nBO (angrily)\nNO.\nANN\nWhy?".repeat(count)}").join(" / ")
+    == "Ann|Well?{" / Bo|NO. / Ann|Why?".repeat(count)}"
+}
