@@ -371,3 +371,37 @@ test "a shout under a name is spoken, however often it comes" {
   expect read("ANN\nWell?{"\nBO (angrily)\nNO.\nANN\nWhy?".repeat(count)}").join(" / ")
     == "Ann|Well?{" / Bo|NO. / Ann|Why?".repeat(count)}"
 }
+
+// A turn with no saying is a silent answer.
+data Turn { role: Role, layout: Layout, saying: Saying? }
+
+test "whoever is silent, and whatever is shouted, each actor gets their own words" (
+  turns: List<Turn>,
+  has_title: Bool,
+  layout: Layout,
+) {
+  // Everyone also has a speech that follows another's words.
+  all_turns = turns
+    + [Turn { role: :ann, layout: :tab, saying: :plain }]
+    + Role.all.map(role => Turn { role, layout, saying: :plain })
+  rows =
+    all_turns.map(turn => "{turn.role.typed}{turn.layout.after_name}{turn.saying?.text else ""}")
+  expect read("{if has_title { "THE DOOR" } else { "" }}\n{rows.join("\n")}")
+    == all_turns.filter_map(turn => "{turn.role.name}|{try turn.saying?.text}")
+}
+
+test "a name's other speech counts even if it comes after a shout" {
+  expect read("THE DOOR\nANN\nWell?\nBO\nNO.\nANN\nWhy?") == ["Ann|Well?", "Bo|NO.", "Ann|Why?"]
+  expect read("BO\nNO.\nANN (nods)\nBO\nNO. Never.\nANN (nods)\nBO\nNO. Never.")
+    == ["Bo|NO.", "Bo|NO. Never.", "Bo|NO. Never."]
+}
+
+test "a name that isn't in capitals can follow a title or a silent answer, among names with colons" {
+  expect read("THE DOOR\nAnn: Who?\nBo: Me.\nANN (nods).\nBo: Well?\nAnn: Come in.")
+    == ["Ann|Who?", "Bo|Me.", "Bo|Well?", "Ann|Come in."]
+  expect read("ANN\nWho?\nBO\nAnn: it's me.") == ["Ann|Who?", "Bo|Ann: it's me."]
+}
+
+test "a name that begins no other speech is taken for words" {
+  expect read("THE DOOR\nANN. Who?\nBO. Me.") == ["The Door|ANN. Who?", "Bo|Me."]
+}
