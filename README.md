@@ -10,7 +10,8 @@ A blocking editor for directors. It moves actors through a scene, and shades the
 ## Limits
 
 - **The report looks only as each word begins.** If Bo hurries across Ann during a very slow "No!", the plan shades the seats in turn, but the report says that none loses the line.
-- **A bare direction needs brackets, and a title or a shout that looks like a name is read as one.** "Exit, pursued by a bear" and "Flourish. Enter KING" count as speech. A title in capitals, or a "NO." on its own row within a speech, is dropped or takes the next speech.
+- **A bare direction needs brackets, and a title or a shout that looks like a name is read as one.** "Exit, pursued by a bear" and "Flourish. Enter KING" count as speech. A "NO." on its own row within a speech is dropped, as a title in capitals is, or takes the next speech.
+- **A silent answer or a title still takes the next speech if that's its speaker's only one,** since such a name could be a shouted "NO.". So it does if each of that speaker's speeches comes just after a silent answer. Put a colon after the name.
 - **A face inside another actor, or a piece to sit on, isn't hidden by it.** So a throne doesn't hide its king. But nor does a high sofa hide someone who crouches just inside its back, or an actor hide someone who's within 25 cm of their center.
 - **A speaker who's left with no lines or moves leaves the stage,** and their height and opening place go too.
 
@@ -91,6 +92,8 @@ A speech begins with a name in capitals, in one of four forms, which the editor 
 In the other forms a name ends at its first dot, unless that's the dot of one of these titles: MR., MRS., MS., DR., ST., REV., SGT., CAPT., COL., LT., GEN., PROF., MME. and MLLE. For any other, leave out its dot, as in `SEN SMITH.`, or put a colon or a tab after every name. A part that's called by just a title needs a colon or a tab too, since `PROF. Sit down.` isn't read as a name.
 
 Directions in brackets can follow the name, as in `NORA (to Dr. Rank).`, and are left out of the script. They're read the same if they wrap, over any number of rows. Their mates are found as for a direction within a speech, below, and with no mate the name's row goes to the speaker above. So don't wrap one just before something that reads as a name. No other layout is guessed at, so any other row of words goes to the speaker above it. Capitals on both sides of a gap, as in `SIR  TOBY.`, are one name, unless the text has other speeches in the third form.
+
+Under a name that has no words yet, such as `NORA (shakes her head).` or a title, a row that reads as a name begins a new speech if that name also begins another speech in the text, or gives a silent answer there. A name in capitals before a colon or a gap always does. The name with no words then makes no line. Any other such row is the first name's words, as in `BO (angrily)` over `NO.`
 
 A row that's all in brackets, or that's an entrance, an exit or a heading, is a direction with a line of its own. Without brackets, that's a row that begins with Exeunt, ACT or SCENE, or with Enter, Re-enter, Exit, Act or Scene and then either nothing or a capital, as in "Enter MARIA" or "Enter a Messenger". It can be all in capitals. **Any other direction, such as "Thunder", needs brackets,** or it's counted as speech.
 

@@ -29,15 +29,38 @@ type Form = colon | dot | gap | own_row
 // The row that begins a speech. `rest` is what follows the name there.
 data Opening { name: Text, rest: Text, form: Form }
 
+// A name that's under one with no words yet may be a shout. `trusted` has those that were taken for
+// names all the same. `sure` has the names that were anywhere else, and `speakers` has those of
+// them that had words or a silent answer there.
+data Reading {
+  script: Script = Script { lines: [] },
+  trusted: List<Text> = [],
+  sure: Set<Text> = Set(),
+  speakers: Set<Text> = Set(),
+}
+
 pub fn read_script(text: Str) -> Script {
   claim script.has_no_moves(result.lines)
 
+  rows = with_manners_unwrapped(rows_of(text))
+  openings = openings_of(rows)
+  first = read_rows(rows, openings, _ => true)
+  if first.trusted.all(name => first.speakers.has(name)) { return first.script }
+
+  // A shout that was taken for a name cast doubt on the real name below it, so it takes a second
+  // reading to find all the speakers.
+  second = read_rows(rows, openings, name => first.sure.has(name))
+  read_rows(rows, openings, name => second.speakers.has(name)).script
+}
+
+fn read_rows(rows: [Text], openings: [Opening?], trusts: fn(Text) -> Bool) -> Reading {
+  claim script.has_no_moves(result.script.lines)
+
   var lines = List<Line>(), speech: Opening? = none, is_line_open = false
+  var reading = Reading {}, sure_name: Text? = none, last_spoken: Form? = none
 
   // The rows before this one carry on a direction that's already begun.
   var direction_end = 0
-  rows = with_manners_unwrapped(rows_of(text))
-  openings = openings_of(rows)
   for at, row in rows {
     invariant script.has_no_moves(lines)
 
@@ -49,7 +72,15 @@ pub fn read_script(text: Str) -> Script {
       is_line_open = false
     } else if openings[at] is some(opening) and opening.can_follow(speech?.form, awaits_words) {
       lines.push(Line { speaker: tidy_name(opening.name), words: words_of(opening.rest) })
-      (speech, is_line_open) = (opening, true)
+      (speech, is_line_open, sure_name) = (opening, true, tidy_name(opening.name))
+      reading.sure.add(tidy_name(opening.name))
+    } else if openings[at] is some(opening)
+        and awaits_words
+        and opening.can_follow(last_spoken, false)
+        and trusts(tidy_name(opening.name)) {
+      lines.push(Line { speaker: tidy_name(opening.name), words: words_of(opening.rest) })
+      (speech, sure_name) = (opening, none)
+      reading.trusted.push(tidy_name(opening.name))
     } else if is_line_open {
       lines[lines.size - 1].words.append(words_of(row))
     } else {
@@ -57,10 +88,17 @@ pub fn read_script(text: Str) -> Script {
       is_line_open = true
     }
 
+    has_words = is_line_open and not lines[lines.size - 1].words.is_empty()
+    if has_words { last_spoken = speech?.form }
+    is_silent_answer = is_line_open and before_brackets(row) != row
+    if (has_words or is_silent_answer) and sure_name.take() is some(name) {
+      reading.speakers.add(name)
+    }
+
     direction_end = max(direction_end, at + rows_to_mate(rows[at..], speech?.form))
   }
 
-  Script { lines: lines.filter(line => not line.words.is_empty()) }
+  Reading { ..reading, script: Script { lines: lines.filter(line => not line.words.is_empty()) } }
 }
 
 // "SIR  TOBY" and "sir toby" are both "Sir Toby".

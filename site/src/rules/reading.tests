@@ -402,6 +402,12 @@ test "a name that isn't in capitals can follow a title or a silent answer, among
   expect read("ANN\nWho?\nBO\nAnn: it's me.") == ["Ann|Who?", "Bo|Ann: it's me."]
 }
 
+test "a silent answer counts as its name's other speech, but a shout that's dropped doesn't" {
+  expect read("ANN. Ill?\nBO (nods).\nANN (sighs).\nBO. Yes.") == ["Ann|Ill?", "Bo|Yes."]
+  expect read("ANN\nI said\nNO.\nBO\nNO.\nANN\nWhy?\nBO\nSo.")
+    == ["Ann|I said", "Bo|NO.", "Ann|Why?", "Bo|So."]
+}
+
 test "a name that begins no other speech is taken for words" {
   expect read("THE DOOR\nANN. Who?\nBO. Me.") == ["The Door|ANN. Who?", "Bo|Me."]
 }
