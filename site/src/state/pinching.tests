@@ -1,0 +1,64 @@
+// Two fingers on the plan.
+import test_tabs { BrowserTab, css }
+import ../helpers { is_drawn_at, open_scene, saved_scene }
+import ../rules/ground { Spot }
+import ../rules/sample
+
+with test_tabs
+
+const floor = Spot { x: -50, y: -200 }
+const sir_andrew = Spot { x: 50, y: 170 }
+const bench = Spot { x: 255, y: 40 }
+
+fn open_sample() -> BrowserTab { open_scene(sample.box_tree_scene()) }
+
+fn seat(label: Str) -> Spot {
+  seats = sample.box_tree_scene().house.seats
+  seats.first_where(it => it.label() == label)?.at else panic("there's no such seat")
+}
+
+fn touch(tab: BrowserTab, at: Spot, finger: Int = 1) {
+  tab.finger_down(css("#plan"), F64(at.x), F64(at.y), finger: finger)
+}
+
+fn slide(tab: BrowserTab, x: Int, y: Int, finger: Int = 1) {
+  tab.finger_move(css("#plan"), F64(x), F64(y), finger: finger)
+}
+
+fn plan_width(tab: BrowserTab) -> F64 { tab.bounding_box(css("#plan")).width }
+
+fn is_untouched(tab: BrowserTab) -> Bool {
+  saved_scene(tab) == sample.box_tree_scene() and tab.is_disabled("Undo")
+}
+
+test "a pinch zooms, and changes nothing, though a finger is on an actor or a seat" {
+  (first, second) = each((floor, sir_andrew), (sir_andrew, floor), (seat("B5"), seat("B9")))
+  tab = open_sample()
+  width = plan_width(tab)
+  touch(tab, first)
+  touch(tab, second, finger: 2)
+  (across, down) = ((second.x - first.x) / 4, (second.y - first.y) / 4)
+  slide(tab, first.x - across, first.y - down)
+  slide(tab, second.x + across, second.y + down, finger: 2)
+  tab.finger_up()
+  tab.finger_up(finger: 2)
+  expect plan_width(tab) > width * 1.4 and is_untouched(tab)
+}
+
+test "a second finger calls off a drag, and one finger alone finishes it" {
+  second = each(floor, sir_andrew)
+  tab = open_sample()
+  touch(tab, bench)
+  slide(tab, 255, 140)
+  expect not is_drawn_at(tab, "Bench", 255, 40)
+  touch(tab, second, finger: 2)
+  expect is_drawn_at(tab, "Bench", 255, 40)
+  tab.finger_up(finger: 2)
+  tab.finger_up()
+  expect is_drawn_at(tab, "Bench", 255, 40) and is_untouched(tab)
+
+  touch(tab, bench)
+  slide(tab, 255, 140)
+  tab.finger_up()
+  expect saved_scene(tab).furniture[1].at.distance_to(Spot { x: 255, y: 140 }) <= 2
+}
