@@ -1,7 +1,7 @@
 // Two fingers on the plan.
-import test_tabs { BrowserTab, css }
+import test_tabs { BrowserTab, css, wait }
 import ../helpers { is_drawn_at, open_scene, saved_scene }
-import ../rules/ground { Spot }
+import ../rules/ground { Coordinate, Spot }
 import ../rules/sample
 
 with test_tabs
@@ -57,6 +57,83 @@ test "a second finger calls off a drag, and one finger alone finishes it" {
   tab.finger_up()
   expect is_drawn_at(tab, "Bench", 255, 40) and is_untouched(tab)
 
+  touch(tab, bench)
+  slide(tab, 255, 140)
+  tab.finger_up()
+  expect saved_scene(tab).furniture[1].at.distance_to(Spot { x: 255, y: 140 }) <= 2
+}
+
+// One of each thing that a finger can land on, in the sample.
+table Landing | x: Coordinate | y: Coordinate {
+  bare_floor  | -50           | -200
+  actor       | 50            | 170
+  mark        | 130           | 90
+  piece       | -190          | -70
+  a_seat      | -150          | 360
+}
+
+fn Landing.spot(self) -> Spot { Spot { x: @x, y: @y } }
+
+test "wherever two fingers land, they zoom by their spread, and the one that's left drags nothing" {
+  set_time_limit(2m)
+  first = each(Landing.all)
+  tab = open_sample()
+  width = plan_width(tab)
+  for turn, second in Landing.all {
+    // The first finger drags its thing aside, so the second can land on the same kind.
+    touch(tab, first.spot())
+    from = if first == :bare_floor {
+      Spot { x: -300, y: -200 }
+    } else {
+      Spot { x: first.x - 100, y: first.y }
+    }
+
+    slide(tab, from.x, from.y)
+    touch(tab, second.spot(), finger: 2)
+    slide(tab, 2 * second.x - from.x, 2 * second.y - from.y, finger: 2)
+    expect (plan_width(tab) / width - 2.0).abs() < 0.1
+
+    (lifted, left) = if turn % 2 == 0 { (1, 2) } else { (2, 1) }
+    tab.finger_up(finger: lifted)
+    slide(tab, 0, 0, finger: left)
+    tab.finger_up(finger: left)
+    expect is_untouched(tab)
+    tab.click("Show all")
+    wait(1s)
+  }
+}
+
+test "a finger that joins or rejoins a pinch drags nothing" {
+  tab = open_sample()
+  touch(tab, sir_andrew)
+  touch(tab, floor, finger: 2)
+  touch(tab, bench, finger: 3)
+  slide(tab, 255, 60, finger: 3)
+  tab.finger_up(finger: 3)
+  tab.finger_up()
+  touch(tab, sir_andrew)
+  slide(tab, 50, 250)
+  tab.finger_up()
+  tab.finger_up(finger: 2)
+  expect is_untouched(tab)
+}
+
+test "one finger drags again after a pinch, however that ended" {
+  is_canceled = each(false, true)
+  tab = open_sample()
+  touch(tab, bench)
+  touch(tab, sir_andrew, finger: 2)
+  if is_canceled {
+    tab.cancel_touch()
+  } else {
+    slide(tab, 50, 680, finger: 2)
+    tab.finger_up(finger: 2)
+    tab.finger_up()
+    tab.click("Show all")
+    wait(1s)
+  }
+
+  expect is_untouched(tab)
   touch(tab, bench)
   slide(tab, 255, 140)
   tab.finger_up()
