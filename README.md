@@ -24,6 +24,8 @@ A blocking editor for directors. It moves actors through a scene, and shades the
 5. **Cut, slow or rewrite lines.** The moves stay on their words. The scissors take whole lines, and Edit text makes any other cut.
 6. **Report** lists the lines that seats lose, and **Cue sheets** has each actor's moves to print.
 
+On a touch screen, one finger drags, and two zoom the plan wherever they land. A second finger calls off a drag that's under way, and nothing can be dragged until every finger has lifted.
+
 The scene is saved in the browser at each change, and can be saved to a file. The browser holds one scene, and Undo lasts until a reload. The page asks before a reload drops what's in the text editor. Help lists the keys.
 
 Pasting a scene, opening a file and opening the sample each ask first, naming the scene that would go. You can save it to a file and replace it, just replace it, or go back, which keeps what you've pasted. Nothing is asked if that scene is the unchanged sample, or is the same as the new one.
@@ -163,6 +165,9 @@ The proofs cover what the functions in site/src/rules return. The name in bracke
 - Proved: dragging an opening place, a mark, a piece or a seat keeps it within bounds, and changes nothing else in the scene. A removal takes that one thing, with its moves if it's an actor, and leaves all else as it was. An actor who has lines isn't removed. (arranging)
 - Only tested: which thing the pointer picks, and that it lands where it's dropped, or as near as it may.
 
+**Two fingers on the plan never change the scene.**
+- Only tested, on each pair of things that fingers can land on, with Chromium's emulated touch and not on a device. (pinching, in site/src/state)
+
 **Resizing never takes anything on or off the stage, and leaves every move on its word.**
 - Proved: each opening place, mark and piece goes just where the rule for resizing says, and is on the stage afterward exactly if it was before. Every move is on its word with its speed, posture, note and choice to set off or arrive, and only places and the house change. A change to the seats alone moves nothing. A place in a hand-written file goes no further than 21 m from the center. (resizing)
 - Proved: the number of places to ask about is zero exactly when none has to come in, and nothing else that's on the stage moves. An actor or a piece that's added has its center on the stage. (resizing, scene)
@@ -173,7 +178,7 @@ The proofs cover what the functions in site/src/rules return. The name in bracke
 - Only tested: the shading during a drag, and how the plan and the view from a seat draw the levels. A walk's biggest step is compared with a model that looks at each moment of the walk, on drawn platforms that are square to the stage. (steps)
 
 **A scene that's already saved opens with just the answers that it had.**
-- Only tested, on the sample as each of the last two versions saved it.
+- Only tested, on the sample as two earlier versions saved it, and on scenes whose text would now be read in another way. (scene)
 
 **Editing the text never drops a move without saying so.**
 - Proved, for any new text, even one that gets a best match: each move is either kept, or listed as lost with the word that it was on. None is altered, doubled or made up. Whoever still moves or has a line of their own keeps their height and opening place, and so does every silent actor. Mending an old scene as it opens loses no move. (revision, scene)
@@ -192,6 +197,9 @@ The proofs cover what the functions in site/src/rules return. The name in bracke
 
 **Adding text never takes a move from a word, and never puts it on another word.**
 - Only tested, on drawn additions. Where words repeat, the answer is compared with a model that tries every choice of new words. (tokens, cutting, revision)
+
+**Where a direction after a name wraps never changes who says a word,** so long as no row of it reads as a name that ends the speech.
+- Only tested, on drawn names, layouts and places to wrap. (reading)
 
 **A speaker counts as hidden from a seat only when something stands between them.**
 - Proved: at any moment, a seat is shaded exactly when the straight line from its eye to the speaker's face touches a piece of furniture or another actor on the way. One such thing is named as the seat's blocker, though there may be others. A face isn't hidden by an actor, a chair, a bench, a table, a sofa or a plinth that it's inside. It is hidden inside a screen, a wardrobe, a pillar, a tree or a platform. All through each word that one actor says, the speaker is that actor. (sight, masking, performance)
@@ -255,4 +263,4 @@ The view from a seat, and saving, are only tested.
 
 site/src/rules has the types and plain functions, state has the vars, and views has the markup and its styles. Tests are beside what they test. In rules, shapes.stet defines the boxes and cylinders that the code is held to, and proofs/ has the longer steps of geometry.
 
-It uses Stet's look, icons, panes, zoomable, data_table, undo, uploads' file button, dialog, toasts, tabs, menus, tooltips and shortcuts. A question with three answers is drawn in dialog's AlertDialog, since its `confirm` has only two. It doesn't use the library diff to match drafts, since the match has to allow for reworded lines and to favor words that have moves. Nothing here is a tree, code, a list to reorder or a choice to search for, so the parts for those have no place.
+It uses Stet's look, icons, panes, zoomable, gestures, data_table, undo, uploads' file button, dialog, toasts, tabs, menus, tooltips and shortcuts. A question with three answers is drawn in dialog's AlertDialog, since its `confirm` has only two. It doesn't use the library diff to match drafts, since the match has to allow for reworded lines and to favor words that have moves. Nothing here is a tree, code, a list to reorder or a choice to search for, so the parts for those have no place.

@@ -131,10 +131,14 @@ test "a second finger doesn't take over a drag, and a canceled touch changes not
   tab = open_pillar_scene()
   tab.finger_down(css("#plan"), 0.0, 180.0)
   tab.finger_move(css("#plan"), 200.0, -100.0)
-  tab.finger_down(css("#plan"), -300.0, 0.0, finger: 2)
-  tab.finger_move(css("#plan"), -200.0, 0.0, finger: 2)
-  tab.finger_up(finger: 2)
-  expect shaded_seats(tab) == [] and is_drawn_at(tab, "Bo", -300, 0)
+  expect shaded_seats(tab) == []
+  if each(false, true) {
+    tab.finger_down(css("#plan"), -300.0, 0.0, finger: 2)
+    tab.finger_move(css("#plan"), -200.0, 0.0, finger: 2)
+    tab.finger_up(finger: 2)
+    expect shaded_seats(tab) == ["A7", "A8"] and is_drawn_at(tab, "Bo", -300, 0)
+  }
+
   tab.cancel_touch()
   expect is_drawn_at(tab, "Pillar", 0, 180) and saved_scene(tab) == pillar_scene()
 }

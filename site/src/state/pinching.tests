@@ -1,6 +1,7 @@
 // Two fingers on the plan.
 import test_tabs { BrowserTab, css, wait }
-import ../helpers { is_drawn_at, open_scene, saved_scene }
+import ../helpers { is_drawn_at, on_plan, open_scene, saved_scene }
+import ../rules/fixtures
 import ../rules/ground { Coordinate, Spot }
 import ../rules/sample
 
@@ -90,8 +91,8 @@ test "wherever two fingers land, they zoom by their spread, and the one that's l
 
     slide(tab, from.x, from.y)
     touch(tab, second.spot(), finger: 2)
-    slide(tab, 2 * second.x - from.x, 2 * second.y - from.y, finger: 2)
-    expect (plan_width(tab) / width - 2.0).abs() < 0.1
+    slide(tab, second.x + (second.x - from.x) / 2, second.y + (second.y - from.y) / 2, finger: 2)
+    expect (plan_width(tab) / width - 1.5).abs() < 0.05
 
     (lifted, left) = if turn % 2 == 0 { (1, 2) } else { (2, 1) }
     tab.finger_up(finger: lifted)
@@ -101,6 +102,49 @@ test "wherever two fingers land, they zoom by their spread, and the one that's l
     tab.click("Show all")
     wait(1s)
   }
+}
+
+test "what's under a finger that keeps still stays there" {
+  tab = open_sample()
+  before = tab.bounding_box(on_plan("Seat B5"))
+  touch(tab, seat("B5"))
+  touch(tab, seat("B9"), finger: 2)
+  slide(tab, seat("B13").x, seat("B13").y, finger: 2)
+  after = tab.bounding_box(on_plan("Seat B5"))
+  expect (after.width / before.width - 2.0).abs() < 0.1
+  expect (after.x + after.width / 2.0 - before.x - before.width / 2.0).abs() < 3.0
+  expect (after.y + after.height / 2.0 - before.y - before.height / 2.0).abs() < 3.0
+}
+
+test "a second finger on the zoom buttons calls off a drag too" {
+  tab = open_sample()
+  touch(tab, bench)
+  slide(tab, 255, 140)
+  tab.finger_down("Zoom in", 5.0, 5.0, finger: 2)
+  tab.finger_up()
+  tab.finger_up(finger: 2)
+  expect is_untouched(tab)
+}
+
+test "a finger is forgotten though the pinch takes away the ring that it was on" {
+  var scene = fixtures.pillar_scene()
+  scene.house = fixtures.large_house(:end_on)
+  tab = open_scene(scene)
+  tab.click("Opening places")
+  touch(tab, Spot { x: -300, y: 30 })
+  expect tab.attribute(on_plan("Bo"), "aria-pressed") == "true"
+  touch(tab, Spot { x: -100, y: 30 }, finger: 2)
+  slide(tab, 300, 30, finger: 2)
+  expect tab.count(css(".handle")) == 0
+  tab.finger_up(finger: 2)
+  tab.finger_move("Edit text", 5.0, 5.0)
+  tab.finger_up()
+  expect saved_scene(tab) == scene
+
+  touch(tab, Spot { x: -300, y: 0 })
+  slide(tab, -300, 100)
+  tab.finger_up()
+  expect saved_scene(tab).cast[1].opening.at.distance_to(Spot { x: -300, y: 100 }) <= 2
 }
 
 test "a finger that joins or rejoins a pinch drags nothing" {

@@ -1,7 +1,10 @@
 // The director's desk, with the script beside the plan.
 import extra/panes { Pane, Panes }
 import extra/zoomable { Zoom, Zoomable }
+import extra/zoomable/zoom { Extent }
 import ../state/document
+import ../state/dragging
+import ../state/pinching
 import ./caption { Caption }
 import ./details { Details }
 import ./plan { Plan }
@@ -56,10 +59,41 @@ view Theater() {
   var zoom = Zoom.new()
   live closest = 4.0 * symbols.scale_for(document.saved.house.room())
 
+  // A plan that's taken away never hears its fingers lift.
+  task start_with_no_fingers { pinching.forget_fingers() }
+
+  fn follow_pinch(event: PointerEvent) {
+    motion = pinching.follow(event) else return
+    @zoom.follow(
+      motion,
+      Extent.new(event.width, event.width),
+      Extent.new(event.height, event.height),
+      @closest,
+    )
+  }
+
+  // The zoom buttons cover a corner of the plan, so a finger on them counts too.
+  fn land(event: PointerEvent) {
+    pinching.land(event)
+    if pinching.is_pinching { dragging.cancel() }
+  }
+
   <section class="theater" aria-label="Theater">
     <Caption/>
-    <div class="floor">
-      <Zoomable label="Plan" fills={true} zoom={edit @zoom} most={@closest}>
+    <div
+      class="floor"
+      on.pointermove={follow_pinch(event)}
+      on.pointerup={pinching.lift(event)}
+      on.pointercancel={pinching.lift(event)}
+      on.pointerleave={pinching.lift(event)}
+    >
+      <Zoomable
+        label="Plan"
+        fills={true}
+        zoom={edit @zoom}
+        most={@closest}
+        on.pointerdown={land(event)}
+      >
         <Plan zoom={@zoom.scale}/>
       </Zoomable>
     </div>

@@ -8,6 +8,7 @@ import ../state/commands
 import ../state/document
 import ../state/dragging
 import ../state/moment
+import ../state/pinching
 import ../state/playhead
 import ../state/selection
 import ./symbols { ActorSymbol, MarkSymbol, PieceSymbol, PlatformNames, SeatSymbol, WalkArrow }
@@ -22,7 +23,10 @@ pub view Plan(zoom: F64) {
     role="group"
     aria-label="Ground plan"
     viewBox="{@room.left} {@room.top} {@room.width()} {@room.depth()}"
-    on.pointerdown={commands.run(:let_go)}
+    on.pointerdown={
+      commands.run(:let_go)
+      pinching.land(event, is_for_frame: true)
+    }
     on.pointermove={dragging.follow(event)}
     on.pointerup={dragging.release(event)}
     on.pointercancel={dragging.cancel()}
