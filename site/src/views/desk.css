@@ -5,3 +5,6 @@
 
 /* The plan's top corner is empty in every layout, and its bottom corner has seats. */
 .floor :global(.zoomable-buttons) { inset: 0 8px auto auto; scale: 0.75; transform-origin: top right; }
+
+/* After a press on a zoom button the plan glides, and would lag behind a pinch that's followed here. */
+.floor.pinching :global(.zoomable-picture) { transition: none !important; }

@@ -82,6 +82,7 @@ view Theater() {
     <Caption/>
     <div
       class="floor"
+      class.pinching={pinching.is_pinching}
       on.pointermove={follow_pinch(event)}
       on.pointerup={pinching.lift(event)}
       on.pointercancel={pinching.lift(event)}
