@@ -13,6 +13,8 @@ A blocking editor for directors. It moves actors through a scene, and shades the
 - **A bare direction needs brackets, and a title or a shout that looks like a name is read as one.** "Exit, pursued by a bear" and "Flourish. Enter KING" count as speech. A "NO." on its own row within a speech is dropped, as a title in capitals is, or takes the next speech.
 - **A silent answer or a title still takes the next speech if that's its speaker's only one,** since such a name could be a shouted "NO.". So it does if each of that speaker's speeches comes just after a silent answer. Put a colon after the name.
 - **A face inside another actor, or a piece to sit on, isn't hidden by it.** So a throne doesn't hide its king. But nor does a high sofa hide someone who crouches just inside its back, or an actor hide someone who's within 25 cm of their center.
+- **A cue sheet gives no seconds,** so it doesn't say how far into a pause to set off.
+- **Where words repeat, the page has to guess which were added or deleted,** and a move can end up on a like word. "Adding text" and "Deleting text" say how it guesses.
 - **A speaker who's left with no lines or moves leaves the stage,** and their height and opening place go too.
 
 ## Using it
@@ -152,7 +154,7 @@ When a save only adds text, in one place or several, every old word keeps its ow
 ## The rules, and what's proved
 
 The proofs cover what the functions in site/src/rules return. The name in brackets after a point is the file to look in. A "drawn" scene or edit is one that a test makes at random. These things are only tested, for every rule:
-- **Reading the text:** who the speakers are, and which words are whose. The proofs start from the script as it was read, so if a name is misread, they hold for the wrong speaker. REVIEWS.md has texts that are misread.
+- **Reading the text:** who the speakers are, and which words are whose. The proofs start from the script as it was read, so if a name is misread, they hold for the wrong speaker. REVIEWS.md has some texts that are still misread.
 - **The page:** what it passes to those functions, and what it shows of their answers. Tests read every screen back, and compare the screens with each other.
 - **That nothing crashes,** which is tried on drawn scenes of any shape that a file could hold.
 
@@ -196,7 +198,7 @@ The proofs cover what the functions in site/src/rules return. The name in bracke
 - Only tested, on drawn deletions. Where words repeat, the answer is compared with a model that tries every way to delete them. (tokens, cutting, revision)
 
 **Adding text never takes a move from a word, and never puts it on another word.**
-- Only tested, on drawn additions. Where words repeat, the answer is compared with a model that tries every choice of new words. (tokens, cutting, revision)
+- Only tested, on drawn additions, and within the limits under "Adding text". Where words repeat, the answer is compared with a model that tries every choice of new words. (tokens, cutting, revision)
 
 **Where a direction after a name wraps never changes who says a word,** so long as no row of it reads as a name that ends the speech.
 - Only tested, on drawn names, layouts and places to wrap. (reading)
@@ -257,7 +259,8 @@ The view from a seat, and saving, are only tested.
 - The plan's shading is for the playhead's exact moment. The script's underlines, the timeline and the report look only as each word begins, so they can miss someone who crosses within a word.
 - At a natural pace each word takes 0.4 s. A stage direction takes time in the same way, so that it can cue a move, but has no speaker.
 - Walks are straight. One that goes through furniture is flagged, and two moves will take it round.
-- Matching a new draft of 2,800 words takes 0.1 to 0.2 s, but for a whole play of 20,000 words that's changed throughout, about 8 s. Finding a cut usually takes under 0.1 s at 2,800 words. Several long cuts in a text of just a few words, repeated over and over, can take a second or two.
+- Matching a new draft of 2,800 words takes 0.1 to 0.2 s, but for a whole play of 20,000 words that's changed throughout, about 8 s. Finding a cut or an addition usually takes about 0.1 s at 2,800 words, and additions all through a whole play take 2 to 3 s. Several long cuts in a text of just a few words, repeated over and over, can take a second or two, and additions that double such a text, 6 s.
+- The editor reads the text at each key. For a whole play that takes 0.07 s, or twice that if it has a shout like "NO." under a name.
 
 ## The code
 

@@ -1,5 +1,7 @@
 # Reviews
 
+Since these reviews, bugs 1 and 2 of the first and bugs 1, 2 and 5 of the second have been fixed, and README.md gives the limits that are left. The owner has decided that the cue sheet gives no seconds for a pause.
+
 ## 2027-01-08, at 3c9ceba
 
 Three bugs, all in how a pasted text is read. None was found in arriving on a word. In the texts below, a slash starts a new row.
