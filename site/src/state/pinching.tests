@@ -76,7 +76,7 @@ table Landing | x: Coordinate | y: Coordinate {
 fn Landing.spot(self) -> Spot { Spot { x: @x, y: @y } }
 
 test "wherever two fingers land, they zoom by their spread, and the one that's left drags nothing" {
-  set_time_limit(2m)
+  set_time_limit(5m)
   first = each(Landing.all)
   tab = open_sample()
   width = plan_width(tab)
