@@ -9,13 +9,55 @@ A blocking editor for directors. It moves actors through a scene, and shades the
 
 ## Limits
 
-- **The report looks only as each word begins.** If Bo hurries across Ann during a very slow "No!", the plan shades the seats in turn, but the report says that none loses the line.
-- **A bare direction needs brackets, and a title or a shout that looks like a name is read as one.** "Exit, pursued by a bear" and "Flourish. Enter KING" count as speech. A "NO." on its own row within a speech is dropped, as a title in capitals is, or takes the next speech.
-- **A silent answer or a title still takes the next speech if that's its speaker's only one,** since such a name could be a shouted "NO.". So it does if each of that speaker's speeches comes just after a silent answer. Put a colon after the name.
-- **A face inside another actor, or a piece to sit on, isn't hidden by it.** So a throne doesn't hide its king. But nor does a high sofa hide someone who crouches just inside its back, or an actor hide someone who's within 25 cm of their center.
-- **A cue sheet gives no seconds,** so it doesn't say how far into a pause to set off.
-- **Where words repeat, the page has to guess which were added or deleted,** and a move can end up on a like word. "Adding text" and "Deleting text" say how it guesses.
-- **A speaker who's left with no lines or moves leaves the stage,** and their height and opening place go too.
+### In reading a text
+
+The editor names the speakers that it has found, so check that list before you save.
+- **A bare direction needs brackets.** Without them, "Exit, pursued by a bear" and "Flourish. Enter KING" count as speech.
+- **The second row of an entrance is taken as speech, or as a name,** as `LAERTES.` is under `Enter KING, QUEEN, and`. Put the entrance on one row, or in square brackets.
+- **A heading that begins `SCENE:`, `SCENE.` or `ACT:` and has words after it can make an actor** called Scene or Act. Put the heading in brackets.
+- **A title in capitals can take the first speech,** if it's that speaker's only one. If the names aren't in capitals, it can take the speeches after that too. Put the title in brackets.
+- **A silent answer takes the next speech if that's its speaker's only one,** or if each of that speaker's speeches comes just after a silent answer. Write the next name in capitals, with a colon.
+- **A shouted "NO." on a row of its own within a speech is read as a name,** so it's dropped, or takes the next speech. Join it to the row above.
+- **A name with just one letter in it, like `A` or `W1`, needs a colon.** It's read as `Name:` is, so give every name in the text a colon.
+- **`McMURPHY` isn't in capitals,** so on a row of its own it goes to the speaker above, with its speech. Write `MCMURPHY`.
+- **`HIGGINS [brusquely] Be off with you.` and `ANN, BO: Goodbye.` go to the speaker above.** Put a dot or a colon after the direction, and write `ANN & BO:`.
+- **A time of day near the start of a row can make an actor.** Among names with colons, `At 10:30 sharp.` is said by "At 10". Join it to the row above.
+- **A direction that wraps just before a name can end the speech,** as when a row begins `HELMER: softly)`. Wrap it somewhere else.
+- **A spoken parenthesis is read as a direction.** To have it counted, put dashes in place of its brackets.
+- **Some names are misspelled,** on the cue sheets too, as "Richard Iii" and "O'brien" are. `RICHARD 3` and `O BRIEN` come out better.
+- **Names that look alike can be two actors,** if their apostrophes differ, or an accent is stored in two ways. Copy one spelling over the other.
+
+### In editing a text
+
+- **Where words repeat, the page has to guess which were added or deleted.** A move can end up on a like word with no question, so check the moves nearby.
+- **Swapping two speeches that are alike can leave a move in the wrong one,** with no question. That happens with "Who is there?" and "Who is it?". Tie the move to its word again.
+- **A reworded speech can lose its pace, its pause and its cut,** with no question. Correct a cut `BO: Helo?` to `BO: Hello?`, and it's played again. Set them again afterward.
+- **A new speech can be cut from the start,** if it has the words of a cut one that it replaces, as "No one you would know" has those of "No.". Restore the line.
+- **Putting brackets round a bare direction can drop its moves,** if the same save rewords or deletes something else. The page asks first. Save the brackets by themselves.
+- **A speaker who's left with no lines or moves leaves the stage,** and their height and opening place go too. Give them a move first to keep them.
+
+### In the sightlines
+
+- **The report looks only as each word begins,** as do the script's underlines and the timeline. If Bo hurries across Ann during a very slow "No!", they miss it. Play or scrub through the word, since the plan shades the seats at every moment.
+- **A face inside a piece to sit on isn't hidden by it.** So a throne doesn't hide its king, but nor does a high sofa hide someone who crouches just inside its back. Put them just outside the piece.
+- **An actor who's very close to the speaker hides less.** A body or a head doesn't hide a face that's inside it, though the other of the two still can. If Ann sits and Bo stands just downstage of her, he hides her from all 56 of the sample's seats at 30 cm, from 50 at 20 cm, and from none at 10 cm. Keep their centers more than 25 cm apart.
+- **Only one blocker is named for a seat.** If a pillar and Bo both hide Ann, the plan blames the pillar. Look again after you've moved it.
+- **The view from a seat can draw things in the wrong order,** when there's an actor on each side of a long piece, or two actors overlap. Go by the shading, and by the words under the view.
+
+### In the walks and the cue sheets
+
+- **A walk is checked as a line with no width.** Nothing is flagged if it goes through a gap of 10 cm or through another actor, or if it ends inside a pillar. Play it, and watch the plan.
+- **Any gap between two platforms is floor,** however narrow, so a walk across it is flagged as a drop. To make stairs, let them touch or overlap.
+- **A cue sheet gives no seconds,** so it doesn't say how far into a word or a pause to set off. Put that in the move's note.
+- **A cue doesn't say which of two like speeches it's in,** as when Bo twice says just "No.". Put that in the note too.
+
+### On the page
+
+- **Undo keeps the last 100 steps,** and each nudge is one. A reload or a change in another tab clears them. Save a scene to a file if you may want it back.
+- **A saved scene that can't be read can't be got back from the page.** The page opens the sample with a warning, which goes at the first change. The old text stays in the browser's storage, where the browser's developer tools can reach it.
+- **On a small stage, new actors can arrive on top of each other.** With 18 speakers on 4 m by 3 m, four are at the very center. Drag them apart.
+- **On a touch screen, a piece's new name is lost if you move a slider next.** Tap Done first.
+- **Zooming during a drag leaves the thing away from the pointer.** Zoom before you drag.
 
 ## Using it
 
@@ -28,7 +70,7 @@ A blocking editor for directors. It moves actors through a scene, and shades the
 
 On a touch screen, one finger drags, and two zoom the plan wherever they land. A second finger calls off a drag that's under way, and nothing can be dragged until every finger has lifted.
 
-The scene is saved in the browser at each change, and can be saved to a file. The browser holds one scene, and Undo lasts until a reload. The page asks before a reload drops what's in the text editor. Help lists the keys.
+The scene is saved in the browser at each change, and can be saved to a file. The browser holds one scene. The page asks before a reload drops what's in the text editor. Help lists the keys.
 
 Pasting a scene, opening a file and opening the sample each ask first, naming the scene that would go. You can save it to a file and replace it, just replace it, or go back, which keeps what you've pasted. Nothing is asked if that scene is the unchanged sample, or is the same as the new one.
 
@@ -79,7 +121,6 @@ A platform is a piece of furniture that rises from the floor, and never stands o
 - A platform hides like any block, even someone who stands well back on it. Where a raised actor or piece overhangs, the space beneath is empty.
 - A walk never "goes through" a platform. One that rises or drops more than 45 cm at once is still taken, but is flagged. Walks through other furniture are flagged at any level.
 - **A walk gets one such flag, for its biggest step,** or the first of several that are as big. It names the platform on the higher side of that step.
-- **Any gap between two platforms is floor,** however narrow. To make stairs, let them touch or overlap.
 - A cue sheet names the platform on which an actor begins, or a move ends. Of two that are as high, it's the one that was added first.
 - A platform doesn't raise a seat that's dragged onto it.
 
@@ -102,7 +143,6 @@ Under a name that has no words yet, such as `NORA (shakes her head).` or a title
 A row that's all in brackets, or that's an entrance, an exit or a heading, is a direction with a line of its own. Without brackets, that's a row that begins with Exeunt, ACT or SCENE, or with Enter, Re-enter, Exit, Act or Scene and then either nothing or a capital, as in "Enter MARIA" or "Enter a Messenger". It can be all in capitals. **Any other direction, such as "Thunder", needs brackets,** or it's counted as speech.
 
 Within a speech, whatever runs from a square or round bracket to its mate is a direction too, even if it wraps over rows. It stays in its line, is cut and paced with it, and can cue a move. But nobody speaks it, so no seat loses it, and neither the report nor a cue sheet quotes it as the actor's words.
-- **A spoken parenthesis can't be told from a direction,** and is read as one. To have it counted, put dashes in place of its brackets.
 - A word with a letter or digit outside the brackets, like "friend(s)", is spoken. A bracket with no mate in its speech marks nothing.
 - A row that reads as a name ends the speech even if a bracket is open, unless the name or its direction holds the closing bracket, or is a "NAME." that finishes the sentence above it. A square bracket that begins a row runs to its mate, even past a name, unless another square bracket opens in those rows.
 - This goes for scenes that are already saved. If one has a line that ends partway through a direction, that's joined up as it opens, unless it would lose a move, or another line would now be read differently.
@@ -154,7 +194,7 @@ When a save only adds text, in one place or several, every old word keeps its ow
 ## The rules, and what's proved
 
 The proofs cover what the functions in site/src/rules return. The name in brackets after a point is the file to look in. A "drawn" scene or edit is one that a test makes at random. These things are only tested, for every rule:
-- **Reading the text:** who the speakers are, and which words are whose. The proofs start from the script as it was read, so if a name is misread, they hold for the wrong speaker. REVIEWS.md has some texts that are still misread.
+- **Reading the text:** who the speakers are, and which words are whose. The proofs start from the script as it was read, so if a name is misread, they hold for the wrong speaker.
 - **The page:** what it passes to those functions, and what it shows of their answers. Tests read every screen back, and compare the screens with each other.
 - **That nothing crashes,** which is tried on drawn scenes of any shape that a file could hold.
 
@@ -204,7 +244,7 @@ The proofs cover what the functions in site/src/rules return. The name in bracke
 - Only tested, on drawn names, layouts and places to wrap. (reading)
 
 **A speaker counts as hidden from a seat only when something stands between them.**
-- Proved: at any moment, a seat is shaded exactly when the straight line from its eye to the speaker's face touches a piece of furniture or another actor on the way. One such thing is named as the seat's blocker, though there may be others. A face isn't hidden by an actor, a chair, a bench, a table, a sofa or a plinth that it's inside. It is hidden inside a screen, a wardrobe, a pillar, a tree or a platform. All through each word that one actor says, the speaker is that actor. (sight, masking, performance)
+- Proved: at any moment, a seat is shaded exactly when the straight line from its eye to the speaker's face touches a piece of furniture or another actor on the way. One such thing is named as the seat's blocker, though there may be others. An actor's body and head count separately, and a face isn't hidden by a body, a head, a chair, a bench, a table, a sofa or a plinth that it's inside. It is hidden inside a screen, a wardrobe, a pillar, a tree or a platform. All through each word that one actor says, the speaker is that actor. (sight, masking, performance)
 - Proved: a piece is a box of its own size, place, level and turn, or a cylinder to within 1% of its width. So are a body, 50 cm across, and a head of 24 cm on top of it. None reaches below its level. Sitting leaves 75% of an actor's height, and crouching 55%. A face is 12 cm below the top of the head, and an eye is over its seat, 115 cm above its row's floor. (shapes, solids, furniture, cast, house)
 - Proved: no block, round piece or actor hides the speaker from behind, whichever side the seat is on. "Behind" means that all of it is further along the line of sight than the face, with 1% to spare if it's round. Nothing that's wholly lower or wholly higher than both the eye and the face hides anyone, nor does a round shape that's wholly upstage of both, and nobody hides themselves. (behind, solids, masking)
 - Only tested: that the rounded cosines by which a piece is turned are those of the true angles, and that each piece to sit on is among those left out.
