@@ -1,5 +1,5 @@
 import test_tabs { css, open_tab }
-import ./helpers { open_pillar_scene, saved_scene }
+import ./helpers { open_pillar_scene, open_stored, saved_scene }
 import ./rules/fixtures
 
 with test_tabs
@@ -15,9 +15,7 @@ test "every screen fits a phone" {
 }
 
 test "a saved scene that's damaged is explained" {
-  tab = open_tab("/")
-  tab.store(:local, "scene", "not a scene")
-  tab.reload()
+  tab = open_stored("not a scene")
   expect tab.is_visible("Your saved scene couldn’t be read, so this is the sample.")
 }
 

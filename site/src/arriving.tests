@@ -1,7 +1,8 @@
 // Moves that arrive on their words, from the page.
 import test_tabs { BrowserTab, css, open_tab }
 import ./helpers {
-  carry, click_word, is_drawn_at, on_plan, open_scene, pick, saved_scene, saves_text, shaded_seats,
+  carry, click_word, is_drawn_at, on_plan, open_scene, open_stored, pick, saved_scene, saves_text,
+  shaded_seats,
 }
 import ./rules/fixtures { slam_scene }
 import ./rules/ground { Spot }
@@ -14,15 +15,8 @@ with test_tabs
 // The sample, as it was saved by the last version in which every move set off on its word.
 const set_off_only_sample: [u8] = embed "golden/set_off_only_sample.json"
 
-fn open_old_sample() -> BrowserTab {
-  tab = open_tab("/")
-  tab.store(:local, "scene", set_off_only_sample.utf8_lossy())
-  tab.reload()
-  tab
-}
-
 test "a scene that was saved before moves could arrive opens with the answers that it had" {
-  tab = open_old_sample()
+  tab = open_stored(set_off_only_sample)
   expect saved_scene(tab) == sample.box_tree_scene() and tab.count(css(".alert")) == 0
   expect times_of(tab, "Malvolio")
     == [(16_600, 19_570), (21_000, 23_080), (39_800, 42_760), (48_600, 50_870), (53_800, 54_480)]
@@ -192,7 +186,7 @@ test "the plan shows an arrival's walk from when it starts, in an earlier line" 
 
 test "Malvolio can arrive on his first word, and his other walks are timed as before" {
   set_time_limit(120s)
-  tab = open_old_sample()
+  tab = open_stored(set_off_only_sample)
   expect flags(tab).size == 14 and not flags(tab).any(flag => flag.contains("arrives"))
   before = times_of(tab, "Malvolio")
   tab.click("Malvolio’s move on Enter")

@@ -1,5 +1,5 @@
 import json
-import test_tabs { BrowserTab, css, open_blank_tab }
+import test_tabs { BrowserTab, css, open_blank_tab, open_tab }
 import ./rules/fixtures
 import ./rules/scene { Scene }
 
@@ -8,6 +8,14 @@ pub fn open_scene(scene: Scene) -> BrowserTab {
   tab.resize(1440, 900)
   tab.visit("/")
   tab.store(:local, "scene", json.encode(scene))
+  tab.reload()
+  tab
+}
+
+// Opens the page with just this in its storage, such as a scene that an earlier version saved.
+pub fn open_stored(saved: [u8]) -> BrowserTab {
+  tab = open_tab("/")
+  tab.store(:local, "scene", saved.utf8_lossy())
   tab.reload()
   tab
 }

@@ -16,7 +16,7 @@ const same_actor = "Yes, the same actor"
 const corrected: Text = pillar_source.replace("BO:", "BOB:")
 
 // The second actor is 190 cm tall, and has moves on "Come" and "window.".
-fn blocked(source: Str, name: Str) -> Scene {
+fn with_tall_actor(source: Str, name: Str) -> Scene {
   var scene = behind_pillar(source)
   (scene.cast[1].name, scene.cast[1].height) = (name, 190)
   if scene.script.lines.size > 2 {
@@ -27,7 +27,7 @@ fn blocked(source: Str, name: Str) -> Scene {
   scene
 }
 
-fn before() -> Scene { blocked(pillar_source, "Bo") }
+fn before() -> Scene { with_tall_actor(pillar_source, "Bo") }
 
 fn submit(tab: BrowserTab, text: Str) {
   tab.click("Edit text")
@@ -42,7 +42,7 @@ test "a corrected name stays with its actor, and one Undo takes it back" {
   tab.click(same_actor)
   click_word(tab, "Only")
   expect shaded_seats(tab) == ["A12", "A13", "A14"]
-  expect saved_scene(tab) == blocked(corrected, "Bob")
+  expect saved_scene(tab) == with_tall_actor(corrected, "Bob")
   expect tab.texts(css(".roster .actor-1 small")) == ["190 cm, 2 moves"]
   expect tab.texts(css(".flag.actor-1")) == ["Bob", "Bob, late"]
   tab.click("Undo")
@@ -91,7 +91,7 @@ test "nothing is saved until both the name and the lost moves are agreed" {
   expect tab.is_visible("The new text has no cue for Bob on “Come” and Bob on “window.”.")
   expect saved_scene(tab) == before()
   tab.click("Drop")
-  expect saved_scene(tab) == blocked(shorter, "Bob")
+  expect saved_scene(tab) == with_tall_actor(shorter, "Bob")
   tab.click("Undo")
   expect saved_scene(tab) == before() and tab.is_disabled("Undo")
 }
@@ -116,7 +116,7 @@ test "what another tab does to the actor while the page is asking is kept" {
   second.click("Edit Bo")
   second.click("Crouch")
   first.click(same_actor)
-  var wanted = blocked(corrected, "Bob")
+  var wanted = with_tall_actor(corrected, "Bob")
   wanted.cast[1].opening.posture = :crouch
   expect saved_scene(first) == wanted
 }

@@ -1,7 +1,7 @@
 // Who is taken to say what, from the page.
 import test_tabs { BrowserTab, open_tab }
 import ./helpers {
-  cue_words, current_word, open_pillar_scene, saved_scene, saves_text, shaded_seats,
+  cue_words, current_word, open_pillar_scene, open_stored, saved_scene, saves_text, shaded_seats,
 }
 import ./rules/scene { Scene }
 
@@ -10,17 +10,10 @@ with test_tabs
 // As it was saved by the last version that read both of its names as "Rev".
 const one_rev: [u8] = embed "golden/one_rev.json"
 
-fn open_one_rev() -> BrowserTab {
-  tab = open_tab("/")
-  tab.store(:local, "scene", one_rev.utf8_lossy())
-  tab.reload()
-  tab
-}
-
 fn cast_of(tab: BrowserTab) -> List<Text> { saved_scene(tab).cast.map(actor => actor.name) }
 
 test "a saved scene keeps its reading when it's opened, and when only its title is changed" {
-  tab = open_one_rev()
+  tab = open_stored(one_rev)
   expect cast_of(tab) == ["Rev"] and cue_words(tab) == ["sight!"]
   opened = saved_scene(tab)
   tab.click("Edit text")
@@ -30,7 +23,7 @@ test "a saved scene keeps its reading when it's opened, and when only its title 
 }
 
 test "an edit finds the two actors who were saved as one, and that one keeps his move" {
-  tab = open_one_rev()
+  tab = open_stored(one_rev)
   expect saves_text(tab, "{saved_scene(tab).source}\nREV. HALE: Sit.")
   expect cast_of(tab) == ["Rev", "Rev. Parris", "Rev. Hale"] and cue_words(tab) == ["sight!"]
   expect saved_scene(tab).script.lines[0].words[3].moves.keys() == ["Rev"]

@@ -1,7 +1,9 @@
 // Setting up the stage and the seats, from the page.
 import json
 import test_tabs { BrowserTab, css, open_tab }
-import ./helpers { carry, is_drawn_at, open_pillar_scene, open_scene, pick, saved_scene }
+import ./helpers {
+  carry, is_drawn_at, open_pillar_scene, open_scene, open_stored, pick, saved_scene,
+}
 import ./rules/fixtures { large_house, pillar_scene }
 import ./rules/ground { Spot, Stage }
 import ./rules/house
@@ -15,9 +17,7 @@ with test_tabs
 const flat_stage_sample: [u8] = embed "golden/flat_stage_sample.json"
 
 test "a scene that was saved before stages had sizes opens with the answers that it had" {
-  tab = open_tab("/")
-  tab.store(:local, "scene", flat_stage_sample.utf8_lossy())
-  tab.reload()
+  tab = open_stored(flat_stage_sample)
   expect saved_scene(tab) == sample.box_tree_scene() and tab.count(css(".alert")) == 0
   expect tab.count(css(`#plan .boards rect[width="800"][height="500"]`)) == 1
   expect tab.count(css(".seat")) == 56

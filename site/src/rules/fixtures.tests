@@ -5,7 +5,7 @@ import ./furniture { Kind, Measure, Piece }
 import ./ground { Coordinate, Spot, Stage }
 import ./house { House, Layout }
 import ./scene { Scene }
-import ./script { Cue, Gait, Move, OnWord, Pace, Posture }
+import ./script { Cue, Gait, Move, OnWord, Pace, Posture, Word }
 
 pub const duet_source = "ANN: Who is there?\nBO: Only me."
 pub const pillar_source = "ANN: Who is there?\nBO: Only me.\nANN: Come to the window."
@@ -32,6 +32,36 @@ pub fn pillar_scene() -> Scene {
     to: Spot { x: -140, y: 120 },
     gait: :hurry,
   })
+
+  scene
+}
+
+pub fn words_in(scene: Scene) -> List<Word> { scene.script.lines.flat_map(line => line.words) }
+
+// A move that can be told from others by its note.
+pub fn noted(note: Str) -> Move { Move { to: Spot { x: -200, y: 0 }, note } }
+
+// The actor has a move at each line and word, with that word as its note. Ann and Bo are behind the
+// pillar, and any other speaker joins them.
+pub fn blocked(source: Str, actor: Str, cues: [(Size, Size)]) -> Scene {
+  var scene = behind_pillar("")
+  _ = scene.rewrite(source)
+  for (line, word) in cues {
+    move = noted(scene.script.lines[line].words[word].text)
+    scene.script.tie(Cue { line, word }, actor, move)
+  }
+
+  scene
+}
+
+// Each of these actors has a move on every word, with the bare word as its note.
+pub fn blocked_throughout(source: Str, actors: [Text]) -> Scene {
+  var scene = behind_pillar(source)
+  for edit line in scene.script.lines {
+    for edit word in line.words {
+      for actor in actors { word.moves[actor] = noted(script.bare(word.text)) }
+    }
+  }
 
   scene
 }

@@ -3,9 +3,7 @@ import ../helpers {
   choose, click_word, cue_words, current_word, open_pillar_scene, open_scene, pick, saved_scene,
   saves_text,
 }
-import ../rules/fixtures { behind_pillar, pillar_scene }
-import ../rules/ground { Spot }
-import ../rules/script { Cue, Move }
+import ../rules/fixtures { behind_pillar, blocked, pillar_scene }
 
 with test_tabs
 
@@ -153,18 +151,9 @@ test "whatever another tab writes, and whenever, it's only replaced if the direc
   expect saved_scene(first) == theirs
 }
 
-fn open_with_moves(source: Str, cues: [Cue]) -> BrowserTab {
-  var scene = behind_pillar(source)
-  for cue in cues {
-    scene.script.tie(cue, "Bo", Move { to: Spot { x: -200, y: 0 } })
-  }
-
-  open_scene(scene)
-}
-
 test "deleting a direction's row and putting it back keeps the moves around it" {
   source = "BO: Well?\nANN: I have waited all night for you.\n[She sits.]\nCome to the window."
-  tab = open_with_moves(source, [Cue { line: 1, word: 4 }, Cue { line: 3, word: 3 }])
+  tab = open_scene(blocked(source, "Bo", [(1, 4), (3, 3)]))
   expect saves_text(tab, source.replace("[She sits.]\n", ""))
   expect cue_words(tab) == ["night", "window."]
 
@@ -179,7 +168,7 @@ test "deleting a direction's row and putting it back keeps the moves around it" 
 
 test "correcting a name that was missed keeps the moves after it" {
   source = "BO\nSpeak, if you can: what are you there?\nFirst Witch\nAll hail!"
-  tab = open_with_moves(source, [Cue { line: 0, word: 11 }])
+  tab = open_scene(blocked(source, "Bo", [(0, 11)]))
   expect tab.texts(css(".speech h3")) == ["Bo"]
   expect saves_text(tab, source.replace("First Witch", "FIRST WITCH"))
   expect cue_words(tab) == ["hail!"] and tab.texts(css(".speech:has(.flag) h3")) == ["First Witch"]

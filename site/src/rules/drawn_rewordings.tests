@@ -1,24 +1,9 @@
-// Drawn saves that add, reword or reorder text, and so get a best match. The proof that each move
-// is kept or reported doesn't say which, or on what word.
-import ./fixtures { behind_pillar }
-import ./ground { Spot }
-import ./scene { Scene }
-import ./script { Move, Word, bare }
+// Drawn saves that reword or reorder text, or both add and delete it, and so get a best match. The
+// proof that each move is kept or reported doesn't say which, or on what word.
+import ./fixtures { blocked_throughout, words_in }
+import ./script { bare }
 
-fn words_in(scene: Scene) -> List<Word> { scene.script.lines.flat_map(line => line.words) }
-
-// Both actors have a move on every word, with that word as its note.
-fn blocked(source: Str) -> Scene {
-  var scene = behind_pillar(source)
-  for edit line in scene.script.lines {
-    for edit word in line.words {
-      move = Move { to: Spot { x: 0, y: 0 }, note: bare(word.text) }
-      for actor in ["Ann", "Bo"] { word.moves[actor] = move }
-    }
-  }
-
-  scene
-}
+const movers: List<Text> = ["Ann", "Bo"]
 
 type Fate = kept | capitalized | replaced | deleted | added_to
 
@@ -58,7 +43,7 @@ test "a best match finds each word that's left, and reports just the others" (
   speeches: List<Speech>,
 ) {
   (source, draft) = drafts_of(speeches)
-  var scene = blocked(source)
+  var scene = blocked_throughout(source, movers)
   had = words_in(scene).map(word => word.text)
   lost = scene.rewrite(draft)
   have = words_in(scene).map(word => bare(word.text))
@@ -74,7 +59,7 @@ test "a best match finds each word that's left, and reports just the others" (
   }
 
   found = have.filter(word => had.has(word) and not given_up.has(word))
-  for actor in ["Ann", "Bo"] {
+  for actor in movers {
     expect words_in(scene).map(word => word.moves.get(actor)?.note)
       == have.map(word => if found.has(word) { some(word) } else { none })
     expect lost.filter(it => it.actor == actor).map(it => it.word)
@@ -108,13 +93,14 @@ test "however a text is edited, no move ends up on a word that reads differently
     if change is :kept(scrap) | :added(scrap) { draft += scrap.text }
   }
 
-  var scene = blocked(source)
+  var scene = blocked_throughout(source, movers)
   _ = scene.rewrite(draft)
   expect words_in(scene).all(word => word.moves.all((_, move) => move.note == bare(word.text)))
 }
 
 test "saving a text as it was changes nothing in the script" (scraps: List<Scrap>) {
-  var scene = blocked("ANN:" + scraps.map(scrap => Text(scrap.text)).join(""))
+  source = "ANN:" + scraps.map(scrap => Text(scrap.text)).join("")
+  var scene = blocked_throughout(source, movers)
   for number, edit line in scene.script.lines {
     (line.pause, line.is_cut) = (number % 3, number % 2 == 0)
   }
@@ -124,7 +110,8 @@ test "saving a text as it was changes nothing in the script" (scraps: List<Scrap
 }
 
 test "a reworded speech needs half of its words to be taken for the same one" {
-  var (half, less) = (blocked("ANN: a b c d"), blocked("ANN: a b c d"))
+  scene = blocked_throughout("ANN: a b c d", movers)
+  var (half, less) = (copy scene, copy scene)
   expect half.rewrite("ANN: a b x y").map(it => it.word) == ["c", "c", "d", "d"]
   expect less.rewrite("ANN: a x y z").size == 8
 }

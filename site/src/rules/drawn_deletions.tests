@@ -1,24 +1,9 @@
 // Drawn saves that only delete text.
 import sim
-import ./fixtures { behind_pillar }
-import ./ground { Spot }
+import ./drawn_texts { Setting, Term }
+import ./fixtures { behind_pillar, blocked_throughout, noted, words_in }
 import ./scene { Scene }
-import ./script { Line, Move, Pace, PauseSeconds, Word }
-
-fn words_in(scene: Scene) -> List<Word> { scene.script.lines.flat_map(line => line.words) }
-fn noted(note: Str) -> Move { Move { to: Spot { x: 0, y: 0 }, note } }
-
-table Setting | before: Str      | after: Str {
-  plain       | " "              | ""
-  wrapped     | "\n"             | ""
-  colon       | "\nANN: "        | ""
-  close_up    | "\nANN:"         | ""
-  manner      | "\nBO (aside): " | ""
-  dot         | "\nOLD MAN. "    | ""
-  gap         | "\nBO\t"         | ""
-  aside       | " ("             | ")"
-  direction   | "\n["            | "]\n"
-}
+import ./script { Line, Pace, PauseSeconds }
 
 type Fate = kept | setting_deleted | word_deleted | both_deleted
 
@@ -71,9 +56,8 @@ fn bare_words(line: Line) -> List<Text> {
 test "whatever is deleted, each word that's left keeps its move and each part its timing" (
   slots: List<Slot>,
 ) {
-  var before = behind_pillar(text_of(slots, false))
+  var before = blocked_throughout(text_of(slots, false), ["Ann"])
   for number, edit line in before.script.lines {
-    for edit word in line.words { word.moves["Ann"] = noted(script.bare(word.text)) }
     if slots.get(number) is some(slot) {
       line = Line { ..line, pace: slot.pace, pause: slot.pause, is_cut: slot.is_cut }
     }
@@ -95,16 +79,6 @@ test "whatever is deleted, each word that's left keeps its move and each part it
     expect line.pace == parts[0].pace and line.is_cut == parts.all(part => part.is_cut)
     expect line.pause == if ends_here { last.pause } else { 0 }
   }
-}
-
-// With so few words, the text often leaves it open which ones went.
-table Term | word: Str | mended_word: Str | stop: Str | mended_stop: Str | is_name: Bool {
-  no       | " no"     | " No"            | ","       | "."              | false
-  no_more  | " No"     | " no"            | "."       | ","              | false
-  or_no    | " no"     | " No"            | "."       | ","              | false
-  yes      | " yes"    | " Yes"           | ","       | "."              | false
-  ann      | "\nANN"   | "\nANN"          | ":"       | ":"              | true
-  bo       | "\nBO"    | "\nBO"           | ":"       | ":"              | true
 }
 
 type MoveCount = Int where 0 <= it <= 2

@@ -1,22 +1,13 @@
 // Text that's added in the editor.
 import test_tabs { css }
 import ./helpers { cue_words, open_scene, saved_scene, saves_text }
-import ./rules/fixtures { behind_pillar }
+import ./rules/fixtures { blocked }
 import ./rules/ground { Spot }
 import ./rules/performance { Performance }
 import ./rules/scene { Scene }
 import ./rules/script { Cue, Move }
 
 with test_tabs
-
-const leaving = Move { to: Spot { x: 400, y: 0 } }
-
-fn blocked(source: Str, actor: Str, cues: [(Size, Size)]) -> Scene {
-  var scene = behind_pillar("")
-  _ = scene.rewrite(source)
-  for (line, word) in cues { scene.script.tie(Cue { line, word }, actor, leaving) }
-  scene
-}
 
 fn cues_of(scene: Scene) -> List<(Size, Size)> {
   Performance(scene).tracks.flat_map(track => track.walks.map(it => (it.cue.line, it.cue.word)))

@@ -1,24 +1,8 @@
 // Drawn saves that only add text.
 import sim
-import ./fixtures { behind_pillar }
-import ./ground { Spot }
-import ./scene { Scene }
-import ./script { Line, Move, Pace, PauseSeconds, Word, bare }
-
-fn words_in(scene: Scene) -> List<Word> { scene.script.lines.flat_map(line => line.words) }
-fn noted(note: Str) -> Move { Move { to: Spot { x: 0, y: 0 }, note } }
-
-table Setting | before: Str      | after: Str {
-  plain       | " "              | ""
-  wrapped     | "\n"             | ""
-  colon       | "\nANN: "        | ""
-  close_up    | "\nANN:"         | ""
-  manner      | "\nBO (aside): " | ""
-  dot         | "\nOLD MAN. "    | ""
-  gap         | "\nBO\t"         | ""
-  aside       | " ("             | ")"
-  direction   | "\n["            | "]\n"
-}
+import ./drawn_texts { Setting, Term }
+import ./fixtures { behind_pillar, blocked_throughout, noted, words_in }
+import ./script { Line, Pace, PauseSeconds, bare }
 
 type Origin = was_there | setting_added | both_added
 
@@ -52,9 +36,8 @@ fn bare_words(line: Line) -> List<Text> { line.words.map(word => bare(word.text)
 test "whatever is added, each old word keeps its move and each part its timing" (
   slots: List<Slot>,
 ) {
-  var before = behind_pillar(text_of(slots, false))
+  var before = blocked_throughout(text_of(slots, false), ["Ann"])
   for number, edit line in before.script.lines {
-    for edit word in line.words { word.moves["Ann"] = noted(bare(word.text)) }
     if slots.get(number) is some(slot) {
       line = Line { ..line, pace: slot.pace, pause: slot.pause, is_cut: slot.is_cut }
     }
@@ -79,17 +62,6 @@ test "whatever is added, each old word keeps its move and each part its timing" 
   }
 }
 
-// With so few words, the text often leaves it open which ones are new. `word` and `stop` are as the
-// new text has them, and the others are what they may have been mended from.
-table Term | word: Str | old_word: Str | stop: Str | old_stop: Str | is_name: Bool {
-  no       | " no"     | " No"         | ","       | "."           | false
-  no_more  | " No"     | " no"         | "."       | ","           | false
-  or_no    | " no"     | " No"         | "."       | ","           | false
-  yes      | " yes"    | " Yes"        | ","       | "."           | false
-  ann      | "\nANN"   | "\nANN"       | ":"       | ":"           | true
-  bo       | "\nBO"    | "\nBO"        | ":"       | ":"           | true
-}
-
 data Item { term: Term, is_added: Bool, is_mended: Bool }
 type Items = List<Item> where it.size <= 9
 
@@ -101,8 +73,8 @@ fn old_spellings(items: [Item], at: Size) -> List<Text> {
   term = items[at].term
   above = items[..at].last_where(it => it.is_added or not it.term.is_name)
   below = items[at + 1..].first_where(it => it.is_added or not it.term.is_name)
-  word = if above?.is_added == true { term.old_word } else { term.word }
-  stop = if below?.is_added == true { term.old_stop } else { term.stop }
+  word = if above?.is_added == true { term.mended_word } else { term.word }
+  stop = if below?.is_added == true { term.mended_stop } else { term.stop }
   [term.word + term.stop, word + term.stop, term.word + stop, word + stop]
 }
 
