@@ -1,6 +1,6 @@
 // Text that's added in the editor.
 import test_tabs { css }
-import ./helpers { cue_words, open_scene, saved_scene, saves_text }
+import ./helpers { cue_times, cue_words, open_scene, saved_scene, saves_text }
 import ./rules/fixtures { blocked }
 import ./rules/ground { Spot }
 import ./rules/performance { Performance }
@@ -50,4 +50,14 @@ test "two additions in one save keep their moves, though their neighbors are men
   draft = "ANN: Go to the door, and go quietly.\nBO: Yes.\nANN: Is it open? Then shut it."
   expect saves_text(tab, draft) and cue_words(tab) == ["Go", "door,", "it."]
   expect cues_of(saved_scene(tab)) == [(0, 0), (0, 3), (2, 5)]
+}
+
+test "a cut speech that's split and added to stays cut, and the speech between its parts isn't" {
+  tab = open_scene(blocked("ANN: Who is there?\nBO: Only me. Open up.\nANN: Come in.", "Ann", [
+    (2, 0),
+  ]))
+  tab.click("Cut line 2")
+  draft = "ANN: Who is there?\nBO: Only me.\nANN: Who?\nBO: Open up, please.\nANN: Come in."
+  expect saves_text(tab, draft) and tab.texts(css(".speech.cut h3")) == ["Bo", "Bo"]
+  expect cue_words(tab) == ["Come"] and cue_times(tab) == [2600]
 }

@@ -1,6 +1,7 @@
 import json
 import test_tabs { BrowserTab, css, open_blank_tab, open_tab }
 import ./rules/fixtures
+import ./rules/performance { Performance }
 import ./rules/scene { Scene }
 
 pub fn open_scene(scene: Scene) -> BrowserTab {
@@ -74,3 +75,8 @@ pub fn saves_text(tab: BrowserTab, text: Str) -> Bool {
 }
 
 pub fn cue_words(tab: BrowserTab) -> List<Text> { tab.texts(css(".cued:has(.flag) > .word")) }
+
+// When each walk's word begins, in milliseconds.
+pub fn cue_times(tab: BrowserTab) -> List<Int> {
+  Performance(saved_scene(tab)).tracks.flat_map(track => track.walks.map(walk => walk.cued_at))
+}

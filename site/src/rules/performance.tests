@@ -1,6 +1,7 @@
 import ./fixtures { alone_with, dais_scene, pillar_scene, platform, upstaged }
 import ./furniture { Kind, Piece }
 import ./ground { Spot }
+import ./sample
 
 fn hidden_at(scene: Scene, time: Int) -> List<Text> {
   var found = List<Text>()
@@ -23,6 +24,15 @@ test "nobody is hidden during a pause" {
   var scene = pillar_scene()
   scene.script.retime(0, :pause(1))
   expect hidden_at(scene, 2199).size == 2 and hidden_at(scene, 2200) == []
+}
+
+test "an actor who's very close hides less, since a body doesn't hide a face that's inside it" {
+  (apart, hidden) = each((30, 56), (20, 50), (10, 0))
+  var scene = alone_with([])
+  scene.house = sample.box_tree_scene().house
+  scene.cast[0].opening.posture = :sit
+  scene.cast[1].opening.at = Spot { x: 0, y: apart }
+  expect hidden_at(scene, 1000).size == hidden
 }
 
 test "an actor who crouches is seen over" {

@@ -214,6 +214,19 @@ test "among speeches that begin with a dot, capitals before a colon are spoken" 
     == ["Ann|Ready?", "Bo|OK: go.", "Ann|NO. I will not."]
 }
 
+test "capitals before a colon are spoken only if at least half of the other speeches have a dot" {
+  expect read("ANN. Ready?\nCY: Yes.\nBO. OK: go.") == ["Ann|Ready?", "Cy|Yes.", "Bo|OK: go."]
+  expect read("ANN. Ready?\nCY: Yes.\nDI: No.\nBO. OK: go.")
+    == ["Ann|Ready?", "Cy|Yes.", "Di|No.", "Bo. Ok|go."]
+}
+
+test "a name ends at its first dot, unless that's a title's" {
+  expect read("ANN. Well?\nSEN SMITH. Order.") == ["Ann|Well?", "Sen Smith|Order."]
+  expect read("ANN. Well?\nSEN. SMITH. Order.") == ["Ann|Well?", "Sen|SMITH. Order."]
+  expect read("ANN. Well?\nCAPT: Order.") == ["Ann|Well?", "Capt|Order."]
+  expect read("ANN. Well?\nCAPT. Order.") == ["Ann|Well? CAPT. Order."]
+}
+
 table NamePart | typed: Str | tidy: Str {
   word         | "JUROR"    | "Juror"
   shortened    | "NO."      | "No."

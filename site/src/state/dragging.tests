@@ -118,6 +118,20 @@ test "the keyboard can give a walk and take it away" {
   expect saved_scene(tab) == pillar_scene()
 }
 
+test "each nudge is a step, and Undo keeps the last 100" {
+  set_time_limit(5m)
+  var scene = pillar_scene()
+  tab = open_scene(scene)
+  pick(tab, "Seat A4")
+  for nudge in 0..101 {
+    tab.press(if nudge % 2 == 0 { "shift+down" } else { "shift+up" })
+  }
+
+  for _ in 0..100 { tab.click("Undo") }
+  scene.house.seats[3].at.y += 10
+  expect tab.is_disabled("Undo") and saved_scene(tab) == scene
+}
+
 test "a drag keeps up with the pointer on a plan that's zoomed in" {
   tab = open_pillar_scene()
   tab.click("Zoom in")

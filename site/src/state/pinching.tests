@@ -183,3 +183,30 @@ test "one finger drags again after a pinch, however that ended" {
   tab.finger_up()
   expect saved_scene(tab).furniture[1].at.distance_to(Spot { x: 255, y: 140 }) <= 2
 }
+
+test "on a plan that's been pinched, one finger pans from the floor, and drags from a piece" {
+  tab = open_sample()
+  width = plan_width(tab)
+  touch(tab, Spot { x: 205, y: -60 })
+  touch(tab, Spot { x: 305, y: -60 }, finger: 2)
+  slide(tab, 405, -60, finger: 2)
+  tab.finger_up()
+  tab.finger_up(finger: 2)
+  pinched = tab.bounding_box(css("#plan"))
+  expect (pinched.width / width - 2.0).abs() < 0.1
+
+  // The seats are 60 cm apart.
+  seat_gap = tab.bounding_box(on_plan("Seat A2")).x - tab.bounding_box(on_plan("Seat A1")).x
+  touch(tab, Spot { x: 255, y: -60 })
+  slide(tab, 205, -60)
+  tab.finger_up()
+  wait(1s)
+  panned = tab.bounding_box(css("#plan"))
+  expect (pinched.x - panned.x - seat_gap * 50.0 / 60.0).abs() < 3.0 and is_untouched(tab)
+
+  touch(tab, bench)
+  slide(tab, 205, 40)
+  tab.finger_up()
+  expect saved_scene(tab).furniture[1].at.distance_to(Spot { x: 205, y: 40 }) <= 2
+  expect tab.bounding_box(css("#plan")) == panned
+}
