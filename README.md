@@ -223,7 +223,7 @@ The proofs cover what the functions in site/src/rules return. The name in bracke
 - Only tested, on the sample as two earlier versions saved it, and on scenes whose text would now be read in another way. (scene)
 
 **Editing the text never drops a move without saying so.**
-- Proved, for any new text, even one that gets a best match: each move is either kept, or listed as lost with the word that it was on. None is altered, doubled or made up. Whoever still moves or has a line of their own keeps their height and opening place, and so does every silent actor. Mending an old scene as it opens loses no move. (revision, scene)
+- Proved, for any new text, even one that gets a best match: each move is either kept, or listed as lost with the word that it was on. None is altered, doubled or made up. Whoever still moves or has a line of their own keeps their height and opening place, and so does every silent actor. Mending an old scene as it opens loses no move. (carrying, revision, scene)
 - That proof doesn't say which moves are kept, or on which words, or that a line keeps its pace and pause and stays cut. For a best match, those are only tested. The next four rules cover the other saves.
 - Only tested: that the page asks before it drops a move, and asks again if another tab has meanwhile changed which moves would go. It also asks before it replaces a title or a text that another tab has saved.
 

@@ -1,6 +1,6 @@
 import ./ground { Spot }
 import ./reading { read_script }
-import ./script { Cue, Move, Pace, PauseSeconds }
+import ./script { Cue, Line, Move, Pace, PauseSeconds }
 
 // Revises a scene in which a star marks each word that has a move, and returns it marked that way.
 fn revised(marked: Str, draft: Str) -> (Text, List<Text>) {

@@ -1,12 +1,13 @@
 // All that a director saves: the script, the cast, the furniture and the seats.
 import json { Json }
 import ./brackets
+import ./carrying { LostMove }
 import ./cast { Actor, Stance }
 import ./furniture { Kind, Piece }
 import ./ground { Spot }
 import ./house { House }
 import ./reading
-import ./revision { LostMove }
+import ./revision
 import ./script { Script }
 
 // `source` is the text as it was pasted, which `script` was read from.
@@ -68,7 +69,7 @@ pub fn Scene.cast_matches_script(self) -> Bool {
 // its text again joins that up. Nobody is there to ask, so it's left alone if a move would be lost,
 // or if any other line would now be read differently.
 fn Scene.with_directions_mended(self) -> Scene {
-  claim revision.accounts_for(@script, result.script, [])
+  claim carrying.accounts_for(@script, result.script, [])
   claim if @is_fully_cast() { result.is_fully_cast() }
 
   if not @script.lines.any(line => brackets.leaves_one_open(line.text())) { return self }
@@ -90,7 +91,7 @@ fn only_mends_directions(before: Script, after: Script) -> Bool {
 // Takes a new draft of the text. New speakers join the cast, and a speaker who's left with no
 // lines and no moves leaves it.
 pub fn Scene.rewrite(edit self, source: Str) -> List<LostMove> {
-  claim revision.accounts_for(old @script, @script, result)
+  claim carrying.accounts_for(old @script, @script, result)
   claim if (old self).is_fully_cast() { @is_fully_cast() }
 
   // Whoever still has a part keeps their height and their opening place.
@@ -121,7 +122,7 @@ pub fn Scene.rewrite(edit self, source: Str) -> List<LostMove> {
   prove every name in have_parts {
     if script.is_shared(name) { @script.has_part(name) }
   } by {
-    revision.makes_no_new_mover(@script, revised.script, revised.lost, name)
+    carrying.makes_no_new_mover(@script, revised.script, revised.lost, name)
   }
 
   @source = source

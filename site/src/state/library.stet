@@ -4,8 +4,8 @@ import json
 import unicode
 import widgets/dialog
 import widgets/toasts
+import ../rules/carrying { LostMove }
 import ../rules/renaming { Renaming }
-import ../rules/revision { LostMove }
 import ../rules/sample
 import ../rules/scene { Scene }
 import ../rules/wording
