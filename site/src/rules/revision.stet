@@ -7,8 +7,14 @@ import ./regrouping { Piece }
 import ./script { Script }
 import ./tokens { tokens_of }
 
-// `before` was read from `old_source`. Unless the new one only deletes or only adds, it gets a best
-// match.
+// `before` was read from `old_source`. A draft can pass for several kinds of edit, and is taken as
+// the first of these that it fits:
+// 1. No change to the speeches.
+// 2. A deletion that loses no move.
+// 3. A split, with nothing else but more splits and joins, unless it's outdone.
+// 4. An addition.
+// 5. Any other deletion.
+// 6. Anything at all, which gets a best match.
 pub fn revise(before: Script, old_source: Str, new_source: Str) -> Revision {
   claim accounts_for(before, result.script, result.lost)
   claim if reading.read_script(new_source).speeches() == before.speeches() {
@@ -21,24 +27,40 @@ pub fn revise(before: Script, old_source: Str, new_source: Str) -> Revision {
   if draft.speeches() == before.speeches() { return Revision { script: before, lost: [] } }
 
   (was, now) = (tokens_of(old_source, before), tokens_of(new_source, draft))
-  cut = carry_found(before, draft, () => cutting.find_pieces(try was, try now))
-  if cut is some(it) and it.lost.is_empty() { return it }
+  deletion = carry_found(before, draft, () => cutting.find_pieces(try was, try now))
+  if deletion is some(it) and it.lost.is_empty() { return it }
 
-  // With repeated words, a split and a join can look like an addition or a cut, and they must never
-  // drop a move or put it on another word.
+  // With repeated words, a split and a join can look like an addition or a deletion, and they must
+  // never drop a move or put it on another word. But words that they'd take for a missed name are
+  // added ones, if they can be.
   pieces = regrouping.find_pieces(before.lines, draft.lines)
-  is_regrouped = regrouping.only_splits_and_joins(before.lines, draft.lines, pieces)
-  added = carry_found(before, draft, () => cutting.find_pieces_among_additions(try was, try now))
-  if added is some(it) and not (is_regrouped and regrouping.fill_their_lines(pieces, draft.lines)) {
-    return it
+  addition = carry_found(before, draft, () => cutting.find_pieces_among_additions(try was, try now))
+  if regrouping.only_splits_and_joins(before.lines, draft.lines, pieces)
+      and (addition is none or regrouping.fill_their_lines(pieces, draft.lines)) {
+    return unless_outdone(best_match(before, draft, pieces), addition, deletion)
   }
 
-  if cut is some(it) and not is_regrouped { return it }
+  addition else deletion else best_match(before, draft, pieces)
+}
 
-  matched =
-    carry_all_over(before, draft, pieces, matching.find_lines(before.lines, draft.lines, pieces))
-  if added is some(it) and it.lost.size < matched.lost.size { return it }
-  if cut is some(it) and it.lost.size <= matched.lost.size { it } else { matched }
+// A split or a join gives way only to an addition that loses fewer moves, or else to a deletion
+// that loses no more.
+fn unless_outdone(
+  take regrouped: Revision,
+  take addition: Revision?,
+  take deletion: Revision?,
+) -> Revision {
+  if addition is some(it) and it.lost.size < regrouped.lost.size { return it }
+  if deletion is some(it) and it.lost.size <= regrouped.lost.size { return it }
+  regrouped
+}
+
+// The lines that were split or joined go with their pieces, and the rest are matched round them.
+fn best_match(before: Script, draft: Script, pieces: [Piece]) -> Revision {
+  proved require script.has_no_moves(draft.lines)
+  claim accounts_for(before, result.script, result.lost)
+
+  carry_all_over(before, draft, pieces, matching.find_lines(before.lines, draft.lines, pieces))
 }
 
 // `find` gives all that's left of the old script, unless the draft isn't of its kind.
