@@ -1,7 +1,7 @@
 // Carries the moves and the timing over to a new draft, once its old words have been found.
 import ./matching
-import ./regrouping { Piece }
 import ./script { ActorMove, Line, Move, Script, Word, times_given }
+import ./word_runs { Run }
 
 // A move whose word isn't in the new draft.
 pub data LostMove { actor: Text, word: Text, move: Move }
@@ -42,14 +42,14 @@ pub spec fn LostMove.was_on(self, words: [Word]) -> Bool {
   any word in words { word.text == @word and word.moves.get(@actor) == @move }
 }
 
-// An old line goes where its pieces do, or if it has none, to its place in the draft.
-pub fn carry_all_over(before: Script, draft: Script, pieces: [Piece], places: [Size?]) -> Revision {
+// An old line goes where its runs do, or if it has none, to its place in the draft.
+pub fn carry_all_over(before: Script, draft: Script, runs: [Run], places: [Size?]) -> Revision {
   proved require script.has_no_moves(draft.lines)
   claim accounts_for(before, result.script, result.lost)
 
   var revision = Revision { script: draft, lost: [] }
-  for parts in pieces.chunks_by(piece => piece.to.line) {
-    time_by_parts(before, pieces, parts, edit revision.script.lines[parts[0].to.line])
+  for parts in runs.chunks_by(run => run.to.line) {
+    time_by_parts(before, runs, parts, edit revision.script.lines[parts[0].to.line])
   }
 
   for number, line in before.lines {
@@ -58,9 +58,9 @@ pub fn carry_all_over(before: Script, draft: Script, pieces: [Piece], places: [S
         == before.lines[..number].sum(it => times_given(it.words, given))
     }
 
-    own_pieces = pieces.filter(piece => piece.from.line == number)
-    if not own_pieces.is_empty() {
-      revision.lost.append(carry_pieces_over(line, own_pieces, edit revision.script))
+    own_runs = runs.filter(run => run.from.line == number)
+    if not own_runs.is_empty() {
+      revision.lost.append(carry_runs_over(line, own_runs, edit revision.script))
     } else if places[number] is some(place) {
       revision.lost.append(carry_over(line, edit revision.script.lines[place]))
     } else {
@@ -103,16 +103,16 @@ spec fn is_left_of(words: [Word], was: [Word]) -> Bool {
 }
 
 // A line that was split off or joined up has its first part's pace, and is cut if every part was.
-// A pause stays after the last piece of its old line, so long as a line still ends there.
-fn time_by_parts(before: Script, pieces: [Piece], parts: [Piece], edit after: Line) {
+// A pause stays after the last run of its old line, so long as a line still ends there.
+fn time_by_parts(before: Script, runs: [Run], parts: [Run], edit after: Line) {
   last = parts[parts.size - 1]
-  goes_on = pieces.any(piece => piece.from.line == last.from.line and piece.to.line > last.to.line)
+  goes_on = runs.any(run => run.from.line == last.from.line and run.to.line > last.to.line)
   after.pace = before.lines[parts[0].from.line].pace
   after.pause = if goes_on { 0 } else { before.lines[last.from.line].pause }
   after.is_cut = parts.all(part => before.lines[part.from.line].is_cut)
 }
 
-fn carry_pieces_over(take before: Line, pieces: [Piece], edit after: Script) -> List<LostMove> {
+fn carry_runs_over(take before: Line, runs: [Run], edit after: Script) -> List<LostMove> {
   claim every given: ActorMove {
     after.times_given(given) + times_lost(result, given)
       == (old after).times_given(given) + times_given(old before.words, given)
@@ -120,8 +120,8 @@ fn carry_pieces_over(take before: Line, pieces: [Piece], edit after: Script) -> 
 
   claim every it in result { it.was_on(old before.words) }
 
-  for piece in pieces {
-    for step in 0..piece.size {
+  for run in runs {
+    for step in 0..run.size {
       invariant is_left_of(before.words, old before.words)
       invariant every given: ActorMove {
         after.times_given(given) + times_given(before.words, given)
@@ -129,8 +129,8 @@ fn carry_pieces_over(take before: Line, pieces: [Piece], edit after: Script) -> 
       }
 
       hand_over(
-        edit before.words[piece.from.word + step],
-        edit after.lines[piece.to.line].words[piece.to.word + step],
+        edit before.words[run.from.word + step],
+        edit after.lines[run.to.line].words[run.to.word + step],
       )
     }
   }

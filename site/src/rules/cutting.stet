@@ -8,13 +8,13 @@
 // and its `after` is the old text.
 import unicode
 import ./brackets
-import ./regrouping { Piece }
 import ./tokens { Token }
+import ./word_runs { Run, add_run }
 
 // What's left of the old lines, in order, or none if the draft does more than delete.
-pub fn find_pieces(before: [Token], after: [Token]) -> List<Piece>? {
+pub fn find_runs(before: [Token], after: [Token]) -> List<Run>? {
   places = try find_places(before, after, :deletion)
-  var pieces = List<Piece>(), at = 0
+  var runs = List<Run>(), at = 0
   for parts in before.chunks_by(token => token.cue) {
     cues = places[at..at + parts.size].filter_map(place => after.get(try place)?.cue)
     at += parts.size
@@ -22,25 +22,25 @@ pub fn find_pieces(before: [Token], after: [Token]) -> List<Piece>? {
 
     // A part of a word doesn't take the word's moves, but it keeps its line's timing.
     size = if cues.count(cue => cue == to) == parts.size { 1 } else { 0 }
-    add_piece(edit pieces, Piece { from, to, size })
+    add_run(edit runs, Run { from, to, size })
   }
 
-  pieces
+  runs
 }
 
 // Where the old lines are, in order, or none if the draft does more than add.
-pub fn find_pieces_among_additions(before: [Token], after: [Token]) -> List<Piece>? {
+pub fn find_runs_among_additions(before: [Token], after: [Token]) -> List<Run>? {
   places = try find_places(after, before, :addition)
-  var pieces = List<Piece>()
+  var runs = List<Run>()
   for at, token in after {
     was = before[places[at] else continue]
     (some(from), some(to)) = (was.cue, token.cue) else continue
 
     // If text has gone into a word, at its dash, the first part takes the word's moves.
-    add_piece(edit pieces, Piece { from, to, size: if was.starts_word { 1 } else { 0 } })
+    add_run(edit runs, Run { from, to, size: if was.starts_word { 1 } else { 0 } })
   }
 
-  pieces
+  runs
 }
 
 // What the director did.
@@ -53,16 +53,6 @@ fn find_places(before: [Token], after: [Token], change: Change) -> List<Size?>? 
 
   // Most saves change one passage, and that's quick to find however often the words repeat.
   search(longer, shorter, change, :one_passage) else search(longer, shorter, change, :any_number)
-}
-
-fn add_piece(edit pieces: List<Piece>, piece: Piece) {
-  if edit pieces.last() is some(last)
-      and (last.from.line, last.from.word + last.size) == (piece.from.line, piece.from.word)
-      and (last.to.line, last.to.word + last.size) == (piece.to.line, piece.to.word) {
-    last.size += piece.size
-  } else {
-    pieces.push(piece)
-  }
 }
 
 // The best reading deletes the fewest passages, and then keeps the most moves. Ties go to the one

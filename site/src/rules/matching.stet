@@ -1,7 +1,7 @@
 // The best match, which pairs old lines with the new ones that are most like them, and then their
 // words. It's for a draft that no exact account fits, such as one that's been reworded.
-import ./regrouping { Piece }
 import ./script { Line, Word }
+import ./word_runs { Run }
 
 // How alike two lines or two words are, in thousandths. The pairing with the greatest total wins.
 const exact = 1000
@@ -18,22 +18,22 @@ const reassigned = 300
 const bonus_for_moves = 1
 
 // Where each old line is in the draft. One that's out of order is found if it's unchanged.
-pub fn find_lines(before: [Line], after: [Line], pieces: [Piece]) -> List<Size?> {
+pub fn find_lines(before: [Line], after: [Line], runs: [Run]) -> List<Size?> {
   var old_keys = before.map(line_key_of), new_keys = after.map(line_key_of)
-  for parts in pieces.chunks_by(piece => piece.to.line) {
-    note_pieces(edit old_keys, parts, piece => piece.from.line)
+  for parts in runs.chunks_by(run => run.to.line) {
+    note_runs(edit old_keys, parts, run => run.from.line)
   }
 
-  for parts in pieces.chunks_by(piece => piece.from.line) {
-    note_pieces(edit new_keys, parts, piece => piece.to.line)
+  for parts in runs.chunks_by(run => run.from.line) {
+    note_runs(edit new_keys, parts, run => run.to.line)
   }
 
   var places = align(old_keys, new_keys, line_likeness)
   for place, new_key in new_keys {
     for number, old_key in old_keys {
       is_same = places[number] is none
-        and (old_key.speaker, old_key.text, old_key.pieces)
-          == (new_key.speaker, new_key.text, new_key.pieces)
+        and (old_key.speaker, old_key.text, old_key.runs)
+          == (new_key.speaker, new_key.text, new_key.runs)
       if is_same and not places.has(place) { places[number] = place }
     }
   }
@@ -47,23 +47,21 @@ pub fn find_words(before: [Word], after: [Word]) -> List<Size?> {
 }
 
 // `parts` make up one line of the other draft.
-fn note_pieces(edit keys: [LineKey], parts: [Piece], line_of: fn(Piece) -> Size) {
-  for part in parts { keys[line_of(part)].pieces.push(part) }
-  for line in line_of(parts[0])..=line_of(parts[parts.size - 1]) {
-    keys[line].is_among_pieces = true
-  }
+fn note_runs(edit keys: [LineKey], parts: [Run], line_of: fn(Run) -> Size) {
+  for part in parts { keys[line_of(part)].runs.push(part) }
+  for line in line_of(parts[0])..=line_of(parts[parts.size - 1]) { keys[line].is_among_runs = true }
 }
 
 data WordKey { text: Text, bare: Text, has_moves: Bool }
 
-// A line has `pieces` only if it was split or joined.
+// A line has `runs` only if it was split or joined.
 data LineKey {
   speaker: Text?,
   text: Text,
   bare_words: Set<Text>,
   has_moves: Bool,
-  pieces: List<Piece> = [],
-  is_among_pieces: Bool = false,
+  runs: List<Run> = [],
+  is_among_runs: Bool = false,
 }
 
 fn key_of(word: Word) -> WordKey {
@@ -87,10 +85,10 @@ fn word_likeness(before: WordKey, after: WordKey) -> Int {
 }
 
 fn line_likeness(before: LineKey, after: LineKey) -> Int {
-  // A line with pieces is found already, and is only here to keep the others in order. One
-  // between two pieces has been put in, deleted or moved, so it isn't any like line nearby.
-  if before.is_among_pieces or after.is_among_pieces {
-    return if before.pieces.any(piece => after.pieces.has(piece)) { exact } else { 0 }
+  // A line with runs is found already, and is only here to keep the others in order. One
+  // between two runs has been put in, deleted or moved, so it isn't any like line nearby.
+  if before.is_among_runs or after.is_among_runs {
+    return if before.runs.any(run => after.runs.has(run)) { exact } else { 0 }
   }
 
   bonus = if before.has_moves { bonus_for_moves } else { 0 }

@@ -1,17 +1,15 @@
 // Finds the speeches that a new draft has split or joined, with their words left as they were.
 //
-// Such lines fall into pieces, each of which is in one old line and one new one. A split or a join
-// is a chain of pieces that uses up all of its lines. Between two pieces there may be whole lines
-// that only one draft has, or a speaker's name that one draft reads as words.
+// Such lines fall into runs of words, each of which is in one old line and one new one. A split or
+// a join is a chain of runs that uses up all of its lines. Between two runs there may be whole
+// lines that only one draft has, or a speaker's name that one draft reads as words.
 import unicode
 import ./reading
 import ./script { Cue, Line }
+import ./word_runs { Run }
 
-// `size` words that began at `from` in the old script, and begin at `to` in the new.
-pub data Piece { from: Cue, to: Cue, size: Size }
-
-// The pieces of every line that was split or joined, in order.
-pub fn find_pieces(before: [Line], after: [Line]) -> List<Piece> {
+// The runs of every line that was split or joined, in order.
+pub fn find_runs(before: [Line], after: [Line]) -> List<Run> {
   names =
     Set.of((before + after).flat_map(line => unicode.words(line.speaker else "").map(script.bare)))
 
@@ -19,35 +17,35 @@ pub fn find_pieces(before: [Line], after: [Line]) -> List<Piece> {
   (old_keys, new_keys) = (before.map(key_of), after.map(key_of))
   top = old_keys.common_prefix(new_keys).size
   bottom = old_keys[top..].common_suffix(new_keys[top..]).size
-  pieces = search(
+  runs = search(
     List.filled_by(before.size - top - bottom, at => Wording(before[top + at], top + at, names)),
     List.filled_by(after.size - top - bottom, at => Wording(after[top + at], top + at, names)),
   )
-  pieces.filter(piece => {
-    // A line that's still in one piece, and still its speaker's, has only been reworded.
-    before[piece.from.line].speaker != after[piece.to.line].speaker
-      or pieces.count(it => it.from.line == piece.from.line or it.to.line == piece.to.line) > 1
+  runs.filter(run => {
+    // A line that's still in one run, and still its speaker's, has only been reworded.
+    before[run.from.line].speaker != after[run.to.line].speaker
+      or runs.count(it => it.from.line == run.from.line or it.to.line == run.to.line) > 1
   })
 }
 
-// Whether these pieces split a speech, and the draft changes nothing but what they split and join.
-pub fn only_splits_and_joins(before: [Line], after: [Line], pieces: [Piece]) -> Bool {
+// Whether these runs split a speech, and the draft changes nothing but what they split and join.
+pub fn only_splits_and_joins(before: [Line], after: [Line], runs: [Run]) -> Bool {
   (of_old_lines, of_new_lines) =
-    (pieces.chunks_by(it => it.from.line), pieces.chunks_by(it => it.to.line))
+    (runs.chunks_by(it => it.from.line), runs.chunks_by(it => it.to.line))
   of_old_lines.any(parts => parts.size > 1)
     and texts_outside(before, of_new_lines, it => it.from.line)
       == texts_outside(after, of_old_lines, it => it.to.line)
 }
 
-// Whether no new line has words besides its pieces', such as one that was taken for a name.
-pub fn fill_their_lines(pieces: [Piece], after: [Line]) -> Bool {
-  of_new_lines = pieces.chunks_by(it => it.to.line)
+// Whether no new line has words besides those of its runs, such as one that was taken for a name.
+pub fn fill_their_lines(runs: [Run], after: [Line]) -> Bool {
+  of_new_lines = runs.chunks_by(it => it.to.line)
   of_new_lines.all(parts => parts.sum(it => it.size) == after[parts[0].to.line].words.size)
 }
 
-// The lines that aren't anywhere from a group's first piece to its last. Their speakers are left
+// The lines that aren't anywhere from a group's first run to its last. Their speakers are left
 // out, since a name that's put in or deleted also decides who goes on after a direction.
-fn texts_outside(lines: [Line], groups: [[Piece]], line_of: fn(Piece) -> Size) -> List<Text> {
+fn texts_outside(lines: [Line], groups: [[Run]], line_of: fn(Run) -> Size) -> List<Text> {
   var texts = lines.map(line => some(line.text()))
   for parts in groups {
     texts[line_of(parts[0])..line_of(parts[parts.size - 1]) + 1].fill(none)
@@ -59,7 +57,7 @@ fn texts_outside(lines: [Line], groups: [[Piece]], line_of: fn(Piece) -> Size) -
 fn key_of(line: Line) -> (Text?, Text) { (line.speaker, line.text()) }
 
 // A line, ready to compare. `phrase` is its bare words, with a space on both sides of each. If a
-// piece stops before word w, `onward[w]` has the places where the next can begin: there, or past a
+// run stops before word w, `onward[w]` has the places where the next can begin: there, or past a
 // name.
 data Wording {
   number: Size,
@@ -87,7 +85,7 @@ fn Wording.new(line: Line, number: Size, names: Set<Text>) -> Wording {
 }
 
 // A missed name may have a manner in brackets, and may be misspelled. At either end of a line, only
-// one piece is beside it to vouch for it, so there it needs a word from some speaker's name.
+// one run is beside it to vouch for it, so there it needs a word from some speaker's name.
 fn places_onward(line: Line, speakers: [Text?], is_named: [Bool], start: Size) -> List<Size> {
   var places: List<Size> = [start], name_size = 0
   for at in start..line.words.size {
@@ -110,9 +108,9 @@ fn places_onward(line: Line, speakers: [Text?], is_named: [Bool], start: Size) -
 data Score { kept: Int = 0, same_speaker: Int = 0, wholeness: Int = 0, with_moves: Int = 0 }
 Score is Ordered
 
-// An account of the two scripts up to some point. `last` is where its last piece is in the links.
+// An account of the two scripts up to some point. `last` is where its last run is in the links.
 data Account { score: Score = Score {}, last: Size? = none }
-data Link { piece: Piece, previous: Size? }
+data Link { run: Run, previous: Size? }
 
 fn Account.keeping(take self, size: Size, before: Wording, after: Wording) -> Account {
   if before.speaker is not none or after.speaker is not none { @score.kept += size }
@@ -121,20 +119,20 @@ fn Account.keeping(take self, size: Size, before: Wording, after: Wording) -> Ac
   self
 }
 
-fn Account.add(edit self, piece: Piece, edit links: List<Link>) {
-  links.push(Link { piece, previous: @last })
+fn Account.add(edit self, run: Run, edit links: List<Link>) {
+  links.push(Link { run, previous: @last })
   @last = links.size - 1
   @score.wholeness -= 1
 }
 
-fn Account.pieces(self, links: [Link]) -> List<Piece> {
-  var pieces = List<Piece>(), next = @last
+fn Account.runs(self, links: [Link]) -> List<Run> {
+  var runs = List<Run>(), next = @last
   while next is some(at) {
-    pieces.push(links[at].piece)
+    runs.push(links[at].run)
     next = links[at].previous
   }
 
-  pieces.reversed()
+  runs.reversed()
 }
 
 fn Account.improve(edit self, other: Account) {
@@ -144,7 +142,7 @@ fn Account.improve(edit self, other: Account) {
 // The best accounts that stop partway through a line, under the word that each stops before.
 type Stops = Map<Size, Account>
 
-fn search(before: [Wording], after: [Wording]) -> List<Piece> {
+fn search(before: [Wording], after: [Wording]) -> List<Run> {
   // above[j] is the best account of after[..j] and the old lines above this one.
   var above = List.filled(after.size + 1, Account {}), links = List<Link>()
   var new_stops = List.filled(after.size, Stops())
@@ -168,10 +166,10 @@ fn search(before: [Wording], after: [Wording]) -> List<Piece> {
         steps.append(steps_from(account, old_line, 0, new_line, word))
       }
 
-      for (so_far, piece) in steps {
-        var account = so_far.keeping(piece.size, old_line, new_line)
-        account.add(piece, edit links)
-        (old_stop, new_stop) = (piece.from.word + piece.size, piece.to.word + piece.size)
+      for (so_far, run) in steps {
+        var account = so_far.keeping(run.size, old_line, new_line)
+        account.add(run, edit links)
+        (old_stop, new_stop) = (run.from.word + run.size, run.to.word + run.size)
         if old_line.can_end_at(old_stop) and new_line.can_end_at(new_stop) {
           row[j + 1].improve(account)
         }
@@ -187,7 +185,7 @@ fn search(before: [Wording], after: [Wording]) -> List<Piece> {
     above = row
   }
 
-  above[after.size].pieces(links)
+  above[after.size].runs(links)
 }
 
 // Gives up on the accounts that the rest of their line couldn't bring level with a rival.
@@ -196,14 +194,14 @@ fn drop_hopeless(edit stops: Stops, line: Wording, rival: Account) {
   stops.retain((word, account) => account.score.kept + line.words.size - word >= rival.score.kept)
 }
 
-// A line that's only been trimmed, added to or given to someone else has no pieces. But its words
+// A line that's only been trimmed, added to or given to someone else has no runs. But its words
 // count as kept, or trimming "Go. Now." above another line's "Now." would look like a split.
 fn is_same_line(before: Wording, after: Wording) -> Bool {
   if before.speaker != after.speaker { return before.words == after.words }
   before.phrase.contains(after.phrase) or after.phrase.contains(before.phrase)
 }
 
-// The pieces that could come next in an account. Each runs to the end of one line or the other.
+// The runs that could come next in an account. Each goes to the end of one line or the other.
 // Capitals and punctuation often change at a seam, so they only count if the speakers differ.
 fn steps_from(
   so_far: Account,
@@ -211,11 +209,11 @@ fn steps_from(
   old_word: Size,
   after: Wording,
   new_word: Size,
-) -> List<(Account, Piece)> {
+) -> List<(Account, Run)> {
   // A scene from a file may have a line with no words.
   if before.words.is_empty() { return [] }
 
-  var steps = List<(Account, Piece)>()
+  var steps = List<(Account, Run)>()
   for from in before.onward[old_word] {
     for to in after.onward[new_word] {
       size = min(before.words.size - from, after.words.size - to)
@@ -230,7 +228,7 @@ fn steps_from(
       if is_match {
         (old_cue, new_cue) =
           (Cue { line: before.number, word: from }, Cue { line: after.number, word: to })
-        steps.push((so_far, Piece { from: old_cue, to: new_cue, size }))
+        steps.push((so_far, Run { from: old_cue, to: new_cue, size }))
       }
     }
   }

@@ -3,9 +3,10 @@ import ./carrying { Revision, accounts_for, carry_all_over }
 import ./cutting
 import ./matching
 import ./reading
-import ./regrouping { Piece }
+import ./regrouping
 import ./script { Script }
 import ./tokens { tokens_of }
+import ./word_runs { Run }
 
 // `before` was read from `old_source`. A draft can pass for several kinds of edit, and is taken as
 // the first of these that it fits:
@@ -27,20 +28,20 @@ pub fn revise(before: Script, old_source: Str, new_source: Str) -> Revision {
   if draft.speeches() == before.speeches() { return Revision { script: before, lost: [] } }
 
   (was, now) = (tokens_of(old_source, before), tokens_of(new_source, draft))
-  deletion = carry_found(before, draft, () => cutting.find_pieces(try was, try now))
+  deletion = carry_found(before, draft, () => cutting.find_runs(try was, try now))
   if deletion is some(it) and it.lost.is_empty() { return it }
 
   // With repeated words, a split and a join can look like an addition or a deletion, and they must
   // never drop a move or put it on another word. But words that they'd take for a missed name are
   // added ones, if they can be.
-  pieces = regrouping.find_pieces(before.lines, draft.lines)
-  addition = carry_found(before, draft, () => cutting.find_pieces_among_additions(try was, try now))
-  if regrouping.only_splits_and_joins(before.lines, draft.lines, pieces)
-      and (addition is none or regrouping.fill_their_lines(pieces, draft.lines)) {
-    return unless_outdone(best_match(before, draft, pieces), addition, deletion)
+  runs = regrouping.find_runs(before.lines, draft.lines)
+  addition = carry_found(before, draft, () => cutting.find_runs_among_additions(try was, try now))
+  if regrouping.only_splits_and_joins(before.lines, draft.lines, runs)
+      and (addition is none or regrouping.fill_their_lines(runs, draft.lines)) {
+    return unless_outdone(best_match(before, draft, runs), addition, deletion)
   }
 
-  addition else deletion else best_match(before, draft, pieces)
+  addition else deletion else best_match(before, draft, runs)
 }
 
 // A split or a join gives way only to an addition that loses fewer moves, or else to a deletion
@@ -55,16 +56,16 @@ fn unless_outdone(
   regrouped
 }
 
-// The lines that were split or joined go with their pieces, and the rest are matched round them.
-fn best_match(before: Script, draft: Script, pieces: [Piece]) -> Revision {
+// The lines that were split or joined go with their runs, and the rest are matched round them.
+fn best_match(before: Script, draft: Script, runs: [Run]) -> Revision {
   proved require script.has_no_moves(draft.lines)
   claim accounts_for(before, result.script, result.lost)
 
-  carry_all_over(before, draft, pieces, matching.find_lines(before.lines, draft.lines, pieces))
+  carry_all_over(before, draft, runs, matching.find_lines(before.lines, draft.lines, runs))
 }
 
 // `find` gives all that's left of the old script, unless the draft isn't of its kind.
-fn carry_found(before: Script, draft: Script, find: fn() -> List<Piece>?) -> Revision? {
+fn carry_found(before: Script, draft: Script, find: fn() -> List<Run>?) -> Revision? {
   proved require script.has_no_moves(draft.lines)
   claim if result is some(it) { accounts_for(before, it.script, it.lost) }
 
