@@ -235,10 +235,10 @@ The proofs cover what the functions in site/src/rules return. The name in bracke
 - Only tested, on drawn edits of a text in which every word has a move. (regrouping, revision)
 
 **Deleting text never takes a move from a word that's left, and never puts a move on another word.**
-- Only tested, on drawn deletions. Where words repeat, the answer is compared with a model that tries every way to delete them. (tokens, cutting, revision)
+- Only tested, on drawn deletions. Where words repeat, the answer is compared with a model that tries every way to delete them. (tokens, passages, deletions, revision)
 
 **Adding text never takes a move from a word, and never puts it on another word.**
-- Only tested, on drawn additions, and within the limits under "Adding text". Where words repeat, the answer is compared with a model that tries every choice of new words. (tokens, cutting, revision)
+- Only tested, on drawn additions, and within the limits under "Adding text". Where words repeat, the answer is compared with a model that tries every choice of new words. (tokens, passages, additions, revision)
 
 **Where a direction after a name wraps never changes who says a word,** so long as no row of it reads as a name that ends the speech.
 - Only tested, on drawn names, layouts and places to wrap. (reading)

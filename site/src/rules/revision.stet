@@ -1,6 +1,7 @@
 // Decides what kind of edit a new draft is, and carries the blocking over to it.
+import ./additions
 import ./carrying { Revision, accounts_for, carry_all_over }
-import ./cutting
+import ./deletions
 import ./matching
 import ./reading
 import ./regrouping
@@ -28,14 +29,14 @@ pub fn revise(before: Script, old_source: Str, new_source: Str) -> Revision {
   if draft.speeches() == before.speeches() { return Revision { script: before, lost: [] } }
 
   (was, now) = (tokens_of(old_source, before), tokens_of(new_source, draft))
-  deletion = carry_found(before, draft, () => cutting.find_runs(try was, try now))
+  deletion = carry_found(before, draft, () => deletions.find_runs(try was, try now))
   if deletion is some(it) and it.lost.is_empty() { return it }
 
   // With repeated words, a split and a join can look like an addition or a deletion, and they must
   // never drop a move or put it on another word. But words that they'd take for a missed name are
   // added ones, if they can be.
   runs = regrouping.find_runs(before.lines, draft.lines)
-  addition = carry_found(before, draft, () => cutting.find_runs_among_additions(try was, try now))
+  addition = carry_found(before, draft, () => additions.find_runs(try was, try now))
   if regrouping.only_splits_and_joins(before.lines, draft.lines, runs)
       and (addition is none or regrouping.fill_their_lines(runs, draft.lines)) {
     return unless_outdone(best_match(before, draft, runs), addition, deletion)
