@@ -4,7 +4,7 @@
 // a join is a chain of runs that uses up all of its lines. Between two runs there may be whole
 // lines that only one draft has, or a speaker's name that one draft reads as words.
 import unicode
-import ./reading
+import ./openings
 import ./script { Cue, Line }
 import ./word_runs { Run }
 
@@ -91,8 +91,8 @@ fn places_onward(line: Line, speakers: [Text?], is_named: [Bool], start: Size) -
   for at in start..line.words.size {
     if speakers[at] == line.speaker {
       name_size += 1
-      could_be_name = is_named[at] or reading.is_capitalized(line.words[at].text)
-      if not could_be_name or name_size > reading.most_words_in_a_name { break }
+      could_be_name = is_named[at] or openings.is_capitalized(line.words[at].text)
+      if not could_be_name or name_size > openings.most_words_in_a_name { break }
     }
 
     is_at_an_end = start == 0 or at + 1 == line.words.size

@@ -1,7 +1,7 @@
 // A scene's whole text as one run of tokens, with the speakers' names left in, as a director sees
 // it when she deletes from it or adds to it.
 import unicode
-import ./reading
+import ./openings
 import ./script { Cue, Script }
 
 // A name's tokens include its manner, if it has one.
@@ -82,7 +82,7 @@ fn find_line(text: Str, flat: Str, wanted: Str, from: Int) -> Int? {
 
 fn break_after(part: Str) -> Break {
   marks = unicode.split_suffix_where(part, unicode.is_punctuation_or_symbol).1
-  if marks.is_empty() or reading.titles.has(unicode.upper(part)) { return :space }
+  if marks.is_empty() or openings.titles.has(unicode.upper(part)) { return :space }
   if marks.chars.any(mark => mark is '.' | '!' | '?' | '…') { :sentence } else { :clause }
 }
 
