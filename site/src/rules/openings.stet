@@ -180,11 +180,11 @@ fn with_dots_and_all(row: Str) -> Opening? {
 
 // Some rows only look like openings: a shouted "NO." under a name that has no words yet, or
 // "Marry: I will" in a script whose names take no colon.
-pub fn Opening.can_follow(self, speech: Form?, awaits_words: Bool) -> Bool {
+pub fn Opening.can_follow(self, above: Form?, awaits_words: Bool) -> Bool {
   match @form {
     :gap => true
     :dot | :own_row => not awaits_words
-    :colon => is_in_capitals(@name) or speech is none or speech == :colon
+    :colon => is_in_capitals(@name) or above is none or above == :colon
   }
 }
 

@@ -3,6 +3,7 @@ import unicode
 import ./brackets { Pair }
 import ./openings { Form, Opening, before_brackets, is_name, is_worded_as_direction }
 import ./script { Line, Script, Word }
+import ./wrapping { rows_to_mate }
 
 // A name that's under one with no words yet may be a shout. `trusted` has those that were taken for
 // names all the same. `sure` has the names that were anywhere else, and `speakers` has those of
@@ -17,7 +18,7 @@ data Reading {
 pub fn read_script(text: Str) -> Script {
   claim script.has_no_moves(result.lines)
 
-  rows = with_manners_unwrapped(rows_of(text))
+  rows = wrapping.rows_of(text)
   found = openings.of_each(rows)
   first = read_rows(rows, found, _ => true)
   if first.trusted.all(name => first.speakers.has(name)) { return first.script }
@@ -87,82 +88,10 @@ pub fn tidy_name(name: Str) -> Text {
   tidy
 }
 
-// The rows that aren't blank. A direction in square brackets is one row, even if it was wrapped.
-fn rows_of(text: Str) -> List<Text> {
-  raw = text.lines().map(row => Text(unicode.trim(row))).filter(row => not row.is_empty())
-  var rows = List<Text>(), at = 0
-  while at < raw.size {
-    count = rows_in_brackets(raw[at..]) else 1
-    rows.push(raw[at..at + count].join(" "))
-    at += count
-  }
-
-  rows
-}
-
-fn rows_in_brackets(rows: [Text]) -> Int? {
-  if not rows[0].starts_with("[") or rows[0].has(']') { return none }
-  next = 1 + try rows[1..].find_where(row => row.has('[') or row.has(']'))
-  if rows[next].has('[') { none } else { next + 1 }
-}
-
-// Makes one row of a name and the directions after it. This works upward, since a name further down
-// is what ends the search for a mate.
-fn with_manners_unwrapped(take rows: List<Text>) -> List<Text> {
-  for at in reverse 0..rows.size {
-    count = rows_in_opening(rows[at..]) else continue
-    rows[at] = rows[at..at + count].join(" ")
-    rows.remove_range(at + 1, at + count)
-  }
-
-  rows
-}
-
-// How many rows there are to an opening whose manner runs on from the first.
-fn rows_in_opening(rows: [Text]) -> Int? {
-  if not brackets.leaves_one_open(rows[0]) { return none }
-  if not is_name(before_brackets(rows[0])) or is_worded_as_direction(rows[0]) { return none }
-
-  // Which names end a speech depends on its form, which only shows after the mate. The fewest end
-  // one that begins "NAME.".
-  form = try openings.ways_to_read(rows[..rows_to_mate(rows, :dot)].join(" "))?.usual.form
-  count = rows_to_mate(rows, form)
-  openings.ways_to_read(rows[..count].join(" ")).map(_ => count)
-}
-
-// How many rows it takes for one to end with no mate still to come, in a speech of this form.
-fn rows_to_mate(rows: [Text], speech: Form?) -> Int {
-  if speech is none or not brackets.leaves_one_open(rows[0]) { return 1 }
-  var end = 1
-  while end < rows.size and not ends_speech(rows[end - 1], rows[end], speech) { end += 1 }
-  pairs = brackets.pairs_in(rows[..end].join("\n"))
-  var count = 1, row_end = rows[0].size
-  while pairs.any(pair => pair.open < row_end < pair.close) {
-    row_end += 1 + rows[count].size
-    count += 1
-  }
-
-  count
-}
-
-// Whether a row begins another speech, though a bracket is open. Wrapping can bring a name from a
-// direction to the start of a row: "[She turns to" may be followed by "BO.]" or by "BO. He bows.]".
-fn ends_speech(row_above: Str, row: Str, speech: Form?) -> Bool {
-  ways = openings.ways_to_read(row) else return false
-  opening = if speech == :dot { ways.among_dots else ways.usual } else { ways.usual }
-  closes_bracket = brackets.count_stray_closers(row) > brackets.count_stray_closers(opening.rest)
-  is_mid_sentence = not unicode.split_suffix_where(row_above, unicode.is_letter).1.is_empty()
-  if is_worded_as_direction(row) or closes_bracket or (opening.form == :dot and is_mid_sentence) {
-    return false
-  }
-
-  opening.can_follow(speech, false)
-}
-
 fn words_of(text: Str) -> List<Word> { unicode.words(text).map(word => Word { text: word }) }
 
 // Whether the first row is one direction, which doesn't run on into the next.
-fn is_all_in_brackets(rows: [Text], speech: Form?) -> Bool {
+fn is_all_in_brackets(rows: [Text], form: Form?) -> Bool {
   brackets.pairs_in(rows[0]).has(Pair { open: 0, close: rows[0].size - 1 })
-    and rows_to_mate(rows, speech) == 1
+    and rows_to_mate(rows, form) == 1
 }
