@@ -178,14 +178,21 @@ fn with_dots_and_all(row: Str) -> Opening? {
   if is_name(opening.name) and is_in_capitals(opening.name) { opening } else { none }
 }
 
-// Some rows only look like openings: a shouted "NO." under a name that has no words yet, or
-// "Marry: I will" in a script whose names take no colon.
-pub fn Opening.can_follow(self, above: Form?, awaits_words: Bool) -> Bool {
-  match @form {
-    :gap => true
-    :dot | :own_row => not awaits_words
-    :colon => is_in_capitals(@name) or above is none or above == :colon
+// A name that isn't in capitals can't follow a speech whose name has no colon. So "Marry: I will"
+// is spoken there.
+pub fn Opening.can_follow(self, above: Form?) -> Bool {
+  @form != :colon or is_in_capitals(@name) or above is none or above == :colon
+}
+
+// "SIR  TOBY" and "sir toby" are both "Sir Toby".
+pub fn tidy_name(name: Str) -> Text {
+  var tidy = "", is_initial = true
+  for letter in unicode.words(name).join(" ").chars {
+    tidy.push_char(if is_initial { unicode.upper_char(letter) } else { unicode.lower_char(letter) })
+    is_initial = letter is ' ' | '-'
   }
+
+  tidy
 }
 
 // An entrance, an exit or a heading, which is no name and nobody's words.

@@ -1,7 +1,7 @@
 import ./cue_sheet
 import ./fixtures
+import ./openings
 import ./performance
-import ./reading
 import ./report
 import ./resizing
 import ./script { Cue, Move }
@@ -65,7 +65,7 @@ test "a name adds an actor, and its words count, unless it stands for several pe
   ] {
     var scene = fixtures.behind_pillar(fixtures.duet_source)
     expect scene.rewrite("{scene.source}\n{row}") == [] and scene.script.lines.size == 3
-    expect names(scene) == ["Ann", "Bo"] + [reading.tidy_name(name)].filter(_ => joins)
+    expect names(scene) == ["Ann", "Bo"] + [openings.tidy_name(name)].filter(_ => joins)
     expect survey.Survey(scene).words_spoken == if joins { 7 } else { 5 }
   }
 }

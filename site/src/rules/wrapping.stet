@@ -72,5 +72,5 @@ fn ends_speech(row_above: Str, row: Str, form: Form?) -> Bool {
     return false
   }
 
-  opening.can_follow(form, false)
+  opening.can_follow(form)
 }

@@ -1,6 +1,6 @@
 import ../rules/cast
 import ../rules/cue_sheet
-import ../rules/reading
+import ../rules/openings
 import ../state/document
 import ../state/selection
 import ./controls { PickedForm, PostureChoice, Slider }
@@ -23,7 +23,7 @@ pub view CastList() {
 
 view NewActor() {
   var typed = ""
-  live name = reading.tidy_name(@typed)
+  live name = openings.tidy_name(@typed)
   live is_taken = document.saved.actor_index(@name) is not none
 
   fn add() {
