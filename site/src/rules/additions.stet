@@ -1,5 +1,5 @@
 // Finds the old words in a draft that only adds text. The draft is the longer.
-import ./passages { Cost, Step }
+import ./passages { Cost }
 import ./tokens { Token }
 import ./word_runs { Run, add_run }
 
@@ -36,36 +36,36 @@ data AdditionCost {
 AdditionCost is Ordered
 
 AdditionCost is Cost {
-  fn count(edit self, step: Step) {
-    match step {
-      :begin_passage(first_added) => {
-        @passages += 1
-        if not first_added.starts_line { @ragged_ends += 1 }
-      }
-      :end_passage(now, was) => {
-        if not now.starts_line { @ragged_ends += 1 }
-        if not was.starts_word { @moves_at_risk += was.moves }
-        if was.follows != :sentence { @in_sentences += 1 }
-        if was.follows == :space { @in_clauses += 1 }
-      }
-      :pair(now, was) => {
-        if now.role == :name { @moves_at_risk += was.moves }
-        if now.speaker != was.speaker { @new_speakers += 1 }
-      }
-      :run_together(was) => @moves_at_risk += was.moves
-      :trim(ends) => {
-        @passages += ends
-        @in_sentences += ends
-      }
-      :mend => @mends += 1
-      :mend_far_end => @far_mends += 1
-      :mend_with_mark(dropped) => {
-        @moves_at_risk += dropped.moves
-        @mends += 1
-      }
-    }
+  fn begin_passage(edit self, first_added: Token) {
+    @passages += 1
+    if not first_added.starts_line { @ragged_ends += 1 }
   }
 
+  fn end_passage(edit self, now: Token, was: Token) {
+    if not now.starts_line { @ragged_ends += 1 }
+    if not was.starts_word { @moves_at_risk += was.moves }
+    if was.follows != :sentence { @in_sentences += 1 }
+    if was.follows == :space { @in_clauses += 1 }
+  }
+
+  fn pair(edit self, now: Token, was: Token) {
+    if now.role == :name { @moves_at_risk += was.moves }
+    if now.speaker != was.speaker { @new_speakers += 1 }
+  }
+
+  fn trim(edit self, ends: Int) {
+    @passages += ends
+    @in_sentences += ends
+  }
+
+  fn mend_with(edit self, dropped: Token) {
+    @moves_at_risk += dropped.moves
+    @mends += 1
+  }
+
+  fn run_together(edit self, was: Token) { @moves_at_risk += was.moves }
+  fn mend(edit self) { @mends += 1 }
+  fn mend_far_end(edit self) { @far_mends += 1 }
   fn passage_count(self) -> Int { @passages }
   fn is_last_resort(self) -> Bool { @moves_at_risk > 0 or @far_mends > 0 }
 }

@@ -1,5 +1,5 @@
 // Finds the old words in a draft that only deletes text. The old text is the longer.
-import ./passages { Cost, Step }
+import ./passages { Cost }
 import ./tokens { Token }
 import ./word_runs { Run, add_run }
 
@@ -33,22 +33,25 @@ data DeletionCost {
 DeletionCost is Ordered
 
 DeletionCost is Cost {
-  fn count(edit self, step: Step) {
-    match step {
-      :begin_passage(first_gone) => {
-        @passages += 1
-        if not first_gone.starts_word { @minus_moves_kept += first_gone.moves }
-        if not first_gone.starts_line { @ragged_ends += 1 }
-      }
-      :end_passage(first_left, _) => if not first_left.starts_line { @ragged_ends += 1 }
-      :pair(was, now) => if was.starts_word and now.role != :name { @minus_moves_kept -= was.moves }
-      :run_together(_) => {}
-      :trim(ends) => @passages += ends
-      :mend | :mend_with_mark(_) => @mends += 1
-      :mend_far_end => @far_mends += 1
-    }
+  fn begin_passage(edit self, first_gone: Token) {
+    @passages += 1
+    if not first_gone.starts_word { @minus_moves_kept += first_gone.moves }
+    if not first_gone.starts_line { @ragged_ends += 1 }
   }
 
+  fn end_passage(edit self, was: Token, now: Token) {
+    if not was.starts_line { @ragged_ends += 1 }
+  }
+
+  fn pair(edit self, was: Token, now: Token) {
+    if was.starts_word and now.role != :name { @minus_moves_kept -= was.moves }
+  }
+
+  fn run_together(edit self, now: Token) {}
+  fn trim(edit self, ends: Int) { @passages += ends }
+  fn mend(edit self) { @mends += 1 }
+  fn mend_far_end(edit self) { @far_mends += 1 }
+  fn mend_with(edit self, mark: Token) { @mends += 1 }
   fn passage_count(self) -> Int { @passages }
   fn is_last_resort(self) -> Bool { @far_mends > 0 }
 }

@@ -8,28 +8,25 @@ import unicode
 import ./brackets
 import ./tokens { Token }
 
-// What a fit does, as it goes through the two texts.
-pub type Step =
-  | begin_passage(first: read Token)
-  | end_passage(next_in_longer: read Token, next_in_shorter: read Token)
-  | pair(in_longer: read Token, in_shorter: read Token)
+// The fit that costs least is taken. Its cost is told of each thing that it does.
+pub trait Cost: Ordered + Copy + Owned {
+  begin_passage(edit self, first: Token)
+  end_passage(edit self, next_in_longer: Token, next_in_shorter: Token)
+  pair(edit self, in_longer: Token, in_shorter: Token)
 
   // Two words of the shorter text are parts of one in the longer, and this is the second.
-  | run_together(in_shorter: read Token)
+  run_together(edit self, in_shorter: Token)
 
   // The longer text has more punctuation at one end of a word, or both, and each is a passage.
-  | trim(ends: Int)
-  | mend
+  trim(edit self, ends: Int)
+  mend(edit self)
 
-  // The mend is at the end of a word that's away from the passage.
-  | mend_far_end
+  // That mend was at the end of a word that's away from the passage.
+  mend_far_end(edit self)
 
-  // The mend is a mark that stands alone, and that only the shorter text has.
-  | mend_with_mark(in_shorter: read Token)
+  // A mend is a mark that stands alone, and that only the shorter text has.
+  mend_with(edit self, mark: Token)
 
-// The fit that costs least is taken.
-pub trait Cost: Ordered + Copy + Owned {
-  count(edit self, step: Step)
   passage_count(self) -> Int
 
   // Whether it has a fault that outweighs any number of passages.
@@ -37,7 +34,7 @@ pub trait Cost: Ordered + Copy + Owned {
 }
 
 // Where each token of the longer text is in the shorter, or none if they differ by more than
-// passages. `free` is the cost of no steps.
+// passages. `free` is the cost of doing nothing.
 pub fn find_places<C: Cost>(longer: [Token], shorter: [Token], free: C) -> List<Size?>? {
   // Both texts are given an end, so that a passage that reaches it is like any other.
   end = Token { text: "", key: "", role: :speech, starts_line: true }
@@ -76,7 +73,7 @@ fn search<C: Cost>(longer: [Token], shorter: [Token], free: C, scope: Scope) -> 
     for place in places_of.get(token.key) else [] {
       if place > latest[at] { break }
       while fits.get(passed) is some(fit) and fit.next < place {
-        begun = fit.taking(:begin_passage(longer[fit.next]))
+        begun = fit.beginning_passage(longer[fit.next])
         if leap is not some(best) or begun.cost < best.cost { leap = begun }
         passed += 1
       }
@@ -90,8 +87,8 @@ fn search<C: Cost>(longer: [Token], shorter: [Token], free: C, scope: Scope) -> 
 
       for edit start in starts {
         is_in_last_word = start.next > 0 and longer[start.next - 1].cue == longer[place].cue
-        if token.starts_word and is_in_last_word { start.cost.count(:run_together(token)) }
-        for fit in take start.pairing(longer[place], token) {
+        if token.starts_word and is_in_last_word { start.cost.run_together(token) }
+        for fit in start.pairing(longer[place], token) {
           links.push(Link { in_longer: place, in_shorter: at, previous: fit.last })
           offer(edit onward, Fit { ..fit, next: place + 1, last: links.size - 1 })
         }
@@ -146,20 +143,20 @@ fn offer<C: Cost>(edit fits: List<Fit<C>>, take fit: Fit<C>) {
   fits.insert(at, fit)
 }
 
-fn Fit.taking<C: Cost>(take self, step: Step) -> Fit<C> {
-  @cost.count(step)
+fn Fit.beginning_passage<C: Cost>(take self, first: Token) -> Fit<C> {
+  @cost.begin_passage(first)
   self
 }
 
 fn Fit.ending_passage<C: Cost>(take self, longer: Token, shorter: Token) -> Fit<C> {
-  @cost.count(:end_passage(longer, shorter))
+  @cost.end_passage(longer, shorter)
   @seam = :has_passage
   self
 }
 
 // The ways to go on by taking two tokens with the same key for one.
 fn Fit.pairing<C: Cost>(take self, longer: Token, shorter: Token) -> List<Fit<C>> {
-  @cost.count(:pair(longer, shorter))
+  @cost.pair(longer, shorter)
   is_spoken = longer.role == :speech and shorter.role == :speech and not shorter.is_mark
   var ways = List<Fit<C>>()
   if longer.text == shorter.text {
@@ -172,17 +169,18 @@ fn Fit.pairing<C: Cost>(take self, longer: Token, shorter: Token) -> List<Fit<C>
 
   // Punctuation that's missing from either end of a word may be a passage of its own. It always is
   // if it changes the word's role, as a bracket does.
-  trimmed = @taking(:trim(Int(front_changed) + Int(back_changed)))
+  var trimmed = copy self
+  trimmed.cost.trim(Int(front_changed) + Int(back_changed))
   if is_shortened(longer.text, shorter.text) { ways.push(Fit { ..trimmed, seam: :has_passage }) }
   if not could_be_mended(longer, shorter) { return ways }
 
   var mended = if longer.role == shorter.role { copy self } else { copy trimmed }
-  mended.cost.count(:mend)
+  mended.cost.mend()
   if (@seam == :has_passage or not front_changed) and mended.passing(is_spoken) is some(near) {
     ways.push(if back_changed { Fit { ..near, seam: :awaits_passage } } else { near })
   }
 
-  mended.cost.count(:mend_far_end)
+  mended.cost.mend_far_end()
   if mended.passing_by_a_passage(is_spoken) is some(far) { ways.push(far) }
   ways
 }
@@ -204,7 +202,9 @@ fn Fit.passing_by_a_passage<C: Cost>(self, is_spoken: Bool) -> Fit<C>? {
 }
 
 fn Fit.mending_with<C: Cost>(self, mark: Token) -> Fit<C>? {
-  (try @passing_by_a_passage(false)).taking(:mend_with_mark(mark))
+  var mended = try @passing_by_a_passage(false)
+  mended.cost.mend_with(mark)
+  mended
 }
 
 // It takes more than a mend to make a name into speech or back, or for only the shorter text to
