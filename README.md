@@ -208,7 +208,7 @@ The proofs cover what the functions in site/src/rules return. The name in bracke
 - Only tested: which thing the pointer picks, and that it lands where it's dropped, or as near as it may.
 
 **Two fingers on the plan never change the scene.**
-- Only tested, on each pair of things that fingers can land on, with Chromium's emulated touch and not on a device. (pinching, in site/src/state)
+- Only tested, on each pair of things that fingers can land on, with Chromium's emulated touch and not on a device. (pointers, in site/src/state)
 
 **Resizing never takes anything on or off the stage, and leaves every move on its word.**
 - Proved: each opening place, mark and piece goes just where the rule for resizing says, and is on the stage afterward exactly if it was before. Every move is on its word with its speed, posture, note and choice to set off or arrive, and only places and the house change. A change to the seats alone moves nothing. A place in a hand-written file goes no further than 21 m from the center. (resizing)

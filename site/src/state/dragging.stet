@@ -2,7 +2,6 @@
 import ../rules/arranging { Thing }
 import ../rules/ground { Spot }
 import ./document
-import ./pinching
 import ./playhead
 import ./selection
 
@@ -29,10 +28,6 @@ fn moved_by(thing: Thing) -> Thing {
 }
 
 pub fn grab(thing: Thing, from: Spot, event: PointerEvent) {
-  // A second finger is left to the plan, which takes it as a press on the bare floor.
-  if pinching.would_pinch(event) { return }
-  pinching.land(event)
-  event.stop_propagation()
   if event.button != 0 or (@drag?.pointer else event.id) != event.id { return }
 
   // The scene plays on while someone tries different seats.

@@ -3,8 +3,7 @@ import extra/panes { Pane, Panes }
 import extra/zoomable { Zoom, Zoomable }
 import extra/zoomable/zoom { Extent }
 import ../state/document
-import ../state/dragging
-import ../state/pinching
+import ../state/pointers
 import ./caption { Caption }
 import ./details { Details }
 import ./plan { Plan }
@@ -60,10 +59,10 @@ view Theater() {
   live closest = 4.0 * symbols.scale_for(document.saved.house.room())
 
   // A plan that's taken away never hears its fingers lift.
-  task start_with_no_fingers { pinching.forget_fingers() }
+  task start_with_no_fingers { pointers.forget_fingers() }
 
   fn follow_pinch(event: PointerEvent) {
-    motion = pinching.follow(event) else return
+    motion = pointers.follow_pinch(event) else return
     @zoom.follow(
       motion,
       Extent.new(event.width, event.width),
@@ -72,28 +71,22 @@ view Theater() {
     )
   }
 
-  // The zoom buttons cover a corner of the plan, so a finger on them counts too.
-  fn land(event: PointerEvent) {
-    pinching.land(event)
-    if pinching.is_pinching { dragging.cancel() }
-  }
-
   <section class="theater" aria-label="Theater">
     <Caption/>
     <div
       class="floor"
-      class.pinching={pinching.is_pinching}
+      class.pinching={pointers.is_pinching}
       on.pointermove={follow_pinch(event)}
-      on.pointerup={pinching.lift(event)}
-      on.pointercancel={pinching.lift(event)}
-      on.pointerleave={pinching.lift(event)}
+      on.pointerup={pointers.lift(event)}
+      on.pointercancel={pointers.lift(event)}
+      on.pointerleave={pointers.lift(event)}
     >
       <Zoomable
         label="Plan"
         fills={true}
         zoom={edit @zoom}
         most={@closest}
-        on.pointerdown={land(event)}
+        on.pointerdown={pointers.press_frame(event)}
       >
         <Plan zoom={@zoom.scale}/>
       </Zoomable>

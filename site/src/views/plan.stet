@@ -4,12 +4,11 @@ import ../rules/cast { Figure }
 import ../rules/furniture { Piece }
 import ../rules/ground { Bounds, Spot }
 import ../rules/walks { Track, Walk }
-import ../state/commands
 import ../state/document
 import ../state/dragging
 import ../state/moment
-import ../state/pinching
 import ../state/playhead
+import ../state/pointers
 import ../state/selection
 import ./symbols { ActorSymbol, MarkSymbol, PieceSymbol, PlatformNames, SeatSymbol, WalkArrow }
 
@@ -23,10 +22,7 @@ pub view Plan(zoom: F64) {
     role="group"
     aria-label="Ground plan"
     viewBox="{@room.left} {@room.top} {@room.width()} {@room.depth()}"
-    on.pointerdown={
-      commands.run(:let_go)
-      pinching.land(event, is_for_frame: true)
-    }
+    on.pointerdown={pointers.press_floor(event)}
     on.pointermove={dragging.follow(event)}
     on.pointerup={dragging.release(event)}
     on.pointercancel={dragging.cancel()}
@@ -78,6 +74,8 @@ fn is_shown(name: Str, walk: Walk) -> Bool {
     or selection.picked == Thing.mark(name, walk.cue)
 }
 
+// An element that hears both a press and a move keeps the pointer until it's let go, even off the
+// plan. That's all that the empty `on.pointermove` is for, since the moves bubble up to the plan.
 view Placed(thing: Thing, at: Spot, label: Str, children: view()) {
   // Seats are too many to tab through, so Tab only stops at the one whose view is shown.
   <g
@@ -87,7 +85,7 @@ view Placed(thing: Thing, at: Spot, label: Str, children: view()) {
     aria-label={label}
     aria-pressed={selection.picked == thing}
     transform="translate({at.x} {at.y})"
-    on.pointerdown={dragging.grab(thing, at, event)}
+    on.pointerdown={pointers.press_thing(thing, at, event)}
     on.pointermove={}
     on.keydown.enter={selection.pick(thing)}
   >
@@ -96,7 +94,7 @@ view Placed(thing: Thing, at: Spot, label: Str, children: view()) {
 }
 
 // A wider target to drag an actor by. These go under all the actors, so that none covers a
-// neighbor.
+// neighbor. It keeps the pointer by an empty `on.pointermove`, as `Placed` does.
 view Handle(figure: Figure, scale: F64) {
   <circle
     class="handle actor-{document.color_of(figure.name)}"
@@ -104,7 +102,7 @@ view Handle(figure: Figure, scale: F64) {
     cx={figure.at.x}
     cy={figure.at.y}
     r={F64(cast.shoulder_width / 2) * scale}
-    on.pointerdown={dragging.grab(:actor(figure.name), figure.at, event)}
+    on.pointerdown={pointers.press_thing(:actor(figure.name), figure.at, event)}
     on.pointermove={}
   />
 }

@@ -1,4 +1,4 @@
-// Two fingers on the plan.
+// Fingers on the plan, which drag, pan and zoom.
 import test_tabs { BrowserTab, css, wait }
 import ../helpers { is_drawn_at, on_plan, open_scene, saved_scene }
 import ../rules/fixtures
