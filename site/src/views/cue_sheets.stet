@@ -3,7 +3,7 @@ import icons { Icon }
 import ../rules/cue_sheet { Departure, Entry, Quote }
 import ../rules/walks { Track }
 import ../state/document
-import ./symbols { Footprint, WalkArrow }
+import ./symbols { Footprint, StageFloor, WalkArrow }
 
 pub view CueSheets() {
   <div class="handout">
@@ -93,13 +93,7 @@ view Route(track: Track) {
     role="img"
     aria-label="{track.actor.name}’s route, with upstage at the top"
   >
-    <rect
-      class="boards"
-      x={@stage.left}
-      y={@stage.top}
-      width={@stage.width()}
-      height={@stage.depth()}
-    />
+    <StageFloor class="boards" stage={@stage}/>
     <text class="edge" y={@stage.top - 30}>"UPSTAGE"</text>
     for index, piece in document.saved.furniture key index {
       <g

@@ -1,7 +1,7 @@
 #plan { display: block; width: 100%; height: 100%; user-select: none; touch-action: none; }
 text { text-anchor: middle; dominant-baseline: central; pointer-events: none; }
 
-.boards rect { fill: var(--boards); stroke: #7a6248; stroke-width: 3; }
+.boards :global(rect) { fill: var(--boards); stroke: #7a6248; stroke-width: 3; }
 .boards path { stroke: #ffffff0d; stroke-width: 2; }
 .boards text { fill: #968b84; font-size: 15px; letter-spacing: 3px; }
 

@@ -1,7 +1,6 @@
 // The ground plan. One unit of the drawing is a centimeter.
 import ../rules/arranging { Thing }
 import ../rules/cast { Figure }
-import ../rules/furniture { Piece }
 import ../rules/ground { Bounds, Spot }
 import ../rules/walks { Track, Walk }
 import ../state/document
@@ -10,7 +9,9 @@ import ../state/moment
 import ../state/playhead
 import ../state/pointers
 import ../state/selection
-import ./symbols { ActorSymbol, MarkSymbol, PieceSymbol, PlatformNames, SeatSymbol, WalkArrow }
+import ./symbols {
+  ActorSymbol, MarkSymbol, PieceSymbol, SeatSymbol, SetFromAbove, StageFloor, WalkArrow,
+}
 
 // A large room is drawn small, so its names and handles are enlarged, until the plan is zoomed in.
 pub view Plan(zoom: F64) {
@@ -28,16 +29,16 @@ pub view Plan(zoom: F64) {
     on.pointercancel={dragging.cancel()}
   >
     <Boards stage={document.scene.house.stage.edges()} scale={@scale}/>
-    for (index, piece) in furniture.platforms_lowest_first(document.scene.furniture) key index {
-      <PlacedPiece index={index} piece={piece} scale={@scale}/>
-    }
-    if moment.tableau.speaker is some(speaker) { <Light speaker={speaker}/> }
-    for index, piece in document.scene.furniture key index {
-      if piece.kind != :platform {
-        <PlacedPiece index={index} piece={piece} scale={@scale}/>
+    <SetFromAbove pieces={document.scene.furniture} scale={@scale}>
+      view placed(index, piece) {
+        <Placed thing={:piece(index)} at={piece.at} label={piece.name}>
+          <PieceSymbol piece={piece} scale={@scale}/>
+        </Placed>
       }
-    }
-    <PlatformNames furniture={document.scene.furniture} scale={@scale}/>
+      view lighting() {
+        if moment.tableau.speaker is some(speaker) { <Light speaker={speaker}/> }
+      }
+    </SetFromAbove>
     for index, seat in document.scene.house.seats key index {
       <Placed thing={:seat(index)} at={seat.at} label="Seat {seat.label()}">
         <SeatSymbol
@@ -107,12 +108,6 @@ view Handle(figure: Figure, scale: F64) {
   />
 }
 
-view PlacedPiece(index: Size, piece: Piece, scale: F64) {
-  <Placed thing={:piece(index)} at={piece.at} label={piece.name}>
-    <PieceSymbol piece={piece} scale={scale}/>
-  </Placed>
-}
-
 view Marks(track: Track, scale: F64) {
   live name = track.actor.name
   live shown = track.walks.filter(walk => is_shown(@name, walk))
@@ -157,7 +152,7 @@ view Boards(stage: Bounds, scale: F64) {
   live fitted = min(scale, F64(stage.width()) / 400.0)
 
   <g class="boards" aria-hidden="true">
-    <rect x={stage.left} y={stage.top} width={stage.width()} height={stage.depth()} rx="6"/>
+    <StageFloor stage={stage} rx="6"/>
     for meter in 1..stage.width().ceil_div(100) {
       <path d="M {stage.left + meter * 100} {stage.top} V {stage.bottom}"/>
     }

@@ -1,12 +1,11 @@
 // The sightlines of the whole scene, by seat and by line.
 import extra/data_table
-import ../rules/furniture { Piece }
 import ../rules/report { LostLine }
 import ../rules/script { Cue }
 import ../state/document
 import ../state/playhead
 import ../state/screens
-import ./symbols { PieceSymbol, PlatformNames }
+import ./symbols { PieceSymbol, SetFromAbove, StageFloor }
 
 // The map of a wide room goes under the table, where it's large enough for its numbers to be read.
 live is_wide = document.saved.house.room().width() > 2000
@@ -76,7 +75,6 @@ fn show_worst_moment(row: LostLine) {
 
 view SeatMap() {
   live room = document.saved.house.room()
-  live stage = document.saved.house.stage.edges()
   live scale = max(symbols.scale_for(@room) / (if @is_wide { 2.0 } else { 1.0 }), 1.0)
   live most_lost = max(document.surveyed.words_lost.max() else 0, 1)
 
@@ -86,21 +84,14 @@ view SeatMap() {
       role="img"
       aria-label="Words lost by each seat"
     >
-      <rect
-        class="boards"
-        x={@stage.left}
-        y={@stage.top}
-        width={@stage.width()}
-        height={@stage.depth()}
-        rx="6"
-      />
-      for (index, piece) in furniture.platforms_lowest_first(document.saved.furniture) key index {
-        <MappedPiece piece={piece} scale={@scale}/>
-      }
-      for index, piece in document.saved.furniture key index {
-        if piece.kind != :platform { <MappedPiece piece={piece} scale={@scale}/> }
-      }
-      <PlatformNames furniture={document.saved.furniture} scale={@scale}/>
+      <StageFloor class="boards" stage={document.saved.house.stage.edges()} rx="6"/>
+      <SetFromAbove pieces={document.saved.furniture} scale={@scale}>
+        view placed(_, piece) {
+          <g transform="translate({piece.at.x} {piece.at.y})">
+            <PieceSymbol piece={piece} scale={@scale}/>
+          </g>
+        }
+      </SetFromAbove>
       for index, seat in document.saved.house.seats key index {
         lost = document.surveyed.words_lost.get(index) else 0
         <g class="tally" transform="translate({seat.at.x} {seat.at.y})">
@@ -121,8 +112,4 @@ view SeatMap() {
       "The words that each seat loses, out of {document.surveyed.words_spoken}"
     </figcaption>
   </figure>
-}
-
-view MappedPiece(piece: Piece, scale: F64) {
-  <g transform="translate({piece.at.x} {piece.at.y})"><PieceSymbol piece={piece} scale={scale}/></g>
 }

@@ -15,6 +15,21 @@ pub fn scale_for(ground: Bounds) -> F64 {
   max(max(F64(ground.width()) / 1200.0, F64(ground.depth()) / 1100.0), 1.0).round_to(2)
 }
 
+pub view StageFloor(stage: Bounds, ...rect) {
+  <rect x={stage.left} y={stage.top} width={stage.width()} height={stage.depth()} .../>
+}
+
+// The furniture, with each thing under whatever is higher. `placed` draws a piece in its place,
+// given its index, and `lighting` goes over the platforms but under what stands on them.
+pub view SetFromAbove(pieces: [Piece], scale: F64, placed: view(Size, Piece), lighting: view()) {
+  for (index, piece) in furniture.platforms_lowest_first(pieces) key index { placed(index, piece) }
+  lighting()
+  for index, piece in pieces key index {
+    if piece.kind != :platform { placed(index, piece) }
+  }
+  <PlatformNames pieces={pieces} scale={scale}/>
+}
+
 pub view PieceSymbol(piece: Piece, scale: F64) {
   <g class="piece {piece.kind.name}" class.tall={piece.height >= tall_from}>
     <Footprint piece={piece}/>
@@ -35,8 +50,8 @@ fn label_drop(piece: Piece, scale: F64) -> F64 {
 }
 
 // These go over all the furniture, so that a step's name isn't lost under the one that it leads to.
-pub view PlatformNames(furniture: [Piece], scale: F64) {
-  for index, piece in furniture key index {
+view PlatformNames(pieces: [Piece], scale: F64) {
+  for index, piece in pieces key index {
     if piece.kind != :platform { continue }
 
     // A name runs along its platform, and is never upside down. It keeps clear of the center if
