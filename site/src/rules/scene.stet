@@ -125,10 +125,28 @@ pub fn Scene.rewrite(edit self, source: Str) -> List<LostMove> {
     carrying.makes_no_new_mover(@script, revised.script, revised.lost, name)
   }
 
+  prove every name in have_parts {
+    if @is_fully_cast() and script.is_shared(name) { is_in(@cast, name) }
+  }
+
   @source = source
   @script = revised.script
   @cast.retain(actor => have_parts.has(actor.name) or not had_lines.has(actor.name))
+  prove every name: Text {
+    if is_in(@cast, name) { is_in(old @cast, name) }
+  }
+
+  prove if identical(@script, old @script) {
+    every name in had_lines { have_parts.has(name) }
+  }
+
+  prove if identical(@script, old @script) { identical(@cast, old @cast) }
+  prove if identical(@script, old @script) and (old self).is_fully_cast() {
+    every name in have_parts { is_in(@cast, name) }
+  }
+
   @add_actors(have_parts)
+  prove every actor in @cast { have_parts.has(actor.name) or is_in(old @cast, actor.name) }
   revised.lost
 }
 
