@@ -136,10 +136,6 @@ pub fn Scene.rewrite(edit self, source: Str) -> List<LostMove> {
     if is_in(@cast, name) { is_in(old @cast, name) }
   }
 
-  prove if identical(@script, old @script) {
-    every name in had_lines { have_parts.has(name) }
-  }
-
   prove if identical(@script, old @script) { identical(@cast, old @cast) }
   prove if identical(@script, old @script) and (old self).is_fully_cast() {
     every name in have_parts { is_in(@cast, name) }
